@@ -1,0 +1,40 @@
+// The stored data, and the rules that every change to it has to follow.
+part membership
+
+import error
+import json { Json }
+import server/saved_state { Tx }
+import server/store
+import ./names { Name }
+
+pub type State {
+  // This is private, so that a household is only ever handed to one of its members.
+  households: store.Table<Text, Household, store.InMemory, HouseholdIndexes> = store.Table(),
+}
+
+pub State is store.Tables
+
+pub const database = saved_state.Database<State>.new()
+
+pub State is saved_state.Stored {
+  keeps_members = true
+
+  // This runs after every change, whichever route made it. If a rule is broken, nothing is saved.
+  fn rules(before: State, after: State, edit tx: Tx) {
+    // A new table won't compile until it's listed here.
+    State { households } = after
+
+    has_parent = households.all_changes(before.households, (_, _, now) => {
+      if now is some(household) { household.has_parent() } else { true }
+    })
+
+    tx.guard_rule("a household has a parent", has_parent, message: "A household needs a parent.")
+
+    joined = households.count_by(it => it.member, tx.user_id)
+    tx.guard_rule(
+      "a member is in at most 20 households",
+      joined <= 20,
+      message: "You can be in at most 20 households.",
+    )
+  }
+}
