@@ -1,0 +1,168 @@
+// Turns all that a trip asks of one item into a whole number to pack.
+//
+// Amounts are in parts, and `unit` parts make one item. Times are in minutes from the midnight that
+// begins the trip.
+import json { Json }
+import ./fraction { Denominator }
+
+pub const minutes_per_day = 1440
+
+pub type Kind = used_up | washable | reusable | shared
+pub Kind is Json
+
+// What one rule asks for, on one occasion. `activity` numbers each time that an activity takes
+// place, and is none for the trip as a whole. `person` is none unless the rule is per person.
+// `reason` is the caller's, to find the rule again.
+pub data Need { parts: Int, from: Int, until: Int, person: Int?, activity: Int?, reason: Size }
+  where parts >= 0 and from < until
+
+// `counted` has the needs that make up the quantity. If they're those of one time, that's `peak`.
+pub data Tally { quantity: Int, counted: List<Need>, peak: Int? = none }
+
+fn total(needs: [Need]) -> Int { needs.sum(need => need.parts) }
+
+fn Need.is_in_use(self, minute: Int) -> Bool { @from <= minute < @until }
+
+// The parts that are asked for at one time.
+spec fn in_use(needs: [Need], minute: Int) -> Int {
+  needs.sum(need => if need.from <= minute < need.until { need.parts } else { 0 })
+}
+
+spec fn is_just_enough(quantity: Int, unit: Int, needs: [Need]) -> Bool {
+  (quantity - 1) * unit < needs.sum(need => need.parts) <= quantity * unit
+}
+
+pub fn count_used_up(needs: [Need], unit: Denominator) -> Tally {
+  claim is_just_enough(result.quantity, unit, needs) and result.counted == needs
+
+  Tally { quantity: total(needs).ceil_div(unit), counted: copy needs }
+}
+
+// What's along for the whole trip can be used in its activities, so only the larger of those two
+// counts.
+pub fn count_reusable(needs: [Need], unit: Denominator) -> Tally {
+  // Nobody is left without what a rule asked for.
+  claim every need in needs { need.parts <= result.quantity * unit }
+
+  // There's enough for the trip as a whole, and for the activities that are under way at any time.
+  claim largest_requests(needs).filter(need => need.activity is none).sum(need => need.parts)
+    <= result.quantity * unit
+  claim every minute: Int {
+    in_use(largest_requests(needs).filter(need => need.activity is not none), minute)
+      <= result.quantity * unit
+  }
+
+  // One fewer would be too few, for needs that really do come together.
+  claim is_just_enough(result.quantity, unit, result.counted)
+  claim every need in result.counted {
+    largest_requests(needs).has(need)
+      and if result.peak is some(at) { need.from <= at < need.until } else { need.activity is none }
+  }
+
+  requests = largest_requests(needs)
+  along = requests.filter(need => need.activity is none)
+  in_activities = requests.filter(need => need.activity is not none)
+  peak = busiest_minute(in_activities)
+  at_peak = in_activities.filter(need => need.is_in_use(peak))
+  (peak_parts, along_parts) = (total(at_peak), total(along))
+  proof filter_sum(in_activities, need => need.is_in_use(peak), need => need.parts)
+  prove peak_parts == in_use(in_activities, peak)
+  prove every need in in_activities { need.parts <= in_use(in_activities, need.from) }
+  prove every need in requests { need.parts <= max(peak_parts, along_parts) }
+  if peak_parts > along_parts {
+    Tally { quantity: peak_parts.ceil_div(unit), counted: at_peak, peak }
+  } else {
+    Tally { quantity: along_parts.ceil_div(unit), counted: along }
+  }
+}
+
+spec fn is_same_request(a: Need, b: Need) -> Bool {
+  a.person == b.person and a.activity == b.activity
+}
+
+// Two lists that both want Elsa to bring a rain jacket mean the same jacket. So of the needs that
+// are for one person and one occasion, this keeps just the largest.
+fn largest_requests(needs: [Need]) -> List<Need> {
+  claim every need in needs {
+    any kept in result { is_same_request(kept, need) and need.parts <= kept.parts }
+  }
+
+  claim every kept in result { needs.has(kept) }
+  claim every i in 0..result.size {
+    every j in 0..i { not is_same_request(result[i], result[j]) }
+  }
+
+  var largest = Map<(Int?, Int?), Need>()
+  for at, need in needs {
+    invariant every key, kept in largest { key == (kept.person, kept.activity) and needs.has(kept) }
+    invariant every done in needs[..at] {
+      largest.get((done.person, done.activity)) is some(kept) and done.parts <= kept.parts
+    }
+
+    key = (need.person, need.activity)
+    if largest.get(key) is some(earlier) and earlier.parts >= need.parts { continue }
+    largest[key] = need
+  }
+
+  largest.values()
+}
+
+// What's in use only goes up when a need starts, so those are the times to try.
+fn busiest_minute(needs: [Need]) -> Int {
+  claim every minute: Int { in_use(needs, minute) <= in_use(needs, result) }
+
+  var busiest = 0, most = parts_in_use(needs, 0), tried = Set<Int>()
+  for at, need in needs {
+    invariant most == in_use(needs, busiest)
+    invariant every start in tried { in_use(needs, start) <= most }
+    invariant every done in needs[..at] { tried.has(done.from) }
+
+    if tried.has(need.from) { continue }
+    tried.add(need.from)
+    parts = parts_in_use(needs, need.from)
+    if parts > most {
+      busiest = need.from
+      most = parts
+    }
+  }
+
+  prove every minute: Int { in_use(needs, minute) <= most } by {
+    peaks_at_a_start(needs, minute, most)
+  }
+
+  busiest
+}
+
+// All that's in use at `minute` was also in use when the last of it started.
+proof fn peaks_at_a_start(needs: [Need], minute: Int, most: Int) {
+  require most >= 0, every need in needs { in_use(needs, need.from) <= most }
+  claim in_use(needs, minute) <= most
+
+  if last_start(needs, minute) is some(start) {
+    sum_le(
+      needs,
+      need => if need.from <= minute < need.until { need.parts } else { 0 },
+      need => if need.from <= start < need.until { need.parts } else { 0 },
+    )
+  }
+}
+
+spec fn last_start(needs: [Need], minute: Int) -> Int? {
+  claim if result is some(start) {
+    start <= minute and any need in needs { need.from == start }
+  }
+
+  claim every need in needs {
+    if need.from <= minute { result is some(start) and need.from <= start }
+  }
+
+  last = needs.last() else return none
+  earlier = last_start(needs[..needs.size - 1], minute)
+  if last.from > minute { earlier } else { max(last.from, earlier else last.from) }
+}
+
+fn parts_in_use(needs: [Need], minute: Int) -> Int {
+  claim result == in_use(needs, minute)
+
+  needs.sum(need => if need.is_in_use(minute) { need.parts } else { 0 })
+}
