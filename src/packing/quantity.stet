@@ -166,3 +166,110 @@ fn parts_in_use(needs: [Need], minute: Int) -> Int {
 
   needs.sum(need => if need.is_in_use(minute) { need.parts } else { 0 })
 }
+
+// A wash is run on the evening of each of `wash_days`, counted from 0, and takes all that's been
+// used by then. It can be worn again the next morning, or `drying_days` later.
+pub data Laundry { wash_days: List<Int>, drying_days: Size }
+
+// Returns the day from which something that's used until `minute` can be used again, if any.
+fn Laundry.clean_again(self, minute: Int) -> Int? {
+  claim every day: Int {
+    (result is some(clean) and clean <= day) == is_clean(self, minute, day)
+  }
+
+  wash_day = try @wash_days.filter(day => minute <= (day + 1) * minutes_per_day).min()
+  wash_day + 1 + @drying_days
+}
+
+spec fn is_clean(laundry: Laundry, used_until: Int, day: Int) -> Bool {
+  any wash_day in laundry.wash_days {
+    used_until <= (wash_day + 1) * 1440 and wash_day + laundry.drying_days < day
+  }
+}
+
+// The parts that have been used by the end of `day`, and weren't back from the wash that morning.
+spec fn worn_or_dirty(needs: [Need], laundry: Laundry, day: Int) -> Int {
+  needs.sum(need => {
+    if need.from < (day + 1) * 1440 and not is_clean(laundry, need.until, day) {
+      need.parts
+    } else {
+      0
+    }
+  })
+}
+
+data Wear { need: Need, clean_again: Int? }
+
+fn Wear.is_out(self, day: Int) -> Bool {
+  @need.from < (day + 1) * minutes_per_day and not (@clean_again is some(clean) and clean <= day)
+}
+
+pub fn count_washable(needs: [Need], unit: Denominator, laundry: Laundry, days: Size) -> Tally {
+  claim every day in 0..days { worn_or_dirty(needs, laundry, day) <= result.quantity * unit }
+
+  wears = needs.map(need => Wear { need, clean_again: laundry.clean_again(need.until) })
+  var quantity = 0, peak_day = 0
+  for day in 0..days {
+    invariant every earlier in 0..day { worn_or_dirty(needs, laundry, earlier) <= quantity * unit }
+
+    out = items_out(wears, unit, day)
+    proof wears_match(wears, needs, laundry, day)
+    if out > quantity {
+      quantity = out
+      peak_day = day
+    }
+  }
+
+  counted = wears.filter(wear => wear.is_out(peak_day)).map(wear => wear.need)
+  Tally { quantity, counted, peak: peak_day * minutes_per_day }
+}
+
+proof fn wears_match(wears: [Wear], needs: [Need], laundry: Laundry, day: Int) {
+  require wears.size == needs.size
+  require every i in 0..needs.size {
+    wears[i].need == needs[i]
+      and (wears[i].clean_again is some(clean) and clean <= day)
+        == is_clean(laundry, needs[i].until, day)
+  }
+
+  claim parts_out(wears, day) == worn_or_dirty(needs, laundry, day)
+
+  if needs.size > 0 {
+    wears_match(wears[..needs.size - 1], needs[..needs.size - 1], laundry, day)
+  }
+}
+
+spec fn parts_out(wears: [Wear], day: Int) -> Int {
+  wears.sum(wear => {
+    is_back = wear.clean_again is some(clean) and clean <= day
+    if wear.need.from < (day + 1) * 1440 and not is_back { wear.need.parts } else { 0 }
+  })
+}
+
+// Each load of washing is rounded up by itself, since trousers that have had one of their two days
+// either go in the wash or don't.
+fn items_out(wears: [Wear], unit: Denominator, day: Int) -> Int {
+  claim parts_out(wears, day) <= result * unit
+
+  var loads = Map<Int?, Int>()
+  for at, wear in wears {
+    invariant loads.values().sum() == parts_out(wears[..at], day)
+
+    if wear.is_out(day) { loads.get_or_insert(wear.clean_again, 0) += wear.need.parts }
+  }
+
+  round_up_each(loads.values(), unit)
+}
+
+fn round_up_each(loads: [Int], unit: Denominator) -> Int {
+  claim loads.sum() <= result * unit
+
+  var items = 0
+  for at, parts in loads {
+    invariant loads[..at].sum() <= items * unit
+
+    items += parts.ceil_div(unit)
+  }
+
+  items
+}
