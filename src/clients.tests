@@ -17,3 +17,17 @@ pub fn found_household(parent: TestClient) -> Text {
   expect reply.status() == 201
   "/households/{reply.text_at("id")}"
 }
+
+// Returns the body that accepts the invitation.
+pub fn invite(parent: TestClient, home: Str, role: Str) -> Text {
+  reply = parent.post("{home}/invitations", json.object().put("role", role).finish())
+  json.object().put("code", reply.text_at("code")).finish()
+}
+
+// Signs someone up and brings them into the household. Returns them, and their membership's path.
+pub fn add_member(parent: TestClient, home: Str, name: Str, role: Str) -> (TestClient, Text) {
+  client = sign_up(name)
+  expect client.post("/invitations/accept", invite(parent, home, role)).status() == 200
+  members = client.get(home)
+  (client, "{home}/members/{members.text_at("members.{members.int_at("members.size") - 1}.id")}")
+}

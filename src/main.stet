@@ -8,10 +8,16 @@ import server/auth
 import server/config
 import server/http
 import server/members
+import server/private_rows
 import server/saved_state
+import ./access
 import ./accounts
 import ./households
 import ./state { database }
+
+// A household's rows can only be read by one of its members. That takes this claim and those in
+// access.stet, and trusts sign-in.
+claim never uses private_rows.read_as except [access.member]
 
 fn add_routes(edit router: http.Router<Text>) {
   accounts.add_routes(edit router)

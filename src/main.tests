@@ -1,8 +1,9 @@
 // These tests run the real server on a simulated network, disk and clock.
+import tasks
 import server/access_test { Customer }
 import server/request_search
 import server/scenarios { day, wait }
-import ./clients { found_household, log_in, sign_up }
+import ./clients { add_member, found_household, invite, log_in, sign_up }
 
 fn with_server(scenario: fn()) { scenarios.run(main, scenario) }
 
@@ -11,6 +12,56 @@ test "a member can be in 20 households and no more" with scenarios {
     erik = sign_up("erik")
     for _ in 0..20 { _ = found_household(erik) }
     expect erik.post("/households", `{"name":"One more"}`).status() == 409
+  })
+}
+
+test "an invitation works once, for a week" with scenarios {
+  with_server(() => {
+    (erik, guests) = (sign_up("erik"), [sign_up("mormor"), sign_up("sitter")])
+    home = found_household(erik)
+    (code, late_code) = (invite(erik, home, "helper"), invite(erik, home, "helper"))
+    expect erik.post("/invitations/accept", code).status() == 409
+    statuses = simulate(only: [], () => {
+      tasks.map_index(2, i => guests[i].post("/invitations/accept", code).status())
+    })
+
+    expect statuses.sorted() == [200, 404]
+    expect erik.get(home).int_at("members.size") == 2
+
+    wait(day * 7)
+    expect sign_up("late").post("/invitations/accept", late_code).status() == 404
+  })
+}
+
+test "a withdrawn invitation, or a removed parent's, lets nobody in" with scenarios {
+  with_server(() => {
+    erik = sign_up("erik")
+    home = found_household(erik)
+    (anna, membership) = add_member(erik, home, "anna", "parent")
+    withdrawn = invite(erik, home, "helper")
+    id = erik.get(home).text_at("invitations.0.id")
+    expect erik.delete("{home}/invitations/{id}").status() == 204
+
+    spare = invite(anna, home, "parent")
+    expect erik.delete(membership).status() == 204
+    for code in [withdrawn, spare] {
+      expect anna.post("/invitations/accept", code).status() == 404
+    }
+
+    expect anna.get(home).status() == 404 and anna.get("/households").int_at("households.size") == 0
+  })
+}
+
+test "a helper may leave, but the last parent may not" with scenarios {
+  with_server(() => {
+    erik = sign_up("erik")
+    home = found_household(erik)
+    (mormor, hers) = add_member(erik, home, "mormor", "helper")
+    his = "{home}/members/{erik.get(home).text_at("members.0.id")}"
+    expect mormor.delete(his).status() == 403 and mormor.delete(home).status() == 403
+    expect erik.delete(his).status() == 409
+    expect mormor.delete(hers).status() == 204
+    expect erik.delete(home).status() == 204 and erik.get(home).status() == 404
   })
 }
 
@@ -25,14 +76,24 @@ test "an old session needs the password to delete the account" with scenarios {
 
 // Creates one household. The tests that use this find each route by themselves.
 fn set_up_customer(name: Str) -> Customer {
-  (parent, spare) = (sign_up(name), log_in(name))
-  _ = found_household(parent)
-  Customer { people: [parent], leavers: [(spare, spare.new_request("POST", "/logout", ""))] }
+  (parent, second_login) = (sign_up(name), log_in(name))
+  home = found_household(parent)
+  (helper, _) = add_member(parent, home, "{name}_helper", "helper")
+  (former, membership) = add_member(parent, home, "{name}_former", "parent")
+  _ = invite(parent, home, "helper")
+  Customer {
+    people: [parent, helper],
+    refused: [(helper, "POST PUT PATCH DELETE /households/:household/*")],
+    leavers: [
+      (second_login, second_login.new_request("POST", "/logout", "")),
+      (former, parent.new_request("DELETE", membership, "")),
+    ],
+  }
 }
 
 test "each route keeps households apart" with scenarios {
   set_time_limit(5m)
-  access_test.run(with_server, set_up_customer)
+  access_test.run(with_server, set_up_customer, [:shared_input("POST /invitations/accept", "code")])
 }
 
 test "no sequence of requests breaks a rule" (seed: request_search.Seed) with scenarios {

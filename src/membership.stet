@@ -7,17 +7,50 @@ pub Role is Json
 
 pub data Member { name: Text, role: Role }
 
+// Whoever has the code may join, once.
+pub data Invitation { code_hash: [u8; 32], role: Role, made_by: Text, expires: Moment }
+
 // `members` is keyed by account id.
-pub data Household { name: Name, members: Map<Text, Member> }
+pub data Household {
+  name: Name,
+  members: Map<Text, Member>,
+  invitations: Map<Text, Invitation> = Map(),
+}
+
+pub fn Household.role_of(self, member_id: Str) -> Role? { @members.get(member_id)?.role }
 
 pub fn Household.has_parent(self) -> Bool { @members.any((_, member) => member.role == :parent) }
 
-data HouseholdIndexes { member: store.Index<Text> }
+// Their invitations go too, or a parent who was removed could use one to get back in.
+pub fn Household.remove_member(edit self, member_id: Str) {
+  @members.retain((id, _) => id != member_id)
+  @invitations.retain((_, invitation) => invitation.made_by != member_id)
+}
+
+data HouseholdIndexes { member: store.Index<Text>, code_hash: store.Index<[u8; 32]> }
 
 HouseholdIndexes is store.Indexes<Text, Household> {
   fn add_keys(edit self, _id: Text, household: Household) {
     for member_id, _ in household.members { @member.add(member_id) }
+    for _, invitation in household.invitations { @code_hash.add_unique(invitation.code_hash) }
   }
+}
+
+pub fn State.role(self, household_id: Str, member_id: Str) -> Role? {
+  household = try @households.get(household_id)
+  household.role_of(member_id)
+}
+
+pub fn State.households_of(self, member_id: Str) -> List<Text> {
+  @households.all_with_key(it => it.member, member_id).keys()
+}
+
+pub fn State.household(self, viewer: access.Viewer) -> Household {
+  @households.get(viewer.household_id()) else panic("a viewer's household exists")
+}
+
+pub fn State.save_household(edit self, viewer: access.Viewer, take household: Household) {
+  @households.put(viewer.household_id(), household)
 }
 
 // Makes the caller the first parent of a new household, and returns its id.
@@ -28,14 +61,51 @@ pub fn State.found_household(edit self, edit tx: Tx, name: Name) -> Text {
   id
 }
 
+// Adds the caller to the household that invited them, and returns its id.
+pub fn State.accept_invitation(edit self, tx: Tx, code_hash: [u8; 32]) -> Text {
+  (id, found) = error.found(@households.find(it => it.code_hash, code_hash))
+  invitation = found.invitations.values().first_where(it => it.code_hash == code_hash)
+    else panic("the index has only saved invitations")
+
+  // A deleted account's invitations are removed a moment after the account is.
+  if invitation.expires <= tx.now or tx.members.get(invitation.made_by) is none {
+    fail error.not_found()
+  }
+
+  if found.members.has(tx.user_id) { fail error.conflict("You're already in this household.") }
+
+  var household = copy found
+  household.invitations.retain((_, other) => other.code_hash != code_hash)
+  household.members[tx.user_id] = Member { name: account_name(tx), role: invitation.role }
+  @households.put(id, household)
+  id
+}
+
+// Anyone but a parent can only leave, or use up an invitation to join in its role.
+fn may_change_household(member_id: Str, before: Household?, after: Household?) -> Bool {
+  was = before else return true
+  if was.role_of(member_id) == :parent { return true }
+
+  now = after else return false
+  var expected = copy was
+  expected.remove_member(member_id)
+  member = now.members.get(member_id) else return now == expected
+  expected.members[member_id] = member
+  was.invitations.any((id, invitation) => {
+    var joined = copy expected
+    joined.invitations.retain((other, _) => other != id)
+    invitation.role == member.role and now == joined
+  })
+}
+
 fn account_name(tx: Tx) -> Text { error.found(tx.members.get(tx.user_id)).name }
 
 // Takes a deleted account out of its households. One that has no other parent is deleted too. The
 // library calls this as that member.
 pub fn State.remove_account(edit self, edit tx: Tx, _member_id: Str) {
-  for id in @households.all_with_key(it => it.member, tx.user_id).keys() {
+  for id in @households_of(tx.user_id) {
     var household = @households.get(id) else panic("the index has only saved households")
-    household.members.retain((member_id, _) => member_id != tx.user_id)
+    household.remove_member(tx.user_id)
     if household.has_parent() { @households.put(id, household) } else { @delete_household(id) }
   }
 }

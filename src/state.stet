@@ -5,6 +5,7 @@ import error
 import json { Json }
 import server/saved_state { Tx }
 import server/store
+import ./access
 import ./names { Name }
 
 pub type State {
@@ -29,6 +30,26 @@ pub State is saved_state.Stored {
     })
 
     tx.guard_rule("a household has a parent", has_parent, message: "A household needs a parent.")
+
+    by_parent = households.all_changes(before.households, (_, was, now) => {
+      may_change_household(tx.user_id, was, now)
+    })
+
+    tx.guard_rule("only a parent decides who is in a household", by_parent)
+
+    has_room = households.all_changes(before.households, (_, _, now) => {
+      if now is some(household) {
+        household.members.size + household.invitations.size <= 50
+      } else {
+        true
+      }
+    })
+
+    tx.guard_rule(
+      "a household has at most 50 members and invitations",
+      has_room,
+      message: "A household can have at most 50 members and open invitations.",
+    )
 
     joined = households.count_by(it => it.member, tx.user_id)
     tx.guard_rule(

@@ -9,7 +9,15 @@ fn family() -> State {
     ("mormor", Member { name: "mormor", role: :helper }),
   ])
 
-  state.households.put("home", Household { name: "Home", members })
+  invitation = Invitation {
+    code_hash: [0; 32],
+    role: :helper,
+    made_by: "erik",
+    expires: Moment.epoch(),
+  }
+
+  invitations = Map<Text, Invitation>.of_pairs([("open", invitation)])
+  state.households.put("home", Household { name: "Home", members, invitations })
   state
 }
 
@@ -30,6 +38,25 @@ fn set_role(edit state: State, member_id: Str, role: Role) {
 test "a household has a parent" {
   expect is_allowed("erik", state => set_role(edit state, "mormor", :parent))
   expect not is_allowed("erik", state => set_role(edit state, "erik", :helper))
+}
+
+fn join_as(edit state: State, member_id: Str, role: Role) {
+  set_role(edit state, member_id, role)
+  expect state.households.update("home", household => household.invitations.clear())
+}
+
+test "only a parent decides who is in a household" {
+  expect is_allowed("sitter", state => join_as(edit state, "sitter", :helper))
+  expect not is_allowed("sitter", state => join_as(edit state, "sitter", :parent))
+  expect not is_allowed("sitter", state => set_role(edit state, "sitter", :helper))
+  expect not is_allowed("mormor", state => set_role(edit state, "mormor", :parent))
+  expect not is_allowed("mormor", state => join_as(edit state, "sitter", :helper))
+  expect not is_allowed("mormor", state => state.delete_household("home"))
+}
+
+test "a household has at most 50 members and invitations" {
+  expect is_allowed("erik", state => for i in 0..47 { set_role(edit state, "{i}", :helper) })
+  expect not is_allowed("erik", state => for i in 0..48 { set_role(edit state, "{i}", :helper) })
 }
 
 test "a household outlasts a helper's account, but not its last parent's" {

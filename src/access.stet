@@ -1,0 +1,39 @@
+// Who may do what. Handlers look inside a household's rows only through these functions.
+import error
+import server/private_rows { Reader }
+import ./state { Role, State }
+
+// A member of one household. The fields are private, so that a handler can't read a row by itself.
+pub check Viewer { reader: Reader, member_id: Text, pub readonly role: Role }
+
+// Someone else's household gets 404, as if it didn't exist.
+pub fn member(state: State, member_id: Str, household_id: Str) -> Viewer {
+  claim succeeds == (state.role(household_id, member_id) is not none)
+  claim if succeeds {
+    result.reader.owner == household_id and state.role(household_id, member_id) == result.role
+  }
+
+  role = error.found(state.role(household_id, member_id))
+  Viewer { reader: private_rows.read_as(household_id), member_id, role }
+}
+
+pub fn parent(state: State, member_id: Str, household_id: Str) -> Viewer {
+  claim succeeds == (state.role(household_id, member_id) == :parent)
+
+  viewer = member(state, member_id, household_id)
+  viewer.require_parent()
+  viewer
+}
+
+fn Viewer.require_parent(self) {
+  if @role != :parent { fail error.forbidden("Only a parent can do that.") }
+}
+
+// Anyone may leave.
+pub fn Viewer.permit_removal(self, member_id: Str) {
+  if member_id != @member_id { @require_parent() }
+}
+
+pub fn Viewer.may_see_invitations(self) -> Bool { @role == :parent }
+
+pub fn Viewer.household_id(self) -> Str { @reader.owner }
