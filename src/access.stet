@@ -1,6 +1,7 @@
 // Who may do what. Handlers look inside a household's rows only through these functions.
 import error
-import server/private_rows { Reader }
+import server/private_rows { Private, Reader }
+import ./packing/setup { Setup }
 import ./state { Role, State }
 
 // A member of one household. The fields are private, so that a handler can't read a row by itself.
@@ -37,3 +38,21 @@ pub fn Viewer.permit_removal(self, member_id: Str) {
 pub fn Viewer.may_see_invitations(self) -> Bool { @role == :parent }
 
 pub fn Viewer.household_id(self) -> Str { @reader.owner }
+
+// Marks a row as this household's.
+pub fn Viewer.own<T>(self, take row: T) -> Private<T> {
+  claim result.owner == @household_id()
+
+  Private(@reader.owner, row)
+}
+
+fn Viewer.open<T>(self, stored: Private<T>) -> read T {
+  from stored
+
+  stored.read(@reader) else panic("a row is kept under its household's id")
+}
+
+pub fn Viewer.setup(self, state: State) -> Setup {
+  stored = state.setups.get(@household_id()) else return Setup {}
+  @open(stored)
+}

@@ -31,3 +31,16 @@ pub fn add_member(parent: TestClient, home: Str, name: Str, role: Str) -> (TestC
   members = client.get(home)
   (client, "{home}/members/{members.text_at("members.{members.int_at("members.size") - 1}.id")}")
 }
+
+pub fn define(parent: TestClient, home: Str, definitions: [(Str, Str)]) {
+  for (path, body) in definitions { expect parent.put("{home}/{path}", body).status() == 204 }
+}
+
+pub fn define_family(parent: TestClient, home: Str) {
+  define(parent, home, [
+    ("person-fields/age", `{"type":"number"}`),
+    ("trip-fields/place", `{"type":"choice","options":["cabin","hotel"],"default":"cabin"}`),
+    ("people/elsa", `{"name":"Elsa","fields":{"age":5}}`),
+    ("people/nils", `{"name":"Nils of NAME","fields":{"age":2}}`.replace("NAME", parent.name)),
+  ])
+}

@@ -6,7 +6,7 @@ import server/auth
 import server/http { Created, Reply, Request, Response, SignedIn }
 import server/verbs { Verbs }
 import ./access { Viewer }
-import ./names { Name }
+import ./packing/names { Name }
 import ./state { database, Invitation, Role, State }
 
 const invitation_lifetime = 24h * 7

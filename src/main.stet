@@ -13,6 +13,8 @@ import server/saved_state
 import ./access
 import ./accounts
 import ./households
+import ./refusals
+import ./setup_routes
 import ./state { database }
 
 // A household's rows can only be read by one of its members. That takes this claim and those in
@@ -22,6 +24,7 @@ claim never uses private_rows.read_as except [access.member]
 fn add_routes(edit router: http.Router<Text>) {
   accounts.add_routes(edit router)
   households.add_routes(edit router)
+  setup_routes.add_routes(edit router)
   router.health("/healthz", () => true)
 }
 
@@ -46,7 +49,7 @@ fn main() {
         port,
         http_config,
         sign_in,
-        http.coded_errors,
+        refusals.respond,
         add_routes,
         store: database.upkeep(),
       )

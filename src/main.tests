@@ -3,7 +3,7 @@ import tasks
 import server/access_test { Customer }
 import server/request_search
 import server/scenarios { day, wait }
-import ./clients { add_member, found_household, invite, log_in, sign_up }
+import ./clients { add_member, define_family, found_household, invite, log_in, sign_up }
 
 fn with_server(scenario: fn()) { scenarios.run(main, scenario) }
 
@@ -74,6 +74,22 @@ test "an old session needs the password to delete the account" with scenarios {
   })
 }
 
+test "a person's values have to fit the household's fields" with scenarios {
+  with_server(() => {
+    erik = sign_up("erik")
+    home = found_household(erik)
+    define_family(erik, home)
+    refused = erik.put("{home}/people/elsa", `{"name":"Elsa","fields":{"age":"five"}}`)
+    expect refused.status() == 422
+    expect refused.text_at("message") == "person `elsa`: `age` has to be a number"
+    expect erik.put("{home}/people/elsa", `{"name":"Elsa","fields":{"shoe":28}}`).status() == 422
+    expect erik.put("{home}/person-fields/age", `{"type":"flag"}`).status() == 422
+    expect erik.get("{home}/setup").json_at("people.elsa.fields") == `{"age":5.00}`
+    expect erik.delete("{home}/people/elsa").status() == 204
+    expect erik.delete("{home}/people/elsa").status() == 404
+  })
+}
+
 // Creates one household. The tests that use this find each route by themselves.
 fn set_up_customer(name: Str) -> Customer {
   (parent, second_login) = (sign_up(name), log_in(name))
@@ -81,9 +97,13 @@ fn set_up_customer(name: Str) -> Customer {
   (helper, _) = add_member(parent, home, "{name}_helper", "helper")
   (former, membership) = add_member(parent, home, "{name}_former", "parent")
   _ = invite(parent, home, "helper")
+  define_family(parent, home)
   Customer {
     people: [parent, helper],
-    refused: [(helper, "POST PUT PATCH DELETE /households/:household/*")],
+    refused: [
+      (helper, "POST PUT PATCH DELETE /households/:household/*"),
+      (helper, "GET /households/:household/setup"),
+    ],
     leavers: [
       (second_login, second_login.new_request("POST", "/logout", "")),
       (former, parent.new_request("DELETE", membership, "")),

@@ -111,6 +111,7 @@ pub fn State.remove_account(edit self, edit tx: Tx, _member_id: Str) {
 }
 
 pub fn State.delete_household(edit self, id: Str) {
-  State { households: _ } = self  // A new table won't compile until it's listed here.
+  State { households: _, setups: _ } = self  // A new table won't compile until it's listed here.
   @households.remove(id)
+  @setups.remove(id)
 }

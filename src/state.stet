@@ -3,14 +3,19 @@ part membership
 
 import error
 import json { Json }
+import server/private_rows { Private }
 import server/saved_state { Tx }
 import server/store
 import ./access
-import ./names { Name }
+import ./packing/names { Name }
+import ./packing/setup { Setup }
 
 pub type State {
   // This is private, so that a household is only ever handed to one of its members.
   households: store.Table<Text, Household, store.InMemory, HouseholdIndexes> = store.Table(),
+
+  // By household.
+  pub setups: store.Table<Text, Private<Setup>> = store.Table(),
 }
 
 pub State is store.Tables
@@ -23,7 +28,14 @@ pub State is saved_state.Stored {
   // This runs after every change, whichever route made it. If a rule is broken, nothing is saved.
   fn rules(before: State, after: State, edit tx: Tx) {
     // A new table won't compile until it's listed here.
-    State { households } = after
+    State { households, setups } = after
+
+    // A row's owner decides who can read it.
+    parents_define = setups.all_changes(before.setups, (id, _, now) => {
+      before.role(id, tx.user_id) == :parent and is_owned_by(now, id)
+    })
+
+    tx.guard_rule("only a household's parents change its definitions", parents_define)
 
     has_parent = households.all_changes(before.households, (_, _, now) => {
       if now is some(household) { household.has_parent() } else { true }
@@ -58,4 +70,8 @@ pub State is saved_state.Stored {
       message: "You can be in at most 20 households.",
     )
   }
+}
+
+fn is_owned_by<T>(row: Private<T>?, household_id: Str) -> Bool {
+  if row is some(stored) { stored.owner == household_id } else { true }
 }

@@ -54,6 +54,14 @@ test "only a parent decides who is in a household" {
   expect not is_allowed("mormor", state => state.delete_household("home"))
 }
 
+test "only a household's parents change its definitions" {
+  expect is_allowed("erik", state => state.setups.put("home", Private("home", Setup {})))
+  expect not is_allowed("erik", state => state.setups.put("home", Private("other", Setup {})))
+  for user_id in ["mormor", "stranger"] {
+    expect not is_allowed(user_id, state => state.setups.put("home", Private("home", Setup {})))
+  }
+}
+
 test "a household has at most 50 members and invitations" {
   expect is_allowed("erik", state => for i in 0..47 { set_role(edit state, "{i}", :helper) })
   expect not is_allowed("erik", state => for i in 0..48 { set_role(edit state, "{i}", :helper) })

@@ -1,0 +1,50 @@
+// All that a household has defined. It's checked as a whole after each edit, so one definition
+// can't be changed in a way that breaks another.
+import json { Json }
+import ./fields { Fields, FieldValues }
+import ./names { FieldName, Key, Name }
+import ./problem { Problem }
+
+pub data Person is Json { name: Name, fields: FieldValues = Map() }
+
+pub data Setup is Json {
+  person_fields: Fields = Map(),
+  trip_fields: Fields = Map(),
+  people: Map<Key, Person> = Map(),
+}
+
+pub fn Setup.check(self) {
+  check_limit(@person_fields.size + @trip_fields.size, 100, "fields")
+  check_limit(@people.size, 30, "people")
+
+  for name, field in @person_fields {
+    field.check() catch e { fail e.at("person field `{name}`") }
+  }
+
+  for name, field in @trip_fields {
+    field.check() catch e { fail e.at("trip field `{name}`") }
+  }
+
+  for key, person in @people {
+    fields.check_values(person.fields, @person_fields) catch e { fail e.at("person `{key}`") }
+  }
+}
+
+fn check_limit(count: Int, limit: Int, things: Str) {
+  if count > limit {
+    fail Problem { message: "a household can have at most {limit} {things}" }
+  }
+}
+
+// Removes an entry and keeps the others in order. Returns false if there was none.
+pub fn remove<K: Key + Copy, V>(edit entries: Map<K, V>, key: K) -> Bool {
+  was_there = entries.has(key)
+  entries.retain((other, _) => other != key)
+  was_there
+}
+
+// Everyone's value for the field goes with it.
+pub fn Setup.remove_person_field(edit self, name: FieldName) -> Bool {
+  for _, edit person in @people { _ = remove(edit person.fields, name) }
+  remove(edit @person_fields, name)
+}
