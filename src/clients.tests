@@ -42,5 +42,9 @@ pub fn define_family(parent: TestClient, home: Str) {
     ("trip-fields/place", `{"type":"choice","options":["cabin","hotel"],"default":"cabin"}`),
     ("people/elsa", `{"name":"Elsa","fields":{"age":5}}`),
     ("people/nils", `{"name":"Nils of NAME","fields":{"age":2}}`.replace("NAME", parent.name)),
+    ("items/diapers", `{"name":"Diapers","kind":"used_up","owned":20}`),
+    ("items/socks", `{"name":"Socks","kind":"washable","owned":1,"owned_by":{"elsa":6,"nils":2}}`),
+    ("items/towel", `{"name":"Towel","kind":"reusable","category":"swim","owned":4}`),
+    ("items/sled", `{"name":"Sled","kind":"shared","owned":1}`),
   ])
 }

@@ -4,6 +4,7 @@ import server/http { Request, Response, SignedIn }
 import server/verbs { Verbs }
 import ./access
 import ./packing/fields { Field }
+import ./packing/items { Item }
 import ./packing/names { FieldName, Key }
 import ./packing/setup { Person, remove, Setup }
 import ./refusals
@@ -19,6 +20,8 @@ pub fn add_routes(edit router: http.Router<Text>) {
   router.write("DELETE /households/:household/trip-fields/:name", delete_trip_field)
   router.write("PUT /households/:household/people/:key", put_person)
   router.write("DELETE /households/:household/people/:key", delete_person)
+  router.write("PUT /households/:household/items/:key", put_item)
+  router.write("DELETE /households/:household/items/:key", delete_item)
 }
 
 fn show(caller: Caller, request: Request, household: Str) -> Setup {
@@ -103,5 +106,13 @@ fn put_person(
 }
 
 fn delete_person(caller: Caller, request: Request, household: Str, key: Key) -> Response {
-  delete(caller, request, household, it => remove(edit it.people, key))
+  delete(caller, request, household, it => it.remove_person(key))
+}
+
+fn put_item(caller: Caller, request: Request, household: Str, key: Key, item: Item) -> Response {
+  put(caller, request, household, it => it.items[key] = item)
+}
+
+fn delete_item(caller: Caller, request: Request, household: Str, key: Key) -> Response {
+  delete(caller, request, household, it => remove(edit it.items, key))
 }

@@ -2,6 +2,7 @@
 // can't be changed in a way that breaks another.
 import json { Json }
 import ./fields { Fields, FieldValues }
+import ./items { Item }
 import ./names { FieldName, Key, Name }
 import ./problem { Problem }
 
@@ -11,11 +12,13 @@ pub data Setup is Json {
   person_fields: Fields = Map(),
   trip_fields: Fields = Map(),
   people: Map<Key, Person> = Map(),
+  items: Map<Key, Item> = Map(),
 }
 
 pub fn Setup.check(self) {
   check_limit(@person_fields.size + @trip_fields.size, 100, "fields")
   check_limit(@people.size, 30, "people")
+  check_limit(@items.size, 500, "items")
 
   for name, field in @person_fields {
     field.check() catch e { fail e.at("person field `{name}`") }
@@ -28,6 +31,25 @@ pub fn Setup.check(self) {
   for key, person in @people {
     fields.check_values(person.fields, @person_fields) catch e { fail e.at("person `{key}`") }
   }
+
+  for key, item in @items {
+    @check_item(item) catch e { fail e.at("item `{key}`") }
+  }
+}
+
+fn Setup.check_item(self, item: Item) {
+  if item.kind == :shared and not item.owned_by.is_empty() {
+    fail Problem { message: "a shared item is the household's, so count it in `owned`" }
+  }
+
+  for owner, _ in item.owned_by { _ = find(@people, owner, "person") }
+}
+
+// `noun` says what the entries are, for the message if there's none.
+pub fn find<V>(entries: Map<Key, V>, key: Key, noun: Str) -> read V {
+  from entries
+
+  entries.get(key) else fail Problem { message: "there's no {noun} `{key}`" }
 }
 
 fn check_limit(count: Int, limit: Int, things: Str) {
@@ -47,4 +69,10 @@ pub fn remove<K: Key + Copy, V>(edit entries: Map<K, V>, key: K) -> Bool {
 pub fn Setup.remove_person_field(edit self, name: FieldName) -> Bool {
   for _, edit person in @people { _ = remove(edit person.fields, name) }
   remove(edit @person_fields, name)
+}
+
+// Their own things go with them.
+pub fn Setup.remove_person(edit self, key: Key) -> Bool {
+  for _, edit item in @items { _ = remove(edit item.owned_by, key) }
+  remove(edit @people, key)
 }

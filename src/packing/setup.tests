@@ -20,3 +20,19 @@ test "removing a field removes everyone's value for it" {
   expect setup.remove_person_field("age") and not setup.remove_person_field("age")
   setup.check()
 }
+
+test "only a known person owns things, and never shared ones" {
+  setup = `
+    {
+      "people": {"elsa": {"name": "Elsa"}},
+      "items": {"boots": {"name": "Boots", "kind": "reusable", "owned_by": {"elsa":1}}}
+    }
+    `
+  expect refusal(setup) == "accepted"
+  expect refusal(setup.replace(`"elsa":1`, `"elza":1`)) == "item `boots`: there's no person `elza`"
+  expect refusal(setup.replace("reusable", "shared")).contains("shared")
+
+  var without_elsa = json.decode<Setup>(setup)
+  expect without_elsa.remove_person("elsa")
+  without_elsa.check()
+}
