@@ -36,6 +36,19 @@ pub fn define(parent: TestClient, home: Str, definitions: [(Str, Str)]) {
   for (path, body) in definitions { expect parent.put("{home}/{path}", body).status() == 204 }
 }
 
+const basics = `
+  {"name": "Basics", "rules": [
+    {"item": "diapers", "quantity": 5, "per": ["person", "day"], "when": "person.age < 3"},
+    {"item": "socks", "per": ["person", "day"]}
+  ]}
+  `
+
+const cabin = `
+  {"name": "Cabin", "includes": ["basics"], "rules": [
+    {"item": "sled", "quantity": "people / 2", "when": "weather.snow and trip.place == 'cabin'"}
+  ]}
+  `
+
 pub fn define_family(parent: TestClient, home: Str) {
   define(parent, home, [
     ("person-fields/age", `{"type":"number"}`),
@@ -46,5 +59,8 @@ pub fn define_family(parent: TestClient, home: Str) {
     ("items/socks", `{"name":"Socks","kind":"washable","owned":1,"owned_by":{"elsa":6,"nils":2}}`),
     ("items/towel", `{"name":"Towel","kind":"reusable","category":"swim","owned":4}`),
     ("items/sled", `{"name":"Sled","kind":"shared","owned":1}`),
+    ("templates/basics", basics),
+    ("templates/cabin", cabin),
+    ("templates/swim", `{"name":"Swim","rules":[{"item":"towel","per":["person"]}]}`),
   ])
 }

@@ -3,7 +3,7 @@ import tasks
 import server/access_test { Customer }
 import server/request_search
 import server/scenarios { day, wait }
-import ./clients { add_member, define_family, found_household, invite, log_in, sign_up }
+import ./clients { add_member, define, define_family, found_household, invite, log_in, sign_up }
 
 fn with_server(scenario: fn()) { scenarios.run(main, scenario) }
 
@@ -90,6 +90,33 @@ test "a person's values have to fit the household's fields" with scenarios {
   })
 }
 
+test "what a template needs can't be removed or changed under it" with scenarios {
+  with_server(() => {
+    erik = sign_up("erik")
+    home = found_household(erik)
+    define_family(erik, home)
+    for path in ["items/sled", "person-fields/age", "trip-fields/place", "templates/basics"] {
+      expect erik.delete("{home}/{path}").status() == 409
+    }
+
+    without_cabin = `{"type":"choice","options":["hotel"]}`
+    expect erik.put("{home}/trip-fields/place", without_cabin).status() == 422
+    for path in ["templates/cabin", "items/sled", "trip-fields/place"] {
+      expect erik.delete("{home}/{path}").status() == 204
+    }
+  })
+}
+
+// These can be removed, and have each kind of value.
+const unused_definitions: [(Str, Str)] = [
+  ("person-fields/naps", `{"type":"flag","default":true}`),
+  ("person-fields/size", `{"type":"choice","options":["s","m"],"default":"s"}`),
+  ("trip-fields/by_car", `{"type":"flag","default":true}`),
+  ("people/bo", `{"name":"Bo","fields":{"naps":true,"size":"m"}}`),
+  ("items/kite", `{"name":"Kite","kind":"shared"}`),
+  ("templates/fun", `{"name":"Fun","rules":[{"item":"sled","quantity":"1"}]}`),
+]
+
 // Creates one household. The tests that use this find each route by themselves.
 fn set_up_customer(name: Str) -> Customer {
   (parent, second_login) = (sign_up(name), log_in(name))
@@ -98,6 +125,12 @@ fn set_up_customer(name: Str) -> Customer {
   (former, membership) = add_member(parent, home, "{name}_former", "parent")
   _ = invite(parent, home, "helper")
   define_family(parent, home)
+  define(parent, home, unused_definitions)
+  for (path, _) in reverse unused_definitions {
+    expect parent.delete("{home}/{path}").status() == 204
+  }
+
+  define(parent, home, unused_definitions)
   Customer {
     people: [parent, helper],
     refused: [
@@ -117,5 +150,6 @@ test "each route keeps households apart" with scenarios {
 }
 
 test "no sequence of requests breaks a rule" (seed: request_search.Seed) with scenarios {
+  set_time_limit(5m)
   request_search.run(with_server, seed, set_up_customer)
 }

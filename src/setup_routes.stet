@@ -7,6 +7,7 @@ import ./packing/fields { Field }
 import ./packing/items { Item }
 import ./packing/names { FieldName, Key }
 import ./packing/setup { Person, remove, Setup }
+import ./packing/templates { Template }
 import ./refusals
 import ./state { database }
 
@@ -22,6 +23,8 @@ pub fn add_routes(edit router: http.Router<Text>) {
   router.write("DELETE /households/:household/people/:key", delete_person)
   router.write("PUT /households/:household/items/:key", put_item)
   router.write("DELETE /households/:household/items/:key", delete_item)
+  router.write("PUT /households/:household/templates/:key", put_template)
+  router.write("DELETE /households/:household/templates/:key", delete_template)
 }
 
 fn show(caller: Caller, request: Request, household: Str) -> Setup {
@@ -115,4 +118,18 @@ fn put_item(caller: Caller, request: Request, household: Str, key: Key, item: It
 
 fn delete_item(caller: Caller, request: Request, household: Str, key: Key) -> Response {
   delete(caller, request, household, it => remove(edit it.items, key))
+}
+
+fn put_template(
+  caller: Caller,
+  request: Request,
+  household: Str,
+  key: Key,
+  template: Template,
+) -> Response {
+  put(caller, request, household, it => it.templates[key] = template)
+}
+
+fn delete_template(caller: Caller, request: Request, household: Str, key: Key) -> Response {
+  delete(caller, request, household, it => remove(edit it.templates, key))
 }

@@ -5,6 +5,7 @@ import ./fields { Fields, FieldValues }
 import ./items { Item }
 import ./names { FieldName, Key, Name }
 import ./problem { Problem }
+import ./templates { Template, Vocabulary }
 
 pub data Person is Json { name: Name, fields: FieldValues = Map() }
 
@@ -13,12 +14,15 @@ pub data Setup is Json {
   trip_fields: Fields = Map(),
   people: Map<Key, Person> = Map(),
   items: Map<Key, Item> = Map(),
+  templates: Map<Key, Template> = Map(),
 }
 
 pub fn Setup.check(self) {
   check_limit(@person_fields.size + @trip_fields.size, 100, "fields")
   check_limit(@people.size, 30, "people")
   check_limit(@items.size, 500, "items")
+  check_limit(@templates.size, 100, "templates")
+  check_limit(@templates.map((_, template) => template.rules.size).sum(), 2000, "rules")
 
   for name, field in @person_fields {
     field.check() catch e { fail e.at("person field `{name}`") }
@@ -35,6 +39,11 @@ pub fn Setup.check(self) {
   for key, item in @items {
     @check_item(item) catch e { fail e.at("item `{key}`") }
   }
+
+  vocabulary = Vocabulary(@person_fields, @trip_fields)
+  for key, template in @templates {
+    @check_template(template, vocabulary) catch e { fail e.at("template `{key}`") }
+  }
 }
 
 fn Setup.check_item(self, item: Item) {
@@ -43,6 +52,40 @@ fn Setup.check_item(self, item: Item) {
   }
 
   for owner, _ in item.owned_by { _ = find(@people, owner, "person") }
+}
+
+fn Setup.check_template(self, template: Template, vocabulary: Vocabulary) {
+  // A parent would expect the condition to cover what's included, and it doesn't.
+  if template.when is not none and not template.includes.is_empty() {
+    fail Problem { message: "it can't have both `when` and `includes`" }
+  }
+
+  for included in template.includes { _ = find(@templates, included, "template") }
+  for at, rule in template.rules {
+    {
+      _ = find(@items, rule.item, "item")
+      template.check_formulas(rule, vocabulary)
+    } catch e {
+      fail e.at("rule {at + 1}")
+    }
+  }
+}
+
+// Returns these templates and all that they include, directly or not.
+pub fn Setup.with_includes(self, chosen: Set<Key>) -> Set<Key> {
+  var found = chosen.keys(), seen = copy chosen, at = 0
+  while at < found.size {
+    for included in find(@templates, found[at], "template").includes {
+      if not seen.has(included) {
+        seen.add(included)
+        found.push(included)
+      }
+    }
+
+    at += 1
+  }
+
+  seen
 }
 
 // `noun` says what the entries are, for the message if there's none.

@@ -36,3 +36,43 @@ test "only a known person owns things, and never shared ones" {
   expect without_elsa.remove_person("elsa")
   without_elsa.check()
 }
+
+fn template_refusal(template: Str) -> Text {
+  setup = `
+    {
+      "person_fields": {"age": {"type": "number"}},
+      "items": {"hat": {"name": "Hat", "kind": "reusable"}},
+      "templates": {"sun": {"name": "Sun", TEMPLATE}}
+    }
+    `
+  refusal(setup.replace("TEMPLATE", template))
+}
+
+test "a rule can only use the names that its `per` gives it" {
+  expect template_refusal(`"rules":[{"item":"hat","when":"person.age < 3"}]`)
+    == "template `sun`: rule 1: in `person.age < 3`: there's no `person.age` here"
+  expect template_refusal(`"rules":[{"item":"hat","per":["person"],"when":"person.age < 3"}]`)
+    == "accepted"
+  expect template_refusal(`"rules":[{"item":"hat","per":["day"],"quantity":"hours"}]`) != "accepted"
+  expect template_refusal(`"rules":[{"item":"hat","per":["activity"],"quantity":"hours"}]`)
+    == "accepted"
+  expect template_refusal(`"when":"person.age < 3","rules":[{"item":"hat"}]`) != "accepted"
+}
+
+test "a template can only name what exists" {
+  expect template_refusal(`"rules":[{"item":"cap"}]`).ends_with("there's no item `cap`")
+  expect template_refusal(`"includes":["rain"]`).ends_with("there's no template `rain`")
+  expect template_refusal(`"includes":["sun"],"when":"days > 1"`).contains("can't have both")
+}
+
+test "each included template comes once, even in a cycle" {
+  setup = json.decode<Setup>(`
+    {"templates": {
+      "a": {"name": "A", "includes": ["b", "c"]},
+      "b": {"name": "B", "includes": ["c"]},
+      "c": {"name": "C", "includes": ["a"]},
+      "d": {"name": "D"}
+    }}
+    `)
+  expect setup.with_includes(Set.of(["b"])).keys() == ["b", "c", "a"]
+}
