@@ -1,0 +1,50 @@
+// A trip as a parent describes it.
+import json { Json }
+import time { Date, TimeOfDay }
+import ./fields { FieldValues, Number }
+import ./names { Key, Name }
+
+pub const max_days = 120
+
+// Temperatures are in whatever unit the household's formulas assume.
+pub data Weather { low: Number, high: Number, rain: Bool = false, snow: Bool = false }
+  where low <= high, "can't have a low above its high"
+
+pub type ClockTime = TimeOfDay where it.second == 0 and it.ms == 0, "must be a whole minute"
+
+// It takes place once on each of its dates. Left out, `dates` is every day, `people` is everyone on
+// the trip, and `from` and `until` are the start and the end of the day.
+pub data Activity {
+  name: Name,
+  templates: Set<Key> = Set(),
+  people: Set<Key>? = none,
+  dates: Set<Date>? = none,
+  from: ClockTime? = none,
+  until: ClockTime? = none,
+}
+
+pub type Interval = Int where 1 <= it <= max_days
+pub type DryingDays = Int where 0 <= it <= max_days
+
+// There's a wash on each of `dates`, and also on each `every_days`th day of the trip.
+pub data LaundryPlan {
+  dates: Set<Date> = Set(),
+  every_days: Interval? = none,
+  drying_days: DryingDays = 0,
+}
+
+// `weather` is for the days that `forecast` doesn't have. A day trip needs no `end`.
+pub data Trip is Json {
+  name: Name,
+  start: Date,
+  end: Date? = none,
+  people: Set<Key>,
+  templates: Set<Key> = Set(),
+  activities: List<Activity> = [],
+  fields: FieldValues = Map(),
+  weather: Weather? = none,
+  forecast: Map<Date, Weather> = Map(),
+  laundry: LaundryPlan = LaundryPlan {},
+}
+
+pub fn Trip.last_day(self) -> Date { @end else @start }
