@@ -18,6 +18,7 @@ fn parse_all(edit input: scan.Scanner) -> Formula {
 }
 
 fn parse_formula(edit input: scan.Scanner) -> Formula {
+  // allow(may-not-terminate): each level consumes a token, and a Source has at most 200 characters.
   if not input.eat_keyword("if", word_letters) { return parse_either(edit input) }
 
   condition = parse_formula(edit input)
