@@ -19,7 +19,7 @@ pub data Need { parts: Int, from: Int, until: Int, person: Int?, activity: Int?,
 // `counted` has the needs that make up the quantity. If they're those of one time, that's `peak`.
 pub data Tally { quantity: Int, counted: List<Need>, peak: Int? = none }
 
-fn total(needs: [Need]) -> Int { needs.sum(need => need.parts) }
+pub fn total(needs: [Need]) -> Int { needs.sum(need => need.parts) }
 
 fn Need.is_in_use(self, minute: Int) -> Bool { @from <= minute < @until }
 

@@ -1,0 +1,116 @@
+// Makes a trip's list: a whole number of each thing, with its reasons.
+import format
+import json { Json }
+import time { Date }
+import ./fraction { Denominator, mixed_number }
+import ./items { Count, max_count }
+import ./names { Key, Name }
+import ./problem { Problem }
+import ./quantity { Kind, minutes_per_day, Need, Tally }
+import ./requests { Origin, Request }
+import ./schedule { Schedule }
+import ./setup { find, Setup }
+import ./trips { Trip }
+
+const max_reasons = 5000
+
+// A rule applied `times` times, and `asked` for this much in all. `counted` is how much of that is
+// in the quantity. The rest is covered by washing or using a thing again.
+pub data Reason { origin: format.Flat<Origin>, times: Int, asked: Text, counted: Text }
+
+// The reasons' `counted` and `rounding` add up to `quantity`.
+pub data Why is Json { summary: Text, reasons: List<Reason>, rounding: Text }
+
+// `person` is none if it's for everyone.
+pub data Line { item: Key, person: Key?, name: Name, kind: Kind, quantity: Count, why: Why }
+
+// Lines are in the order of their items' keys, and then of the trip's people.
+pub fn plan(setup: Setup, trip: Trip) -> List<Line> {
+  schedule = Schedule(trip)
+  found = requests.collect(setup, trip, schedule)
+  people = trip.people.keys()
+  groups = found.all.group_by(request => {
+    is_shared = find(setup.items, request.item, "item").kind == :shared
+    (request.item, if is_shared { none } else { request.person })
+  })
+
+  var lines = List<Line>(), reason_count = 0
+  for (key, position) in groups.keys()
+      .sorted_by(((key, position)) => (key, position else people.size)) {
+    item = find(setup.items, key, "item")
+    group = groups.get((key, position)) else panic("that's one of its keys")
+    (quantity, why) = work_out(item.kind, group, found.origins, trip.start, schedule) catch e {
+      fail e.at("item `{key}`")
+    }
+
+    reason_count += why.reasons.size
+    if reason_count > max_reasons {
+      fail Problem {
+        message: "a list can have at most {max_reasons} reasons, so split the trip up",
+      }
+    }
+
+    person = position.map(at => people[at])
+    lines.push(Line { item: key, person, name: item.name, kind: item.kind, quantity, why })
+  }
+
+  lines
+}
+
+fn work_out(
+  kind: Kind,
+  group: [Request],
+  origins: [Origin],
+  start: Date,
+  schedule: Schedule,
+) -> (Count, Why) {
+  unit = fraction.common_denominator(group.map(request => request.amount))
+  needs = group.map(request => Need {
+    parts: request.amount.numerator * (unit / request.amount.denominator),
+    from: request.from,
+    until: request.until,
+    person: request.person,
+    activity: request.session,
+    reason: request.origin,
+  })
+
+  tally = match kind {
+    :used_up => quantity.count_used_up(needs, unit)
+    :washable => quantity.count_washable(needs, unit, schedule.laundry, schedule.days.size)
+    :reusable | :shared => quantity.count_reusable(needs, unit)
+  }
+
+  count = Count.of(tally.quantity) else fail Problem { message: "it comes to over {max_count}" }
+  why = Why {
+    summary: summarize(kind, tally, mixed_number(quantity.total(needs), unit), start),
+    reasons: reasons(needs, tally, unit, origins),
+    rounding: mixed_number(tally.quantity * unit - quantity.total(tally.counted), unit),
+  }
+
+  (count, why)
+}
+
+fn reasons(needs: [Need], tally: Tally, unit: Denominator, origins: [Origin]) -> List<Reason> {
+  counted = tally.counted.group_by(need => need.reason)
+  needs.group_by(need => need.reason).map((origin, its_needs) => Reason {
+    origin: format.Flat { value: origins[origin] },
+    times: its_needs.size,
+    asked: mixed_number(quantity.total(its_needs), unit),
+    counted: mixed_number(counted.get(origin).map(kept => quantity.total(kept)) else 0, unit),
+  })
+}
+
+fn summarize(kind: Kind, tally: Tally, asked: Str, start: Date) -> Text {
+  if kind == :used_up {
+    return "It gets used up, so all that's asked for is added: {asked}."
+  }
+
+  peak = tally.peak else return "It's used again, so {tally.quantity} will do for the whole trip."
+  date = start.plus_days(peak / minutes_per_day) else panic("the peak is during the trip")
+  if kind == :washable {
+    return "It's worn once between washes. The most that are worn, dirty or drying is {tally.quantity}, on {date}."
+  }
+
+  clock = "{(peak % minutes_per_day / 60).zero_pad(2)}:{(peak % 60).zero_pad(2)}"
+  "It's used again. The most needed at one time is {tally.quantity}, on {date} at {clock}."
+}

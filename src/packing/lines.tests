@@ -1,0 +1,112 @@
+import ./examples { family_with, family_with_rules, week_with }
+import ./templates
+
+fn quantities(lines: [Line]) -> Text {
+  lines.map(line => "{line.quantity} {line.item} for {line.person else "all"}").join(", ")
+}
+
+const outdoors = `
+  {
+    "sledding": {"name": "Sledding", "rules": [
+      {"item": "sled", "quantity": 0.5, "per": ["person"], "note": "Two to a sled"},
+      {"item": "snack", "quantity": "people"}
+    ]},
+    "swim": {"name": "Swim", "rules": [{"item": "towel", "per": ["person"]}]},
+    "sauna": {"name": "Sauna", "rules": [{"item": "towel", "quantity": 2, "per": ["person"]}]}
+  }
+  `
+
+test "snacks add across activities, and sleds only while they overlap" {
+  trip = `
+    "activities": [
+      {"name": "Big hill", "templates": ["sledding"], "people": ["erik", "elsa"],
+       "dates": ["2027-03-02", "2027-03-03"], "from": "10:00", "until": "12:00"},
+      {"name": "Small hill", "templates": ["sledding"], "people": ["nils"],
+       "dates": ["2027-03-03"], "from": "START", "until": "13:00"}
+    ]
+    `
+  apart = plan(family_with(outdoors), week_with(trip.replace("START", "12:00")))
+  expect quantities(apart) == "1 sled for all, 5 snack for all"
+
+  together = plan(family_with(outdoors), week_with(trip.replace("START", "11:30")))
+  expect quantities(together) == "2 sled for all, 5 snack for all"
+  why = together[0].why
+  expect why.summary == "It's used again. The most needed at one time is 2, on 2027-03-03 at 11:30."
+  expect why.reasons.map(it => "{it.times}: {it.counted} of {it.asked}")
+    == ["4: 1 of 2", "1: 1/2 of 1/2"]
+  expect why.rounding == "1/2"
+  expect json.encode(why).contains(`"activity":"Big hill","formula":"0.5"`)
+}
+
+test "each person gets their own towels, for their greatest need" {
+  trip = `
+    "activities": [
+      {"name": "Swim", "templates": ["swim"], "people": ["elsa", "erik"], "until": "12:00"},
+      {"name": "Sauna", "templates": ["sauna"], "people": ["erik"], "from": "19:00"}
+    ]
+    `
+  expect quantities(plan(family_with(outdoors), week_with(trip)))
+    == "2 towel for erik, 1 towel for elsa"
+}
+
+test "laundry cuts down the socks, but not the spare pair" {
+  setup = family_with_rules(`
+    {"item": "socks", "per": ["person", "day"], "when": "person.age == 5"},
+    {"item": "socks", "per": ["person"], "when": "person.age == 5", "note": "A spare pair"}
+    `)
+  for (laundry, expected) in [
+    (`{}`, 8),
+    (`{"every_days":3}`, 4),
+    (`{"every_days":3,"drying_days":1}`, 5),
+  ] {
+    lines = plan(setup, week_with(`"templates":["only"],"laundry":` + laundry))
+    expect quantities(lines) == "{expected} socks for elsa"
+    expect lines[0].why.reasons.map(it => it.counted) == ["{expected - 1}", "1"]
+  }
+}
+
+test "a fraction a day is rounded up once, at the end" {
+  setup = family_with_rules(`{"item":"snack","quantity":"1 / 7","per":["day"]}`)
+  expect quantities(plan(setup, week_with(`"templates":["only"]`))) == "1 snack for all"
+}
+
+test "a total that's too large is refused" {
+  setup = family_with_rules(`{"item":"snack","quantity":20000,"per":["day"]}`)
+  expect plan(setup, week_with(`"templates":["only"]`)) fails Problem {
+    message: "item `snack`: it comes to over 100000",
+  }
+}
+
+type Few = Int where 0 <= it <= 3
+data AnyRule { item: Few, top: Few, bottom: Few, per: Set<templates.Per> }
+
+// Reads "3 1/2" and the like back, in twelfths.
+fn twelfths(mixed: Str) -> Int {
+  mixed.words().list().sum(word => {
+    (top, bottom) = word.cut('/')
+    12 * (top.to_int() else panic("no number"))
+      / ((bottom else "1").to_int() else panic("no number"))
+  })
+}
+
+test "the reasons add up to the quantity" (rules: [AnyRule], every_days: Few, drying_days: Few) {
+  written = rules.map(rule => {
+    json.object()
+      .put("item", ["snack", "socks", "towel", "sled"][rule.item])
+      .put("quantity", "{rule.top} / {rule.bottom + 1}")
+      .put("per", rule.per.map(per => "{per.name}"))
+      .finish()
+  })
+
+  var trip = week_with(`
+    "templates": ["only"],
+    "activities": [{"name": "A", "until": "12:00"}, {"name": "B", "from": "11:00", "people": ["nils"]}]
+    `)
+  trip.laundry = trips.LaundryPlan { every_days: every_days + 1, drying_days }
+  for line in plan(family_with_rules(written.join(",")), trip) {
+    expect line.quantity > 0
+    expect line.why.reasons.all(it => twelfths(it.counted) <= twelfths(it.asked))
+    counted = line.why.reasons.sum(it => twelfths(it.counted))
+    expect counted + twelfths(line.why.rounding) == 12 * line.quantity
+  }
+}
