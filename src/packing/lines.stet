@@ -2,6 +2,7 @@
 import format
 import json { Json }
 import time { Date }
+import ./bags { Bag }
 import ./fraction { Denominator, mixed_number }
 import ./items { Count, max_count }
 import ./names { Key, Name }
@@ -21,11 +22,17 @@ pub data Reason { origin: format.Flat<Origin>, times: Int, asked: Text, counted:
 // The reasons' `counted` and `rounding` add up to `quantity`.
 pub data Why is Json { summary: Text, reasons: List<Reason>, rounding: Text }
 
-// `person` is none if it's for everyone.
-pub data Line { item: Key, person: Key?, name: Name, kind: Kind, quantity: Count, why: Why }
+// What a line is about, and so what can be checked off. `person` is none if it's for everyone.
+pub data Place { bag: Key, item: Key, person: Key? }
+
+pub data Line { place: Place, name: Name, kind: Kind, quantity: Count, why: Why }
 
 // Lines are in the order of their items' keys, and then of the trip's people.
 pub fn plan(setup: Setup, trip: Trip) -> List<Line> {
+  for bag in trip.bags {
+    check_bag(bag, setup) catch e { fail e.at("bag `{bag.name}`") }
+  }
+
   schedule = Schedule(trip)
   found = requests.collect(setup, trip, schedule)
   people = trip.people.keys()
@@ -51,10 +58,21 @@ pub fn plan(setup: Setup, trip: Trip) -> List<Line> {
     }
 
     person = position.map(at => people[at])
-    lines.push(Line { item: key, person, name: item.name, kind: item.kind, quantity, why })
+    place = Place { bag: bags.choose(trip.bags, key, item.category, person), item: key, person }
+    lines.push(Line { place, name: item.name, kind: item.kind, quantity, why })
   }
 
   lines
+}
+
+fn check_bag(bag: Bag, setup: Setup) {
+  for person in bag.people { _ = find(setup.people, person, "person") }
+  for item in bag.items { _ = find(setup.items, item, "item") }
+  for category in bag.categories {
+    if not setup.items.any((_, item) => item.category == category) {
+      fail Problem { message: "no item has the category `{category}`" }
+    }
+  }
 }
 
 fn work_out(

@@ -2,7 +2,9 @@ import ./examples { family_with, family_with_rules, week_with }
 import ./templates
 
 fn quantities(lines: [Line]) -> Text {
-  lines.map(line => "{line.quantity} {line.item} for {line.person else "all"}").join(", ")
+  lines
+    .map(line => "{line.quantity} {line.place.item} for {line.place.person else "all"}")
+    .join(", ")
 }
 
 const outdoors = `
@@ -108,5 +110,35 @@ test "the reasons add up to the quantity" (rules: [AnyRule], every_days: Few, dr
     expect line.why.reasons.all(it => twelfths(it.counted) <= twelfths(it.asked))
     counted = line.why.reasons.sum(it => twelfths(it.counted))
     expect counted + twelfths(line.why.rounding) == 12 * line.quantity
+  }
+}
+
+fn bags_with(bags: Str) -> List<Text> {
+  setup = family_with_rules(`
+    {"item": "sled"},
+    {"item": "socks", "per": ["person"]},
+    {"item": "towel", "per": ["person"], "when": "person.swims"}
+    `)
+  plan(setup, week_with(`"templates":["only"],"bags":` + bags)).map(line => "{line.place.bag}")
+}
+
+test "each thing goes in the first bag that takes it, or else in its owner's" {
+  expect bags_with("[]") == ["family", "erik", "elsa", "nils", "erik", "elsa"]
+  bags = `
+    [
+      {"name": "pink", "people": ["elsa"], "categories": ["swim"]},
+      {"name": "roof", "items": ["sled"], "categories": ["swim"]},
+      {"name": "kids", "people": ["elsa", "nils"]}
+    ]
+    `
+  expect bags_with(bags) == ["roof", "erik", "kids", "kids", "roof", "pink"]
+  expect bags_with(`[{"name":"car"}]`).all(bag => bag == "car")
+}
+
+test "a bag can only name what exists" {
+  for filter in ["people", "items", "categories"] {
+    expect bags_with(`[{"name":"car","FILTER":["typo"]}]`.replace("FILTER", filter)) fails Problem {
+      ..,
+    }
   }
 }

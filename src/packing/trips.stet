@@ -1,6 +1,7 @@
 // A trip as a parent describes it.
 import json { Json }
 import time { Date, TimeOfDay }
+import ./bags { Bags }
 import ./fields { FieldValues, Number }
 import ./names { Key, Name }
 
@@ -45,6 +46,7 @@ pub data Trip is Json {
   weather: Weather? = none,
   forecast: Map<Date, Weather> = Map(),
   laundry: LaundryPlan = LaundryPlan {},
+  bags: Bags = [],
 }
 
 pub fn Trip.last_day(self) -> Date { @end else @start }
