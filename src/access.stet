@@ -2,7 +2,7 @@
 import error
 import server/private_rows { Private, Reader }
 import ./packing/setup { Setup }
-import ./state { Role, State }
+import ./state { Role, SavedTrip, State }
 
 // A member of one household. The fields are private, so that a handler can't read a row by itself.
 pub check Viewer { reader: Reader, member_id: Text, pub readonly role: Role }
@@ -46,7 +46,7 @@ pub fn Viewer.own<T>(self, take row: T) -> Private<T> {
   Private(@reader.owner, row)
 }
 
-fn Viewer.open<T>(self, stored: Private<T>) -> read T {
+pub fn Viewer.open<T>(self, stored: Private<T>) -> read T {
   from stored
 
   stored.read(@reader) else panic("a row is kept under its household's id")
@@ -54,5 +54,10 @@ fn Viewer.open<T>(self, stored: Private<T>) -> read T {
 
 pub fn Viewer.setup(self, state: State) -> Setup {
   stored = state.setups.get(@household_id()) else return Setup {}
+  @open(stored)
+}
+
+pub fn Viewer.trip(self, state: State, id: Str) -> SavedTrip {
+  stored = error.found(state.trips.get((@household_id(), id)))
   @open(stored)
 }

@@ -1,6 +1,6 @@
 // Helpers for the tests that call the server.
 import json
-import server/scenarios { TestClient, anonymous, as_user }
+import server/scenarios { Reply, TestClient, anonymous, as_user }
 
 pub fn sign_up(name: Str) -> TestClient {
   as_user(name).with_login(anonymous().post("/join", "name={name}&password={name}+password", :form))
@@ -63,4 +63,33 @@ pub fn define_family(parent: TestClient, home: Str) {
     ("templates/cabin", cabin),
     ("templates/swim", `{"name":"Swim","rules":[{"item":"towel","per":["person"]}]}`),
   ])
+}
+
+// Four days for Elsa and Nils, with snow and a swim.
+pub const cabin_trip = `
+  {
+    "name": "Sportlov", "start": "2027-03-01", "end": "2027-03-04",
+    "people": ["elsa", "nils"],
+    "templates": ["cabin"],
+    "weather": {"low": -8, "high": -2, "snow": true},
+    "activities": [{"name": "Pool", "templates": ["swim"], "people": ["elsa"], "dates": ["2027-03-02"]}],
+    "bags": [{"name": "pool", "categories": ["swim"]}]
+  }
+  `
+
+// Returns the new trip's path.
+pub fn add_trip(parent: TestClient, home: Str) -> Text {
+  reply = parent.post("{home}/trips", cabin_trip.replace("Sportlov", "{parent.name}'s sportlov"))
+  expect reply.status() == 201
+  "{home}/trips/{reply.text_at("id")}"
+}
+
+// Describes one of a reply's lists of things, as in "2 socks in nils, 1 sled in family".
+pub fn things_at(reply: Reply, path: Str) -> Text {
+  List
+    .filled_by(reply.int_at("{path}.size"), at => {
+      things = "{path}.{at}"
+      "{reply.int_at("{things}.count")} {reply.text_at("{things}.item")} in {reply.text_at("{things}.bag")}"
+    })
+    .join(", ")
 }

@@ -16,6 +16,7 @@ import ./households
 import ./refusals
 import ./setup_routes
 import ./state { database }
+import ./trip_routes
 
 // A household's rows can only be read by one of its members. That takes this claim and those in
 // access.stet, and trusts sign-in.
@@ -25,6 +26,7 @@ fn add_routes(edit router: http.Router<Text>) {
   accounts.add_routes(edit router)
   households.add_routes(edit router)
   setup_routes.add_routes(edit router)
+  trip_routes.add_routes(edit router)
   router.health("/healthz", () => true)
 }
 
@@ -38,7 +40,7 @@ fn main() {
   host = settings.host("HOST") else "127.0.0.1"
   port = settings.port("PORT") else 8080
 
-  http_config = http.Config { max_body: 65_536, logged_params: ["household"] }
+  http_config = http.Config { max_body: 65_536, logged_params: ["household", "trip"] }
 
   // Check the settings first, since opening the data may upgrade it, and that can't be undone.
   http_config.validate(host)

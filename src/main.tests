@@ -2,8 +2,12 @@
 import tasks
 import server/access_test { Customer }
 import server/request_search
-import server/scenarios { day, wait }
-import ./clients { add_member, define, define_family, found_household, invite, log_in, sign_up }
+import server/scenarios { TestClient, anonymous, day, wait }
+import server/two_worlds
+import ./clients {
+  add_member, add_trip, cabin_trip, things_at, define, define_family, found_household, invite,
+  log_in, sign_up,
+}
 
 fn with_server(scenario: fn()) { scenarios.run(main, scenario) }
 
@@ -107,6 +111,58 @@ test "what a template needs can't be removed or changed under it" with scenarios
   })
 }
 
+// Returns the parent, the household's path and the trip's.
+fn set_up_trip() -> (TestClient, Text, Text) {
+  erik = sign_up("erik")
+  home = found_household(erik)
+  define_family(erik, home)
+  (erik, home, add_trip(erik, home))
+}
+
+test "a list is compared with what the family owns today" with scenarios {
+  with_server(() => {
+    (erik, home, trip) = set_up_trip()
+    list = erik.get(trip)
+    expect [0, 1, 2, 3].map(at => list.text_at("bags.{at}.name"))
+      == ["elsa", "family", "nils", "pool"]
+    expect list.int_at("bags.2.lines.0.quantity") == 20
+    expect list.json_at("bags.2.lines.1.supply") == `{"own":2,"from_household":1,"missing":1}`
+    expect things_at(list, "missing") == "1 socks in nils"
+
+    define(erik, home, [("items/socks", `{"name":"Socks","kind":"washable","owned":8}`)])
+    expect things_at(erik.get(trip), "missing") == ""
+  })
+}
+
+test "trips are listed newest first, and one that can't be planned isn't saved" with scenarios {
+  with_server(() => {
+    (erik, home, first) = set_up_trip()
+    second = add_trip(erik, home)
+    refused = erik.post("{home}/trips", cabin_trip.replace("nils", "nisse"))
+    expect refused.status() == 422 and refused.text_at("message") == "there's no person `nisse`"
+
+    page = erik.get("{home}/trips?limit=1")
+    expect second.ends_with(page.text_at("trips.0.id"))
+    expect first.ends_with(
+      erik.get("{home}/trips?from={page.text_at("next")}").text_at("trips.0.id")
+    )
+    expect erik.delete(first).status() == 204 and erik.get(first).status() == 404
+    expect erik.get("{home}/trips").int_at("trips.size") == 1
+  })
+}
+
+test "nobody else can tell that a household has a trip" with scenarios {
+  two_worlds.run(with_server, worlds => {
+    ((erik, home, _), neighbor) = (set_up_trip(), sign_up("neighbor"))
+    _ = found_household(neighbor)
+    _ = worlds.secretly(
+      owner: erik,
+      outsiders: [neighbor, anonymous()],
+      () => erik.post("{home}/trips", cabin_trip),
+    )
+  })
+}
+
 // These can be removed, and have each kind of value.
 const unused_definitions: [(Str, Str)] = [
   ("person-fields/naps", `{"type":"flag","default":true}`),
@@ -131,6 +187,7 @@ fn set_up_customer(name: Str) -> Customer {
   }
 
   define(parent, home, unused_definitions)
+  _ = add_trip(parent, home)
   Customer {
     people: [parent, helper],
     refused: [

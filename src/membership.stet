@@ -111,7 +111,9 @@ pub fn State.remove_account(edit self, edit tx: Tx, _member_id: Str) {
 }
 
 pub fn State.delete_household(edit self, id: Str) {
-  State { households: _, setups: _ } = self  // A new table won't compile until it's listed here.
+  // A new table won't compile until it's listed here.
+  State { households: _, setups: _, trips: _ } = self
   @households.remove(id)
   @setups.remove(id)
+  _ = @trips.remove_range(:under(id))
 }

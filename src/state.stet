@@ -7,8 +7,23 @@ import server/private_rows { Private }
 import server/saved_state { Tx }
 import server/store
 import ./access
+import ./packing/lines { Line }
 import ./packing/names { Name }
 import ./packing/setup { Setup }
+import ./packing/trips { Trip }
+
+// The list is kept as it was made, so that editing a template doesn't change a trip that's packed.
+pub data SavedTrip { trip: Trip, lines: List<Line> }
+
+// Adds up the size of each household's lists, for its quota.
+pub data TripIndexes { reasons: store.Index<Text> }
+
+pub TripIndexes is store.Indexes<(Text, Text), Private<SavedTrip>> {
+  fn add_keys(edit self, key: (Text, Text), stored: Private<SavedTrip>) {
+    count = stored.read_for_index(@reasons).lines.sum(line => line.why.reasons.size)
+    @reasons.add_amount(key.0, count)
+  }
+}
 
 pub type State {
   // This is private, so that a household is only ever handed to one of its members.
@@ -16,6 +31,10 @@ pub type State {
 
   // By household.
   pub setups: store.Table<Text, Private<Setup>> = store.Table(),
+
+  // By household and trip.
+  pub trips: store.Table<(Text, Text), Private<SavedTrip>, store.InMemory, TripIndexes> =
+    store.Table(),
 }
 
 pub State is store.Tables
@@ -28,7 +47,7 @@ pub State is saved_state.Stored {
   // This runs after every change, whichever route made it. If a rule is broken, nothing is saved.
   fn rules(before: State, after: State, edit tx: Tx) {
     // A new table won't compile until it's listed here.
-    State { households, setups } = after
+    State { households, setups, trips } = after
 
     // A row's owner decides who can read it.
     parents_define = setups.all_changes(before.setups, (id, _, now) => {
@@ -36,6 +55,22 @@ pub State is saved_state.Stored {
     })
 
     tx.guard_rule("only a household's parents change its definitions", parents_define)
+
+    parents_plan = trips.all_changes(before.trips, ((id, _), _, now) => {
+      before.role(id, tx.user_id) == :parent and is_owned_by(now, id)
+    })
+
+    tx.guard_rule("only a household's parents change its trips", parents_plan)
+
+    trips_fit = trips.all_changes(before.trips, ((id, _), _, _) => {
+      trips.count_under(id) <= 2000 and trips.sum_by(it => it.reasons, id) <= 100_000
+    })
+
+    tx.guard_rule(
+      "a household has at most 2,000 trips, with 100,000 reasons",
+      trips_fit,
+      message: "There's no room for more trips. Delete some old ones.",
+    )
 
     has_parent = households.all_changes(before.households, (_, _, now) => {
       if now is some(household) { household.has_parent() } else { true }

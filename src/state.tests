@@ -1,5 +1,6 @@
 // These tests break each rule in `State.rules` on purpose. The routes never do, so nothing else
 // would notice if a rule were weakened or removed.
+import ./packing/examples { family_with_rules, week_with }
 
 // Erik is the parent of "home", and Mormor helps.
 fn family() -> State {
@@ -60,6 +61,26 @@ test "only a household's parents change its definitions" {
   for user_id in ["mormor", "stranger"] {
     expect not is_allowed(user_id, state => state.setups.put("home", Private("home", Setup {})))
   }
+}
+
+fn add_trip(edit state: State, id: Str, planned: [Line] = []) {
+  saved = SavedTrip { trip: week_with(`"templates":[]`), lines: copy planned }
+  state.trips.put(("home", id), Private("home", saved))
+}
+
+test "only a household's parents change its trips" {
+  expect is_allowed("erik", state => add_trip(edit state, "new"))
+  expect not is_allowed(each("mormor", "stranger"), state => add_trip(edit state, "new"))
+}
+
+test "a household has at most 2,000 trips, with 100,000 reasons" {
+  expect is_allowed("erik", state => for i in 0..2000 { add_trip(edit state, "{i}") })
+  expect not is_allowed("erik", state => for i in 0..2001 { add_trip(edit state, "{i}") })
+
+  setup = family_with_rules(List.filled(1000, `{"item":"snack"}`).join(","))
+  planned = lines.plan(setup, week_with(`"templates":["only"]`))
+  expect is_allowed("erik", state => for i in 0..100 { add_trip(edit state, "{i}", planned) })
+  expect not is_allowed("erik", state => for i in 0..101 { add_trip(edit state, "{i}", planned) })
 }
 
 test "a household has at most 50 members and invitations" {
