@@ -1,6 +1,7 @@
 // Who may do what. Handlers look inside a household's rows only through these functions.
 import error
 import server/private_rows { Private, Reader }
+import ./packing/checks { Checks }
 import ./packing/setup { Setup }
 import ./state { Role, SavedTrip, State }
 
@@ -59,5 +60,10 @@ pub fn Viewer.setup(self, state: State) -> Setup {
 
 pub fn Viewer.trip(self, state: State, id: Str) -> SavedTrip {
   stored = error.found(state.trips.get((@household_id(), id)))
+  @open(stored)
+}
+
+pub fn Viewer.checks(self, state: State, trip_id: Str) -> Checks {
+  stored = state.checks.get((@household_id(), trip_id)) else return Map()
   @open(stored)
 }

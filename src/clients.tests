@@ -93,3 +93,10 @@ pub fn things_at(reply: Reply, path: Str) -> Text {
     })
     .join(", ")
 }
+
+// `line` is a bag, an item and perhaps a person, as in "pool towel elsa".
+pub fn check_off(client: TestClient, trip: Str, line: Str, count: Int) -> Reply {
+  var body = json.object().put("count", count)
+  for at, word in line.words().list() { body = body.put(["bag", "item", "person"][at], word) }
+  client.put("{trip}/packed", body.finish())
+}

@@ -5,8 +5,8 @@ import server/request_search
 import server/scenarios { TestClient, anonymous, day, wait }
 import server/two_worlds
 import ./clients {
-  add_member, add_trip, cabin_trip, things_at, define, define_family, found_household, invite,
-  log_in, sign_up,
+  add_member, add_trip, cabin_trip, check_off, things_at, define, define_family, found_household,
+  invite, log_in, sign_up,
 }
 
 fn with_server(scenario: fn()) { scenarios.run(main, scenario) }
@@ -151,6 +151,42 @@ test "trips are listed newest first, and one that can't be planned isn't saved" 
   })
 }
 
+test "a helper checks things off, and sees what's left" with scenarios {
+  with_server(() => {
+    (erik, home, trip) = set_up_trip()
+    (mormor, membership) = add_member(erik, home, "mormor", "helper")
+    for (line, count) in [("pool towel elsa", 1), ("nils diapers nils", 12), ("family sled", 2)] {
+      expect check_off(mormor, trip, line, count).status() == 204
+    }
+
+    expect check_off(mormor, trip, "pool towel nils", 1).status() == 404
+    expect check_off(mormor, trip, "pool towel elsa", -1).status() == 400
+
+    list = mormor.get(trip)
+    expect things_at(list, "to_do.add") == "8 diapers in nils, 4 socks in elsa, 4 socks in nils"
+    expect things_at(list, "to_do.remove") == "1 sled in family"
+    expect list.json_at("bags.3.is_done") == "true" and list.json_at("bags.1.is_done") == "false"
+    expect list.text_at("bags.3.lines.0.checked_by") == "mormor"
+
+    expect erik.delete(membership).status() == 204
+    expect check_off(mormor, trip, "pool towel elsa", 0).status() == 404
+    expect erik.get(trip).int_at("bags.3.lines.0.packed") == 1
+  })
+}
+
+// Each run has a different fault: a crash, a power loss, a full disk or a failed sync.
+test "whatever fails, a check mark that was acknowledged is kept" with scenarios {
+  with_server(() => {
+    (erik, _, trip) = set_up_trip()
+    wanted = ["elsa socks elsa", "family sled", "nils diapers nils"]
+    replies = simulate(() => tasks.map_index(3, at => check_off(erik, trip, wanted[at], 1)))
+    list = erik.get(trip)
+    for at, reply in replies {
+      if reply.end is :status(204) { expect list.int_at("bags.{at}.lines.0.packed") == 1 }
+    }
+  })
+}
+
 test "nobody else can tell that a household has a trip" with scenarios {
   two_worlds.run(with_server, worlds => {
     ((erik, home, _), neighbor) = (set_up_trip(), sign_up("neighbor"))
@@ -187,11 +223,15 @@ fn set_up_customer(name: Str) -> Customer {
   }
 
   define(parent, home, unused_definitions)
-  _ = add_trip(parent, home)
+  trip = add_trip(parent, home)
+  expect check_off(helper, trip, "pool towel elsa", 1).status() == 204
   Customer {
     people: [parent, helper],
     refused: [
-      (helper, "POST PUT PATCH DELETE /households/:household/*"),
+      (
+        helper,
+        "POST PUT PATCH DELETE /households/:household/* except /households/:household/trips/:trip/packed",
+      ),
       (helper, "GET /households/:household/setup"),
     ],
     leavers: [

@@ -112,8 +112,9 @@ pub fn State.remove_account(edit self, edit tx: Tx, _member_id: Str) {
 
 pub fn State.delete_household(edit self, id: Str) {
   // A new table won't compile until it's listed here.
-  State { households: _, setups: _, trips: _ } = self
+  State { households: _, setups: _, trips: _, checks: _ } = self
   @households.remove(id)
   @setups.remove(id)
   _ = @trips.remove_range(:under(id))
+  _ = @checks.remove_range(:under(id))
 }

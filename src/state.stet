@@ -7,6 +7,7 @@ import server/private_rows { Private }
 import server/saved_state { Tx }
 import server/store
 import ./access
+import ./packing/checks { Checks }
 import ./packing/lines { Line }
 import ./packing/names { Name }
 import ./packing/setup { Setup }
@@ -25,6 +26,14 @@ pub TripIndexes is store.Indexes<(Text, Text), Private<SavedTrip>> {
   }
 }
 
+pub data CheckIndexes { marks: store.Index<Text> }
+
+pub CheckIndexes is store.Indexes<(Text, Text), Private<Checks>> {
+  fn add_keys(edit self, key: (Text, Text), stored: Private<Checks>) {
+    @marks.add_amount(key.0, stored.read_for_index(@marks).size)
+  }
+}
+
 pub type State {
   // This is private, so that a household is only ever handed to one of its members.
   households: store.Table<Text, Household, store.InMemory, HouseholdIndexes> = store.Table(),
@@ -34,6 +43,8 @@ pub type State {
 
   // By household and trip.
   pub trips: store.Table<(Text, Text), Private<SavedTrip>, store.InMemory, TripIndexes> =
+    store.Table(),
+  pub checks: store.Table<(Text, Text), Private<Checks>, store.InMemory, CheckIndexes> =
     store.Table(),
 }
 
@@ -47,7 +58,7 @@ pub State is saved_state.Stored {
   // This runs after every change, whichever route made it. If a rule is broken, nothing is saved.
   fn rules(before: State, after: State, edit tx: Tx) {
     // A new table won't compile until it's listed here.
-    State { households, setups, trips } = after
+    State { households, setups, trips, checks } = after
 
     // A row's owner decides who can read it.
     parents_define = setups.all_changes(before.setups, (id, _, now) => {
@@ -61,6 +72,22 @@ pub State is saved_state.Stored {
     })
 
     tx.guard_rule("only a household's parents change its trips", parents_plan)
+
+    members_check = checks.all_changes(before.checks, ((id, _), _, now) => {
+      before.role(id, tx.user_id) is not none and is_owned_by(now, id)
+    })
+
+    tx.guard_rule("only a household's members check things off", members_check)
+
+    checks_fit = checks.all_changes(
+      before.checks,
+      ((id, _), _, _) => checks.sum_by(it => it.marks, id) <= 100_000,
+    )
+    tx.guard_rule(
+      "a household has at most 100,000 check marks",
+      checks_fit,
+      message: "There's no room for more check marks. Delete some old trips.",
+    )
 
     trips_fit = trips.all_changes(before.trips, ((id, _), _, _) => {
       trips.count_under(id) <= 2000 and trips.sum_by(it => it.reasons, id) <= 100_000

@@ -73,6 +73,22 @@ test "only a household's parents change its trips" {
   expect not is_allowed(each("mormor", "stranger"), state => add_trip(edit state, "new"))
 }
 
+fn check_off_many(edit state: State, count: Int) {
+  var marks: Checks = Map()
+  for i in 0..count {
+    place = lines.Place { bag: "{i}", item: "socks", person: none }
+    marks[place] = checks.Check { count: 1, name: "Socks", by: "mormor", at: Moment.epoch() }
+  }
+
+  state.checks.put(("home", "cabin"), Private("home", marks))
+}
+
+test "only a household's members check things off, up to 100,000 times" {
+  expect is_allowed("mormor", state => check_off_many(edit state, 100_000))
+  expect not is_allowed("mormor", state => check_off_many(edit state, 100_001))
+  expect not is_allowed("stranger", state => check_off_many(edit state, 1))
+}
+
 test "a household has at most 2,000 trips, with 100,000 reasons" {
   expect is_allowed("erik", state => for i in 0..2000 { add_trip(edit state, "{i}") })
   expect not is_allowed("erik", state => for i in 0..2001 { add_trip(edit state, "{i}") })

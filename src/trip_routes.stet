@@ -1,4 +1,5 @@
 // The routes for trips and their lists.
+import error
 import format { Flat }
 import json { Json }
 import time { Date }
@@ -6,7 +7,10 @@ import server/http { Created, Reply, Request, Response, SignedIn }
 import server/verbs { Verbs }
 import ./access { Viewer }
 import ./packing/checklist { Checklist }
-import ./packing/lines { Line }
+import ./packing/checks
+import ./packing/items { Count }
+import ./packing/lines { Line, Place }
+import ./packing/names { Key }
 import ./packing/setup { Setup }
 import ./packing/trips { Trip }
 import ./refusals
@@ -19,6 +23,7 @@ pub fn add_routes(edit router: http.Router<Text>) {
   router.write("POST /households/:household/trips", create)
   router.read("GET /households/:household/trips/:trip", show)
   router.write("DELETE /households/:household/trips/:trip", delete)
+  router.write("PUT /households/:household/trips/:trip/packed", check_off)
 }
 
 data TripSummary { id: Text, name: Text, start: Date, end: Date }
@@ -45,7 +50,13 @@ fn list(caller: Caller, request: Request, household: Str, wanted: Wanted) -> Tri
 data TripView is Json { id: Text, trip: Trip, checklist: Flat<Checklist> }
 
 fn view_of(state: State, viewer: Viewer, id: Str, saved: SavedTrip) -> TripView {
-  checklist = Checklist(viewer.setup(state), saved.lines)
+  members = state.household(viewer).members
+  checklist = Checklist(
+    viewer.setup(state),
+    saved.lines,
+    viewer.checks(state, id),
+    member_id => members.get(member_id)?.name,
+  )
   TripView { id, trip: saved.trip, checklist: Flat { value: checklist } }
 }
 
@@ -75,6 +86,30 @@ fn delete(caller: Caller, request: Request, household: Str, trip: Str) -> Respon
   database.write(request, caller, (state, tx) => {
     _ = access.parent(state, tx.user_id, household).trip(state, trip)
     state.trips.remove((household, trip))
+    state.checks.remove((household, trip))
+    http.empty(204)
+  })
+}
+
+data Packed is Json { bag: Key, item: Key, person: Key? = none, count: Count }
+
+fn check_off(
+  caller: Caller,
+  request: Request,
+  household: Str,
+  trip: Str,
+  packed: Packed,
+) -> Response {
+  database.write(request, caller, (state, tx) => {
+    viewer = access.member(state, tx.user_id, household)
+    planned = viewer.trip(state, trip).lines
+    place = Place { bag: packed.bag, item: packed.item, person: packed.person }
+    var checked = viewer.checks(state, trip)
+    if not checks.check_off(edit checked, planned, place, packed.count, tx.user_id, tx.now) {
+      fail error.not_found("The list has no such line.")
+    }
+
+    state.checks.put((household, trip), viewer.own(checked))
     http.empty(204)
   })
 }

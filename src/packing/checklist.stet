@@ -1,47 +1,104 @@
-// A trip's list as people see it: bag by bag, and compared with what the family owns today.
-import format { Flat }
+// A trip's list as people see it: bag by bag, and compared with what's been packed and with what
+// the family owns today.
 import json { Json }
+import ./checks { Checks, Difference }
 import ./items { Demand, Supply }
 import ./lines { Line, Place, Why }
 import ./names { Key, Name }
 import ./quantity { Kind }
 import ./setup { Setup }
 
+// Something that's packed but no longer listed has a quantity of 0, and no kind, supply or reasons.
 pub data Entry is Json {
   item: Key,
   person: Key?,
   name: Name,
-  kind: Kind,
-  quantity: Int,
-  supply: Supply,
-  why: Why,
+  kind: Kind? = none,
+  quantity: Int = 0,
+  packed: Int = 0,
+  checked_by: Text? = none,
+  checked_at: Moment? = none,
+  supply: Supply? = none,
+  why: Why? = none,
 }
 
-pub data BagList { name: Key, lines: List<Entry> }
+pub data BagList { name: Key, is_done: Bool, lines: List<Entry> }
 
-pub data Things { place: Flat<Place>, name: Name, count: Int }
+pub data Things { bag: Key, item: Key, person: Key?, name: Name, count: Int }
 
-// `missing` is what has to be bought or borrowed.
-pub data Checklist is Json { bags: List<BagList>, missing: List<Things> }
+pub data Changes is Json { add: List<Things>, remove: List<Things> }
 
-pub fn Checklist.new(setup: Setup, planned: [Line]) -> Checklist {
+// `to_do` makes the bags match the list, and `missing` has to be bought or borrowed.
+pub data Checklist is Json { to_do: Changes, missing: List<Things>, bags: List<BagList> }
+
+// `member_name` returns none for someone who has left the household.
+pub fn Checklist.new(
+  setup: Setup,
+  planned: [Line],
+  checked: Checks,
+  member_name: fn(Str) -> Text?,
+) -> Checklist {
   supplies = find_supplies(setup, planned)
-  var by_bag = Map<Key, List<Entry>>(), missing = List<Things>()
+  var entries = Map<Place, Entry>(), missing = List<Things>()
   for at, line in planned {
     Line { place, name, kind, quantity, why } = line
     supply = supplies[at]
-    entry = Entry { item: place.item, person: place.person, name, kind, quantity, supply, why }
-    by_bag.get_or_insert(place.bag, []).push(entry)
+    entries[place] = Entry {
+      item: place.item,
+      person: place.person,
+      name,
+      kind,
+      quantity,
+      supply,
+      why,
+    }
+
     if supply.missing > 0 { missing.push(things(place, name, supply.missing)) }
   }
 
-  var bags = by_bag.map((name, entries) => BagList { name, lines: entries })
-  bags.sort_by(bag => bag.name[..])
-  Checklist { bags, missing }
+  for place, check in checked {
+    edit entry = entries.get_or_insert(place, Entry {
+      item: place.item,
+      person: place.person,
+      name: check.name,
+    })
+
+    entry.packed = check.count
+    entry.checked_by = member_name(check.by)
+    entry.checked_at = check.at
+  }
+
+  to_do = describe(checks.left_to_do(checked, planned), place => entries.get(place)?.name)
+  Checklist { to_do, missing, bags: by_bag(entries) }
+}
+
+fn by_bag(entries: Map<Place, Entry>) -> List<BagList> {
+  var bags = Map<Key, BagList>()
+  for place, entry in entries {
+    edit bag = bags.get_or_insert(place.bag, BagList { name: place.bag, is_done: true, lines: [] })
+    if entry.packed != entry.quantity { bag.is_done = false }
+    bag.lines.push(entry)
+  }
+
+  bags.values().sorted_by(bag => bag.name[..])
+}
+
+fn describe(difference: Difference, name_at: fn(Place) -> Name?) -> Changes {
+  Changes { add: name_each(difference.add, name_at), remove: name_each(difference.remove, name_at) }
+}
+
+fn name_each(counts: Map<Place, Int>, name_at: fn(Place) -> Name?) -> List<Things> {
+  counts.map(
+    (place, count) => things(
+      place,
+      name_at(place) else panic("a difference comes from one of its sides"),
+      count,
+    )
+  )
 }
 
 fn things(place: Place, name: Name, count: Int) -> Things {
-  Things { place: Flat { value: place }, name, count }
+  Things { bag: place.bag, item: place.item, person: place.person, name, count }
 }
 
 // Returns a supply for each line. An item's lines are next to each other.

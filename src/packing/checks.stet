@@ -1,0 +1,107 @@
+// What has been checked off, and how that differs from the list.
+import ./items { Count }
+import ./lines { Line, Place }
+import ./names { Name }
+
+// How many someone has said are in the bag. It has the item's name, since it outlasts its line if
+// the trip changes. `by` is an account id.
+pub data Check { count: Count, name: Name, by: Text, at: Moment }
+
+pub type Checks = Map<Place, Check>
+
+pub data Difference { add: Map<Place, Int>, remove: Map<Place, Int> }
+
+spec fn listed(planned: [Line], place: Place) -> Int {
+  planned.sum(line => if line.place == place { line.quantity } else { 0 })
+}
+
+spec fn packed(checks: Checks, place: Place) -> Int { checks.get(place)?.count else 0 }
+
+// Following the difference turns `from` into `to`, and nothing is both added and removed.
+spec fn leads(difference: Difference, place: Place, from: Int, to: Int) -> Bool {
+  match (difference.add.get(place), difference.remove.get(place)) {
+    (none, none) => from == to
+    (some(added), none) => added > 0 and from + added == to
+    (none, some(removed)) => removed > 0 and from - removed == to
+    (some(_), some(_)) => false
+  }
+}
+
+// What's left to put in the bags, and to take out of them.
+pub fn left_to_do(checks: Checks, planned: [Line]) -> Difference {
+  claim every place: Place {
+    leads(result, place, packed(checks, place), listed(planned, place))
+  }
+
+  difference(packed_counts(checks), quantities(planned))
+}
+
+fn packed_counts(checks: Checks) -> Map<Place, Size> {
+  claim every place: Place { (result.get(place) else 0) == packed(checks, place) }
+
+  var counts = Map<Place, Size>()
+  for place, check in checks { counts[place] = check.count }
+  counts
+}
+
+fn quantities(planned: [Line]) -> Map<Place, Size> {
+  claim every place: Place { (result.get(place) else 0) == listed(planned, place) }
+
+  var counts = Map<Place, Size>()
+  for line in planned {
+    counts[line.place] = (counts.get(line.place) else 0) + line.quantity
+  }
+
+  counts
+}
+
+fn difference(from: Map<Place, Size>, to: Map<Place, Size>) -> Difference {
+  claim every place: Place {
+    leads(result, place, from.get(place) else 0, to.get(place) else 0)
+  }
+
+  Difference { add: excess(to, from), remove: excess(from, to) }
+}
+
+fn excess(these: Map<Place, Size>, over: Map<Place, Size>) -> Map<Place, Int> {
+  claim every place: Place {
+    extra = (these.get(place) else 0) - (over.get(place) else 0)
+    result.get(place) == if extra > 0 { some(extra) } else { none }
+  }
+
+  var extras = Map<Place, Int>()
+  for place, count in these {
+    extra = count - (over.get(place) else 0)
+    if extra > 0 { extras[place] = extra }
+  }
+
+  extras
+}
+
+// Records how many are in the bag now. It's a count and not a tick, so it stays true if the list
+// changes meanwhile, or if it's sent twice. Returns false if that's neither listed nor packed.
+pub fn check_off(
+  edit checks: Checks,
+  planned: [Line],
+  place: Place,
+  count: Count,
+  by: Str,
+  at: Moment,
+) -> Bool {
+  claim result == (planned.any(line => line.place == place) or (old checks).has(place))
+  claim if result { packed(checks, place) == count }
+  claim every other: Place {
+    if other != place or not result { checks.get(other) == (old checks).get(other) }
+  }
+
+  name = planned.first_where(line => line.place == place)?.name
+    else checks.get(place)?.name
+    else return false
+  if count == 0 {
+    _ = checks.swap_remove(place)
+  } else {
+    checks[place] = Check { count, name, by, at }
+  }
+
+  true
+}
