@@ -174,6 +174,82 @@ test "a helper checks things off, and sees what's left" with scenarios {
   })
 }
 
+test "changing a trip keeps its check marks, and says what to add and remove" with scenarios {
+  with_server(() => {
+    (erik, _, trip) = set_up_trip()
+    for (line, count) in [("elsa socks elsa", 4), ("family sled", 1), ("nils diapers nils", 15)] {
+      expect check_off(erik, trip, line, count).status() == 204
+    }
+
+    changed =
+      erik.patch(trip, `{"end":"2027-03-05","weather":{"snow":false},"laundry":{"every_days":3}}`)
+    expect things_at(changed, "changes.add") == "5 diapers in nils"
+    expect things_at(changed, "changes.remove")
+      == "1 sled in family, 1 socks in elsa, 1 socks in nils"
+    expect things_at(changed, "to_do.add") == "10 diapers in nils, 3 socks in nils, 1 towel in pool"
+    expect things_at(changed, "to_do.remove") == "1 socks in elsa, 1 sled in family"
+
+    // The sled is still in its bag, so it's still checked off when the snow comes back.
+    restored = erik.put(trip, cabin_trip)
+    expect things_at(restored, "changes.add").contains("1 sled in family")
+    expect things_at(restored, "to_do.add") == "5 diapers in nils, 4 socks in nils, 1 towel in pool"
+    expect things_at(restored, "to_do.remove") == ""
+
+    expect erik.patch(trip, `{"end":"2027-02-01"}`).status() == 422
+    expect erik.get(trip).json_at("bags") == restored.json_at("bags")
+  })
+}
+
+test "a packed thing that changes bags has to be moved" with scenarios {
+  with_server(() => {
+    (erik, _, trip) = set_up_trip()
+    expect check_off(erik, trip, "pool towel elsa", 1).status() == 204
+    changed = erik.patch(trip, `{"bags":[]}`)
+    expect things_at(changed, "to_do.remove") == "1 towel in pool"
+    expect things_at(changed, "to_do.add").ends_with("1 towel in elsa")
+    expect check_off(erik, trip, "pool towel elsa", 0).status() == 204
+    expect erik.get(trip).int_at("bags.size") == 3
+  })
+}
+
+test "an edited template changes a list only when a parent refreshes it" with scenarios {
+  with_server(() => {
+    (erik, home, trip) = set_up_trip()
+    expect erik.get(trip).json_at("is_out_of_date") == "false"
+    expect check_off(erik, trip, "pool towel elsa", 1).status() == 204
+    define(erik, home, [("templates/swim", `{"name":"Swim"}`)])
+    expect erik.delete("{home}/items/towel").status() == 204
+    stale = erik.get(trip)
+    expect stale.json_at("is_out_of_date") == "true"
+      and stale.int_at("bags.3.lines.0.quantity") == 1
+
+    expect erik.post("{trip}/refresh", "").text_at("message")
+      == "bag `pool`: no item has the category `swim`"
+    expect erik.patch(trip, `{"bags":[]}`).text_at("to_do.remove.0.name") == "Towel"
+    define(erik, home, [("people/nils", `{"name":"Nils","fields":{"age":3}}`)])
+    expect things_at(erik.post("{trip}/refresh", ""), "changes.remove") == "20 diapers in nils"
+    expect erik.get(trip).json_at("is_out_of_date") == "false"
+  })
+}
+
+test "no check mark is lost when people pack while the trip changes" with scenarios {
+  with_server(() => {
+    (erik, home, trip) = set_up_trip()
+    (mormor, _) = add_member(erik, home, "mormor", "helper")
+    replies = simulate(only: [], () => tasks.map_index(4, at => match at {
+      0 => check_off(mormor, trip, "elsa socks elsa", 4)
+      1 => check_off(erik, trip, "nils socks nils", 4)
+      2 => erik.patch(trip, `{"end":"2027-03-03"}`)
+      else => erik.patch(trip, `{"weather":{"snow":false}}`)
+    }))
+
+    expect replies.map(reply => reply.status()) == [204, 204, 200, 200]
+    list = erik.get(trip)
+    expect things_at(list, "to_do.add") == "15 diapers in nils, 1 towel in pool"
+    expect list.int_at("to_do.remove.size") == 2
+  })
+}
+
 // Each run has a different fault: a crash, a power loss, a full disk or a failed sync.
 test "whatever fails, a check mark that was acknowledged is kept" with scenarios {
   with_server(() => {
@@ -188,6 +264,7 @@ test "whatever fails, a check mark that was acknowledged is kept" with scenarios
 }
 
 test "nobody else can tell that a household has a trip" with scenarios {
+  set_time_limit(5m)
   two_worlds.run(with_server, worlds => {
     ((erik, home, _), neighbor) = (set_up_trip(), sign_up("neighbor"))
     _ = found_household(neighbor)

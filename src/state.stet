@@ -79,6 +79,13 @@ pub State is saved_state.Stored {
 
     tx.guard_rule("only a household's members check things off", members_check)
 
+    keeps_checks = checks.all_changes(before.checks, (key, _, _) => {
+      not trips.has(key) or trips.get(key) == before.trips.get(key)
+    })
+
+    kept_checks = tx.keeps_rule("changing a trip leaves its check marks alone", keeps_checks)
+    proved require kept_checks
+
     checks_fit = checks.all_changes(
       before.checks,
       ((id, _), _, _) => checks.sum_by(it => it.marks, id) <= 100_000,

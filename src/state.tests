@@ -89,6 +89,13 @@ test "only a household's members check things off, up to 100,000 times" {
   expect not is_allowed("stranger", state => check_off_many(edit state, 1))
 }
 
+test "changing a trip leaves its check marks alone" {
+  expect not is_allowed("erik", state => {
+    add_trip(edit state, "cabin")
+    check_off_many(edit state, 1)
+  })
+}
+
 test "a household has at most 2,000 trips, with 100,000 reasons" {
   expect is_allowed("erik", state => for i in 0..2000 { add_trip(edit state, "{i}") })
   expect not is_allowed("erik", state => for i in 0..2001 { add_trip(edit state, "{i}") })

@@ -6,7 +6,7 @@ import time { Date }
 import server/http { Created, Reply, Request, Response, SignedIn }
 import server/verbs { Verbs }
 import ./access { Viewer }
-import ./packing/checklist { Checklist }
+import ./packing/checklist { Changes, Checklist }
 import ./packing/checks
 import ./packing/items { Count }
 import ./packing/lines { Line, Place }
@@ -22,6 +22,9 @@ pub fn add_routes(edit router: http.Router<Text>) {
   router.read("GET /households/:household/trips", list)
   router.write("POST /households/:household/trips", create)
   router.read("GET /households/:household/trips/:trip", show)
+  router.write("PUT /households/:household/trips/:trip", replace_trip)
+  router.write("PATCH /households/:household/trips/:trip", amend)
+  router.write("POST /households/:household/trips/:trip/refresh", refresh)
   router.write("DELETE /households/:household/trips/:trip", delete)
   router.write("PUT /households/:household/trips/:trip/packed", check_off)
 }
@@ -47,23 +50,33 @@ fn list(caller: Caller, request: Request, household: Str, wanted: Wanted) -> Tri
   })
 }
 
-data TripView is Json { id: Text, trip: Trip, checklist: Flat<Checklist> }
+// It's `is_out_of_date` if the household's definitions would now give another list. Only the reply
+// to a change has `changes`.
+data TripView is Json {
+  id: Text,
+  is_out_of_date: Bool = false,
+  trip: Trip,
+  changes: Changes? = none,
+  checklist: Flat<Checklist>,
+}
 
 fn view_of(state: State, viewer: Viewer, id: Str, saved: SavedTrip) -> TripView {
   members = state.household(viewer).members
-  checklist = Checklist(
+  list = Checklist(
     viewer.setup(state),
     saved.lines,
     viewer.checks(state, id),
     member_id => members.get(member_id)?.name,
   )
-  TripView { id, trip: saved.trip, checklist: Flat { value: checklist } }
+  TripView { id, trip: saved.trip, checklist: Flat { value: list } }
 }
 
 fn show(caller: Caller, request: Request, household: Str, trip: Str) -> TripView {
   database.read(request, state => {
     viewer = access.member(state, caller.id, household)
-    view_of(state, viewer, trip, viewer.trip(state, trip))
+    saved = viewer.trip(state, trip)
+    is_out_of_date = not lines.is_current(saved.lines, viewer.setup(state), saved.trip)
+    TripView { ..view_of(state, viewer, trip, saved), is_out_of_date }
   })
 }
 
@@ -78,6 +91,51 @@ fn create(caller: Caller, request: Request, household: Str, new: Trip) -> Respon
     saved = SavedTrip { trip: new, lines: plan(parent.setup(state), new) }
     response = Created(view_of(state, parent, id, saved)).respond()
     state.trips.insert((household, id), parent.own(saved))
+    response
+  })
+}
+
+fn replace_trip(
+  caller: Caller,
+  request: Request,
+  household: Str,
+  trip: Str,
+  new: Trip,
+) -> Response {
+  replan(caller, request, household, trip, _ => new)
+}
+
+fn amend(
+  caller: Caller,
+  request: Request,
+  household: Str,
+  trip: Str,
+  patch: http.Patch<Trip>,
+) -> Response {
+  replan(caller, request, household, trip, current => patch.applied_to(current))
+}
+
+fn refresh(caller: Caller, request: Request, household: Str, trip: Str) -> Response {
+  replan(caller, request, household, trip, current => current)
+}
+
+// The check marks are in a table of their own, which this leaves alone.
+fn replan(
+  caller: Caller,
+  request: Request,
+  household: Str,
+  id: Str,
+  change: fn(Trip) -> Trip fails error.Error,
+) -> Response {
+  database.write(request, caller, (state, tx) => {
+    parent = access.parent(state, tx.user_id, household)
+    before = parent.trip(state, id)
+    trip = change(before.trip)
+    planned = plan(parent.setup(state), trip)
+    changes = checklist.changes_between(before.lines, planned)
+    saved = SavedTrip { trip, lines: planned }
+    response = http.json_of(200, TripView { ..view_of(state, parent, id, saved), changes })
+    state.trips.put((household, id), parent.own(saved))
     response
   })
 }

@@ -83,6 +83,13 @@ fn by_bag(entries: Map<Place, Entry>) -> List<BagList> {
   bags.values().sorted_by(bag => bag.name[..])
 }
 
+pub fn changes_between(before: [Line], after: [Line]) -> Changes {
+  var names = Map<Place, Name>()
+  for line in before { names[line.place] = line.name }
+  for line in after { names[line.place] = line.name }
+  describe(checks.between(before, after), place => names.get(place))
+}
+
 fn describe(difference: Difference, name_at: fn(Place) -> Name?) -> Changes {
   Changes { add: name_each(difference.add, name_at), remove: name_each(difference.remove, name_at) }
 }

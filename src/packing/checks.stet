@@ -36,6 +36,15 @@ pub fn left_to_do(checks: Checks, planned: [Line]) -> Difference {
   difference(packed_counts(checks), quantities(planned))
 }
 
+// What a change of plans adds to the list, and takes off it.
+pub fn between(before: [Line], after: [Line]) -> Difference {
+  claim every place: Place {
+    leads(result, place, listed(before, place), listed(after, place))
+  }
+
+  difference(quantities(before), quantities(after))
+}
+
 fn packed_counts(checks: Checks) -> Map<Place, Size> {
   claim every place: Place { (result.get(place) else 0) == packed(checks, place) }
 

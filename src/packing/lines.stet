@@ -65,6 +65,13 @@ pub fn plan(setup: Setup, trip: Trip) -> List<Line> {
   lines
 }
 
+// Returns whether planning the trip again would give the same quantities in the same bags. A trip
+// that can no longer be planned isn't current.
+pub fn is_current(planned: [Line], setup: Setup, trip: Trip) -> Bool {
+  fresh = plan(setup, trip) catch Problem(_) { return false }
+  fresh.map(line => (line.place, line.quantity)) == planned.map(line => (line.place, line.quantity))
+}
+
 fn check_bag(bag: Bag, setup: Setup) {
   for person in bag.people { _ = find(setup.people, person, "person") }
   for item in bag.items { _ = find(setup.items, item, "item") }
