@@ -250,6 +250,28 @@ test "no check mark is lost when people pack while the trip changes" with scenar
   })
 }
 
+test "a whole bag can be checked off, but only against the current list" with scenarios {
+  with_server(() => {
+    (erik, home, trip) = set_up_trip()
+    (mormor, _) = add_member(erik, home, "mormor", "helper")
+    expect erik.patch(trip, `{"name":"Renamed"}`).int_at("version") == 1
+    for bag in ["nils", "family"] {
+      expect mormor.post("{trip}/bags/{bag}/done", `{"version":1}`).status() == 204
+    }
+
+    expect mormor.post("{trip}/bags/attic/done", `{"version":1}`).status() == 404
+    expect things_at(erik.get(trip), "to_do.add") == "4 socks in elsa, 1 towel in pool"
+
+    expect erik.patch(trip, `{"end":"2027-03-05","weather":{"snow":false}}`).int_at("version") == 2
+    expect mormor.post("{trip}/bags/nils/done", `{"version":1}`).status() == 409
+    for bag in ["elsa", "family", "nils", "pool"] {
+      expect mormor.post("{trip}/bags/{bag}/done", `{"version":2}`).status() == 204
+    }
+
+    expect erik.get(trip).json_at("to_do") == `{"add":[],"remove":[]}`
+  })
+}
+
 // Each run has a different fault: a crash, a power loss, a full disk or a failed sync.
 test "whatever fails, a check mark that was acknowledged is kept" with scenarios {
   with_server(() => {
@@ -263,15 +285,24 @@ test "whatever fails, a check mark that was acknowledged is kept" with scenarios
   })
 }
 
+// The outsiders try each word of the scene in each part of each path, so the scene has few words.
 test "nobody else can tell that a household has a trip" with scenarios {
   set_time_limit(5m)
   two_worlds.run(with_server, worlds => {
-    ((erik, home, _), neighbor) = (set_up_trip(), sign_up("neighbor"))
+    (erik, neighbor) = (sign_up("erik"), sign_up("neighbor"))
+    home = found_household(erik)
     _ = found_household(neighbor)
+    define(erik, home, [
+      ("people/a", `{"name":"a"}`),
+      ("items/a", `{"name":"a","kind":"shared"}`),
+      ("templates/a", `{"name":"a","rules":[{"item":"a"}]}`),
+    ])
+
+    trip = `{"name":"a","start":"2027-03-01","people":["a"],"templates":["a"]}`
     _ = worlds.secretly(
       owner: erik,
       outsiders: [neighbor, anonymous()],
-      () => erik.post("{home}/trips", cabin_trip),
+      () => erik.post("{home}/trips", trip),
     )
   })
 }
@@ -302,12 +333,13 @@ fn set_up_customer(name: Str) -> Customer {
   define(parent, home, unused_definitions)
   trip = add_trip(parent, home)
   expect check_off(helper, trip, "pool towel elsa", 1).status() == 204
+  expect helper.post("{trip}/bags/elsa/done", `{"version":1}`).status() == 204
   Customer {
     people: [parent, helper],
     refused: [
       (
         helper,
-        "POST PUT PATCH DELETE /households/:household/* except /households/:household/trips/:trip/packed",
+        "POST PUT PATCH DELETE /households/:household/* except /households/:household/trips/:trip/packed /households/:household/trips/:trip/bags/:bag/done",
       ),
       (helper, "GET /households/:household/setup"),
     ],

@@ -14,7 +14,8 @@ import ./packing/setup { Setup }
 import ./packing/trips { Trip }
 
 // The list is kept as it was made, so that editing a template doesn't change a trip that's packed.
-pub data SavedTrip { trip: Trip, lines: List<Line> }
+// `version` goes up whenever a quantity or a bag changes.
+pub data SavedTrip { trip: Trip, lines: List<Line>, version: Int = 1 }
 
 // Adds up the size of each household's lists, for its quota.
 pub data TripIndexes { reasons: store.Index<Text> }

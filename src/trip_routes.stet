@@ -27,6 +27,7 @@ pub fn add_routes(edit router: http.Router<Text>) {
   router.write("POST /households/:household/trips/:trip/refresh", refresh)
   router.write("DELETE /households/:household/trips/:trip", delete)
   router.write("PUT /households/:household/trips/:trip/packed", check_off)
+  router.write("POST /households/:household/trips/:trip/bags/:bag/done", finish_bag)
 }
 
 data TripSummary { id: Text, name: Text, start: Date, end: Date }
@@ -54,6 +55,7 @@ fn list(caller: Caller, request: Request, household: Str, wanted: Wanted) -> Tri
 // to a change has `changes`.
 data TripView is Json {
   id: Text,
+  version: Int,
   is_out_of_date: Bool = false,
   trip: Trip,
   changes: Changes? = none,
@@ -68,7 +70,7 @@ fn view_of(state: State, viewer: Viewer, id: Str, saved: SavedTrip) -> TripView 
     viewer.checks(state, id),
     member_id => members.get(member_id)?.name,
   )
-  TripView { id, trip: saved.trip, checklist: Flat { value: list } }
+  TripView { id, version: saved.version, trip: saved.trip, checklist: Flat { value: list } }
 }
 
 fn show(caller: Caller, request: Request, household: Str, trip: Str) -> TripView {
@@ -133,7 +135,9 @@ fn replan(
     trip = change(before.trip)
     planned = plan(parent.setup(state), trip)
     changes = checklist.changes_between(before.lines, planned)
-    saved = SavedTrip { trip, lines: planned }
+    is_same = changes.add.is_empty() and changes.remove.is_empty()
+    version = if is_same { before.version } else { before.version + 1 }
+    saved = SavedTrip { trip, lines: planned, version }
     response = http.json_of(200, TripView { ..view_of(state, parent, id, saved), changes })
     state.trips.put((household, id), parent.own(saved))
     response
@@ -165,6 +169,35 @@ fn check_off(
     var checked = viewer.checks(state, trip)
     if not checks.check_off(edit checked, planned, place, packed.count, tx.user_id, tx.now) {
       fail error.not_found("The list has no such line.")
+    }
+
+    state.checks.put((household, trip), viewer.own(checked))
+    http.empty(204)
+  })
+}
+
+// The version of the list that the caller packed from. Without it, they could check off something
+// that was added after they last looked.
+data Seen is Json { version: Int }
+
+fn finish_bag(
+  caller: Caller,
+  request: Request,
+  household: Str,
+  trip: Str,
+  bag: Key,
+  seen: Seen,
+) -> Response {
+  database.write(request, caller, (state, tx) => {
+    viewer = access.member(state, tx.user_id, household)
+    saved = viewer.trip(state, trip)
+    if seen.version != saved.version {
+      fail error.conflict("The list has changed. Look at it again.", code: "list_changed")
+    }
+
+    var checked = viewer.checks(state, trip)
+    if not checks.finish_bag(edit checked, saved.lines, bag, tx.user_id, tx.now) {
+      fail error.not_found("The list has no such bag.")
     }
 
     state.checks.put((household, trip), viewer.own(checked))

@@ -1,7 +1,7 @@
 // What has been checked off, and how that differs from the list.
 import ./items { Count }
 import ./lines { Line, Place }
-import ./names { Name }
+import ./names { Key, Name }
 
 // How many someone has said are in the bag. It has the item's name, since it outlasts its line if
 // the trip changes. `by` is an account id.
@@ -55,6 +55,9 @@ fn packed_counts(checks: Checks) -> Map<Place, Size> {
 
 fn quantities(planned: [Line]) -> Map<Place, Size> {
   claim every place: Place { (result.get(place) else 0) == listed(planned, place) }
+  claim every place: Place {
+    result.has(place) == planned.any(line => line.place == place)
+  }
 
   var counts = Map<Place, Size>()
   for line in planned {
@@ -113,4 +116,41 @@ pub fn check_off(
   }
 
   true
+}
+
+// Records that a bag holds just what the list says. Lines that were already right keep their marks.
+// Returns false if there's no such bag.
+pub fn finish_bag(edit checks: Checks, planned: [Line], bag: Key, by: Str, at: Moment) -> Bool {
+  claim every place: Place {
+    if place.bag == bag {
+      packed(checks, place) == listed(planned, place)
+    } else {
+      checks.get(place) == (old checks).get(place)
+    }
+  }
+
+  is_known =
+    planned.any(line => line.place.bag == bag) or checks.any((place, _) => place.bag == bag)
+  wanted = quantities(planned)
+  checks.retain((place, _) => place.bag != bag or wanted.has(place))
+  prove every place, _ in checks { place.bag != bag or wanted.has(place) }
+  for done, line in planned {
+    invariant every place, _ in checks { place.bag != bag or wanted.has(place) }
+    invariant every place: Place {
+      if place.bag != bag { checks.get(place) == (old checks).get(place) }
+    }
+
+    invariant every earlier in planned[..done] {
+      if earlier.place.bag == bag {
+        checks.get(earlier.place)?.count == wanted.get(earlier.place)
+      }
+    }
+
+    count = Count.of(wanted.get(line.place) else 0) else panic("a place has one line")
+    if line.place.bag == bag and checks.get(line.place)?.count != count {
+      checks[line.place] = Check { count, name: line.name, by, at }
+    }
+  }
+
+  is_known
 }
