@@ -3,6 +3,7 @@
 import json
 import os
 import subprocess
+import time
 import urllib.error
 import urllib.request
 
@@ -28,11 +29,109 @@ def call(token, method, path, body=None, status=200):
     return json.loads(text) if text else None
 
 
+class Household:
+    def __init__(self, token):
+        self.token = token
+        self.path = "/households/" + call(token, "POST", "/households", {"name": "Home"}, 201)["id"]
+
+    def call(self, method, path, body=None, status=200):
+        return call(self.token, method, self.path + path, body, status)
+
+    def define(self, path, **body):
+        self.call("PUT", "/" + path, body, 204)
+
+    def add_people(self, count):
+        people = [f"p{n}" for n in range(count)]
+        for person in people:
+            self.define(f"people/{person}", name=person)
+        return people
+
+    def add_rules(self, rules, **template):
+        """Spreads the rules over 100 templates that all include one another, or have a `when`."""
+        keys = [f"t{n}" for n in range(100)]
+        for key in keys:
+            self.define(f"templates/{key}", name=key)
+        for n, key in enumerate(keys):
+            self.define(f"templates/{key}", name=key, rules=rules[n::100], **(template or {"includes": keys}))
+        return keys
+
+    def exercise(self, label, **trip):
+        """Sends a 120-day trip through each of a trip's routes, and returns its first list."""
+        began = time.monotonic()
+        trip = {"name": label, "start": "2027-01-01", "end": "2027-04-30", **trip}
+        first = self.call("POST", "/trips", trip, 201)
+        path = "/trips/" + first["id"]
+        bag = first["bags"][0]
+        line = {"bag": bag["name"], "item": bag["lines"][0]["item"], "person": bag["lines"][0].get("person")}
+        self.call("POST", f"{path}/bags/{bag['name']}/done", {"version": 1}, 204)
+        self.call("PUT", f"{path}/packed", {**line, "count": 0}, 204)
+        self.call("PATCH", path, {"bags": [{"name": "other"}]})
+        assert not self.call("GET", path)["is_out_of_date"]
+        print(f"{label}: {time.monotonic() - began:.2f} s")
+        return first
+
+
+def quantities(trip):
+    return [line["quantity"] for bag in trip["bags"] for line in bag["lines"]]
+
+
+def longest_list(home):
+    """500 items for 10 people, which is the limit of 5,000 reasons."""
+    for n in range(500):
+        home.define(f"items/i{n}", name="å" * 80, kind="washable")
+    rules = [{"item": f"i{n}", "per": ["person"], "note": "å" * 80} for n in range(500)]
+    trip = {"people": home.add_people(10), "templates": home.add_rules(rules), "bags": [{"name": "all"}]}
+    assert quantities(home.exercise("longest list", **trip)) == [1] * 5000
+
+
+def longest_formulas(home):
+    """2,000 rules for 25 people, which is the limit of 50,000 tries, with formulas of the longest size."""
+    home.define("items/snack", name="Snack", kind="used_up")
+    thirds = "+".join(["1/3"] * 49)
+    rules = [{"item": "snack", "per": ["person"], "quantity": thirds, "when": thirds + ">1"}] * 2000
+    rules[200:] = [{**rules[0], "when": thirds + "<1"}] * 1800
+    templates = home.add_rules(rules, when=thirds + ">1")
+    trip = home.exercise("longest formulas", people=home.add_people(25), templates=templates)
+    assert quantities(trip) == [3267] * 25
+
+
+def most_washing(home):
+    """49,920 needs for one line, with a wash every day."""
+    home.define("items/cloth", name="Cloth", kind="washable")
+    templates = home.add_rules([{"item": "cloth", "per": ["day"]}] * 416)
+    laundry = {"every_days": 1, "drying_days": 119}
+    trip = home.exercise("most washing", people=home.add_people(1), templates=templates, laundry=laundry)
+    assert quantities(trip) == [416 * 120]
+
+
+def most_activities(home):
+    """500 overlapping activities, each of which reaches 100 templates."""
+    home.define("items/ball", name="Ball", kind="shared")
+    home.add_rules([{"item": "ball", "per": ["person"]}] * 3)
+    activities = [
+        {"name": "a", "templates": ["t0"], "dates": ["2027-01-01"], "from": f"{n // 60:02}:{n % 60:02}"}
+        for n in range(500)
+    ]
+    trip = home.exercise("most activities", people=home.add_people(30), activities=activities)
+    assert quantities(trip) == [500 * 30]
+
+
 server = start()
 try:
-    login = {"name": "erik", "password": "a long password"}
-    token = call(None, "POST", "/join", login)["token"]
-    call(token, "POST", "/households", {"name": "Lindqvist"}, 201)
+    token = call(None, "POST", "/join", {"name": "erik", "password": "a long password"})["token"]
+    saved = {}
+    for case in [longest_list, longest_formulas, most_washing, most_activities]:
+        home = Household(token)
+        case(home)
+        path = home.path + "/trips/" + home.call("GET", "/trips")["trips"][0]["id"]
+        saved[path] = call(token, "GET", path)
+
+    # The lists and their check marks are really on the disk.
+    server.kill()
+    server.wait()
+    server = start()
+    for path, trip in saved.items():
+        assert call(token, "GET", path) == trip, "a trip changed in a restart"
 
     server.terminate()
     assert server.wait(10) == 0, "the server didn't stop cleanly"
