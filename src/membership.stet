@@ -103,10 +103,17 @@ fn account_name(tx: Tx) -> Text { error.found(tx.members.get(tx.user_id)).name }
 // Takes a deleted account out of its households. One that has no other parent is deleted too. The
 // library calls this as that member.
 pub fn State.remove_account(edit self, edit tx: Tx, _member_id: Str) {
+  // Roles are read from the table as it was, which is what the rules judge the change by.
+  original = copy @households
   for id in @households_of(tx.user_id) {
-    var household = @households.get(id) else panic("the index has only saved households")
+    var household = original.get(id) else panic("the index has only saved households")
+    was_parent = household.role_of(tx.user_id) == :parent
     household.remove_member(tx.user_id)
-    if household.has_parent() { @households.put(id, household) } else { @delete_household(id) }
+    if was_parent and not household.has_parent() {
+      @delete_household(id)
+    } else {
+      @households.put(id, household)
+    }
   }
 }
 

@@ -66,19 +66,22 @@ pub State is saved_state.Stored {
       before.role(id, tx.user_id) == :parent and is_owned_by(now, id)
     })
 
-    tx.guard_rule("only a household's parents change its definitions", parents_define)
+    kept_define = tx.keeps_rule("only a household's parents change its definitions", parents_define)
+    proved require kept_define
 
     parents_plan = trips.all_changes(before.trips, ((id, _), _, now) => {
       before.role(id, tx.user_id) == :parent and is_owned_by(now, id)
     })
 
-    tx.guard_rule("only a household's parents change its trips", parents_plan)
+    kept_plan = tx.keeps_rule("only a household's parents change its trips", parents_plan)
+    proved require kept_plan
 
     members_check = checks.all_changes(before.checks, ((id, _), _, now) => {
       before.role(id, tx.user_id) is not none and is_owned_by(now, id)
     })
 
-    tx.guard_rule("only a household's members check things off", members_check)
+    kept_members = tx.keeps_rule("only a household's members check things off", members_check)
+    proved require kept_members
 
     keeps_checks = checks.all_changes(before.checks, (key, _, _) => {
       not trips.has(key) or trips.get(key) == before.trips.get(key)
