@@ -24,3 +24,39 @@ SPEC.md is a short brief. These are the choices that its owner is likeliest to w
    the bags exactly right.
 6. Only our household sees our lists. Grandparents and sitters can check things off, and only
    parents can change anything else.
+
+## Other rules
+- A trip is refused if a rule reads weather or a field that it doesn't have, divides by zero, or
+  gives less than zero. A line whose quantity is 0 is left out.
+- A reusable or shared thing that the trip's own templates ask for, even per day, counts as needed
+  for the whole trip.
+- If an item has both rules that are per person and rules that aren't, what's for everyone comes on
+  top: on a line of its own, or on the one line of a shared item.
+- Someone who is in two overlapping activities is counted in both.
+- An activity's template applies each time it takes place, even if a rule is per day and there are
+  two such activities that day. An activity ends on the day it starts, and times are clock times
+  with no zone.
+- An activity's dates, a forecast and a wash have to be during the trip. PATCH merges `forecast` and
+  `fields`, so use PUT to drop an entry from one.
+- Everyone uses their own things first. The household's go to people in the trip's order. What's
+  owned is read as it is today, even for an old list.
+- A check mark is a count in one bag, and may be over the quantity. If a thing leaves the list or
+  changes bags, it stays in its old bag with a quantity of 0 until someone sets its count to 0.
+- A check mark shows who made it for as long as they're in the household.
+- If two parents save the same definition or trip, or two people check the same line, the later wins.
+- A field, an item or a template can't be removed (409) or changed (422) in a way that breaks a
+  template. Saved trips don't hold anything back: they keep their lists, and have to be mended when
+  they're next changed. Removing a person field removes its values, and removing a person removes
+  what they own.
+- Helpers see each trip whole, with its fields and its reasons, and who is in the household.
+- An invitation works once, for a week, and ends if its maker leaves. To change a role, remove the
+  member and invite them again.
+- The last parent can't leave. If they delete their account, the household is deleted with it.
+- There's no password reset.
+- An account can be in 20 households. A household can have 50 members and invitations, 30 people,
+  100 fields with 20 options each, 500 items, 100 templates with 2,000 rules in all, and 2,000 trips
+  with 100,000 reasons and 100,000 check marks in all.
+- A trip can have 120 days, 500 sessions of activities, 50 bags, 50,000 applications of rules and
+  5,000 reasons. A quantity can be 100,000, a formula 200 characters, and a request 64 KiB. A field's
+  number has two decimal places, and is within a million of zero. A fraction whose numerator or
+  denominator is over a billion is refused.

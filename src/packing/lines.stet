@@ -133,7 +133,7 @@ fn summarize(kind: Kind, tally: Tally, asked: Str, start: Date) -> Text {
   peak = tally.peak else return "It's used again, so {tally.quantity} will do for the whole trip."
   date = start.plus_days(peak / minutes_per_day) else panic("the peak is during the trip")
   if kind == :washable {
-    return "It's worn once between washes. The most that are worn, dirty or drying is {tally.quantity}, on {date}."
+    return "It's washed between uses. The most in use, dirty or drying is {tally.quantity}, on {date}."
   }
 
   clock = "{(peak % minutes_per_day / 60).zero_pad(2)}:{(peak % 60).zero_pad(2)}"
