@@ -120,3 +120,12 @@ test "a household outlasts a helper's account, but not its last parent's" {
     expect state.households.count_by(it => it.member, member_id) == 0
   }
 }
+
+test "a deleted household leaves no rows behind" {
+  var state = family()
+  state.setups.put("home", Private("home", Setup {}))
+  add_trip(edit state, "cabin")
+  check_off_many(edit state, 1)
+  state.delete_household("home")
+  expect state.setups.size() + state.trips.size() + state.checks.size() == 0
+}

@@ -54,6 +54,11 @@ pub fn count_reusable(needs: [Need], unit: Denominator) -> Tally {
 
   // One fewer would be too few, for needs that really do come together.
   claim is_just_enough(result.quantity, unit, result.counted)
+  claim result.counted.sum(need => need.parts) == match result.peak {
+    some(at) => in_use(largest_requests(needs).filter(need => need.activity is not none), at)
+    none => largest_requests(needs).filter(need => need.activity is none).sum(need => need.parts)
+  }
+
   claim every need in result.counted {
     largest_requests(needs).has(need)
       and if result.peak is some(at) { need.from <= at < need.until } else { need.activity is none }
