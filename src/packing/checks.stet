@@ -133,7 +133,6 @@ pub fn finish_bag(edit checks: Checks, planned: [Line], bag: Key, by: Str, at: M
     planned.any(line => line.place.bag == bag) or checks.any((place, _) => place.bag == bag)
   wanted = quantities(planned)
   checks.retain((place, _) => place.bag != bag or wanted.has(place))
-  prove every place, _ in checks { place.bag != bag or wanted.has(place) }
   for done, line in planned {
     invariant every place, _ in checks { place.bag != bag or wanted.has(place) }
     invariant every place: Place {

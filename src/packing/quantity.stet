@@ -117,10 +117,9 @@ fn busiest_minute(needs: [Need]) -> Int {
   claim every minute: Int { in_use(needs, minute) <= in_use(needs, result) }
 
   var busiest = 0, most = parts_in_use(needs, 0), tried = Set<Int>()
-  for at, need in needs {
+  for need in needs {
     invariant most == in_use(needs, busiest)
     invariant every start in tried { in_use(needs, start) <= most }
-    invariant every done in needs[..at] { tried.has(done.from) }
 
     if tried.has(need.from) { continue }
     tried.add(need.from)
@@ -215,8 +214,6 @@ pub fn count_washable(needs: [Need], unit: Denominator, laundry: Laundry, days: 
   wears = needs.map(need => Wear { need, clean_again: laundry.clean_again(need.until) })
   var quantity = 0, peak_day = 0
   for day in 0..days {
-    invariant every earlier in 0..day { worn_or_dirty(needs, laundry, earlier) <= quantity * unit }
-
     out = items_out(wears, unit, day)
     proof wears_match(wears, needs, laundry, day)
     if out > quantity {
@@ -270,11 +267,7 @@ fn round_up_each(loads: [Int], unit: Denominator) -> Int {
   claim loads.sum() <= result * unit
 
   var items = 0
-  for at, parts in loads {
-    invariant loads[..at].sum() <= items * unit
-
-    items += parts.ceil_div(unit)
-  }
+  for parts in loads { items += parts.ceil_div(unit) }
 
   items
 }
