@@ -200,6 +200,41 @@ test "changing a trip keeps its check marks, and says what to add and remove" wi
   })
 }
 
+test "giving the trip an activity's template adds to what the activity uses up" with scenarios {
+  with_server(() => {
+    erik = sign_up("erik")
+    home = found_household(erik)
+    define(erik, home, [
+      ("people/elsa", `{"name":"Elsa"}`),
+      ("items/snack", `{"name":"Snack","kind":"used_up"}`),
+      ("templates/picnic", `{"name":"Picnic","rules":[{"item":"snack","per":["person"]}]}`),
+    ])
+
+    created = erik.post(
+      "{home}/trips",
+      `
+        {"name": "Week", "start": "2027-03-01", "end": "2027-03-07", "people": ["elsa"], "activities": [
+          {"name": "Hike", "templates": ["picnic"], "dates": ["2027-03-02", "2027-03-04", "2027-03-06"]}
+        ]}
+        `,
+    )
+    expect things_at(created, "to_do.add") == "3 snack in elsa"
+    trip = "{home}/trips/{created.text_at("id")}"
+    expect check_off(erik, trip, "elsa snack elsa", 3).status() == 204
+
+    changed = erik.patch(trip, `{"templates":["picnic"]}`)
+    expect changed.int_at("bags.0.lines.0.quantity") == 4
+    reasons = "bags.0.lines.0.why.reasons"
+    expect changed.int_at("{reasons}.size") == 2
+    expect [0, 1].map(at => changed.text_at("{reasons}.{at}.counted")) == ["1", "3"]
+    expect changed.text_at("{reasons}.1.activity") == "Hike"
+    for list in ["changes", "to_do"] {
+      expect things_at(changed, "{list}.add") == "1 snack in elsa"
+      expect things_at(changed, "{list}.remove") == ""
+    }
+  })
+}
+
 test "a packed thing that changes bags has to be moved" with scenarios {
   with_server(() => {
     (erik, _, trip) = set_up_trip()

@@ -3,7 +3,7 @@ import json
 import ./setup { Setup }
 import ./trips { Trip }
 
-// Erik, Elsa who is 5 and Nils who is 2, with one item of each kind.
+// Erik, Elsa who is 5 and Nils who is 2, with items of each kind.
 pub fn family_with(templates: Str) -> Setup {
   text = `
     {
@@ -16,6 +16,8 @@ pub fn family_with(templates: Str) -> Setup {
       },
       "items": {
         "snack": {"name": "Snack", "kind": "used_up"},
+        "diaper": {"name": "Diaper", "kind": "used_up"},
+        "drink": {"name": "Drink", "kind": "used_up"},
         "socks": {"name": "Socks", "kind": "washable"},
         "towel": {"name": "Towel", "kind": "reusable", "category": "swim"},
         "sled": {"name": "Sled", "kind": "shared"}
@@ -38,4 +40,9 @@ pub fn week_with(members: Str) -> Trip {
   text =
     `{"name":"Week","start":"2027-03-01","end":"2027-03-07","people":["erik","elsa","nils"],MORE}`
   json.decode_strict<Trip>(text.replace("MORE", members)) catch e { panic("{e}") }
+}
+
+// The same week, for Elsa alone.
+pub fn elsas_week_with(members: Str) -> Trip {
+  Trip { ..week_with(members), people: Set.of(["elsa"]) }
 }

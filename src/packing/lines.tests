@@ -1,4 +1,4 @@
-import ./examples { family_with, family_with_rules, week_with }
+import ./examples { elsas_week_with, family_with, family_with_rules, week_with }
 import ./templates
 
 fn quantities(lines: [Line]) -> Text {
@@ -65,6 +65,49 @@ test "laundry cuts down the socks, but not the spare pair" {
     expect quantities(lines) == "{expected} socks for elsa"
     expect lines[0].why.reasons.map(it => it.counted) == ["{expected - 1}", "1"]
   }
+}
+
+// A trip that has one template, with hikes on three days that have another, or the same.
+fn with_hikes(for_trip: Str, for_hikes: Str) -> Trip {
+  members = `
+    "templates": ["TRIP"],
+    "activities": [
+      {"name": "Hike", "templates": ["HIKE"], "dates": ["2027-03-02", "2027-03-04", "2027-03-06"]}
+    ]
+    `
+  elsas_week_with(members.replace("TRIP", for_trip).replace("HIKE", for_hikes))
+}
+
+test "a template that the trip and an activity both include counts for each" {
+  setup = family_with(`
+    {
+      "picnic": {"name": "Picnic", "rules": [{"item": "snack", "per": ["person"]}]},
+      "cabin": {"name": "Cabin", "includes": ["picnic"]},
+      "hike": {"name": "Hike", "includes": ["picnic"]}
+    }
+    `)
+  expect quantities(plan(setup, with_hikes("cabin", "hike"))) == "4 snack for elsa"
+}
+
+test "rules per day or per activity aren't doubled by an activity that has them too" {
+  setup = family_with_rules(`
+    {"item": "diaper", "quantity": 5, "per": ["person", "day"]},
+    {"item": "drink", "per": ["person", "activity"]}
+    `)
+  expect quantities(plan(setup, with_hikes("only", "only")))
+    == "35 diaper for elsa, 3 drink for elsa"
+}
+
+test "the trip's washable towel is a spare beside those for the pool" {
+  var setup = family_with_rules(`{"item":"towel","per":["person"]}`)
+  setup.items["towel"] = items.Item { name: "Towel", kind: :washable }
+  pool = `
+    "templates": ["only"],
+    "activities": [{"name": "Pool", "templates": ["only"], "dates": ["2027-03-02", "2027-03-05"]}]
+    `
+  expect quantities(plan(setup, elsas_week_with(pool))) == "3 towel for elsa"
+  with_wash = elsas_week_with(`"laundry":{"dates":["2027-03-03"]},` + pool)
+  expect quantities(plan(setup, with_wash)) == "2 towel for elsa"
 }
 
 test "a fraction a day is rounded up once, at the end" {

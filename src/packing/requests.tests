@@ -56,7 +56,7 @@ test "a rule per day sees that day's weather" {
   expect amounts(setup, trip) == ["2 1/2"]
 }
 
-test "a template counts once, however many ways the trip reaches it" {
+test "a template counts once for the trip and for each session, however it's reached" {
   setup = family_with(`
     {
       "base": {"name": "Base", "rules": [{"item": "snack", "quantity": 1}]},
@@ -66,7 +66,7 @@ test "a template counts once, however many ways the trip reaches it" {
     `)
   skiing = `"activities":[{"name":"Ski","templates":["ski"],"dates":["2027-03-02","2027-03-03"]}]`
   expect amounts(setup, `"templates":["cabin","base","ski"]`) == ["1", "2"]
-  expect amounts(setup, `"templates":["cabin"],` + skiing) == ["1", "2", "2"]
+  expect amounts(setup, `"templates":["cabin"],` + skiing) == ["1", "1", "1", "2", "2"]
   expect amounts(setup, skiing) == ["1", "1", "2", "2"]
 }
 
