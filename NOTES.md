@@ -16,7 +16,9 @@ SPEC.md is a short brief. These are the choices that its owner is likeliest to w
 
 ## Rules that must always hold
 1. We never run out: what gets used up is added across the whole trip, and there's something clean
-   to wear every day, given the laundry that's planned.
+   to wear every day, given the laundry that's planned. What an activity uses up is packed for every
+   time that it takes place, whatever templates the whole trip has. Only a rule per day that the
+   trip has too is counted by the day instead.
 2. We don't carry more of a reusable thing than is needed at one time, and never fewer.
 3. Every quantity is a whole number, and its reasons add up to it.
 4. Nothing that we own is counted twice, and we're only told that something is missing if it is.
@@ -34,8 +36,8 @@ SPEC.md is a short brief. These are the choices that its owner is likeliest to w
   top: on a line of its own, or on the one line of a shared item.
 - Someone who is in two overlapping activities is counted in both.
 - An activity's template applies each time it takes place, even if a rule is per day and there are
-  two such activities that day. An activity ends on the day it starts, and times are clock times
-  with no zone.
+  two such activities that day, unless the trip has that rule too. An activity ends on the day it
+  starts, and times are clock times with no zone.
 - An activity's dates, a forecast and a wash have to be during the trip. PATCH merges `forecast` and
   `fields`, so use PUT to drop an entry from one.
 - Everyone uses their own things first. The household's go to people in the trip's order. What's

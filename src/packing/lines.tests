@@ -145,7 +145,11 @@ test "the reasons add up to the quantity" (rules: [AnyRule], every_days: Few, dr
 
   var trip = week_with(`
     "templates": ["only"],
-    "activities": [{"name": "A", "until": "12:00"}, {"name": "B", "from": "11:00", "people": ["nils"]}]
+    "activities": [
+      {"name": "A", "until": "12:00"},
+      {"name": "B", "from": "11:00", "people": ["nils"]},
+      {"name": "C", "templates": ["only"], "dates": ["2027-03-02"], "people": ["elsa", "nils"]}
+    ]
     `)
   trip.laundry = trips.LaundryPlan { every_days: every_days + 1, drying_days }
   for line in plan(family_with_rules(written.join(",")), trip) {

@@ -51,35 +51,39 @@ type Collector {
   tries: Int = 0,
 }
 
-// A template counts once for the trip or for an activity, however many others include it. One that
-// the whole trip has isn't counted again for an activity.
+// A template counts once for the trip, and once each time for an activity, however many others
+// include it. The trip's rules per day or per activity already cover every activity, so those
+// aren't applied again for one that has them too.
 pub fn collect(setup: Setup, trip: Trip, schedule: Schedule) -> Requests {
   var collector = Collector(setup, trip, schedule)
   for_trip = setup.with_includes(trip.templates)
   for_activities = trip.activities.map(activity => setup.with_includes(activity.templates))
   once = [schedule.whole_trip]
+  all_activities = List.filled_by(trip.activities.size, at => at)
 
   for key, template in setup.templates {
     is_for_trip = for_trip.has(key)
-    var activities = List<Int>()
-    for at, its_templates in for_activities {
-      if is_for_trip or its_templates.has(key) { activities.push(at) }
-    }
-
-    if not is_for_trip and activities.is_empty() { continue }
+    its_activities = all_activities.filter(at => for_activities[at].has(key))
+    if not is_for_trip and its_activities.is_empty() { continue }
 
     for at, rule in template.rules {
       {
         ready = prepare(template, rule)
-        if not is_for_trip or rule.per.has(:activity) {
-          for activity in activities {
-            origin = Origin(key, template, at, trip.activities[activity].name)
-            collector.apply(ready, origin, schedule.sessions[activity])
-          }
+        activities: [Int] = if not is_for_trip {
+          its_activities
+        } else if rule.per.has(:activity) {
+          all_activities
         } else if rule.per.has(:day) {
           collector.apply(ready, Origin(key, template, at, none), schedule.days)
+          []
         } else {
           collector.apply(ready, Origin(key, template, at, none), once)
+          its_activities
+        }
+
+        for activity in activities {
+          origin = Origin(key, template, at, trip.activities[activity].name)
+          collector.apply(ready, origin, schedule.sessions[activity])
         }
       } catch e {
         fail e.at("template `{key}`: rule {at + 1}")
