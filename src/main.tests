@@ -134,6 +134,41 @@ test "a list is compared with what the family owns today" with scenarios {
   })
 }
 
+test "a child in two activities at once isn't missing a second helmet" with scenarios {
+  with_server(() => {
+    erik = sign_up("erik")
+    home = found_household(erik)
+    template = `
+      {"name": "Winter", "rules": [
+        {"item": "helmet", "per": ["person"]},
+        {"item": "mittens", "quantity": PAIRS, "per": ["person"]}
+      ]}
+      `
+    (skating, sledding) = (template.replace("PAIRS", "1"), template.replace("PAIRS", "2"))
+    define(erik, home, [
+      ("people/elsa", `{"name":"Elsa"}`),
+      ("items/helmet", `{"name":"Helmet","kind":"reusable","owned_by":{"elsa":1}}`),
+      ("items/mittens", `{"name":"Mittens","kind":"reusable","owned_by":{"elsa":2}}`),
+      ("templates/skating", skating),
+      ("templates/sledding", sledding),
+    ])
+
+    week = `
+      {"name": "Week", "start": "2027-03-01", "end": "2027-03-07", "people": ["elsa"], "activities": [
+        {"name": "Skating", "templates": ["skating"], "dates": ["2027-03-02"]},
+        {"name": "Sledding", "templates": ["sledding"], "dates": ["2027-03-02"]}
+      ]}
+      `
+    list = erik.post("{home}/trips", week)
+    expect things_at(list, "to_do.add") == "1 helmet in elsa, 2 mittens in elsa"
+    expect things_at(list, "missing") == ""
+    for line, counted in ["1 and 0", "0 and 2"] {
+      reasons = "bags.0.lines.{line}.why.reasons"
+      expect [0, 1].map(at => list.text_at("{reasons}.{at}.counted")).join(" and ") == counted
+    }
+  })
+}
+
 test "trips are listed newest first, and one that can't be planned isn't saved" with scenarios {
   with_server(() => {
     (erik, home, first) = set_up_trip()

@@ -20,7 +20,8 @@ pub fn family_with(templates: Str) -> Setup {
         "drink": {"name": "Drink", "kind": "used_up"},
         "socks": {"name": "Socks", "kind": "washable"},
         "towel": {"name": "Towel", "kind": "reusable", "category": "swim"},
-        "sled": {"name": "Sled", "kind": "shared"}
+        "sled": {"name": "Sled", "kind": "shared"},
+        "thermos": {"name": "Thermos", "kind": "shared"}
       },
       "templates": TEMPLATES
     }

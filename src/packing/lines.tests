@@ -40,6 +40,40 @@ test "snacks add across activities, and sleds only while they overlap" {
   expect json.encode(why).contains(`"activity":"Big hill","formula":"0.5"`)
 }
 
+// Two activities that overlap for an hour, and both have the template "only".
+fn overlapping(first_people: Str, second_people: Str) -> Trip {
+  members = `
+    "activities": [
+      {"name": "First", "templates": ["only"], "people": FIRST,
+       "dates": ["2027-03-02"], "from": "10:00", "until": "12:00"},
+      {"name": "Second", "templates": ["only"], "people": SECOND,
+       "dates": ["2027-03-02"], "from": "11:00", "until": "13:00"}
+    ]
+    `
+  week_with(members.replace("FIRST", first_people).replace("SECOND", second_people))
+}
+
+test "someone in two overlapping activities takes up one seat on a sled" {
+  setup = family_with_rules(`{"item":"sled","quantity":0.5,"per":["person"]}`)
+  expect quantities(plan(setup, overlapping(`["elsa","nils"]`, `["elsa","nils"]`)))
+    == "1 sled for all"
+
+  three = plan(setup, overlapping(`["elsa","nils"]`, `["elsa","erik"]`))
+  expect quantities(three) == "2 sled for all"
+  expect three[0].why.reasons.map(it => it.counted) == ["1", "1/2"]
+  expect three[0].why.rounding == "1/2"
+}
+
+test "what's used up, washable or not per person still adds across overlapping activities" {
+  setup = family_with_rules(`
+    {"item": "thermos"},
+    {"item": "snack", "per": ["person"]},
+    {"item": "socks", "per": ["person"]}
+    `)
+  expect quantities(plan(setup, overlapping(`["elsa"]`, `["elsa"]`)))
+    == "2 snack for elsa, 2 socks for elsa, 2 thermos for all"
+}
+
 test "each person gets their own towels, for their greatest need" {
   trip = `
     "activities": [
