@@ -1,11 +1,11 @@
 // Draws small households and trips, and compares their lists with a slow model of README.md's
 // rules.
-import time { Date }
+import time { TimeOfDay }
 import ./examples { family_with, week_with }
 import ./lines { Line }
 import ./names { Key }
 import ./templates { Per, Rule, Template }
-import ./trips { Activity, Trip }
+import ./trips { Activity, ClockTime }
 
 type Who = erik | elsa | nils
 type Which = first | second | third
@@ -15,8 +15,16 @@ type Halves = Int where 0 <= it <= 5
 data AnyRule { halves: Halves, per: Set<Per> }
 data AnyTemplate { includes: Set<Which>, rules: List<AnyRule> }
 
+// Its clock times, if it has any, are from one of these hours until the end of another.
+type Hour = Int where 9 <= it <= 12
+
 // It always has someone and some day, so that no trip is refused.
-data AnyActivity { templates: Set<Which>, people: (Who, Set<Who>), days: (Day, Set<Day>) }
+data AnyActivity {
+  templates: Set<Which>,
+  people: (Who, Set<Who>),
+  days: (Day, Set<Day>),
+  hours: (Hour, Hour)?,
+}
 
 // All three go away for a week, and every rule is for the same item.
 data World { templates: [AnyTemplate; 3], for_trip: Set<Which>, activities: List<AnyActivity> }
@@ -24,6 +32,13 @@ data World { templates: [AnyTemplate; 3], for_trip: Set<Which>, activities: List
 fn AnyActivity.has(self, who: Who) -> Bool { who == @people.0 or @people.1.has(who) }
 
 fn AnyActivity.is_on(self, day: Int) -> Bool { day == @days.0 or @days.1.any(it => it == day) }
+
+fn AnyActivity.is_under_way(self, hour: Int) -> Bool {
+  (a, b) = @hours else return true
+  min(a, b) <= hour <= max(a, b)
+}
+
+fn at_hour(hour: Int) -> ClockTime { TimeOfDay { hour, minute: 0, second: 0, ms: 0 } }
 
 fn keys_of(chosen: Set<Which>) -> Set<Key> { Set.of(chosen.map(which => Key("{which.name}"))) }
 
@@ -50,6 +65,8 @@ fn World.plan(self, item: Key) -> List<Line> {
       templates: keys_of(drawn.templates),
       people: Set.of(Who.all.filter(who => drawn.has(who)).map(who => Key("{who.name}"))),
       dates: Set.of(week.filter(date => drawn.is_on(time.days_between(trip.start, date)))),
+      from: drawn.hours.map(((a, b)) => at_hour(min(a, b))),
+      until: drawn.hours.map(((a, b)) => at_hour(max(a, b) + 1)),
     })
   }
 
@@ -131,4 +148,36 @@ test "the trip's templates never take away what its activities use up" (drawn: W
   for who in everyone {
     expect quantity_for(with_them, who) >= quantity_for(without, who)
   }
+}
+
+fn most(asks: [Ask]) -> Int { asks.map(ask => ask.halves).max() else 0 }
+
+test "a person's reusable thing is the most that one rule asks of them at once" (world: World) {
+  planned = world.plan("towel")
+  for who in Who.all {
+    expect quantity_for(planned, who) == (most(world.asks().filter(ask => ask.who == who)) + 1) / 2
+  }
+}
+
+// Each person counts once, and what's for everyone counts for each session.
+fn needed_together(asks: [Ask]) -> Int {
+  for_everyone = asks.filter(ask => ask.who is none).group_by(ask => ask.session)
+  Who.all.sum(who => most(asks.filter(ask => ask.who == who)))
+    + for_everyone.values().sum(of_session => most(of_session))
+}
+
+test "a shared thing is enough for the trip, and for the busiest hour" (world: World) {
+  asks = world.asks()
+  var halves = needed_together(asks.filter(ask => ask.session is none))
+  for day in 0..7 {
+    for hour in 8..=13 {
+      under_way = asks.filter(ask => {
+        ask.session is some((at, on)) and on == day and world.activities[at].is_under_way(hour)
+      })
+
+      halves = max(halves, needed_together(under_way))
+    }
+  }
+
+  expect quantity_for(world.plan("sled"), none) == (halves + 1) / 2
 }

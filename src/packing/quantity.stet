@@ -64,6 +64,17 @@ pub fn count_reusable(needs: [Need], unit: Denominator) -> Tally {
       and if result.peak is some(at) { need.from <= at < need.until } else { need.activity is none }
   }
 
+  // Nobody is counted twice, so what's all for one person is no more than their largest need.
+  claim every i in 0..result.counted.size {
+    every j in 0..i {
+      result.counted[i].person is none or result.counted[i].person != result.counted[j].person
+    }
+  }
+
+  claim if needs.first()?.person is some(person) and needs.all(need => need.person == person) {
+    any need in needs { (result.quantity - 1) * unit < need.parts }
+  }
+
   requests = largest_requests(needs)
   along = requests.filter(need => need.activity is none)
   in_activities = requests.filter(need => need.activity is not none)

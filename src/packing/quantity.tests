@@ -37,27 +37,29 @@ test "reusable things match a model that tries every minute" (
     none => along(request.parts, request.person)
   })
 
-  var most = asked_by(requests, none)
+  var most = asked_by(requests.filter(request => request.activity is none))
   for minute in 0..8 {
-    var at_once = 0
-    for activity, (from, length) in times {
-      if from <= minute <= from + length { at_once += asked_by(requests, activity) }
-    }
+    under_way = requests.filter(request => {
+      request.activity is some(at) and times[at].0 <= minute <= times[at].0 + times[at].1
+    })
 
-    most = max(most, at_once)
+    most = max(most, asked_by(under_way))
   }
 
   unit = extra_parts + 1
   expect count_reusable(needs, unit).quantity == (most + unit - 1) / unit
 }
 
-fn asked_by(requests: [Request], activity: Int?) -> Int {
-  people: [Int?] = [none, 0, 1, 2, 3]
-  people.sum(person => {
-    theirs = requests.filter(request => request.person == person and request.activity == activity)
-    theirs.map(request => Int(request.parts)).max() else 0
-  })
+// Each person counts once, and what isn't per person counts once for each activity.
+fn asked_by(requests: [Request]) -> Int {
+  activities: [Int?] = [none, 0, 1, 2, 3]
+  [0, 1, 2, 3].sum(person => largest(requests.filter(request => request.person == person)))
+    + activities.sum(activity => {
+      largest(requests.filter(request => request.person is none and request.activity == activity))
+    })
 }
+
+fn largest(requests: [Request]) -> Int { requests.map(request => Int(request.parts)).max() else 0 }
 
 fn daily(amounts: [Int]) -> List<Need> {
   List.filled_by(amounts.size, day => Need {
