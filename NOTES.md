@@ -4,8 +4,7 @@
 SPEC.md is a short brief. These are the choices that its owner is likeliest to want changed.
 
 - **Do two lists that name the same reusable thing stack?** Not if they ask it of the same person
-  for the same outing: "cabin" and "winter" each asking for a rain jacket gives one. Activities
-  that overlap in time do stack. Used-up and washable things always add, so two different
+  at one time: "cabin" and "winter" each asking for a rain jacket gives one. Used-up and washable things always add, so two different
   templates that each ask for a pair of socks a day give two a day.
 - **Can a thing be both shared and used up?** An item has one kind. Toothpaste is marked used up,
   and gets a rule that isn't per person, such as `people / 40` a day.
@@ -19,7 +18,9 @@ SPEC.md is a short brief. These are the choices that its owner is likeliest to w
    to wear every day, given the laundry that's planned. What an activity uses up is packed for every
    time that it takes place, whatever templates the whole trip has. Only a rule per day that the
    trip has too is counted by the day instead.
-2. We don't carry more of a reusable thing than is needed at one time, and never fewer.
+2. We don't carry more of a reusable thing than is needed at one time, and never fewer. A
+   person's line for a reusable thing is the most that any one rule asks of them on any one
+   occasion, rounded up.
 3. Every quantity is a whole number, and its reasons add up to it.
 4. Nothing that we own is counted twice, and we're only told that something is missing if it is.
 5. Changing a trip never loses a check mark, and doing what the list says to add and remove leaves
@@ -34,7 +35,9 @@ SPEC.md is a short brief. These are the choices that its owner is likeliest to w
   for the whole trip.
 - If an item has both rules that are per person and rules that aren't, what's for everyone comes on
   top: on a line of its own, or on the one line of a shared item.
-- Someone who is in two overlapping activities is counted in both.
+- If two rules ask one person for the same amount of a reusable or shared thing at one time, just
+  one of the reasons counts. Of one occasion's rules that aren't per person, the largest counts.
+- Someone who is in two overlapping activities gets the used-up and washable things of each.
 - An activity's template applies each time it takes place, even if a rule is per day and there are
   two such activities that day, unless the trip has that rule too. An activity ends on the day it
   starts, and times are clock times with no zone.

@@ -105,15 +105,17 @@ def most_washing(home):
 
 
 def most_activities(home):
-    """500 overlapping activities, each of which reaches 100 templates."""
+    """500 overlapping activities, each of which reaches 100 templates that the trip has too."""
     home.define("items/ball", name="Ball", kind="shared")
-    home.add_rules([{"item": "ball", "per": ["person"]}] * 3)
+    home.define("items/snack", name="Snack", kind="used_up")
+    rules = [{"item": "ball", "per": ["person"]}] * 3 + [{"item": "ball"}] * 3 + [{"item": "snack"}] * 3
+    templates = home.add_rules(rules)
     activities = [
         {"name": "a", "templates": ["t0"], "dates": ["2027-01-01"], "from": f"{n // 60:02}:{n % 60:02}"}
         for n in range(500)
     ]
-    trip = home.exercise("most activities", people=home.add_people(30), activities=activities)
-    assert quantities(trip) == [500 * 30]
+    trip = home.exercise("most activities", people=home.add_people(30), templates=templates, activities=activities)
+    assert quantities(trip) == [30 + 500, 3 * 501]
 
 
 server = start()

@@ -13,7 +13,8 @@ type Day = Int where 0 <= it < 7
 type Halves = Int where 0 <= it <= 5
 
 data AnyRule { halves: Halves, per: Set<Per> }
-data AnyTemplate { includes: Set<Which>, rules: List<AnyRule> }
+type AnyRules = List<AnyRule> where it.size <= 12
+data AnyTemplate { includes: Set<Which>, rules: AnyRules }
 
 // Its clock times, if it has any, are from one of these hours until the end of another.
 type Hour = Int where 9 <= it <= 12
@@ -26,8 +27,11 @@ data AnyActivity {
   hours: (Hour, Hour)?,
 }
 
+// Twelve of these and of each template's rules stay within the limits on a list.
+type AnyActivities = List<AnyActivity> where it.size <= 12
+
 // All three go away for a week, and every rule is for the same item.
-data World { templates: [AnyTemplate; 3], for_trip: Set<Which>, activities: List<AnyActivity> }
+data World { templates: [AnyTemplate; 3], for_trip: Set<Which>, activities: AnyActivities }
 
 fn AnyActivity.has(self, who: Who) -> Bool { who == @people.0 or @people.1.has(who) }
 

@@ -21,13 +21,6 @@ pub data Tally { quantity: Int, counted: List<Need>, peak: Int? = none }
 
 pub fn total(needs: [Need]) -> Int { needs.sum(need => need.parts) }
 
-fn Need.is_in_use(self, minute: Int) -> Bool { @from <= minute < @until }
-
-// The parts that are asked for at one time.
-spec fn in_use(needs: [Need], minute: Int) -> Int {
-  needs.sum(need => if need.from <= minute < need.until { need.parts } else { 0 })
-}
-
 spec fn is_just_enough(quantity: Int, unit: Int, needs: [Need]) -> Bool {
   (quantity - 1) * unit < needs.sum(need => need.parts) <= quantity * unit
 }
@@ -38,6 +31,37 @@ pub fn count_used_up(needs: [Need], unit: Denominator) -> Tally {
   Tally { quantity: total(needs).ceil_div(unit), counted: copy needs }
 }
 
+// Two lists that both want Elsa to bring a helmet mean the same helmet, even for two activities.
+// What isn't per person is needed by each activity, since the group may split up.
+spec fn is_same_request(a: Need, b: Need) -> Bool {
+  a.person == b.person and (a.person is not none or a.activity == b.activity)
+}
+
+// `time` is a minute, for the activities that are then under way, or none for the trip as a whole.
+spec fn is_needed(need: Need, time: Int?) -> Bool {
+  match time {
+    some(minute) => need.activity is not none and need.from <= minute < need.until
+    none => need.activity is none
+  }
+}
+
+// Whether these are some of `needs` that have to be met at one time, each by things of its own.
+spec fn come_together(these: [Need], needs: [Need], time: Int?) -> Bool {
+  (every need in these { needs.has(need) and is_needed(need, time) }) and are_distinct(these)
+}
+
+spec fn are_distinct(needs: [Need]) -> Bool {
+  every i in 0..needs.size {
+    every j in 0..i { not is_same_request(needs[i], needs[j]) }
+  }
+}
+
+spec fn is_enough(parts: Int, needs: [Need], time: Int?) -> Bool {
+  every these: List<Need> {
+    if come_together(these, needs, time) { these.sum(need => need.parts) <= parts }
+  }
+}
+
 // What's along for the whole trip can be used in its activities, so only the larger of those two
 // counts.
 pub fn count_reusable(needs: [Need], unit: Denominator) -> Tally {
@@ -45,24 +69,13 @@ pub fn count_reusable(needs: [Need], unit: Denominator) -> Tally {
   claim every need in needs { need.parts <= result.quantity * unit }
 
   // There's enough for the trip as a whole, and for the activities that are under way at any time.
-  claim largest_requests(needs).filter(need => need.activity is none).sum(need => need.parts)
-    <= result.quantity * unit
-  claim every minute: Int {
-    in_use(largest_requests(needs).filter(need => need.activity is not none), minute)
-      <= result.quantity * unit
+  claim every time: Int? {
+    is_enough(result.counted.sum(need => need.parts), needs, time)
   }
 
   // One fewer would be too few, for needs that really do come together.
   claim is_just_enough(result.quantity, unit, result.counted)
-  claim result.counted.sum(need => need.parts) == match result.peak {
-    some(at) => in_use(largest_requests(needs).filter(need => need.activity is not none), at)
-    none => largest_requests(needs).filter(need => need.activity is none).sum(need => need.parts)
-  }
-
-  claim every need in result.counted {
-    largest_requests(needs).has(need)
-      and if result.peak is some(at) { need.from <= at < need.until } else { need.activity is none }
-  }
+  claim come_together(result.counted, needs, result.peak)
 
   // Nobody is counted twice, so what's all for one person is no more than their largest need.
   claim every i in 0..result.counted.size {
@@ -75,90 +88,73 @@ pub fn count_reusable(needs: [Need], unit: Denominator) -> Tally {
     any need in needs { (result.quantity - 1) * unit < need.parts }
   }
 
-  requests = largest_requests(needs)
-  along = requests.filter(need => need.activity is none)
-  in_activities = requests.filter(need => need.activity is not none)
-  peak = busiest_minute(in_activities)
-  at_peak = in_activities.filter(need => need.is_in_use(peak))
-  (peak_parts, along_parts) = (total(at_peak), total(along))
-  proof filter_sum(in_activities, need => need.is_in_use(peak), need => need.parts)
-  prove peak_parts == in_use(in_activities, peak)
-  prove every need in in_activities { need.parts <= in_use(in_activities, need.from) }
-  prove every need in requests { need.parts <= max(peak_parts, along_parts) }
-  if peak_parts > along_parts {
-    Tally { quantity: peak_parts.ceil_div(unit), counted: at_peak, peak }
-  } else {
-    Tally { quantity: along_parts.ceil_div(unit), counted: along }
+  groups = group_requests(needs)
+  var counted = largest_requests(groups, none, proof_only(needs)), peak: Int? = none
+  starts = start_times(needs)
+  for at, start in starts {
+    invariant come_together(counted, needs, peak)
+    invariant is_enough(counted.sum(need => need.parts), needs, none)
+    invariant every tried in starts[..at] {
+      is_enough(counted.sum(need => need.parts), needs, tried)
+    }
+
+    at_once = largest_requests(groups, start, proof_only(needs))
+    if total(at_once) > total(counted) {
+      counted = at_once
+      peak = start
+    }
   }
+
+  spec most = counted.sum(need => need.parts)
+  prove every time: Int? { is_enough(most, needs, time) } by { peaks_at_a_start(needs, time, most) }
+  prove every need in needs { need.parts <= most } by {
+    prove come_together([need], needs, if need.activity is none { none } else { need.from })
+  }
+
+  prove if needs.first()?.person is some(person) and needs.all(need => need.person == person) {
+    counted.size <= 1
+  } by {
+    if counted.size > 1 {
+      prove needs.has(counted[0])
+        and needs.has(counted[1])
+        and not is_same_request(counted[1], counted[0])
+    }
+  }
+
+  Tally { quantity: total(counted).ceil_div(unit), counted, peak }
 }
 
-spec fn is_same_request(a: Need, b: Need) -> Bool {
-  a.person == b.person and a.activity == b.activity
-}
-
-// Two lists that both want Elsa to bring a rain jacket mean the same jacket. So of the needs that
-// are for one person and one occasion, this keeps just the largest.
-fn largest_requests(needs: [Need]) -> List<Need> {
+// What's in use only goes up when an activity starts, so those are the times to try.
+fn start_times(needs: [Need]) -> List<Int> {
   claim every need in needs {
-    any kept in result { is_same_request(kept, need) and need.parts <= kept.parts }
+    if need.activity is not none { result.has(need.from) }
   }
 
-  claim every kept in result { needs.has(kept) }
-  claim every i in 0..result.size {
-    every j in 0..i { not is_same_request(result[i], result[j]) }
-  }
-
-  var largest = Map<(Int?, Int?), Need>()
-  for at, need in needs {
-    invariant every key, kept in largest { key == (kept.person, kept.activity) and needs.has(kept) }
-    invariant every done in needs[..at] {
-      largest.get((done.person, done.activity)) is some(kept) and done.parts <= kept.parts
-    }
-
-    key = (need.person, need.activity)
-    if largest.get(key) is some(earlier) and earlier.parts >= need.parts { continue }
-    largest[key] = need
-  }
-
-  largest.values()
+  Set.of([0] + needs.filter(need => need.activity is not none).map(need => need.from)).keys()
 }
 
-// What's in use only goes up when a need starts, so those are the times to try.
-fn busiest_minute(needs: [Need]) -> Int {
-  claim every minute: Int { in_use(needs, minute) <= in_use(needs, result) }
+// All that's in use at some minute was also in use when the last of it started.
+proof fn peaks_at_a_start(needs: [Need], time: Int?, most: Int) {
+  require most >= 0, is_enough(most, needs, none)
+  require every need in needs {
+    if need.activity is not none { is_enough(most, needs, need.from) }
+  }
 
-  var busiest = 0, most = parts_in_use(needs, 0), tried = Set<Int>()
-  for need in needs {
-    invariant most == in_use(needs, busiest)
-    invariant every start in tried { in_use(needs, start) <= most }
+  claim is_enough(most, needs, time)
 
-    if tried.has(need.from) { continue }
-    tried.add(need.from)
-    parts = parts_in_use(needs, need.from)
-    if parts > most {
-      busiest = need.from
-      most = parts
+  if time is some(minute) {
+    prove every these: List<Need> {
+      if come_together(these, needs, time) { these.sum(need => need.parts) <= most }
+    } by {
+      if last_start(these, minute) is some(start) {
+        prove come_together(these, needs, start)
+        prove is_enough(most, needs, start)
+      } else {
+        prove these.size == 0 by {
+          if these.size > 0 { prove is_needed(these[0], time) }
+        }
+      }
     }
-  }
-
-  prove every minute: Int { in_use(needs, minute) <= most } by {
-    peaks_at_a_start(needs, minute, most)
-  }
-
-  busiest
-}
-
-// All that's in use at `minute` was also in use when the last of it started.
-proof fn peaks_at_a_start(needs: [Need], minute: Int, most: Int) {
-  require most >= 0, every need in needs { in_use(needs, need.from) <= most }
-  claim in_use(needs, minute) <= most
-
-  if last_start(needs, minute) is some(start) {
-    sum_le(
-      needs,
-      need => if need.from <= minute < need.until { need.parts } else { 0 },
-      need => if need.from <= start < need.until { need.parts } else { 0 },
-    )
   }
 }
 
@@ -176,10 +172,104 @@ spec fn last_start(needs: [Need], minute: Int) -> Int? {
   if last.from > minute { earlier } else { max(last.from, earlier else last.from) }
 }
 
-fn parts_in_use(needs: [Need], minute: Int) -> Int {
-  claim result == in_use(needs, minute)
+// Each group has the needs that mean the same things.
+spec fn is_grouping(groups: [List<Need>], needs: [Need]) -> Bool {
+  (every need in needs {
+    any group in groups { group.has(need) }
+  })
+    and (every group in groups {
+      every need in group { needs.has(need) }
+    })
+    and every i, these in groups {
+      every j, those in groups {
+        every a in these {
+          every b in those { is_same_request(a, b) == (i == j) }
+        }
+      }
+    }
+}
 
-  needs.sum(need => if need.is_in_use(minute) { need.parts } else { 0 })
+fn group_requests(needs: [Need]) -> List<List<Need>> {
+  claim is_grouping(result, needs)
+
+  needs
+    .group_by(need => (need.person, if need.person is none { need.activity } else { none }))
+    .values()
+}
+
+// Returns the largest need of each group at that time.
+fn largest_requests(groups: [List<Need>], time: Int?, needs: ProofOnly<[Need]>) -> List<Need> {
+  proved require is_grouping(groups, needs)
+  claim come_together(result, needs, time)
+  claim is_enough(result.sum(need => need.parts), needs, time)
+
+  var largest = List<Need>()
+  for at, group in groups {
+    invariant come_together(largest, needs, time)
+    invariant every kept in largest {
+      any done in groups[..at] { done.has(kept) }
+    }
+
+    invariant every done in groups[..at] {
+      every need in done {
+        if is_needed(need, time) { is_covered(need, largest) }
+      }
+    }
+
+    if largest_need(group, time) is some(need) { largest.push(need) }
+  }
+
+  prove every need in needs {
+    if is_needed(need, time) { is_covered(need, largest) }
+  }
+
+  prove every these: List<Need> {
+    if come_together(these, needs, time) {
+      these.sum(need => need.parts) <= largest.sum(need => need.parts)
+    }
+  } by {
+    covered_sum(these, largest)
+  }
+
+  largest
+}
+
+spec fn is_covered(need: Need, kept: [Need]) -> Bool {
+  any other in kept { is_same_request(need, other) and need.parts <= other.parts }
+}
+
+// No two distinct needs are covered by the same one, so they add up to no more.
+proof fn covered_sum(these: [Need], kept: [Need]) {
+  require are_distinct(these), every need in these { is_covered(need, kept) }
+  claim these.sum(need => need.parts) <= kept.sum(need => need.parts)
+
+  if these.last() is some(last) {
+    if kept.find_where(other => is_same_request(last, other) and last.parts <= other.parts)
+        is some(at) {
+      sum_without(kept, at, need => need.parts)
+      covered_sum(these[..these.size - 1], kept.without(at))
+    }
+  }
+}
+
+// Of those that are equal, the first counts.
+fn largest_need(needs: [Need], time: Int?) -> Need? {
+  claim if result is some(kept) { needs.has(kept) and is_needed(kept, time) }
+  claim every need in needs {
+    if is_needed(need, time) { result is some(kept) and need.parts <= kept.parts }
+  }
+
+  var largest: Need? = none
+  for need in needs {
+    if need.counts_at(time) and need.parts > (largest?.parts else -1) { largest = need }
+  }
+
+  largest
+}
+
+fn Need.counts_at(self, time: Int?) -> Bool {
+  minute = time else return @activity is none
+  @from <= minute < @until and @activity is not none
 }
 
 // A wash is run on the evening of each of `wash_days`, counted from 0, and takes all that's been
