@@ -156,6 +156,32 @@ test "a total that's too large is refused" {
   }
 }
 
+test "an activity's reasons count toward the limit, also if the trip has its template" {
+  setup = family_with_rules(List.filled(50, `{"item":"snack"}`).join(","))
+  var trip = week_with(`"templates":["only"]`)
+  hike = with_hikes("only", "only").activities[0]
+  trip.activities = List.filled(99, hike)
+  expect plan(setup, trip)[0].why.reasons.size == 5000
+  trip.activities.push(hike)
+  expect plan(setup, trip) fails Problem {
+    message: "a list can have at most 5000 reasons, so split the trip up",
+  }
+}
+
+test "a saved list is out of date if today's rules give more or fewer" {
+  for (item, trip, saved_quantity) in [
+    ("snack", with_hikes("only", "only"), 1),
+    ("towel", overlapping(`["elsa"]`, `["elsa"]`), 2),
+  ] {
+    setup = family_with_rules(`{"item":"ITEM","per":["person"]}`.replace("ITEM", item))
+    var saved = plan(setup, trip)
+    saved[0].why.reasons.clear()
+    expect is_current(saved, setup, trip)
+    saved[0].quantity = saved_quantity
+    expect not is_current(saved, setup, trip)
+  }
+}
+
 type Few = Int where 0 <= it <= 3
 data AnyRule { item: Few, top: Few, bottom: Few, per: Set<templates.Per> }
 
