@@ -172,10 +172,16 @@ spec fn last_start(needs: [Need], minute: Int) -> Int? {
   if last.from > minute { earlier } else { max(last.from, earlier else last.from) }
 }
 
-// Each group has the needs that mean the same things.
+spec fn stands_for(kept: Need, need: Need) -> Bool {
+  occasion_key(kept) == occasion_key(need) and need.parts <= kept.parts
+}
+
+// Each group has the needs that mean the same things, less any that another stands for.
 spec fn is_grouping(groups: [List<Need>], needs: [Need]) -> Bool {
   (every need in needs {
-    any group in groups { group.has(need) }
+    any group in groups {
+      any kept in group { stands_for(kept, need) }
+    }
   })
     and (every group in groups {
       every need in group { needs.has(need) }
@@ -192,9 +198,37 @@ spec fn is_grouping(groups: [List<Need>], needs: [Need]) -> Bool {
 fn group_requests(needs: [Need]) -> List<List<Need>> {
   claim is_grouping(result, needs)
 
-  needs
+  largest_per_occasion(needs)
     .group_by(need => (need.person, if need.person is none { need.activity } else { none }))
     .values()
+}
+
+fn occasion_key(need: Need) -> (Int?, Int?, Int, Int) {
+  if need.activity is none { return (need.person, none, 0, 0) }
+  (need.person, need.activity, need.from, need.until)
+}
+
+// The groups are searched at every start, so it pays to drop first what can never be the largest.
+fn largest_per_occasion(needs: [Need]) -> List<Need> {
+  claim every need in needs {
+    any kept in result { stands_for(kept, need) }
+  }
+
+  claim every kept in result { needs.has(kept) }
+
+  var largest = Map<(Int?, Int?, Int, Int), Need>()
+  for at, need in needs {
+    invariant every key, kept in largest { key == occasion_key(kept) and needs.has(kept) }
+    invariant every done in needs[..at] {
+      largest.get(occasion_key(done)) is some(kept) and done.parts <= kept.parts
+    }
+
+    key = occasion_key(need)
+    if largest.get(key) is some(earlier) and earlier.parts >= need.parts { continue }
+    largest[key] = need
+  }
+
+  largest.values()
 }
 
 // Returns the largest need of each group at that time.
