@@ -1,17 +1,7 @@
 # Notes
 
 ## Open questions
-SPEC.md is a short brief. These are the choices that its owner is likeliest to want changed.
-
-- **Do two lists that name the same reusable thing stack?** Not if they ask it of the same person
-  at one time: "cabin" and "winter" each asking for a rain jacket gives one. Used-up and washable things always add, so two different
-  templates that each ask for a pair of socks a day give two a day.
-- **Can a thing be both shared and used up?** An item has one kind. Toothpaste is marked used up,
-  and gets a rule that isn't per person, such as `people / 40` a day.
-- **Where does the weather come from?** A parent types it in. The service calls nobody.
-- **Which trips does a sitter see?** All of the household's, until a parent removes them.
-- **Do two trips compete for the same things?** No. Each is compared with all that the family owns,
-  and a trip doesn't lower the count of what was used up.
+None.
 
 ## Rules that must always hold
 1. We never run out: what gets used up is added across the whole trip, and there's something clean
@@ -31,13 +21,21 @@ SPEC.md is a short brief. These are the choices that its owner is likeliest to w
 ## Other rules
 - A trip is refused if a rule reads weather or a field that it doesn't have, divides by zero, or
   gives less than zero. A line whose quantity is 0 is left out.
+- A saved trip that would now be refused, for that or for a limit, keeps its list and says
+  `is_out_of_date`.
 - A reusable or shared thing that the trip's own templates ask for, even per day, counts as needed
   for the whole trip.
+- Used-up and washable things always add, so two different templates that each ask for a pair of
+  socks a day give two a day. Someone who is in two overlapping activities gets those of each.
+- An item has one kind. Toothpaste is marked used up, and gets a rule that isn't per person, such as
+  `people / 40` a day.
+- A parent types the weather in. The service calls nobody.
+- Each trip is compared with all that the family owns, and doesn't lower the count of what was used
+  up.
 - If an item has both rules that are per person and rules that aren't, what's for everyone comes on
   top: on a line of its own, or on the one line of a shared item.
 - If two rules ask one person for the same amount of a reusable or shared thing at one time, just
   one of the reasons counts. Of one occasion's rules that aren't per person, the largest counts.
-- Someone who is in two overlapping activities gets the used-up and washable things of each.
 - An activity's template applies each time it takes place, even if a rule is per day and there are
   two such activities that day, unless the trip has that rule too. An activity ends on the day it
   starts, and times are clock times with no zone.
@@ -53,7 +51,8 @@ SPEC.md is a short brief. These are the choices that its owner is likeliest to w
   template. Saved trips don't hold anything back: they keep their lists, and have to be mended when
   they're next changed. Removing a person field removes its values, and removing a person removes
   what they own.
-- Helpers see each trip whole, with its fields and its reasons, and who is in the household.
+- Helpers see all of the household's trips, each with its fields and its reasons, and who is in the
+  household.
 - An invitation works once, for a week, and ends if its maker leaves. To change a role, remove the
   member and invite them again.
 - The last parent can't leave. If they delete their account, the household is deleted with it.
