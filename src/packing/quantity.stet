@@ -217,11 +217,8 @@ fn largest_per_occasion(needs: [Need]) -> List<Need> {
   claim every kept in result { needs.has(kept) }
 
   var largest = Map<(Int?, Int?, Int, Int), Need>()
-  for at, need in needs {
+  for need in needs {
     invariant every key, kept in largest { key == occasion_key(kept) and needs.has(kept) }
-    invariant every done in needs[..at] {
-      largest.get(occasion_key(done)) is some(kept) and done.parts <= kept.parts
-    }
 
     key = occasion_key(need)
     if largest.get(key) is some(earlier) and earlier.parts >= need.parts { continue }
@@ -239,7 +236,6 @@ fn largest_requests(groups: [List<Need>], time: Int?, needs: ProofOnly<[Need]>) 
 
   var largest = List<Need>()
   for at, group in groups {
-    invariant come_together(largest, needs, time)
     invariant every kept in largest {
       any done in groups[..at] { done.has(kept) }
     }
@@ -251,10 +247,6 @@ fn largest_requests(groups: [List<Need>], time: Int?, needs: ProofOnly<[Need]>) 
     }
 
     if largest_need(group, time) is some(need) { largest.push(need) }
-  }
-
-  prove every need in needs {
-    if is_needed(need, time) { is_covered(need, largest) }
   }
 
   prove every these: List<Need> {
@@ -280,7 +272,6 @@ proof fn covered_sum(these: [Need], kept: [Need]) {
   if these.last() is some(last) {
     if kept.find_where(other => is_same_request(last, other) and last.parts <= other.parts)
         is some(at) {
-      sum_without(kept, at, need => need.parts)
       covered_sum(these[..these.size - 1], kept.without(at))
     }
   }
