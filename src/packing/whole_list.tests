@@ -1,0 +1,250 @@
+// Takes drawn households and trips from the JSON that a parent types to their lines, and compares
+// those with a slow model of README.md's rules. The model calls none of the program's code, and
+// counts in twelfths.
+import ./drawn { Amount, AnyActivity, Condition, Sky, Thing, Which, Who, World }
+import ./lines { Line }
+
+// When a rule is applied. An activity's session has both a `day` and an `activity`, one of the
+// trip's days has only the first, and the whole trip has neither.
+data When { day: Int? = none, activity: Int? = none }
+
+// What one rule asks of `who`, or of everyone together if that's none.
+data Ask { item: Thing, twelfths: Int, who: Who?, when: When }
+
+fn people_at(world: World, when: When) -> List<Who> {
+  named = world.named_for(world.activities[when.activity else return world.travelers()])
+  if named.is_empty() { world.travelers() } else { named }
+}
+
+fn every_day(world: World) -> List<Int> { List.filled_by(world.days(), day => day) }
+
+fn sessions_of(world: World, activity: Int) -> List<When> {
+  named = world.among(world.activities[activity].days)
+  (if named.is_empty() { every_day(world) } else { named }).map(day => When { day, activity })
+}
+
+fn minutes_of(activity: AnyActivity) -> (Int, Int) {
+  (activity.from() else 0, activity.until() else 1440)
+}
+
+fn skies(world: World, when: When) -> List<Sky> {
+  every_day(world)
+    .filter(day => when.day is none or when.day == day)
+    .map(day => world.forecast[day] else world.weather)
+}
+
+fn low(world: World, when: When) -> Int {
+  skies(world, when).map(sky => sky.low()).min() else panic("a trip has a day")
+}
+
+fn high(world: World, when: When) -> Int {
+  skies(world, when).map(sky => sky.high()).max() else panic("a trip has a day")
+}
+
+fn person(world: World, who: Who?) -> drawn.AnyPerson {
+  world.people[Int(who else panic("the rule is per person"))]
+}
+
+fn age(world: World, who: Who?) -> Int { person(world, who).age else world.default_age }
+
+fn holds(world: World, condition: Condition, when: When, who: Who?) -> Bool {
+  match condition {
+    :rainy => skies(world, when).any(sky => sky.rain)
+    :snowless => skies(world, when).all(sky => not sky.snow)
+    :warm => high(world, when) >= 1
+    :swimmer => person(world, who).swims != false
+    :toddler_or_alone => age(world, who) < 2 or people_at(world, when).size == 1
+    :long_cabin_stay => world.at_cabin != false and world.days() > 2
+  }
+}
+
+fn twelfths_of(world: World, amount: Amount, when: When, who: Who?) -> Int {
+  match amount {
+    :quarters(count) => 3 * count
+    :thirds(count) => 4 * (count + 1)
+    :one => 12
+    :by_days => 12 * min(world.days(), 3)
+    :by_nights => 12 * (world.days() / 2)
+    :by_people => 3 * people_at(world, when).size
+    :by_hours => {
+      (from, until) = minutes_of(world.activities[when.activity else panic("it's per activity")])
+      (until - from) / 10
+    }
+    :by_age => 18 * (3 - age(world, who))
+    :by_km => 3 * world.km
+    :by_cold => if low(world, when) < 0 { 24 } else { 12 }
+    :by_spread => 2 * (high(world, when) - low(world, when))
+  }
+}
+
+// With three templates, two steps reach all that can be reached.
+fn reaches(world: World, chosen: Set<Which>, wanted: Which) -> Bool {
+  var reached = chosen.keys()
+  for _ in 0..2 {
+    for which in copy reached {
+      if world.templates[Int(which)].scope is :includes(others) { reached.append(others.keys()) }
+    }
+  }
+
+  reached.has(wanted)
+}
+
+fn occasions(world: World, which: Which, rule: drawn.AnyRule) -> List<When> {
+  trip_has = reaches(world, world.for_trip, which)
+  if trip_has and rule.is_per_day() and not rule.is_per_activity() {
+    return every_day(world).map(day => When { day })
+  }
+
+  var all = List<When>()
+  if trip_has and not rule.is_per_activity() { all.push(When {}) }
+  for at, activity in world.activities {
+    if reaches(world, activity.templates, which) or (trip_has and rule.is_per_activity()) {
+      all.append(sessions_of(world, at))
+    }
+  }
+
+  all
+}
+
+fn all_asks(world: World) -> List<Ask> {
+  var asks = List<Ask>()
+  for which in Which.all {
+    template = world.templates[Int(which)]
+    for rule in template.rules {
+      for when in occasions(world, which, rule) {
+        people: List<Who?> = if template.is_per_person(rule) {
+          people_at(world, when).map(who => some(who))
+        } else {
+          [none]
+        }
+
+        for who in people {
+          if template.conditions(rule).all(condition => holds(world, condition, when, who)) {
+            twelfths = twelfths_of(world, rule.amount, when, who)
+            if twelfths > 0 { asks.push(Ask { item: rule.item, twelfths, who, when }) }
+          }
+        }
+      }
+    }
+  }
+
+  asks
+}
+
+// All that's asked of one line.
+data Wanted { item: Thing, who: Who?, asks: List<Ask> }
+
+fn wanted_lines(world: World) -> List<Wanted> {
+  asks = all_asks(world)
+  var wanted = List<Wanted>()
+  for item in Thing.all {
+    is_shared = world.items[Int(item)].kind == :shared
+    for who in world.travelers().map(who => some(who)) + [none] {
+      its_own = asks.filter(ask => {
+        ask.item == item and if is_shared { who is none } else { ask.who == who }
+      })
+
+      if not its_own.is_empty() { wanted.push(Wanted { item, who, asks: its_own }) }
+    }
+  }
+
+  wanted
+}
+
+fn total(asks: [Ask]) -> Int { asks.sum(ask => ask.twelfths) }
+
+// Each person counts once, and what's for everyone counts once for each activity.
+fn needed_together(asks: [Ask]) -> Int {
+  asks
+    .group_by(ask => (ask.who, if ask.who is none { ask.when.activity } else { none }))
+    .values()
+    .sum(same => same.map(ask => ask.twelfths).max() else 0)
+}
+
+fn most_at_once(world: World, asks: [Ask]) -> Int {
+  var most = needed_together(asks.filter(ask => ask.when.activity is none))
+  for day in every_day(world) {
+    that_day = asks.filter(ask => ask.when.day == day)
+    for minute in 510..=780 by 30 {
+      under_way = that_day.filter(ask => {
+        (from, until) = minutes_of(world.activities[ask.when.activity else return false])
+        from <= minute < until
+      })
+
+      most = max(most, needed_together(under_way))
+    }
+  }
+
+  most
+}
+
+fn has_wash(world: World, day: Int) -> Bool {
+  interval = world.laundry.every_days
+  world.among(world.laundry.days).has(day) or (interval > 0 and (day + 1) % interval == 0)
+}
+
+// Lives through the trip with a drawer of clean things, and returns whether it always had one.
+fn has_clean_every_day(world: World, asks: [Ask], packed: Int) -> Bool {
+  // The spares are set aside at the start. What's left of the last of them can be worn once no more
+  // washing will be done before the trip's last evening, which is when it's no longer a spare.
+  spare = total(asks.filter(ask => ask.when.day is none))
+  var clean = packed - spare.ceil_div(12), left_of_spare = spare.round_up(12) - spare
+  var dirty = 0, wear_left = 0, dry_on = Map<Int, Int>()
+  for day in every_day(world) {
+    clean += dry_on.get(day) else 0
+    if not every_day(world).any(it => day <= it < world.days() - 1 and has_wash(world, it)) {
+      wear_left += replace(edit left_of_spare, 0)
+    }
+
+    wear_left -= total(asks.filter(ask => ask.when.day == day))
+    while wear_left < 0 {
+      clean -= 1
+      dirty += 1
+      wear_left += 12
+    }
+
+    if clean < 0 { return false }
+    if has_wash(world, day) {
+      dry_on[day + 1 + world.laundry.drying_days] = replace(edit dirty, 0)
+      wear_left = 0
+    }
+  }
+
+  true
+}
+
+fn is_enough(world: World, wanted: Wanted, packed: Int) -> Bool {
+  match world.items[Int(wanted.item)].kind {
+    :used_up => total(wanted.asks) <= 12 * packed
+    :washable => has_clean_every_day(world, wanted.asks, packed)
+    :reusable | :shared => most_at_once(world, wanted.asks) <= 12 * packed
+  }
+}
+
+fn expect_just_enough(world: World) {
+  (planned, wanted) = (lines.plan(world.setup(), world.trip()), wanted_lines(world))
+  expect planned.map(line => "{line.place.item} for {line.place.person else "all"}")
+    == wanted.map(it => "{it.item.name} for {it.who?.name else "all"}")
+
+  for at, line in planned {
+    expect line.kind == world.items[Int(wanted[at].item)].kind
+    expect line.name == "Our {line.place.item}"
+    expect is_enough(world, wanted[at], line.quantity)
+    expect not is_enough(world, wanted[at], line.quantity - 1)
+  }
+}
+
+test "each line has enough, and one fewer would be too few" (world: World) {
+  expect_just_enough(world)
+}
+
+// With all twelve rules on one washable thing, spares, days and sessions share its loads.
+test "there's something clean to wear every day, and none to spare" (any_world: World) {
+  var world = any_world
+  world.items[0].kind = :washable
+  for edit template in world.templates {
+    for edit rule in template.rules { rule.item = :apron }
+  }
+
+  expect_just_enough(world)
+}
