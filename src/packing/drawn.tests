@@ -11,7 +11,9 @@ pub type Who = erik | elsa | nils
 pub type Which = first | second | third
 pub type Thing = apron | boots | cups
 
-pub data AnyItem { kind: Kind }
+pub type Category = warm | wet
+
+pub data AnyItem { kind: Kind, category: Category? }
 
 pub data AnyPerson { age: Few?, swims: Bool? }
 
@@ -65,6 +67,9 @@ pub type AnyActivities = List<AnyActivity> where it.size <= 5
 
 pub data AnyLaundry { days: Set<Day>, every_days: Few, drying_days: Few }
 
+pub data AnyBag { people: Set<Who>, items: Set<Thing>, categories: Set<Category> }
+pub type AnyBags = List<AnyBag> where it.size <= 4
+
 // Each is just before the end of a month.
 pub table Start | date: Str {
   winter        | "2027-02-26"
@@ -88,7 +93,11 @@ pub data World {
   weather: Sky,
   forecast: [Sky?; 9],
   laundry: AnyLaundry,
+  bags: AnyBags,
 }
+
+// Something that a parent may leave out, though a rule could need it.
+pub type Gap = weather | km | default_age
 
 pub fn World.days(self) -> Int { 9 - @days_fewer }
 
@@ -104,6 +113,11 @@ pub fn World.among(self, days: Set<Day>) -> List<Int> {
 // An activity whose drawn people all stay at home names nobody, and so is for everyone.
 pub fn World.named_for(self, activity: AnyActivity) -> List<Who> {
   activity.people.keys().filter(who => @travelers().has(who))
+}
+
+// A bag can only name a category that some item has.
+pub fn World.categories_of(self, bag: AnyBag) -> List<Category> {
+  bag.categories.keys().filter(category => @items.any(item => item.category == category))
 }
 
 pub fn AnyActivity.from(self) -> Int? { @start.map(start => 540 + 30 * start) }
@@ -167,7 +181,7 @@ fn AnyTemplate.typed(self) -> json.Writer {
   }
 }
 
-pub fn World.setup(self) -> Setup {
+pub fn World.setup(self, gap: Gap? = none) -> Setup {
   var people = json.object(), items = json.object(), templates = json.object()
   for who in Who.all {
     var fields = json.object()
@@ -177,7 +191,11 @@ pub fn World.setup(self) -> Setup {
   }
 
   for thing in Thing.all {
-    item = json.object().put("name", "Our {thing.name}").put("kind", @items[Int(thing)].kind.name)
+    drawn = @items[Int(thing)]
+    item = json.object()
+      .put("name", "Our {thing.name}")
+      .put("kind", drawn.kind.name)
+      .put("category", drawn.category?.name)
     items = items.object(thing.name, item)
   }
 
@@ -185,9 +203,10 @@ pub fn World.setup(self) -> Setup {
     templates = templates.object(which.name, @templates[Int(which)].typed())
   }
 
+  default_age = if gap == :default_age { none } else { some(@default_age) }
   person_fields = json
     .object()
-    .object("age", json.object().put("type", "number").put("default", @default_age))
+    .object("age", json.object().put("type", "number").put("default", default_age))
     .raw("swims", `{"type":"flag","default":true}`)
   trip_fields = json.object()
     .raw("km", `{"type":"number"}`)
@@ -230,8 +249,19 @@ fn World.typed_activity(self, at: Int) -> Text {
   typed.finish()
 }
 
-pub fn World.trip(self) -> Trip {
-  var fields = json.object().put("km", 25 * @km), forecast = json.object()
+fn World.typed_bag(self, at: Int) -> Text {
+  bag = @bags[at]
+  json.object()
+    .put("name", "bag{at}")
+    .put("people", bag.people.map(who => "{who.name}"))
+    .put("items", bag.items.map(thing => "{thing.name}"))
+    .put("categories", @categories_of(bag).map(category => "{category.name}"))
+    .finish()
+}
+
+pub fn World.trip(self, gap: Gap? = none) -> Trip {
+  var fields = json.object(), forecast = json.object()
+  if gap != :km { fields = fields.put("km", 25 * @km) }
   if @at_cabin is some(at_cabin) {
     fields = fields.put("place", if at_cabin { "cabin" } else { "hotel" })
   }
@@ -245,7 +275,7 @@ pub fn World.trip(self) -> Trip {
     .put("drying_days", @laundry.drying_days)
   if @laundry.every_days > 0 { laundry = laundry.put("every_days", @laundry.every_days) }
 
-  typed = json.object()
+  var typed = json.object()
     .put("name", "A trip")
     .put("start", @date(0))
     .put("end", @date(@days() - 1))
@@ -253,9 +283,10 @@ pub fn World.trip(self) -> Trip {
     .put("templates", @for_trip.map(which => "{which.name}"))
     .raw_list("activities", List.filled_by(@activities.size, at => @typed_activity(at)))
     .object("fields", fields)
-    .object("weather", @weather.typed())
     .object("forecast", forecast)
     .object("laundry", laundry)
+    .raw_list("bags", List.filled_by(@bags.size, at => @typed_bag(at)))
+  if gap != :weather { typed = typed.object("weather", @weather.typed()) }
 
   json.decode_strict<Trip>(typed.finish()) catch e { panic("{e}") }
 }

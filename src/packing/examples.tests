@@ -47,3 +47,12 @@ pub fn week_with(members: Str) -> Trip {
 pub fn elsas_week_with(members: Str) -> Trip {
   Trip { ..week_with(members), people: Set.of(["elsa"]) }
 }
+
+// Reads "3 1/2" and the like back, in twelfths.
+pub fn twelfths(mixed: Str) -> Int {
+  mixed.words().list().sum(word => {
+    (top, bottom) = word.cut('/')
+    12 * (top.to_int() else panic("no number"))
+      / ((bottom else "1").to_int() else panic("no number"))
+  })
+}

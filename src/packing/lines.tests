@@ -1,4 +1,4 @@
-import ./examples { elsas_week_with, family_with, family_with_rules, week_with }
+import ./examples { elsas_week_with, family_with, family_with_rules, twelfths, week_with }
 import ./templates
 
 fn quantities(lines: [Line]) -> Text {
@@ -184,15 +184,6 @@ test "a saved list is out of date if today's rules give more or fewer" {
 
 type Few = Int where 0 <= it <= 3
 data AnyRule { item: Few, top: Few, bottom: Few, per: Set<templates.Per> }
-
-// Reads "3 1/2" and the like back, in twelfths.
-fn twelfths(mixed: Str) -> Int {
-  mixed.words().list().sum(word => {
-    (top, bottom) = word.cut('/')
-    12 * (top.to_int() else panic("no number"))
-      / ((bottom else "1").to_int() else panic("no number"))
-  })
-}
 
 test "the reasons add up to the quantity" (rules: [AnyRule], every_days: Few, drying_days: Few) {
   written = rules.map(rule => {

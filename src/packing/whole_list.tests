@@ -1,15 +1,17 @@
 // Takes drawn households and trips from the JSON that a parent types to their lines, and compares
 // those with a slow model of README.md's rules. The model calls none of the program's code, and
 // counts in twelfths.
-import ./drawn { Amount, AnyActivity, Condition, Sky, Thing, Which, Who, World }
-import ./lines { Line }
+import ./drawn { Amount, AnyActivity, Condition, Gap, Sky, Thing, Which, Who, World }
+import ./examples { twelfths }
+import ./lines
+import ./problem { Problem }
 
 // When a rule is applied. An activity's session has both a `day` and an `activity`, one of the
 // trip's days has only the first, and the whole trip has neither.
 data When { day: Int? = none, activity: Int? = none }
 
-// What one rule asks of `who`, or of everyone together if that's none.
-data Ask { item: Thing, twelfths: Int, who: Who?, when: When }
+// What one rule asks of `who`, or of everyone together if that's none. Rules are numbered from 1.
+data Ask { template: Which, rule: Int, item: Thing, twelfths: Int, who: Who?, when: When }
 
 fn people_at(world: World, when: When) -> List<Who> {
   named = world.named_for(world.activities[when.activity else return world.travelers()])
@@ -106,29 +108,34 @@ fn occasions(world: World, which: Which, rule: drawn.AnyRule) -> List<When> {
   all
 }
 
-fn all_asks(world: World) -> List<Ask> {
-  var asks = List<Ask>()
+// Calls `visit` each time that a rule is tried, with the rule's template and position.
+fn each_try(world: World, visit: fn(Which, Int, When, Who?)) {
   for which in Which.all {
     template = world.templates[Int(which)]
-    for rule in template.rules {
+    for at, rule in template.rules {
       for when in occasions(world, which, rule) {
-        people: List<Who?> = if template.is_per_person(rule) {
-          people_at(world, when).map(who => some(who))
+        if template.is_per_person(rule) {
+          for who in people_at(world, when) { visit(which, at, when, who) }
         } else {
-          [none]
-        }
-
-        for who in people {
-          if template.conditions(rule).all(condition => holds(world, condition, when, who)) {
-            twelfths = twelfths_of(world, rule.amount, when, who)
-            if twelfths > 0 { asks.push(Ask { item: rule.item, twelfths, who, when }) }
-          }
+          visit(which, at, when, none)
         }
       }
     }
   }
+}
 
-  asks
+fn all_asks(world: World) -> List<Ask> {
+  var asks = List<Ask>()
+  each_try(world, (which, at, when, who) => {
+    template = world.templates[Int(which)]
+    rule = template.rules[at]
+    if template.conditions(rule).all(condition => holds(world, condition, when, who)) {
+      twelfths = twelfths_of(world, rule.amount, when, who)
+      asks.push(Ask { template: which, rule: at + 1, item: rule.item, twelfths, who, when })
+    }
+  })
+
+  asks.filter(ask => ask.twelfths > 0)
 }
 
 // All that's asked of one line.
@@ -247,4 +254,82 @@ test "there's something clean to wear every day, and none to spare" (any_world: 
   }
 
   expect_just_enough(world)
+}
+
+fn bag_for(world: World, wanted: Wanted) -> Text {
+  for at, bag in world.bags {
+    categories = world.categories_of(bag)
+    is_for_person = bag.people.is_empty() or bag.people.any(who => wanted.who == who)
+    is_for_thing = (bag.items.is_empty() and categories.is_empty())
+      or bag.items.has(wanted.item)
+      or categories.any(category => world.items[Int(wanted.item)].category == category)
+    if is_for_person and is_for_thing { return "bag{at}" }
+  }
+
+  wanted.who?.name else "family"
+}
+
+test "each line is in the first bag that covers it" (world: World) {
+  expect lines.plan(world.setup(), world.trip()).map(line => "{line.place.bag}")
+    == wanted_lines(world).map(wanted => bag_for(world, wanted))
+}
+
+test "a line's reasons are the rules that asked for it, and add up to it" (world: World) {
+  wanted = wanted_lines(world)
+  for at, line in lines.plan(world.setup(), world.trip()) {
+    reasons = line.why.reasons
+    expected = wanted[at].asks
+      .group_by(ask => (ask.template, ask.rule, ask.when.activity))
+      .map(((template, rule, activity), asks) => {
+        name = activity.map(it => "Activity {it}") else "the trip"
+        "{template.name} {rule} for {name}: {asks.size} times, {total(asks)}"
+      })
+
+    expect expected == reasons.map(reason => {
+      origin = reason.origin.value
+      source = "{origin.template} {origin.rule} for {origin.activity else "the trip"}"
+      "{source}: {reason.times} times, {twelfths(reason.asked)}"
+    })
+
+    counted = reasons.sum(reason => twelfths(reason.counted))
+    expect counted + twelfths(line.why.rounding) == 12 * line.quantity
+    expect reasons.all(reason => twelfths(reason.counted) <= twelfths(reason.asked))
+    match line.kind {
+      :used_up => expect counted == total(wanted[at].asks)
+      :reusable | :shared => expect counted == most_at_once(world, wanted[at].asks)
+      :washable => expect counted > 0
+    }
+  }
+}
+
+// Whether a rule reads what was left out. A condition that's false keeps the rest from being read.
+fn falls_into(world: World, gap: Gap) -> Bool {
+  var is_read = false
+  each_try(world, (which, at, when, who) => {
+    template = world.templates[Int(which)]
+    rule = template.rules[at]
+    no_weather = gap == :weather
+      and every_day(world).any(day => (when.day else day) == day and world.forecast[day] is none)
+    no_age = gap == :default_age and who is not none and person(world, who).age is none
+    for condition in template.conditions(rule) {
+      if no_weather and condition is :rainy | :snowless | :warm { is_read = true }
+      if no_age and condition is :toddler_or_alone { is_read = true }
+      if not holds(world, condition, when, who) { return }
+    }
+
+    if no_weather and rule.amount is :by_cold | :by_spread { is_read = true }
+    if no_age and rule.amount is :by_age { is_read = true }
+    if gap == :km and rule.amount is :by_km { is_read = true }
+  })
+
+  is_read
+}
+
+test "a trip is refused if a rule reads what was left out, and only then" (world: World, gap: Gap) {
+  (setup, trip) = (world.setup(gap), world.trip(gap))
+  if falls_into(world, gap) {
+    expect lines.plan(setup, trip) fails Problem { .. }
+  } else {
+    expect lines.plan(setup, trip) == lines.plan(world.setup(), world.trip())
+  }
 }
