@@ -30,7 +30,9 @@ test "the whole trip has the extremes of its days' weather" {
   schedule = schedule_with(`"weather":{"low":-2,"high":3},` + forecast)
   expect schedule.days.map(day => day.weather?.snow == true) == [false, true, false, false, false]
   expect schedule.whole_trip.weather == Weather { low: -15, high: 3, snow: true }
-  expect schedule_with(forecast).whole_trip.weather is none
+  for date in ["2027-02-26", "2027-02-27", "2027-03-02"] {
+    expect schedule_with(forecast.replace("2027-02-27", date)).whole_trip.weather is none
+  }
 }
 
 test "washes come on their dates and at their interval" {
