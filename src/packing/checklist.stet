@@ -2,11 +2,11 @@
 // the family owns today.
 import json { Json }
 import ./checks { Checks, Difference }
-import ./items { Demand, Supply }
 import ./lines { Line, Place, Why }
 import ./names { Key, Name }
 import ./quantity { Kind }
 import ./setup { Setup }
+import ./supplies { share_out, Supply }
 
 // Something that's packed but no longer listed has a quantity of 0, and no kind, supply or reasons.
 pub data Entry is Json {
@@ -38,11 +38,11 @@ pub fn Checklist.new(
   checked: Checks,
   member_name: fn(Str) -> Text?,
 ) -> Checklist {
-  supplies = find_supplies(setup, planned)
+  shares = share_out(planned, setup.items)
   var entries = Map<Place, Entry>(), missing = List<Things>()
   for at, line in planned {
     Line { place, name, kind, quantity, why } = line
-    supply = supplies[at]
+    supply = shares[at]
     entries[place] = Entry {
       item: place.item,
       person: place.person,
@@ -106,21 +106,4 @@ fn name_each(counts: Map<Place, Int>, name_at: fn(Place) -> Name?) -> List<Thing
 
 fn things(place: Place, name: Name, count: Int) -> Things {
   Things { bag: place.bag, item: place.item, person: place.person, name, count }
-}
-
-// Returns a supply for each line. An item's lines are next to each other.
-fn find_supplies(setup: Setup, planned: [Line]) -> List<Supply> {
-  var supplies = List<Supply>()
-  for same_item in planned.chunks_by(line => line.place.item[..]) {
-    // If the item has been deleted since the list was made, the family has none.
-    item = setup.items.get(same_item[0].place.item)
-    demands = same_item.map(line => {
-      own = if line.place.person is some(person) { item?.owned_by.get(person) else 0 } else { 0 }
-      Demand { needed: line.quantity, own }
-    })
-
-    supplies.append(items.share_out(demands, item?.owned else 0))
-  }
-
-  supplies
 }

@@ -13,7 +13,14 @@ pub type Thing = apron | boots | cups
 
 pub type Category = warm | wet
 
-pub data AnyItem { kind: Kind, category: Category? }
+pub type UpToADozen = Int where 0 <= it <= 12
+
+pub data AnyItem { kind: Kind, category: Category?, owned: UpToADozen, owned_by: [UpToADozen?; 3] }
+
+// A shared item is only ever the household's.
+pub fn AnyItem.own(self, who: Who) -> Int? {
+  if @kind == :shared { none } else { @owned_by[Int(who)].map(count => Int(count)) }
+}
 
 pub data AnyPerson { age: Few?, swims: Bool? }
 
@@ -192,10 +199,17 @@ pub fn World.setup(self, gap: Gap? = none) -> Setup {
 
   for thing in Thing.all {
     drawn = @items[Int(thing)]
+    var owned_by = json.object()
+    for who in Who.all {
+      if drawn.own(who) is some(count) { owned_by = owned_by.put(who.name, count) }
+    }
+
     item = json.object()
       .put("name", "Our {thing.name}")
       .put("kind", drawn.kind.name)
       .put("category", drawn.category?.name)
+      .put("owned", drawn.owned)
+      .object("owned_by", owned_by)
     items = items.object(thing.name, item)
   }
 

@@ -1,10 +1,12 @@
 // Takes drawn households and trips from the JSON that a parent types to their lines, and compares
 // those with a slow model of README.md's rules. The model calls none of the program's code, and
 // counts in twelfths.
+import ./checklist { Checklist }
 import ./drawn { Amount, AnyActivity, Condition, Gap, Sky, Thing, Which, Who, World }
 import ./examples { twelfths }
-import ./lines
+import ./lines { Line, Place }
 import ./problem { Problem }
+import ./supplies
 
 // When a rule is applied. An activity's session has both a `day` and an `activity`, one of the
 // trip's days has only the first, and the whole trip has neither.
@@ -300,6 +302,40 @@ test "a line's reasons are the rules that asked for it, and add up to it" (world
       :washable => expect counted > 0
     }
   }
+}
+
+test "what's missing is what a person's own and the household's don't cover" (world: World) {
+  setup = world.setup()
+  planned = lines.plan(setup, world.trip())
+  list = Checklist(setup, planned, Map(), _ => none)
+  var in_cupboard = world.items.map(item => Int(item.owned)), missing = List<checklist.Things>()
+  for at, wanted in wanted_lines(world) {
+    Line { place, name, quantity, .. } = planned[at]
+    has = wanted.who.map(who => world.items[Int(wanted.item)].own(who) else 0) else 0
+    var own = 0, borrowed = 0, short = 0
+    for _ in 0..quantity {
+      if own < has {
+        own += 1
+      } else if in_cupboard[Int(wanted.item)] > 0 {
+        in_cupboard[Int(wanted.item)] -= 1
+        borrowed += 1
+      } else {
+        short += 1
+      }
+    }
+
+    Place { bag, item, person } = place
+    shown = list.bags
+      .filter(it => it.name == bag)
+      .flat_map(it => it.lines.filter(entry => entry.item == item and entry.person == person))
+    expect shown.map(entry => entry.supply)
+      == [some(supplies.Supply { own, from_household: borrowed, missing: short })]
+    if short > 0 {
+      missing.push(checklist.Things { bag, item, person, name, count: short })
+    }
+  }
+
+  expect list.missing == missing
 }
 
 // Whether a rule reads what was left out. A condition that's false keeps the rest from being read.
