@@ -11,11 +11,11 @@ pub type Checks = Map<Place, Check>
 
 pub data Difference { add: Map<Place, Int>, remove: Map<Place, Int> }
 
-spec fn listed(planned: [Line], place: Place) -> Int {
+pub spec fn listed(planned: [Line], place: Place) -> Int {
   planned.sum(line => if line.place == place { line.quantity } else { 0 })
 }
 
-spec fn packed(checks: Checks, place: Place) -> Int { checks.get(place)?.count else 0 }
+pub spec fn packed(checks: Checks, place: Place) -> Int { checks.get(place)?.count else 0 }
 
 // Following the difference turns `from` into `to`, and nothing is both added and removed.
 spec fn leads(difference: Difference, place: Place, from: Int, to: Int) -> Bool {

@@ -27,8 +27,19 @@ pub data Place { bag: Key, item: Key, person: Key? }
 
 pub data Line { place: Place, name: Name, kind: Kind, quantity: Count, why: Why }
 
+// No item has two lines for the same person, or two for everyone.
+pub spec fn has_one_line_each(planned: [Line]) -> Bool {
+  every i, line in planned {
+    every earlier in planned[..i] {
+      earlier.place.item != line.place.item or earlier.place.person != line.place.person
+    }
+  }
+}
+
 // Lines are in the order of their items' keys, and then of the trip's people.
 pub fn plan(setup: Setup, trip: Trip) -> List<Line> {
+  claim if succeeds { has_one_line_each(result) }
+
   for bag in trip.bags {
     check_bag(bag, setup) catch e { fail e.at("bag `{bag.name}`") }
   }
@@ -41,9 +52,19 @@ pub fn plan(setup: Setup, trip: Trip) -> List<Line> {
     (request.item, if is_shared { none } else { request.person })
   })
 
+  in_order = groups.keys().sorted_by(((key, position)) => (key, position else people.size))
   var lines = List<Line>(), reason_count = 0
-  for (key, position) in groups.keys()
-      .sorted_by(((key, position)) => (key, position else people.size)) {
+  for done, (key, position) in in_order {
+    invariant lines.size == done
+    invariant every i, line in lines {
+      line.place.item == in_order[i].0
+        and if in_order[i].1 is some(at) {
+          0 <= at < people.size and line.place.person == people[at]
+        } else {
+          line.place.person is none
+        }
+    }
+
     item = find(setup.items, key, "item")
     group = groups.get((key, position)) else panic("that's one of its keys")
     (quantity, why) = work_out(item.kind, group, found.origins, trip.start, schedule) catch e {
