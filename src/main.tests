@@ -420,9 +420,100 @@ fn set_up_customer(name: Str) -> Customer {
   }
 }
 
+// It has every optional field, and two of whatever there can be several of.
+const fullest_trip = `
+  {
+    "name": "Fullest", "start": "2027-03-01", "end": "2027-03-04",
+    "people": ["elsa", "nils"],
+    "templates": ["cabin", "swim"],
+    "fields": {"place": "cabin", "by_car": true},
+    "weather": {"low": -8, "high": -2, "rain": true, "snow": true},
+    "forecast": {
+      "2027-03-02": {"low": -9, "high": -3, "rain": true, "snow": true},
+      "2027-03-03": {"low": -7, "high": -1}
+    },
+    "laundry": {"dates": ["2027-03-02", "2027-03-03"], "every_days": 2, "drying_days": 1},
+    "activities": [{
+      "name": "Pool", "templates": ["swim", "basics"], "people": ["elsa", "nils"],
+      "dates": ["2027-03-02", "2027-03-03"], "from": "10:00", "until": "12:00"
+    }],
+    "bags": [{
+      "name": "pool", "people": ["elsa", "nils"], "items": ["socks", "diapers"],
+      "categories": ["swim", "ski"]
+    }]
+  }
+  `
+
+// The access test can't guess values that fit a household's definitions, so this sends some.
+fn set_up_with_every_field(name: Str) -> Customer {
+  customer = set_up_customer(name)
+  parent = customer.people[0]
+  home = "/households/{parent.get("/households").text_at("households.0.id")}"
+  define(parent, home, [
+    ("items/skis", `{"name":"Skis","kind":"reusable","category":"ski"}`),
+    ("templates/snow", `{"name":"Snow","when":"weather.snow"}`),
+    ("templates/both", `{"name":"Both","includes":["basics","swim"]}`),
+  ])
+
+  created = parent.post("{home}/trips", fullest_trip)
+  trip = "{home}/trips/{created.text_at("id")}"
+  expect parent.put(trip, fullest_trip).status() == 200
+  expect parent.patch(trip, fullest_trip).status() == 200
+
+  // Sending this flag in a PATCH too keeps the access test from finishing.
+  flag = `{"name":"Drive","start":"2027-03-01","people":["elsa"],"fields":{"by_car":true}}`
+  expect parent.post("{home}/trips", flag).status() == 201
+  customer
+}
+
 test "each route keeps households apart" with scenarios {
   set_time_limit(5m)
-  access_test.run(with_server, set_up_customer, [:shared_input("POST /invitations/accept", "code")])
+  access_test.run(with_server, set_up_with_every_field, [
+    :shared_input("POST /invitations/accept", "code"),
+  ])
+}
+
+// The access test leaves out some cases of the values that can be a number, a flag or a text.
+test "only a parent can send each kind of value" with scenarios {
+  with_server(() => {
+    (erik, home, trip) = set_up_trip()
+    (mormor, _) = add_member(erik, home, "mormor", "helper")
+    neighbor = sign_up("neighbor")
+    define_family(neighbor, found_household(neighbor))
+
+    for (field_type, value, quantity) in [
+      (`"number"`, "2.5", "2.5"),
+      (`"flag"`, "true", `"if trip.it then 1 else 2"`),
+      (`"choice","options":["s"]`, `"s"`, `"if trip.it == 's' then 1 else 2"`),
+    ] {
+      field = `{"type":` + field_type + `,"default":` + value + "}"
+      fields = `"fields":{"it":` + value + "}"
+      outing = `{"name":"Outing","start":"2027-03-01","people":["elsa"],` + fields + "}"
+      rules = `"rules":[{"item":"sled","quantity":` + quantity + "}]"
+      for (method, path, body, accepted) in [
+        ("PUT", "{home}/person-fields/it", field, 204),
+        ("PUT", "{home}/trip-fields/it", field, 204),
+        ("PUT", "{home}/people/it", `{"name":"It",` + fields + "}", 204),
+        ("PUT", "{home}/templates/it", `{"name":"It",` + rules + "}", 204),
+        ("POST", "{home}/trips", outing, 201),
+        ("PATCH", copy trip, "\{{fields}\}", 200),
+        ("PUT", copy trip, outing, 200),
+      ] {
+        pages = ["{home}/setup", "{home}/trips", copy trip]
+        before = pages.map(page => erik.get(page).body)
+        for (client, refused) in [(anonymous(), 401), (neighbor, 404), (mormor, 403)] {
+          expect client.call(method, path, body).status() == refused
+        }
+
+        expect pages.map(page => erik.get(page).body) == before
+        expect erik.call(method, path, body).status() == accepted
+      }
+
+      for path in ["templates/it", "person-fields/it"] {
+        expect erik.delete("{home}/{path}").status() == 204
+      }
+    }
+  })
 }
 
 test "no sequence of requests breaks a rule" (seed: request_search.Seed) with scenarios {
