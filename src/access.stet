@@ -67,3 +67,17 @@ pub fn Viewer.checks(self, state: State, trip_id: Str) -> Checks {
   stored = state.checks.get((@household_id(), trip_id)) else return Map()
   @open(stored)
 }
+
+// For `State.rules`, which can't look inside a row by itself.
+pub fn may_replace_trip(
+  state: State,
+  member_id: Str,
+  household_id: Str,
+  was: Private<SavedTrip>,
+  now: Private<SavedTrip>,
+) -> Bool {
+  viewer = member(state, member_id, household_id) catch _ { return false }
+  earlier = was.read(viewer.reader) else return false
+  later = now.read(viewer.reader) else return false
+  earlier.may_become(later)
+}

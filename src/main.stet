@@ -13,6 +13,7 @@ import server/saved_state
 import ./access
 import ./accounts
 import ./households
+import ./packing/checks
 import ./refusals
 import ./setup_routes
 import ./state { database }
@@ -21,6 +22,9 @@ import ./trip_routes
 // A household's rows can only be read by one of its members. That takes this claim and those in
 // access.stet, and trusts sign-in.
 claim never uses private_rows.read_as except [access.member]
+
+// A whole bag is only ever checked off after its list's version has been compared.
+claim never uses checks.finish_bag except [state.SavedTrip.finish_bag]
 
 fn add_routes(edit router: http.Router<Text>) {
   accounts.add_routes(edit router)

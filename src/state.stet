@@ -1,5 +1,5 @@
 // The stored data, and the rules that every change to it has to follow.
-part membership
+part membership, versions
 
 import error
 import json { Json }
@@ -7,9 +7,10 @@ import server/private_rows { Private }
 import server/saved_state { Tx }
 import server/store
 import ./access
-import ./packing/checks { Checks }
-import ./packing/lines { Line }
-import ./packing/names { Name }
+import ./packing/checklist { Changes }
+import ./packing/checks { Checks, listed, lists_the_same, packed }
+import ./packing/lines { Line, Place }
+import ./packing/names { Key, Name }
 import ./packing/setup { Setup }
 import ./packing/trips { Trip }
 
@@ -75,6 +76,17 @@ pub State is saved_state.Stored {
 
     kept_plan = tx.keeps_rule("only a household's parents change its trips", parents_plan)
     proved require kept_plan
+
+    versions_rise = trips.all_changes(before.trips, ((id, _), was, now) => {
+      if was is some(earlier) and now is some(later) {
+        access.may_replace_trip(before, tx.user_id, id, earlier, later)
+      } else {
+        true
+      }
+    })
+
+    kept_versions = tx.keeps_rule("a list's version rises whenever it differs", versions_rise)
+    proved require kept_versions
 
     members_check = checks.all_changes(before.checks, ((id, _), _, now) => {
       before.role(id, tx.user_id) is not none and is_owned_by(now, id)

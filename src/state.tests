@@ -23,7 +23,10 @@ fn family() -> State {
 }
 
 fn is_allowed(user_id: Str, make_edit: fn(edit State)) -> Bool {
-  before = family()
+  is_allowed_after(family(), user_id, make_edit)
+}
+
+fn is_allowed_after(before: State, user_id: Str, make_edit: fn(edit State)) -> Bool {
   var after = copy before, tx = saved_state.fake_tx(user_id, Moment.epoch())
   make_edit(edit after)
   saved_state.run_rules(before, after, edit tx)
@@ -71,6 +74,24 @@ fn add_trip(edit state: State, id: Str, planned: [Line] = []) {
 test "only a household's parents change its trips" {
   expect is_allowed("erik", state => add_trip(edit state, "new"))
   expect not is_allowed(each("mormor", "stranger"), state => add_trip(edit state, "new"))
+}
+
+fn save_snacks(edit state: State, quantity: Str, version: Int) {
+  trip = week_with(`"templates":["only"]`)
+  setup = family_with_rules(json.object().put("item", "snack").put("quantity", quantity).finish())
+  saved = SavedTrip { trip, lines: lines.plan(setup, trip), version }
+  state.trips.put(("home", "cabin"), Private("home", saved))
+}
+
+test "a list's version rises whenever it differs" {
+  var before = family()
+  save_snacks(edit before, "2", 5)
+  for (quantity, lowest_version) in [("2", 5), ("1 + 1", 5), ("3", 6), ("1", 6), ("0", 6)] {
+    for version in 4..=6 {
+      expect is_allowed_after(before, "erik", state => save_snacks(edit state, quantity, version))
+        == (version >= lowest_version)
+    }
+  }
 }
 
 fn check_off_many(edit state: State, count: Int) {

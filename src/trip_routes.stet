@@ -134,10 +134,7 @@ fn replan(
     before = parent.trip(state, id)
     trip = change(before.trip)
     planned = plan(parent.setup(state), trip)
-    changes = checklist.changes_between(before.lines, planned)
-    is_same = changes.add.is_empty() and changes.remove.is_empty()
-    version = if is_same { before.version } else { before.version + 1 }
-    saved = SavedTrip { trip, lines: planned, version }
+    (saved, changes) = before.revised(trip, planned)
     response = http.json_of(200, TripView { ..view_of(state, parent, id, saved), changes })
     state.trips.put((household, id), parent.own(saved))
     response
@@ -191,15 +188,8 @@ fn finish_bag(
   database.write(request, caller, (state, tx) => {
     viewer = access.member(state, tx.user_id, household)
     saved = viewer.trip(state, trip)
-    if seen.version != saved.version {
-      fail error.conflict("The list has changed. Look at it again.", code: "list_changed")
-    }
-
     var checked = viewer.checks(state, trip)
-    if not checks.finish_bag(edit checked, saved.lines, bag, tx.user_id, tx.now) {
-      fail error.not_found("The list has no such bag.")
-    }
-
+    saved.finish_bag(edit checked, bag, seen.version, tx.user_id, tx.now)
     state.checks.put((household, trip), viewer.own(checked))
     http.empty(204)
   })

@@ -274,7 +274,10 @@ fn by_bag(entries: Map<Place, Entry>) -> List<BagList> {
   bags.values().sorted_by(bag => bag.name[..])
 }
 
+pub fn Changes.is_empty(self) -> Bool { @add.is_empty() and @remove.is_empty() }
+
 pub fn changes_between(before: [Line], after: [Line]) -> Changes {
+  claim result.is_empty() == checks.lists_the_same(before, after)
   claim every place: Place {
     turns(result, place, listed(before, place), listed(after, place))
   }
@@ -290,6 +293,7 @@ fn describe(difference: Difference, name_at: fn(Place) -> Name?) -> Changes {
 }
 
 fn name_each(counts: Map<Place, Int>, name_at: fn(Place) -> Name?) -> List<Things> {
+  claim result.size == counts.size
   claim every place: Place { count_at(result, place) == (counts.get(place) else 0) }
 
   counts.map(

@@ -45,6 +45,18 @@ pub fn between(before: [Line], after: [Line]) -> Difference {
   difference(quantities(before), quantities(after))
 }
 
+pub spec fn lists_the_same(these: [Line], those: [Line]) -> Bool {
+  every place: Place { listed(these, place) == listed(those, place) }
+}
+
+// Whether two lists have the same quantities in the same bags, whatever their reasons are.
+pub fn are_same(these: [Line], those: [Line]) -> Bool {
+  claim result == lists_the_same(these, those)
+
+  changes = between(these, those)
+  changes.add.is_empty() and changes.remove.is_empty()
+}
+
 fn packed_counts(checks: Checks) -> Map<Place, Size> {
   claim every place: Place { (result.get(place) else 0) == packed(checks, place) }
 
