@@ -8,6 +8,7 @@ import ./clients {
   add_member, add_trip, cabin_trip, check_off, things_at, define, define_family, found_household,
   invite, log_in, sign_up,
 }
+import ./packing_day { Step }
 
 fn with_server(scenario: fn()) { scenarios.run(main, scenario) }
 
@@ -339,6 +340,17 @@ test "a whole bag can be checked off, but only against the current list" with sc
     }
 
     expect erik.get(trip).json_at("to_do") == `{"add":[],"remove":[]}`
+  })
+}
+
+test "after any changes and check marks, doing what's left makes every bag right" (
+  steps: [Step; 16],
+) with scenarios {
+  set_time_limit(120s)
+  with_server(() => {
+    (erik, home, trip) = set_up_trip()
+    (mormor, _) = add_member(erik, home, "mormor", "helper")
+    packing_day.play(erik, mormor, home, trip, steps)
   })
 }
 
