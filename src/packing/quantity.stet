@@ -303,6 +303,7 @@ pub data Laundry { wash_days: List<Int>, drying_days: Size }
 
 // Returns the day from which something that's used until `minute` can be used again, if any.
 fn Laundry.clean_again(self, minute: Int) -> Int? {
+  claim result == load_of(self, minute)
   claim every day: Int {
     (result is some(clean) and clean <= day) == is_clean(self, minute, day)
   }
@@ -328,6 +329,55 @@ spec fn worn_or_dirty(needs: [Need], laundry: Laundry, day: Int) -> Int {
   })
 }
 
+// A load is known by the day when it's clean again. What no wash takes is a load too, which is
+// none.
+spec fn load_of(laundry: Laundry, used_until: Int) -> Int? {
+  first_wash = try laundry.wash_days.filter(day => used_until <= (day + 1) * 1440).min()
+  first_wash + 1 + laundry.drying_days
+}
+
+// The part of `worn_or_dirty` that belongs to one load.
+spec fn parts_in_load(needs: [Need], laundry: Laundry, day: Int, load: Int?) -> Int {
+  needs.sum(need => {
+    is_out = need.from < (day + 1) * 1440 and not is_clean(laundry, need.until, day)
+    if is_out and load_of(laundry, need.until) == load { need.parts } else { 0 }
+  })
+}
+
+spec fn has_no_repeats(loads: [Int?]) -> Bool {
+  every i in 0..loads.size {
+    every j in 0..i { loads[i] != loads[j] }
+  }
+}
+
+// The whole things that these loads keep out of the drawer on that day. No thing is in two loads.
+spec fn tied_up(
+  loads: [Int?],
+  needs: [Need],
+  unit: Denominator,
+  laundry: Laundry,
+  day: Int,
+) -> Int {
+  loads.sum(load => parts_in_load(needs, laundry, day, load).ceil_div(unit))
+}
+
+// Whether that's all the things that are out on that day: some loads tie up that many, and no loads
+// more.
+spec fn is_all_that_is_out(
+  count: Int,
+  needs: [Need],
+  unit: Denominator,
+  laundry: Laundry,
+  day: Int,
+) -> Bool {
+  (any loads: List<Int?> {
+    has_no_repeats(loads) and tied_up(loads, needs, unit, laundry, day) == count
+  })
+    and every loads: List<Int?> {
+      if has_no_repeats(loads) { tied_up(loads, needs, unit, laundry, day) <= count }
+    }
+}
+
 data Wear { need: Need, clean_again: Int? }
 
 fn Wear.is_out(self, day: Int) -> Bool {
@@ -337,10 +387,32 @@ fn Wear.is_out(self, day: Int) -> Bool {
 pub fn count_washable(needs: [Need], unit: Denominator, laundry: Laundry, days: Size) -> Tally {
   claim every day in 0..days { worn_or_dirty(needs, laundry, day) <= result.quantity * unit }
 
+  // It's also enough in whole things, though each load takes its half-worn ones with it.
+  claim every day in 0..days {
+    every loads: List<Int?> {
+      if has_no_repeats(loads) { tied_up(loads, needs, unit, laundry, day) <= result.quantity }
+    }
+  }
+
+  // One fewer would run out, since on some day every one is in use, dirty or drying.
+  claim result.quantity == 0 or any day in 0..days {
+    is_all_that_is_out(result.quantity, needs, unit, laundry, day)
+  }
+
+  claim every need in result.counted { needs.has(need) }
+
   wears = needs.map(need => Wear { need, clean_again: laundry.clean_again(need.until) })
   var quantity = 0, peak_day = 0
   for day in 0..days {
-    out = items_out(wears, unit, day)
+    invariant quantity == 0
+      or (0 <= peak_day < day and is_all_that_is_out(quantity, needs, unit, laundry, peak_day))
+    invariant every earlier in 0..day {
+      every loads: List<Int?> {
+        if has_no_repeats(loads) { tied_up(loads, needs, unit, laundry, earlier) <= quantity }
+      }
+    }
+
+    out = items_out(wears, unit, day, proof_only(needs), proof_only(laundry))
     proof wears_match(wears, needs, laundry, day)
     if out > quantity {
       quantity = out
@@ -376,21 +448,67 @@ spec fn parts_out(wears: [Wear], day: Int) -> Int {
 
 // Each load of washing is rounded up by itself, since trousers that have had one of their two days
 // either go in the wash or don't.
-fn items_out(wears: [Wear], unit: Denominator, day: Int) -> Int {
+fn items_out(
+  wears: [Wear],
+  unit: Denominator,
+  day: Int,
+  needs: ProofOnly<[Need]>,
+  laundry: ProofOnly<Laundry>,
+) -> Int {
+  proved require wears.size == needs.size
+  proved require every i, wear in wears {
+    wear.need == needs[i]
+      and wear.clean_again == load_of(laundry, wear.need.until)
+      and (wear.clean_again is some(clean) and clean <= day)
+        == is_clean(laundry, wear.need.until, day)
+  }
+
   claim parts_out(wears, day) <= result * unit
+  claim is_all_that_is_out(result, needs, unit, laundry, day)
 
   var loads = Map<Int?, Int>()
   for at, wear in wears {
     invariant loads.values().sum() == parts_out(wears[..at], day)
+    invariant every load: Int? {
+      (loads.get(load) else 0) == parts_in_load(needs[..at], laundry, day, load)
+    }
 
     if wear.is_out(day) { loads.get_or_insert(wear.clean_again, 0) += wear.need.parts }
+  }
+
+  spec all = loads.keys()
+  prove has_no_repeats(all)
+  prove tied_up(all, needs, unit, laundry, day) == loads.values().sum(parts => parts.ceil_div(unit))
+  prove every some_loads: List<Int?> {
+    if has_no_repeats(some_loads) {
+      tied_up(some_loads, needs, unit, laundry, day) <= tied_up(all, needs, unit, laundry, day)
+    }
+  } by {
+    no_more_than_all(
+      some_loads,
+      all,
+      load => parts_in_load(needs, laundry, day, load).ceil_div(unit),
+    )
   }
 
   round_up_each(loads.values(), unit)
 }
 
+// Loads that differ come to no more than a list that has every load with something in it.
+proof fn no_more_than_all(these: [Int?], all: [Int?], size_of: fn(Int?) -> Int) {
+  require has_no_repeats(these), every load in all { size_of(load) >= 0 }
+  require every load in these { all.has(load) or size_of(load) == 0 }
+  claim these.sum(size_of) <= all.sum(size_of)
+
+  if these.last() is some(last) {
+    rest = if all.find_where(load => load == last) is some(at) { all.without(at) } else { all }
+    no_more_than_all(these[..these.size - 1], rest, size_of)
+  }
+}
+
 fn round_up_each(loads: [Int], unit: Denominator) -> Int {
   claim loads.sum() <= result * unit
+  claim result == loads.sum(parts => parts.ceil_div(unit))
 
   var items = 0
   for parts in loads { items += parts.ceil_div(unit) }
