@@ -57,6 +57,10 @@ pub fn Fraction.floor(self) -> Fraction { Fraction(@numerator.floor_div(@denomin
 
 // Returns the least denominator in which all of these can be written.
 pub fn common_denominator(fractions: [Fraction]) -> Denominator {
+  claim if succeeds {
+    every fraction in fractions { result % fraction.denominator == 0 }
+  }
+
   var common: Denominator = 1
   for fraction in fractions {
     multiple = common / common.gcd(fraction.denominator) * fraction.denominator
@@ -66,14 +70,39 @@ pub fn common_denominator(fractions: [Fraction]) -> Denominator {
   common
 }
 
+// Reads "3" or "1/2" as a number of parts, unless it isn't a whole number of them.
+spec fn parts_in_term(term: [u8], unit: Int) -> Int? {
+  slash = term.find_where(byte => byte == '/') else return (try parsed_int(term)) * unit
+  (top, bottom) = (try parsed_int(term[..slash]), try parsed_int(term[slash + 1..]))
+  if bottom > 0 and (top * unit) % bottom == 0 { top * unit / bottom } else { none }
+}
+
+// The same for "3 1/2" too.
+pub spec fn parts_in(text: [u8], unit: Int) -> Int? {
+  space = text.find_where(byte => byte == ' ') else return parts_in_term(text, unit)
+  (try parts_in_term(text[..space], unit)) + (try parts_in_term(text[space + 1..], unit))
+}
+
 // Writes `parts / unit` as a recipe would: "3", "1/2" or "3 1/2".
 pub fn mixed_number(parts: Int, unit: Denominator) -> Text {
   require parts >= 0
+  claim parts_in(result.bytes, unit) == parts
 
   (whole, rest) = (parts / unit, parts % unit)
   if rest == 0 { return "{whole}" }
 
   divisor = rest.gcd(unit)
   fraction = "{rest / divisor}/{unit / divisor}"
+  prove parts_in_term(fraction.bytes, unit) == rest
+  prove not fraction.bytes.has(' ')
+  proof reads_both_terms("{whole}".bytes, fraction.bytes, unit)
+  prove parts_in_term("{whole}".bytes, unit) == whole * unit
   if whole == 0 { fraction } else { "{whole} {fraction}" }
+}
+
+proof fn reads_both_terms(first: [u8], second: [u8], unit: Int) {
+  require not first.has(' ')
+  claim if parts_in_term(first, unit) is some(a) and parts_in_term(second, unit) is some(b) {
+    parts_in(first + [' '] + second, unit) == a + b
+  }
 }

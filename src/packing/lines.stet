@@ -3,7 +3,7 @@ import format
 import json { Json }
 import time { Date }
 import ./bags { Bag }
-import ./fraction { Denominator, mixed_number }
+import ./fraction { Denominator, mixed_number, parts_in }
 import ./items { Count, max_count }
 import ./names { Key, Name }
 import ./problem { Problem }
@@ -27,6 +27,26 @@ pub data Place { bag: Key, item: Key, person: Key? }
 
 pub data Line { place: Place, name: Name, kind: Kind, quantity: Count, why: Why }
 
+// Read as they're written, what the reasons counted and the rounding come to exactly `count`. The
+// rounding is less than one, except that each load of a washable thing has its own.
+spec fn adds_up(why: Why, kind: Kind, count: Int, unit: Int) -> Bool {
+  (every reason in why.reasons {
+    parts_in(reason.counted.bytes, unit) is some(parts) and parts >= 0
+  })
+    and parts_in(why.rounding.bytes, unit) is some(rounding)
+    and rounding >= 0
+    and (rounding < unit or kind == :washable)
+    and counted_parts(why.reasons, unit) + rounding == count * unit
+}
+
+spec fn counted_parts(all: [Reason], unit: Int) -> Int {
+  all.sum(reason => parts_in(reason.counted.bytes, unit) else 0)
+}
+
+spec fn is_explained(count: Int, kind: Kind, why: Why) -> Bool {
+  any unit: Denominator { adds_up(why, kind, count, unit) }
+}
+
 // No item has two lines for the same person, or two for everyone.
 pub spec fn has_one_line_each(planned: [Line]) -> Bool {
   every i, line in planned {
@@ -39,6 +59,9 @@ pub spec fn has_one_line_each(planned: [Line]) -> Bool {
 // Lines are in the order of their items' keys, and then of the trip's people.
 pub fn plan(setup: Setup, trip: Trip) -> List<Line> {
   claim if succeeds { has_one_line_each(result) }
+  claim if succeeds {
+    every line in result { is_explained(line.quantity, line.kind, line.why) }
+  }
 
   for bag in trip.bags {
     check_bag(bag, setup) catch e { fail e.at("bag `{bag.name}`") }
@@ -56,6 +79,7 @@ pub fn plan(setup: Setup, trip: Trip) -> List<Line> {
   var lines = List<Line>(), reason_count = 0
   for done, (key, position) in in_order {
     invariant lines.size == done
+    invariant every line in lines { is_explained(line.quantity, line.kind, line.why) }
     invariant every i, line in lines {
       line.place.item == in_order[i].0
         and if in_order[i].1 is some(at) {
@@ -110,16 +134,10 @@ fn work_out(
   start: Date,
   schedule: Schedule,
 ) -> (Count, Why) {
-  unit = fraction.common_denominator(group.map(request => request.amount))
-  needs = group.map(request => Need {
-    parts: request.amount.numerator * (unit / request.amount.denominator),
-    from: request.from,
-    until: request.until,
-    person: request.person,
-    activity: request.session,
-    reason: request.origin,
-  })
+  claim if succeeds { is_explained(result.0, kind, result.1) }
 
+  unit = fraction.common_denominator(group.map(request => request.amount))
+  needs = in_parts(group, unit)
   tally = match kind {
     :used_up => quantity.count_used_up(needs, unit)
     :washable => quantity.count_washable(needs, unit, schedule.laundry, schedule.days.size)
@@ -133,17 +151,76 @@ fn work_out(
     rounding: mixed_number(tally.quantity * unit - quantity.total(tally.counted), unit),
   }
 
+  prove adds_up(why, kind, count, unit)
   (count, why)
 }
 
+fn in_parts(group: [Request], unit: Denominator) -> List<Need> {
+  proved require every request in group { unit % request.amount.denominator == 0 }
+
+  // No fraction of what was asked for is lost.
+  claim result.size == group.size
+  claim every at, request in group {
+    result[at].parts * request.amount.denominator == request.amount.numerator * unit
+  }
+
+  group.map(request => Need {
+    parts: request.amount.numerator * (unit / request.amount.denominator),
+    from: request.from,
+    until: request.until,
+    person: request.person,
+    activity: request.session,
+    reason: request.origin,
+  })
+}
+
 fn reasons(needs: [Need], tally: Tally, unit: Denominator, origins: [Origin]) -> List<Reason> {
+  proved require every need in tally.counted { needs.has(need) }
+  claim every reason in result {
+    parts_in(reason.counted.bytes, unit) is some(parts) and parts >= 0
+  }
+
+  claim counted_parts(result, unit) == tally.counted.sum(need => need.parts)
+
   counted = tally.counted.group_by(need => need.reason)
-  needs.group_by(need => need.reason).map((origin, its_needs) => Reason {
+  asked = needs.group_by(need => need.reason)
+  written = asked.map((origin, its_needs) => Reason {
     origin: format.Flat { value: origins[origin] },
     times: its_needs.size,
     asked: mixed_number(quantity.total(its_needs), unit),
     counted: mixed_number(counted.get(origin).map(kept => quantity.total(kept)) else 0, unit),
   })
+
+  spec all = asked.keys()
+  prove every at, origin in all {
+    parts_in(written[at].counted.bytes, unit) == parts_for(tally.counted, origin)
+  }
+
+  prove counted_parts(written, unit) == all.sum(origin => parts_for(tally.counted, origin))
+  proof each_has_one_reason(tally.counted, all)
+  written
+}
+
+spec fn parts_for(needs: [Need], origin: Size) -> Int {
+  needs.sum(need => if need.reason == origin { need.parts } else { 0 })
+}
+
+proof fn each_has_one_reason(needs: [Need], origins: [Size]) {
+  require every need in needs { origins.count_of(need.reason) == 1 }
+  claim origins.sum(origin => parts_for(needs, origin)) == needs.sum(need => need.parts)
+
+  if needs.last() is some(last) {
+    earlier = needs[..needs.size - 1]
+    each_has_one_reason(earlier, origins)
+    one_more_need(earlier, last, origins)
+  }
+}
+
+proof fn one_more_need(needs: [Need], next: Need, origins: [Size]) {
+  claim origins.sum(origin => parts_for(needs + [next], origin))
+    == origins.sum(origin => parts_for(needs, origin)) + origins.count_of(next.reason) * next.parts
+
+  if origins.size > 0 { one_more_need(needs, next, origins[..origins.size - 1]) }
 }
 
 fn summarize(kind: Kind, tally: Tally, asked: Str, start: Date) -> Text {

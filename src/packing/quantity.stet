@@ -399,7 +399,10 @@ pub fn count_washable(needs: [Need], unit: Denominator, laundry: Laundry, days: 
     is_all_that_is_out(result.quantity, needs, unit, laundry, day)
   }
 
+  // What's counted is all that's out on the day of the peak.
   claim every need in result.counted { needs.has(need) }
+  claim result.peak is some(minute)
+    and result.counted.sum(need => need.parts) == worn_or_dirty(needs, laundry, minute / 1440)
 
   wears = needs.map(need => Wear { need, clean_again: laundry.clean_again(need.until) })
   var quantity = 0, peak_day = 0
@@ -421,6 +424,7 @@ pub fn count_washable(needs: [Need], unit: Denominator, laundry: Laundry, days: 
   }
 
   counted = wears.filter(wear => wear.is_out(peak_day)).map(wear => wear.need)
+  proof wears_match(wears, needs, laundry, peak_day)
   Tally { quantity, counted, peak: peak_day * minutes_per_day }
 }
 
