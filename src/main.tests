@@ -367,6 +367,16 @@ test "whatever fails, a check mark that was acknowledged is kept" with scenarios
   })
 }
 
+fn define_with_few_words(parent: TestClient, home: Str) {
+  define(parent, home, [
+    ("people/a", `{"name":"a"}`),
+    ("items/a", `{"name":"a","kind":"shared"}`),
+    ("templates/a", `{"name":"a","rules":[{"item":"a"}]}`),
+  ])
+}
+
+const trip_with_few_words = `{"name":"a","start":"2027-03-01","people":["a"],"templates":["a"]}`
+
 // The outsiders try each word of the scene in each part of each path, so the scene has few words.
 test "nobody else can tell that a household has a trip" with scenarios {
   set_time_limit(5m)
@@ -374,18 +384,49 @@ test "nobody else can tell that a household has a trip" with scenarios {
     (erik, neighbor) = (sign_up("erik"), sign_up("neighbor"))
     home = found_household(erik)
     _ = found_household(neighbor)
-    define(erik, home, [
-      ("people/a", `{"name":"a"}`),
-      ("items/a", `{"name":"a","kind":"shared"}`),
-      ("templates/a", `{"name":"a","rules":[{"item":"a"}]}`),
-    ])
-
-    trip = `{"name":"a","start":"2027-03-01","people":["a"],"templates":["a"]}`
+    define_with_few_words(erik, home)
     _ = worlds.secretly(
       owner: erik,
       outsiders: [neighbor, anonymous()],
-      () => erik.post("{home}/trips", trip),
+      () => erik.post("{home}/trips", trip_with_few_words),
     )
+  })
+}
+
+test "nobody else can tell what a household has packed, or that its list has changed"
+    with scenarios {
+  set_time_limit(5m)
+  two_worlds.run(with_server, worlds => {
+    (erik, neighbor) = (sign_up("erik"), sign_up("neighbor"))
+    home = found_household(erik)
+    define_with_few_words(erik, home)
+    trip = "{home}/trips/{erik.post("{home}/trips", trip_with_few_words).text_at("id")}"
+    _ = worlds.secretly(owner: erik, outsiders: [neighbor], () => {
+      expect check_off(erik, trip, "family a", 1).status() == 204
+      erik.patch(trip, `{"templates":[]}`)
+    })
+
+    expect neighbor.post("{trip}/bags/family/done", `{"version":1}`).status() == 404
+  })
+}
+
+test "a helper can't tell that there's an invitation, or a definition that no trip uses"
+    with scenarios {
+  set_time_limit(5m)
+
+  // The outsider is given the scene's words, and an invitation's code is meant to work for anyone.
+  two_worlds.run(with_server, except: ["POST /invitations/accept"], worlds => {
+    erik = sign_up("erik")
+    home = found_household(erik)
+    (mormor, _) = add_member(erik, home, "mormor", "helper")
+    define_with_few_words(erik, home)
+    trip = "{home}/trips/{erik.post("{home}/trips", trip_with_few_words).text_at("id")}"
+    _ = worlds.secretly(owner: erik, outsiders: [mormor], () => {
+      define(erik, home, [("items/b", `{"name":"b","kind":"shared"}`)])
+      erik.post("{home}/invitations", `{"role":"parent"}`)
+    })
+
+    expect mormor.post("{trip}/bags/family/done", `{"version":1}`).status() == 204
   })
 }
 
