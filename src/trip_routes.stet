@@ -74,12 +74,40 @@ fn view_of(state: State, viewer: Viewer, id: Str, saved: SavedTrip) -> TripView 
 }
 
 fn show(caller: Caller, request: Request, household: Str, trip: Str) -> TripView {
-  database.read(request, state => {
-    viewer = access.member(state, caller.id, household)
-    saved = viewer.trip(state, trip)
-    is_out_of_date = not lines.is_current(saved.lines, viewer.setup(state), saved.trip)
-    TripView { ..view_of(state, viewer, trip, saved), is_out_of_date }
-  })
+  database.read(request, state => look_at(state, caller.id, household, trip))
+}
+
+fn look_at(state: State, member_id: Str, household: Str, trip: Str) -> TripView {
+  viewer = access.member(state, member_id, household)
+  saved = viewer.trip(state, trip)
+  is_out_of_date = not lines.is_current(saved.lines, viewer.setup(state), saved.trip)
+  TripView { ..view_of(state, viewer, trip, saved), is_out_of_date }
+}
+
+type Outcome = shown(TripView) | refused(error.Error)
+
+fn outcome_of(state: State, member_id: Str, household: Str, trip: Str) -> Outcome {
+  :shown(look_at(state, member_id, household, trip) catch e { return :refused(e) })
+}
+
+// Nothing calls this, but it's proved. Someone who asks to see a household's trip, and isn't a
+// member, gets the same refusal whatever is stored, even if there's no such household.
+pub fn hides_trips(
+  state: State,
+  other: State,
+  member_id: Str,
+  household: Str,
+  trip: Str,
+) -> ProofOnly<Bool> fails nothing {
+  claim result
+
+  if state.role(household, member_id) is not none or other.role(household, member_id) is not none {
+    return proof_only(true)
+  }
+
+  (first, second) =
+    (outcome_of(state, member_id, household, trip), outcome_of(other, member_id, household, trip))
+  proof_only(first is :refused(_) and identical(first, second))
 }
 
 fn plan(setup: Setup, trip: Trip) -> List<Line> {
