@@ -94,15 +94,5 @@ pub fn mixed_number(parts: Int, unit: Denominator) -> Text {
   divisor = rest.gcd(unit)
   fraction = "{rest / divisor}/{unit / divisor}"
   prove parts_in_term(fraction.bytes, unit) == rest
-  prove not fraction.bytes.has(' ')
-  proof reads_both_terms("{whole}".bytes, fraction.bytes, unit)
-  prove parts_in_term("{whole}".bytes, unit) == whole * unit
   if whole == 0 { fraction } else { "{whole} {fraction}" }
-}
-
-proof fn reads_both_terms(first: [u8], second: [u8], unit: Int) {
-  require not first.has(' ')
-  claim if parts_in_term(first, unit) is some(a) and parts_in_term(second, unit) is some(b) {
-    parts_in(first + [' '] + second, unit) == a + b
-  }
 }

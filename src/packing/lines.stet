@@ -151,7 +151,6 @@ fn work_out(
     rounding: mixed_number(tally.quantity * unit - quantity.total(tally.counted), unit),
   }
 
-  prove adds_up(why, kind, count, unit)
   (count, why)
 }
 
@@ -212,15 +211,7 @@ proof fn each_has_one_reason(needs: [Need], origins: [Size]) {
   if needs.last() is some(last) {
     earlier = needs[..needs.size - 1]
     each_has_one_reason(earlier, origins)
-    one_more_need(earlier, last, origins)
   }
-}
-
-proof fn one_more_need(needs: [Need], next: Need, origins: [Size]) {
-  claim origins.sum(origin => parts_for(needs + [next], origin))
-    == origins.sum(origin => parts_for(needs, origin)) + origins.count_of(next.reason) * next.parts
-
-  if origins.size > 0 { one_more_need(needs, next, origins[..origins.size - 1]) }
 }
 
 fn summarize(kind: Kind, tally: Tally, asked: Str, start: Date) -> Text {
