@@ -53,8 +53,24 @@ pub spec fn lists_the_same(these: [Line], those: [Line]) -> Bool {
 pub fn are_same(these: [Line], those: [Line]) -> Bool {
   claim result == lists_the_same(these, those)
 
+  // They're nearly always in the same order too, which is much quicker to see.
+  if match_line_by_line(these, those) { return true }
+
   changes = between(these, those)
   changes.add.is_empty() and changes.remove.is_empty()
+}
+
+fn match_line_by_line(these: [Line], those: [Line]) -> Bool {
+  claim if result { lists_the_same(these, those) }
+
+  if these.size != those.size { return false }
+  for at, line in these {
+    invariant lists_the_same(these[..at], those[..at])
+
+    if line.place != those[at].place or line.quantity != those[at].quantity { return false }
+  }
+
+  true
 }
 
 fn packed_counts(checks: Checks) -> Map<Place, Size> {
