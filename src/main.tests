@@ -206,7 +206,8 @@ test "a helper checks things off, and sees what's left" with scenarios {
 
     expect erik.delete(membership).status() == 204
     expect check_off(mormor, trip, "pool towel elsa", 0).status() == 404
-    expect erik.get(trip).int_at("bags.3.lines.0.packed") == 1
+    after = erik.get(trip)
+    expect after.int_at("bags.3.lines.0.packed") == 1 and not after.contains("mormor")
   })
 }
 
