@@ -14,7 +14,8 @@ None.
 3. Every quantity is a whole number, and its reasons add up to it.
 4. Nothing that we own is counted twice, and we're only told that something is missing if it is.
 5. Changing a trip never loses a check mark, and doing what the list says to add and remove leaves
-   the bags exactly right.
+   the bags exactly right. A list's `version` rises whenever a quantity or a bag differs, and a
+   whole bag can only be checked off against the current one.
 6. Only our household sees our lists. Grandparents and sitters can check things off, and only
    parents can change anything else.
 
