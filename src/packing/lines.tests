@@ -74,6 +74,29 @@ test "what's used up, washable or not per person still adds across overlapping a
     == "2 snack for elsa, 2 socks for elsa, 2 thermos for all"
 }
 
+test "a shared thing that's needed on different days isn't packed for each" {
+  setup = family_with_rules(`
+    {"item": "sled", "per": ["person", "day"], "when": "person.age == 5 and weather.snow"},
+    {"item": "sled", "per": ["person", "day"], "when": "person.age == 2 and weather.low < -10"},
+    {"item": "thermos", "quantity": 2, "per": ["day"], "when": "weather.snow"},
+    {"item": "thermos", "per": ["person", "day"], "when": "weather.low < -10"}
+    `)
+  trip = `
+    "templates": ["only"],
+    "weather": {"low": 0, "high": 5},
+    "forecast": {
+      "2027-03-02": {"low": -2, "high": 0, "snow": true},
+      "2027-03-05": {"low": -15, "high": -5, "snow": SNOW}
+    }
+    `
+  expect quantities(plan(setup, week_with(trip.replace("SNOW", "true"))))
+    == "2 sled for all, 5 thermos for all"
+
+  apart = plan(setup, week_with(trip.replace("SNOW", "false")))
+  expect quantities(apart) == "1 sled for all, 3 thermos for all"
+  expect apart[1].why.reasons.map(it => "{it.counted} of {it.asked}") == ["0 of 2", "3 of 3"]
+}
+
 test "each person gets their own towels, for their greatest need" {
   trip = `
     "activities": [
