@@ -76,6 +76,9 @@ pub fn count_reusable(needs: [Need], unit: Denominator) -> Tally {
   // One fewer would be too few, for needs that really do come together.
   claim is_just_enough(result.quantity, unit, result.counted)
   claim come_together(result.counted, needs, result.peak)
+  claim any minute: Int {
+    every need in result.counted { need.from <= minute < need.until }
+  }
 
   // Nobody is counted twice, so what's all for one person is no more than their largest need.
   claim every i in 0..result.counted.size {

@@ -171,8 +171,11 @@ fn needed_together(asks: [Ask]) -> Int {
 }
 
 fn most_at_once(world: World, asks: [Ask]) -> Int {
-  var most = needed_together(asks.filter(ask => ask.when.activity is none))
+  var most = 0
   for day in every_day(world) {
+    for_trip = asks.filter(ask => ask.when.activity is none and (ask.when.day else day) == day)
+    most = max(most, needed_together(for_trip))
+
     that_day = asks.filter(ask => ask.when.day == day)
     for minute in 510..=780 by 30 {
       under_way = that_day.filter(ask => {
@@ -253,6 +256,20 @@ test "there's something clean to wear every day, and none to spare" (any_world: 
   world.items[0].kind = :washable
   for edit template in world.templates {
     for edit rule in template.rules { rule.item = :apron }
+  }
+
+  expect_just_enough(world)
+}
+
+// With all twelve rules per day and on one shared thing, the weather decides which of them meet.
+test "a shared thing is packed for its busiest day" (any_world: World) {
+  var world = World { ..any_world, for_trip: Set.of(Which.all) }
+  world.items[0].kind = :shared
+  for edit template in world.templates {
+    for edit rule in template.rules {
+      rule.item = :apron
+      rule.per = (rule.per.0, true, false)
+    }
   }
 
   expect_just_enough(world)
