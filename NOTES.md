@@ -24,8 +24,8 @@ None.
   gives less than zero. A line whose quantity is 0 is left out.
 - A saved trip that would now be refused, for that or for a limit, keeps its list and says
   `is_out_of_date`.
-- A reusable or shared thing that the trip's own templates ask for, even per day, counts as needed
-  for the whole trip.
+- A reusable or shared thing that the trip's own templates ask for counts as needed for the whole
+  trip, or all of that day if the rule is per day.
 - Used-up and washable things always add, so two different templates that each ask for a pair of
   socks a day give two a day. Someone who is in two overlapping activities gets those of each.
 - An item has one kind. Toothpaste is marked used up, and gets a rule that isn't per person, such as

@@ -11,8 +11,8 @@ pub type Kind = used_up | washable | reusable | shared
 pub Kind is Json
 
 // What one rule asks for, on one occasion. `activity` numbers each time that an activity takes
-// place, and is none for the trip as a whole. `person` is none unless the rule is per person.
-// `reason` is the caller's, to find the rule again.
+// place, and is none for the trip or one of its days. `person` is none unless the rule is per
+// person. `reason` is the caller's, to find the rule again.
 pub data Need { parts: Int, from: Int, until: Int, person: Int?, activity: Int?, reason: Size }
   where parts >= 0 and from < until
 
@@ -37,16 +37,19 @@ spec fn is_same_request(a: Need, b: Need) -> Bool {
   a.person == b.person and (a.person is not none or a.activity == b.activity)
 }
 
-// `time` is a minute, for the activities that are then under way, or none for the trip as a whole.
-spec fn is_needed(need: Need, time: Int?) -> Bool {
-  match time {
-    some(minute) => need.activity is not none and need.from <= minute < need.until
-    none => need.activity is none
-  }
+// A minute, either of the trip itself or of the activities that are then under way.
+data Time { minute: Int, is_for_activities: Bool }
+
+fn Need.start(self) -> Time {
+  Time { minute: @from, is_for_activities: @activity is not none }
+}
+
+spec fn is_needed(need: Need, time: Time) -> Bool {
+  (need.activity is not none) == time.is_for_activities and need.from <= time.minute < need.until
 }
 
 // Whether these are some of `needs` that have to be met at one time, each by things of its own.
-spec fn come_together(these: [Need], needs: [Need], time: Int?) -> Bool {
+spec fn come_together(these: [Need], needs: [Need], time: Time) -> Bool {
   (every need in these { needs.has(need) and is_needed(need, time) }) and are_distinct(these)
 }
 
@@ -56,7 +59,7 @@ spec fn are_distinct(needs: [Need]) -> Bool {
   }
 }
 
-spec fn is_enough(parts: Int, needs: [Need], time: Int?) -> Bool {
+spec fn is_enough(parts: Int, needs: [Need], time: Time) -> Bool {
   every these: List<Need> {
     if come_together(these, needs, time) { these.sum(need => need.parts) <= parts }
   }
@@ -68,14 +71,18 @@ pub fn count_reusable(needs: [Need], unit: Denominator) -> Tally {
   // Nobody is left without what a rule asked for.
   claim every need in needs { need.parts <= result.quantity * unit }
 
-  // There's enough for the trip as a whole, and for the activities that are under way at any time.
-  claim every time: Int? {
+  // At any minute there's enough for the trip itself, and enough for the activities under way.
+  claim every time: Time {
     is_enough(result.counted.sum(need => need.parts), needs, time)
   }
 
   // One fewer would be too few, for needs that really do come together.
   claim is_just_enough(result.quantity, unit, result.counted)
-  claim come_together(result.counted, needs, result.peak)
+  claim any time: Time {
+    come_together(result.counted, needs, time)
+      and result.peak == if time.is_for_activities { some(time.minute) } else { none }
+  }
+
   claim any minute: Int {
     every need in result.counted { need.from <= minute < need.until }
   }
@@ -92,28 +99,31 @@ pub fn count_reusable(needs: [Need], unit: Denominator) -> Tally {
   }
 
   groups = group_requests(needs)
-  var counted = largest_requests(groups, none, proof_only(needs)), peak: Int? = none
+  var busiest = Time { minute: 0, is_for_activities: false }
+  var counted = largest_requests(groups, busiest, proof_only(needs))
   starts = start_times(needs)
   for at, start in starts {
-    invariant come_together(counted, needs, peak)
-    invariant is_enough(counted.sum(need => need.parts), needs, none)
+    invariant come_together(counted, needs, busiest)
     invariant every tried in starts[..at] {
       is_enough(counted.sum(need => need.parts), needs, tried)
     }
 
+    // An activity is only the reason if it needs more than the trip has along.
     at_once = largest_requests(groups, start, proof_only(needs))
-    if total(at_once) > total(counted) {
+    wins_a_tie = busiest.is_for_activities and not start.is_for_activities
+    if total(at_once) > total(counted) or (wins_a_tie and total(at_once) == total(counted)) {
       counted = at_once
-      peak = start
+      busiest = start
     }
   }
 
   spec most = counted.sum(need => need.parts)
-  prove every time: Int? { is_enough(most, needs, time) } by { peaks_at_a_start(needs, time, most) }
+  prove every time: Time { is_enough(most, needs, time) } by { peaks_at_a_start(needs, time, most) }
   prove every need in needs { need.parts <= most } by {
-    prove come_together([need], needs, if need.activity is none { none } else { need.from })
+    prove come_together([need], needs, need.start())
   }
 
+  prove every need in counted { need.from <= busiest.minute < need.until }
   prove if needs.first()?.person is some(person) and needs.all(need => need.person == person) {
     counted.size <= 1
   } by {
@@ -124,38 +134,31 @@ pub fn count_reusable(needs: [Need], unit: Denominator) -> Tally {
     }
   }
 
+  peak = if busiest.is_for_activities { some(busiest.minute) } else { none }
   Tally { quantity: total(counted).ceil_div(unit), counted, peak }
 }
 
-// What's in use only goes up when an activity starts, so those are the times to try.
-fn start_times(needs: [Need]) -> List<Int> {
-  claim every need in needs {
-    if need.activity is not none { result.has(need.from) }
-  }
+// What's in use only goes up when a need starts, so those are the times to try.
+fn start_times(needs: [Need]) -> List<Time> {
+  claim every need in needs { result.has(need.start()) }
 
-  Set.of([0] + needs.filter(need => need.activity is not none).map(need => need.from)).keys()
+  Set.of(needs.map(need => need.start())).keys()
 }
 
 // All that's in use at some minute was also in use when the last of it started.
-proof fn peaks_at_a_start(needs: [Need], time: Int?, most: Int) {
-  require most >= 0, is_enough(most, needs, none)
-  require every need in needs {
-    if need.activity is not none { is_enough(most, needs, need.from) }
-  }
-
+proof fn peaks_at_a_start(needs: [Need], time: Time, most: Int) {
+  require most >= 0, every need in needs { is_enough(most, needs, need.start()) }
   claim is_enough(most, needs, time)
 
-  if time is some(minute) {
-    prove every these: List<Need> {
-      if come_together(these, needs, time) { these.sum(need => need.parts) <= most }
-    } by {
-      if last_start(these, minute) is some(start) {
-        prove come_together(these, needs, start)
-        prove is_enough(most, needs, start)
-      } else {
-        prove these.size == 0 by {
-          if these.size > 0 { prove is_needed(these[0], time) }
-        }
+  prove every these: List<Need> {
+    if come_together(these, needs, time) { these.sum(need => need.parts) <= most }
+  } by {
+    if last_start(these, time.minute) is some(minute) {
+      prove come_together(these, needs, Time { ..time, minute })
+      prove is_enough(most, needs, Time { ..time, minute })
+    } else {
+      prove these.size == 0 by {
+        if these.size > 0 { prove is_needed(these[0], time) }
       }
     }
   }
@@ -207,7 +210,6 @@ fn group_requests(needs: [Need]) -> List<List<Need>> {
 }
 
 fn occasion_key(need: Need) -> (Int?, Int?, Int, Int) {
-  if need.activity is none { return (need.person, none, 0, 0) }
   (need.person, need.activity, need.from, need.until)
 }
 
@@ -232,7 +234,7 @@ fn largest_per_occasion(needs: [Need]) -> List<Need> {
 }
 
 // Returns the largest need of each group at that time.
-fn largest_requests(groups: [List<Need>], time: Int?, needs: ProofOnly<[Need]>) -> List<Need> {
+fn largest_requests(groups: [List<Need>], time: Time, needs: ProofOnly<[Need]>) -> List<Need> {
   proved require is_grouping(groups, needs)
   claim come_together(result, needs, time)
   claim is_enough(result.sum(need => need.parts), needs, time)
@@ -281,7 +283,7 @@ proof fn covered_sum(these: [Need], kept: [Need]) {
 }
 
 // Of those that are equal, the first counts.
-fn largest_need(needs: [Need], time: Int?) -> Need? {
+fn largest_need(needs: [Need], time: Time) -> Need? {
   claim if result is some(kept) { needs.has(kept) and is_needed(kept, time) }
   claim every need in needs {
     if is_needed(need, time) { result is some(kept) and need.parts <= kept.parts }
@@ -295,9 +297,8 @@ fn largest_need(needs: [Need], time: Int?) -> Need? {
   largest
 }
 
-fn Need.counts_at(self, time: Int?) -> Bool {
-  minute = time else return @activity is none
-  @from <= minute < @until and @activity is not none
+fn Need.counts_at(self, time: Time) -> Bool {
+  @from <= time.minute < @until and (@activity is not none) == time.is_for_activities
 }
 
 // A wash is run on the evening of each of `wash_days`, counted from 0, and takes all that's been
