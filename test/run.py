@@ -118,6 +118,33 @@ def most_activities(home):
     assert quantities(trip) == [30 + 500, 3 * 501]
 
 
+def add_wordy_rules(home):
+    """200 rules per person and activity, in which every text takes as many bytes as it can."""
+    home.define("items/ball", name="Ball", kind="shared")
+    when = "'{0}'=='{0}'".format("🎒" * 97)
+    quantity = "if '{0}'=='{0}' then 1 else 1".format("🎒" * 88)
+    rule = {"item": "ball", "per": ["person", "activity"], "quantity": quantity, "when": when, "note": "🎒" * 80}
+    return home.add_rules([rule] * 200, when=when)
+
+
+def far_over_the_limits(home):
+    """Such a trip is refused for the limit, and not for want of memory. A saved one can still be read."""
+    trip = {"name": "Trip", "start": "2027-01-01", "people": home.add_people(1), "templates": home.add_rules([])}
+    trip["activities"] = [{"name": "a"}] * 500
+    path = "/trips/" + home.call("POST", "/trips", trip, 201)["id"]
+    add_wordy_rules(home)
+    assert home.call("GET", path)["is_out_of_date"]
+
+    # Half of the rules are within the limit on tries, and give 50,000 reasons.
+    for n in range(50):
+        home.define(f"templates/t{n}", name="Empty")
+    assert home.call("GET", path)["is_out_of_date"]
+    assert "5000 reasons" in home.call("POST", f"{path}/refresh", status=422)["message"]
+
+    trip.update(end="2027-04-30", people=[str(n) for n in range(7500)], activities=[{"name": "a"}] * 4)
+    assert "30 people" in home.call("POST", "/trips", trip, 422)["message"]
+
+
 server = start()
 try:
     token = call(None, "POST", "/join", {"name": "erik", "password": "a long password"})["token"]
@@ -127,6 +154,11 @@ try:
         case(home)
         path = home.path + "/trips/" + home.call("GET", "/trips")["trips"][0]["id"]
         saved[path] = call(token, "GET", path)
+
+    for case in [far_over_the_limits]:
+        home = Household(token)
+        case(home)
+        home.call("DELETE", "", status=204)
 
     # The lists and their check marks are really on the disk.
     server.kill()
