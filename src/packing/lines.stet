@@ -8,12 +8,10 @@ import ./items { Count, max_count }
 import ./names { Key, Name }
 import ./problem { Problem }
 import ./quantity { Kind, minutes_per_day, Need, Tally }
-import ./requests { Origin, Request }
+import ./requests { max_reasons, Origin, Request }
 import ./schedule { Schedule }
 import ./setup { find, Setup }
 import ./trips { Trip }
-
-const max_reasons = 5000
 
 // A rule applied `times` times, and `asked` for this much in all. `counted` is how much of that is
 // in the quantity. The rest is covered by washing or using a thing again.

@@ -13,6 +13,8 @@ import ./trips { Trip }
 // Other writes wait while a list is made, so there's a limit on how many times rules are tried.
 const max_tries = 50_000
 
+pub const max_reasons = 5000
+
 // A rule, and the activity that it was applied to, if any. Rules are numbered from 1.
 pub data Origin {
   template: Key,
@@ -36,7 +38,10 @@ pub data Request {
   origin: Size,
 }
 
-pub data Requests { origins: List<Origin> = [], all: List<Request> = [] }
+// Each has a copy of its rule's texts, so there's no room for one for every try.
+pub type Origins = List<Origin> where it.size <= max_reasons
+
+pub data Requests { origins: Origins = [], all: List<Request> = [] }
 
 // A rule with its formulas parsed.
 data Ready { item: Key, per_person: Bool, quantity: Formula, conditions: List<Formula> }

@@ -3,12 +3,14 @@ import time { Date }
 import ./names { Key }
 import ./problem { Problem }
 import ./quantity { Laundry, minutes_per_day }
+import ./setup { max_people }
 import ./trips { Activity, max_days, Trip, Weather }
 
 const max_sessions = 500
 
 // The whole trip, one of its days, or one session of an activity. `session` numbers those.
 pub data Occasion { from: Int, until: Int, session: Int?, people: Set<Key>, weather: Weather? }
+  where people.size <= max_people
 
 // `sessions` has a list for each of the trip's activities.
 pub data Schedule {

@@ -7,6 +7,8 @@ import ./names { FieldName, Key, Name }
 import ./problem { Problem }
 import ./templates { Template, Vocabulary }
 
+pub const max_people = 30
+
 pub data Person is Json { name: Name, fields: FieldValues = Map() }
 
 pub data Setup is Json {
@@ -19,7 +21,7 @@ pub data Setup is Json {
 
 pub fn Setup.check(self) {
   check_limit(@person_fields.size + @trip_fields.size, 100, "fields")
-  check_limit(@people.size, 30, "people")
+  check_limit(@people.size, max_people, "people")
   check_limit(@items.size, 500, "items")
   check_limit(@templates.size, 100, "templates")
   check_limit(@templates.map((_, template) => template.rules.size).sum(), 2000, "rules")
