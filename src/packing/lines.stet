@@ -8,7 +8,7 @@ import ./items { Count, max_count }
 import ./names { Key, Name }
 import ./problem { Problem }
 import ./quantity { Kind, minutes_per_day, Need, Tally }
-import ./requests { max_reasons, Origin, Request }
+import ./requests { Origin, Request }
 import ./schedule { Schedule }
 import ./setup { find, Setup }
 import ./trips { Trip }
@@ -94,11 +94,7 @@ pub fn plan(setup: Setup, trip: Trip) -> List<Line> {
     }
 
     reason_count += why.reasons.size
-    if reason_count > max_reasons {
-      fail Problem {
-        message: "a list can have at most {max_reasons} reasons, so split the trip up",
-      }
-    }
+    requests.check_reason_count(reason_count)
 
     person = position.map(at => people[at])
     place = Place { bag: bags.choose(trip.bags, key, item.category, person), item: key, person }

@@ -187,6 +187,19 @@ test "an activity's reasons count toward the limit, also if the trip has its tem
   expect plan(setup, trip)[0].why.reasons.size == 5000
   trip.activities.push(hike)
   expect plan(setup, trip) fails Problem {
+    message: "template `only`: rule 50: a list can have at most 5000 reasons, so split the trip up",
+  }
+}
+
+test "each person's reason counts toward the limit, and a rule that asks for nothing doesn't" {
+  rules = `{"item":"snack","per":["person"]},{"item":"snack","when":"false"}`
+  setup = family_with_rules(List.filled(50, rules).join(","))
+  var trip =
+    elsas_week_with(`"activities":[{"name":"A","templates":["only"],"dates":["2027-03-02"]}]`)
+  trip.activities = List.filled(100, trip.activities[0])
+  expect plan(setup, trip)[0].why.reasons.size == 5000
+  trip.people.add("nils")
+  expect plan(setup, trip) fails Problem {
     message: "a list can have at most 5000 reasons, so split the trip up",
   }
 }

@@ -13,7 +13,7 @@ import ./trips { Trip }
 // Other writes wait while a list is made, so there's a limit on how many times rules are tried.
 const max_tries = 50_000
 
-pub const max_reasons = 5000
+const max_reasons = 5000
 
 // A rule, and the activity that it was applied to, if any. Rules are numbered from 1.
 pub data Origin {
@@ -135,7 +135,7 @@ fn Collector.new(setup: Setup, trip: Trip, schedule: Schedule) -> Collector {
 }
 
 fn Collector.apply(edit self, rule: Ready, take origin: Origin, occasions: [Occasion]) {
-  @found.origins.push(origin)
+  earlier = @found.all.size
   for occasion in occasions {
     if not rule.per_person {
       @try_rule(rule, occasion, none)
@@ -145,6 +145,18 @@ fn Collector.apply(edit self, rule: Ready, take origin: Origin, occasions: [Occa
     for person in occasion.people {
       @try_rule(rule, occasion, person) catch e { fail e.at("for `{person}`") }
     }
+  }
+
+  // A rule that asked for anything is a reason on at least one line.
+  if @found.all.size > earlier {
+    check_reason_count(@found.origins.size + 1)
+    @found.origins.push(origin)
+  }
+}
+
+pub fn check_reason_count(count: Int) {
+  if count > max_reasons {
+    fail Problem { message: "a list can have at most {max_reasons} reasons, so split the trip up" }
   }
 }
 
@@ -174,7 +186,7 @@ fn Collector.try_rule(edit self, rule: Ready, occasion: Occasion, person: Key?) 
     from: occasion.from,
     until: occasion.until,
     session: occasion.session,
-    origin: @found.origins.size - 1,
+    origin: @found.origins.size,  // which `apply` adds next
   })
 }
 

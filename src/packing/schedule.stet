@@ -26,6 +26,10 @@ pub fn Schedule.new(trip: Trip) -> Schedule {
   }
 
   if trip.people.is_empty() { fail Problem { message: "a trip needs at least one person" } }
+  if trip.people.size > max_people {
+    fail Problem { message: "a trip can have at most {max_people} people" }
+  }
+
   for date, _ in trip.forecast {
     _ = day_of(trip, date) catch e { fail e.at("forecast") }
   }
