@@ -15,6 +15,7 @@ def start():
 
 
 def call(token, method, path, body=None, status=200):
+    """Returns the reply's JSON. If no `status` is expected, returns the one that it had."""
     headers = {"content-type": "application/json"}
     if token:
         headers["authorization"] = f"Bearer {token}"
@@ -25,6 +26,8 @@ def call(token, method, path, body=None, status=200):
     except urllib.error.HTTPError as refusal:
         response = refusal
     text = response.read()
+    if status is None:
+        return response.status
     assert response.status == status, (method, path, response.status, text[:500])
     return json.loads(text) if text else None
 
@@ -145,6 +148,26 @@ def far_over_the_limits(home):
     assert "30 people" in home.call("POST", "/trips", trip, 422)["message"]
 
 
+def most_check_marks(home):
+    """The longest list is packed again in one new bag after another, and the old ones aren't emptied."""
+    items = [f"{n:040}" for n in range(500)]
+    for item in items:
+        home.define(f"items/{item}", name="🎒" * 80, kind="used_up")
+    templates = home.add_rules([{"item": item, "per": ["person"]} for item in items])
+    trip = {"name": "Trip", "start": "2027-01-01", "people": home.add_people(10), "templates": templates}
+    path = "/trips/" + home.call("POST", "/trips", trip, 201)["id"]
+    bags, statuses = [f"{n:040}" for n in range(20)], []
+    for bag in bags:
+        seen = {"version": home.call("PATCH", path, {"bags": [{"name": bag}]})["version"]}
+        statuses.append(home.call("POST", f"{path}/bags/{bag}/done", seen, None))
+    assert statuses == [204] * 2 + [409] * 18, statuses
+
+    # Emptying the old bags makes room.
+    for bag in bags[:2] + bags[-1:]:
+        home.call("POST", f"{path}/bags/{bag}/done", seen, 204)
+    assert home.call("GET", path)["to_do"] == {"add": [], "remove": []}
+
+
 server = start()
 try:
     token = call(None, "POST", "/join", {"name": "erik", "password": "a long password"})["token"]
@@ -155,7 +178,7 @@ try:
         path = home.path + "/trips/" + home.call("GET", "/trips")["trips"][0]["id"]
         saved[path] = call(token, "GET", path)
 
-    for case in [far_over_the_limits]:
+    for case in [far_over_the_limits, most_check_marks]:
         home = Household(token)
         case(home)
         home.call("DELETE", "", status=204)
