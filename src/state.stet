@@ -28,11 +28,13 @@ pub TripIndexes is store.Indexes<(Text, Text), Private<SavedTrip>> {
   }
 }
 
-pub data CheckIndexes { marks: store.Index<Text> }
+pub data CheckIndexes { marks: store.Index<Text>, trip_marks: store.Index<(Text, Text)> }
 
 pub CheckIndexes is store.Indexes<(Text, Text), Private<Checks>> {
   fn add_keys(edit self, key: (Text, Text), stored: Private<Checks>) {
-    @marks.add_amount(key.0, stored.read_for_index(@marks).size)
+    count = stored.read_for_index(@marks).size
+    @marks.add_amount(key.0, count)
+    @trip_marks.add_amount(key, count)
   }
 }
 
@@ -112,6 +114,18 @@ pub State is saved_state.Stored {
       message: "There's no room for more check marks. Delete some old trips.",
     )
 
+    // That's the longest list twice, so all of it can be packed, and then moved to other bags.
+    marks_fit = checks.all_changes(before.checks, (key, _, _) => {
+      had = before.checks.sum_by(it => it.trip_marks, key)
+      is_within(10_000, had, checks.sum_by(it => it.trip_marks, key))
+    })
+
+    tx.guard_rule(
+      "a trip has at most 10,000 check marks",
+      marks_fit,
+      message: "This trip has too many check marks. First take out what's no longer on its list.",
+    )
+
     trips_fit = trips.all_changes(before.trips, ((id, _), _, _) => {
       trips.count_under(id) <= 2000 and trips.sum_by(it => it.reasons, id) <= 100_000
     })
@@ -156,6 +170,9 @@ pub State is saved_state.Stored {
     )
   }
 }
+
+// What was saved before there was a limit may be over it, and then just can't grow.
+fn is_within(limit: Int, before: Int, after: Int) -> Bool { after <= max(limit, before) }
 
 fn is_owned_by<T>(row: Private<T>?, household_id: Str) -> Bool {
   if row is some(stored) { stored.owner == household_id } else { true }

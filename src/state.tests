@@ -94,20 +94,33 @@ test "a list's version rises whenever it differs" {
   }
 }
 
-fn check_off_many(edit state: State, count: Int) {
+fn check_off_many(edit state: State, count: Int, trip: Str = "cabin") {
   var marks: Checks = Map()
   for i in 0..count {
     place = lines.Place { bag: "{i}", item: "socks", person: none }
     marks[place] = checks.Check { count: 1, name: "Socks", by: "mormor", at: Moment.epoch() }
   }
 
-  state.checks.put(("home", "cabin"), Private("home", marks))
+  state.checks.put(("home", trip), Private("home", marks))
 }
 
 test "only a household's members check things off, up to 100,000 times" {
-  expect is_allowed("mormor", state => check_off_many(edit state, 100_000))
-  expect not is_allowed("mormor", state => check_off_many(edit state, 100_001))
+  var before = family()
+  for trip in 0..11 { check_off_many(edit before, 9000, "{trip}") }
+  expect is_allowed_after(before, "mormor", state => check_off_many(edit state, 1000))
+  expect not is_allowed_after(before, "mormor", state => check_off_many(edit state, 1001))
   expect not is_allowed("stranger", state => check_off_many(edit state, 1))
+}
+
+test "a trip has at most 10,000 check marks, or as many as it had" {
+  for (had, most) in [(0, 10_000), (10_000, 10_000), (12_000, 12_000)] {
+    var before = family()
+    check_off_many(edit before, had)
+    for count in [most - 1, most, most + 1] {
+      expect is_allowed_after(before, "mormor", state => check_off_many(edit state, count))
+        == (count <= most)
+    }
+  }
 }
 
 test "changing a trip leaves its check marks alone" {
