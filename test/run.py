@@ -123,7 +123,7 @@ def most_activities(home):
 
 def add_wordy_rules(home):
     """200 rules per person and activity, in which every text takes as many bytes as it can."""
-    home.define("items/ball", name="Ball", kind="shared")
+    home.define("items/ball", name="Ball", kind="reusable")
     when = "'{0}'=='{0}'".format("🎒" * 97)
     quantity = "if '{0}'=='{0}' then 1 else 1".format("🎒" * 88)
     rule = {"item": "ball", "per": ["person", "activity"], "quantity": quantity, "when": when, "note": "🎒" * 80}
@@ -157,8 +157,9 @@ def most_check_marks(home):
     trip = {"name": "Trip", "start": "2027-01-01", "people": home.add_people(10), "templates": templates}
     path = "/trips/" + home.call("POST", "/trips", trip, 201)["id"]
     bags, statuses = [f"{n:040}" for n in range(20)], []
-    for bag in bags:
-        seen = {"version": home.call("PATCH", path, {"bags": [{"name": bag}]})["version"]}
+    for version, bag in enumerate(bags, 2):
+        assert home.call("PATCH", path, {"bags": [{"name": bag}]}, None) == 200
+        seen = {"version": version}
         statuses.append(home.call("POST", f"{path}/bags/{bag}/done", seen, None))
     assert statuses == [204] * 2 + [409] * 18, statuses
 
@@ -166,6 +167,34 @@ def most_check_marks(home):
     for bag in bags[:2] + bags[-1:]:
         home.call("POST", f"{path}/bags/{bag}/done", seen, 204)
     assert home.call("GET", path)["to_do"] == {"add": [], "remove": []}
+
+
+def wordiest_lists(home):
+    """Each request has about 1 kB, and gives a list that takes 18 MB of memory."""
+    trip = {"name": "Trip", "start": "2027-01-01", "people": home.add_people(25), "templates": add_wordy_rules(home)}
+    trip["activities"] = [{"name": "🎒" * 80}]
+    statuses = [home.call("POST", "/trips", trip, None) for _ in range(8)]
+    assert statuses == [201] * 5 + [409] * 3, statuses
+
+    path = "/trips/" + home.call("GET", "/trips")["trips"][0]["id"]
+    home.call("POST", f"{path}/bags/p0/done", {"version": 1}, 204)
+    home.call("DELETE", path, status=204)
+    home.call("POST", "/trips", trip, 201)
+
+
+def most_trips(home):
+    """Years of preschool: 2,000 trips with 100,000 reasons, each on its own line, have to fit."""
+    home.define("person-fields/age", type="number", default=3)
+    items = [f"extra-wool-socks-{n}" for n in range(25)]
+    for item in items:
+        home.define(f"items/{item}", name="Extra wool socks, marked with a name", kind="washable")
+    rule = {"per": ["person", "day"], "quantity": "if weather.low < -10 then 2 else 1", "when": "person.age < 6"}
+    rules = [{**rule, "item": item, "note": "The teachers want these on the shelf"} for item in items]
+    home.define("templates/preschool-winter", name="Preschool", when="weather.low < 5", rules=rules)
+    trip = {"name": "Preschool", "start": "2027-01-01", "people": home.add_people(2)}
+    trip.update(templates=["preschool-winter"], weather={"low": -3, "high": 2})
+    for _ in range(2000):
+        home.call("POST", "/trips", trip, 201)
 
 
 server = start()
@@ -178,7 +207,7 @@ try:
         path = home.path + "/trips/" + home.call("GET", "/trips")["trips"][0]["id"]
         saved[path] = call(token, "GET", path)
 
-    for case in [far_over_the_limits, most_check_marks]:
+    for case in [far_over_the_limits, most_check_marks, most_trips, wordiest_lists]:
         home = Household(token)
         case(home)
         home.call("DELETE", "", status=204)
