@@ -60,7 +60,8 @@ None.
 - There's no password reset.
 - An account can be in 20 households. A household can have 50 members and invitations, 30 people,
   100 fields with 20 options each, 500 items, 100 templates with 2,000 rules in all, and 2,000 trips
-  with 100,000 reasons and 100,000 check marks in all.
+  with 100,000 reasons and 100,000 check marks in all. Its trips and their lists can take 100 MiB of
+  memory. What's already over that, or over a trip's limit on check marks, is kept but can't grow.
 - A trip can have 120 days, 500 sessions of activities, 50 bags, 50,000 applications of rules, 5,000
   reasons and 10,000 check marks. A quantity can be 100,000, a formula 200 characters, and a request
   64 KiB. A field's number has two decimal places, and is within a million of zero. A fraction whose

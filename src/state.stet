@@ -1,6 +1,7 @@
 // The stored data, and the rules that every change to it has to follow.
 part membership, versions
 
+import bytes
 import error
 import json { Json }
 import server/private_rows { Private }
@@ -18,13 +19,14 @@ import ./packing/trips { Trip }
 // `version` goes up whenever a quantity or a bag changes.
 pub data SavedTrip { trip: Trip, lines: List<Line>, version: Int = 1 }
 
-// Adds up the size of each household's lists, for its quota.
-pub data TripIndexes { reasons: store.Index<Text> }
+// Adds up the size of each household's trips, for its quotas.
+pub data TripIndexes { reasons: store.Index<Text>, memory: store.Index<Text> }
 
 pub TripIndexes is store.Indexes<(Text, Text), Private<SavedTrip>> {
   fn add_keys(edit self, key: (Text, Text), stored: Private<SavedTrip>) {
-    count = stored.read_for_index(@reasons).lines.sum(line => line.why.reasons.size)
-    @reasons.add_amount(key.0, count)
+    saved = stored.read_for_index(@reasons)
+    @reasons.add_amount(key.0, saved.lines.sum(line => line.why.reasons.size))
+    @memory.add_amount(key.0, bytes.memory_size(saved) else panic("a trip is plain data"))
   }
 }
 
@@ -127,11 +129,14 @@ pub State is saved_state.Stored {
     )
 
     trips_fit = trips.all_changes(before.trips, ((id, _), _, _) => {
-      trips.count_under(id) <= 2000 and trips.sum_by(it => it.reasons, id) <= 100_000
+      had = before.trips.sum_by(it => it.memory, id)
+      trips.count_under(id) <= 2000
+        and trips.sum_by(it => it.reasons, id) <= 100_000
+        and is_within(100 << 20, had, trips.sum_by(it => it.memory, id))
     })
 
     tx.guard_rule(
-      "a household has at most 2,000 trips, with 100,000 reasons",
+      "a household has at most 2,000 trips, with 100,000 reasons, in 100 MiB",
       trips_fit,
       message: "There's no room for more trips. Delete some old ones.",
     )

@@ -140,6 +140,26 @@ test "a household has at most 2,000 trips, with 100,000 reasons" {
   expect not is_allowed("erik", state => for i in 0..101 { add_trip(edit state, "{i}", planned) })
 }
 
+// A trip whose list takes just over that many MiB.
+fn add_large_trip(edit state: State, id: Str, mib: Size) {
+  var planned = lines.plan(family_with_rules(`{"item":"snack"}`), week_with(`"templates":["only"]`))
+  planned[0].why.summary = "x".repeat(1024).repeat(mib * 1024)
+  add_trip(edit state, id, planned)
+}
+
+test "a household's trips take at most 100 MiB, or as much as they did" {
+  var before = family()
+  add_large_trip(edit before, "first", 90)
+  expect is_allowed_after(before, "erik", state => add_large_trip(edit state, "second", 9))
+  expect not is_allowed_after(before, "erik", state => add_large_trip(edit state, "second", 10))
+
+  add_large_trip(edit before, "second", 15)
+  add_large_trip(edit before, "third", 2)
+  expect is_allowed_after(before, "erik", state => state.trips.remove(("home", "third")))
+  expect is_allowed_after(before, "erik", state => add_large_trip(edit state, "third", 1))
+  expect not is_allowed_after(before, "erik", state => add_large_trip(edit state, "third", 3))
+}
+
 test "a household has at most 50 members and invitations" {
   expect is_allowed("erik", state => for i in 0..47 { set_role(edit state, "{i}", :helper) })
   expect not is_allowed("erik", state => for i in 0..48 { set_role(edit state, "{i}", :helper) })
