@@ -2,7 +2,7 @@
 import tasks
 import server/access_test { Customer }
 import server/request_search
-import server/scenarios { TestClient, anonymous, day, wait }
+import server/scenarios { TestClient, anonymous, day, set_disk_fault, wait }
 import server/two_worlds
 import ./clients {
   add_member, add_trip, cabin_trip, check_off, things_at, define, define_family, found_household,
@@ -76,6 +76,27 @@ test "an old session needs the password to delete the account" with scenarios {
     wait(day)
     expect erik.delete("/me").status() == 403
     expect erik.call("DELETE", "/me", `{"password":"erik password"}`).status() == 204
+  })
+}
+
+test "others can write while a deleted account's households are being removed" with scenarios {
+  with_server(() => {
+    (erik, mormor) = (sign_up("erik"), sign_up("mormor"))
+    hers = found_household(mormor)
+    for _ in 0..8 {
+      code = invite(erik, found_household(erik), "helper")
+      expect mormor.post("/invitations/accept", code).status() == 200
+    }
+
+    set_disk_fault(:slow(100ms))
+    expect erik.delete("/me").status() == 204
+    var left = List<Int>()
+    for _ in 0..20 {
+      define(mormor, hers, [("people/p{left.size}", `{"name":"P"}`)])
+      left.push(mormor.get("/households").int_at("households.size") - 1)
+    }
+
+    expect left.any(count => 0 < count < 8) and left.last() == 0
   })
 }
 
