@@ -100,21 +100,20 @@ fn may_change_household(member_id: Str, before: Household?, after: Household?) -
 
 fn account_name(tx: Tx) -> Text { error.found(tx.members.get(tx.user_id)).name }
 
-// Takes a deleted account out of its households. One that has no other parent is deleted too. The
-// library calls this as that member.
-pub fn State.remove_account(edit self, edit tx: Tx, _member_id: Str) {
-  // Roles are read from the table as it was, which is what the rules judge the change by.
-  original = copy @households
-  for id in @households_of(tx.user_id) {
-    var household = original.get(id) else panic("the index has only saved households")
-    was_parent = household.role_of(tx.user_id) == :parent
-    household.remove_member(tx.user_id)
-    if was_parent and not household.has_parent() {
-      @delete_household(id)
-    } else {
-      @households.put(id, household)
-    }
+// Takes a deleted account out of one of its households, which is deleted too if it has no other
+// parent. Returns false if it was in none. Until then, the library calls this as that member.
+pub fn State.remove_account(edit self, edit tx: Tx, _member_id: Str) -> Bool {
+  id = @households_of(tx.user_id).first() else return false
+  var household = @households.get(id) else panic("the index has only saved households")
+  was_parent = household.role_of(tx.user_id) == :parent
+  household.remove_member(tx.user_id)
+  if was_parent and not household.has_parent() {
+    @delete_household(id)
+  } else {
+    @households.put(id, household)
   }
+
+  true
 }
 
 pub fn State.delete_household(edit self, id: Str) {

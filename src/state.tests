@@ -169,7 +169,7 @@ test "a household outlasts a helper's account, but not its last parent's" {
   var state = family()
   for (member_id, households_left) in [("mormor", 1), ("erik", 0)] {
     var tx = saved_state.fake_tx(member_id, Moment.epoch())
-    state.remove_account(edit tx, member_id)
+    expect state.remove_account(edit tx, member_id) and not state.remove_account(edit tx, member_id)
     expect state.households.size() == households_left
     expect state.households.count_by(it => it.member, member_id) == 0
   }
