@@ -100,6 +100,32 @@ test "others can write while a deleted account's households are being removed" w
   })
 }
 
+test "however a membership ends, a repeated request no longer shows the household" with scenarios {
+  ending = each("is removed", "leaves", "household is deleted", "last parent is deleted")
+  with_server(() => {
+    erik = sign_up("erik")
+    home = found_household(erik)
+    (sitter, code) = (sign_up("sitter"), invite(erik, home, "helper"))
+    retrying = sitter.with_header("idempotency-key", "7b1c0e52-accept")
+    for _ in 0..2 {
+      expect retrying.post("/invitations/accept", code).contains("erik's home")
+    }
+
+    membership = "{home}/members/{erik.get(home).text_at("members.1.id")}"
+    ended = match ending {
+      "is removed" => erik.delete(membership)
+      "leaves" => sitter.delete(membership)
+      "household is deleted" => erik.delete(home)
+      else => erik.delete("/me")
+    }
+
+    wait(10s)
+    expect ended.status() == 204 and sitter.get(home).status() == 404
+    repeated = retrying.post("/invitations/accept", code)
+    expect repeated.status() == 409 and not repeated.contains("erik's home")
+  })
+}
+
 test "a person's values have to fit the household's fields" with scenarios {
   with_server(() => {
     erik = sign_up("erik")
