@@ -81,9 +81,8 @@ fn show(caller: SignedIn<Text>, request: Request, household: Str) -> HouseholdVi
 
 fn delete(caller: SignedIn<Text>, request: Request, household: Str) -> Response {
   database.write(request, caller, (state, tx) => {
-    parent = access.parent(state, tx.user_id, household)
-    for member_id, _ in state.household(parent).members { tx.withhold_stored_responses(member_id) }
-    state.delete_household(household)
+    _ = access.parent(state, tx.user_id, household)
+    state.delete_household(edit tx, household)
     http.empty(204)
   })
 }

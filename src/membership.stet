@@ -108,7 +108,7 @@ pub fn State.remove_account(edit self, edit tx: Tx, _member_id: Str) -> Bool {
   was_parent = household.role_of(tx.user_id) == :parent
   household.remove_member(tx.user_id)
   if was_parent and not household.has_parent() {
-    @delete_household(id)
+    @delete_household(edit tx, id)
   } else {
     @households.put(id, household)
   }
@@ -116,7 +116,10 @@ pub fn State.remove_account(edit self, edit tx: Tx, _member_id: Str) -> Bool {
   true
 }
 
-pub fn State.delete_household(edit self, id: Str) {
+pub fn State.delete_household(edit self, edit tx: Tx, id: Str) {
+  household = @households.get(id) else panic("its callers have found it")
+  for member_id, _ in household.members { tx.withhold_stored_responses(member_id) }
+
   // A new table won't compile until it's listed here.
   State { households: _, setups: _, trips: _, checks: _ } = self
   @households.remove(id)

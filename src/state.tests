@@ -55,7 +55,7 @@ test "only a parent decides who is in a household" {
   expect not is_allowed("sitter", state => set_role(edit state, "sitter", :helper))
   expect not is_allowed("mormor", state => set_role(edit state, "mormor", :parent))
   expect not is_allowed("mormor", state => join_as(edit state, "sitter", :helper))
-  expect not is_allowed("mormor", state => state.delete_household("home"))
+  expect not is_allowed("mormor", state => state.households.remove("home"))
 }
 
 test "only a household's parents change its definitions" {
@@ -180,6 +180,7 @@ test "a deleted household leaves no rows behind" {
   state.setups.put("home", Private("home", Setup {}))
   add_trip(edit state, "cabin")
   check_off_many(edit state, 1)
-  state.delete_household("home")
+  var tx = saved_state.fake_tx("erik", Moment.epoch())
+  state.delete_household(edit tx, "home")
   expect state.setups.size() + state.trips.size() + state.checks.size() == 0
 }
