@@ -23,6 +23,14 @@ pub fn Household.has_parent(self) -> Bool { @members.any((_, member) => member.r
 
 // Their invitations go too, or a parent who was removed could use one to get back in.
 pub fn Household.remove_member(edit self, member_id: Str) {
+  claim every id: Text {
+    @members.get(id) == if id == member_id { none } else { (old @members).get(id) }
+  }
+
+  claim every id, invitation in @invitations {
+    invitation.made_by != member_id and (old @invitations).get(id) == invitation
+  }
+
   @members.retain((id, _) => id != member_id)
   @invitations.retain((_, invitation) => invitation.made_by != member_id)
 }
@@ -81,21 +89,29 @@ pub fn State.accept_invitation(edit self, tx: Tx, code_hash: [u8; 32]) -> Text {
   id
 }
 
-// Anyone but a parent can only leave, or use up an invitation to join in its role.
-fn may_change_household(member_id: Str, before: Household?, after: Household?) -> Bool {
-  was = before else return true
-  if was.role_of(member_id) == :parent { return true }
+// Anyone but a parent can only found a household, leave one, or use up an invitation to join in its
+// role.
+fn may_change_household(member_id: Str, at: Moment, before: Household?, after: Household?) -> Bool {
+  if before?.role_of(member_id) == :parent { return true }
 
   now = after else return false
-  var expected = copy was
-  expected.remove_member(member_id)
-  member = now.members.get(member_id) else return now == expected
-  expected.members[member_id] = member
-  was.invitations.any((id, invitation) => {
-    var joined = copy expected
-    joined.invitations.retain((other, _) => other != id)
-    invitation.role == member.role and now == joined
-  })
+  was = before else return now.members.all((id, _) => id == member_id)
+  member = now.members.get(member_id) else {
+    var left = copy was
+    left.remove_member(member_id)
+    return now == left
+  }
+
+  var joined = Household { ..was, invitations: now.invitations }
+  joined.members[member_id] = member
+  if was.members.has(member_id) or now != joined { return false }
+
+  now.invitations.all((id, kept) => was.invitations.get(id) == kept)
+    and was.invitations.any((_, used) => {
+      is_the_one_gone =
+        was.invitations.all((id, it) => now.invitations.has(id) == (it.code_hash != used.code_hash))
+      is_the_one_gone and used.role == member.role and at < used.expires
+    })
 }
 
 fn account_name(tx: Tx) -> Text { error.found(tx.members.get(tx.user_id)).name }

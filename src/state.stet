@@ -148,10 +148,11 @@ pub State is saved_state.Stored {
     tx.guard_rule("a household has a parent", has_parent, message: "A household needs a parent.")
 
     by_parent = households.all_changes(before.households, (_, was, now) => {
-      may_change_household(tx.user_id, was, now)
+      may_change_household(tx.user_id, tx.now, was, now)
     })
 
-    tx.guard_rule("only a parent decides who is in a household", by_parent)
+    kept_by_parent = tx.keeps_rule("only a parent decides who is in a household", by_parent)
+    proved require kept_by_parent
 
     has_room = households.all_changes(before.households, (_, _, now) => {
       if now is some(household) {

@@ -14,7 +14,7 @@ fn family() -> State {
     code_hash: [0; 32],
     role: :helper,
     made_by: "erik",
-    expires: Moment.epoch(),
+    expires: Moment.epoch() + 1h,
   }
 
   invitations = Map<Text, Invitation>.of_pairs([("open", invitation)])
@@ -56,6 +56,42 @@ test "only a parent decides who is in a household" {
   expect not is_allowed("mormor", state => set_role(edit state, "mormor", :parent))
   expect not is_allowed("mormor", state => join_as(edit state, "sitter", :helper))
   expect not is_allowed("mormor", state => state.households.remove("home"))
+}
+
+fn family_that_invited(role: Role, expires: Moment) -> State {
+  var state = family()
+  expect state.households.update("home", household => {
+    household.invitations["open"] = Invitation {
+      code_hash: [0; 32],
+      role,
+      made_by: "erik",
+      expires,
+    }
+  })
+
+  state
+}
+
+test "an invitation promotes no member, and lets nobody in once it has expired" {
+  open = family_that_invited(:parent, Moment.epoch() + 1ms)
+  expect is_allowed_after(open, "sitter", state => join_as(edit state, "sitter", :parent))
+  (before, user_id) =
+    each((open, "mormor"), (family_that_invited(:parent, Moment.epoch()), "sitter"))
+  expect not is_allowed_after(before, user_id, state => join_as(edit state, user_id, :parent))
+}
+
+test "a new household has only its founder" {
+  founded = Household {
+    name: "New",
+    members: Map.of_pairs([("erik", Member { name: "erik", role: :parent })]),
+  }
+
+  expect is_allowed("erik", state => state.households.put("new", founded))
+  expect not is_allowed("stranger", state => state.households.put("new", founded))
+
+  var with_another = copy founded
+  with_another.members["mormor"] = Member { name: "mormor", role: :helper }
+  expect not is_allowed("erik", state => state.households.put("new", with_another))
 }
 
 test "only a household's parents change its definitions" {
