@@ -1,7 +1,15 @@
 # Notes
 
 ## Open questions
-None.
+- **May an activity borrow a shared thing that the trip asks for someone else?** Today it does. If
+  the trip asks for a life vest for Nils, and canoeing asks for one for Elsa, the list has one. The
+  alternative is two, by adding different people across the trip and its activities.
+- **Should laundry cut down a washable thing that's written as `days`, once for the trip?** Today
+  that's all spares, so a fortnight gets 14 pairs of socks however often they're washed. Only rules
+  per day or for an activity are cut down. The alternative is to refuse such a rule when it's saved.
+- **May anyone who can reach the service sign up?** Today they may. The quotas are for each
+  household, so one account can hold 2 GiB of trips, and a few could fill the server. The
+  alternative is to need an invitation, or a code from whoever runs it.
 
 ## Rules that must always hold
 1. We never run out: what gets used up is added across the whole trip, and there's something clean
@@ -34,7 +42,8 @@ None.
 - Each trip is compared with all that the family owns, and doesn't lower the count of what was used
   up.
 - If an item has both rules that are per person and rules that aren't, what's for everyone comes on
-  top: on a line of its own, or on the one line of a shared item.
+  top: on a line of its own, or on the one line of a shared item. On that line, an activity can
+  still use whatever the trip has along.
 - If two rules ask one person for the same amount of a reusable or shared thing at one time, just
   one of the reasons counts. Of one occasion's rules that aren't per person, the largest counts.
 - An activity's template applies each time it takes place, even if a rule is per day and there are
@@ -65,4 +74,5 @@ None.
 - A trip can have 120 days, 500 sessions of activities, 50 bags, 50,000 applications of rules, 5,000
   reasons and 10,000 check marks. A quantity can be 100,000, a formula 200 characters, and a request
   64 KiB. A field's number has two decimal places, and is within a million of zero. A fraction whose
-  numerator or denominator is over a billion is refused.
+  numerator or denominator is over a billion is refused. So is a list that takes over about a second
+  to work out (422 `over_cpu`), which the longest formulas can do within those limits.
