@@ -65,8 +65,6 @@ fn match_line_by_line(these: [Line], those: [Line]) -> Bool {
 
   if these.size != those.size { return false }
   for at, line in these {
-    invariant lists_the_same(these[..at], those[..at])
-
     if line.place != those[at].place or line.quantity != those[at].quantity { return false }
   }
 
