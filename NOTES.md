@@ -4,12 +4,6 @@
 - **May an activity borrow a shared thing that the trip asks for someone else?** Today it does. If
   the trip asks for a life vest for Nils, and canoeing asks for one for Elsa, the list has one. The
   alternative is two, by adding different people across the trip and its activities.
-- **Should laundry cut down a washable thing that's written as `days`, once for the trip?** Today
-  that's all spares, so a fortnight gets 14 pairs of socks however often they're washed. Only rules
-  per day or for an activity are cut down. The alternative is to refuse such a rule when it's saved.
-- **May anyone who can reach the service sign up?** Today they may. The quotas are for each
-  household, so one account can hold 2 GiB of trips, and a few could fill the server. The
-  alternative is to need an invitation, or a code from whoever runs it.
 
 ## Rules that must always hold
 1. We never run out: what gets used up is added across the whole trip, and there's something clean
@@ -26,6 +20,8 @@
    whole bag can only be checked off against the current one.
 6. Only our household sees our lists. Grandparents and sitters can check things off, and only
    parents can change anything else.
+7. While a join code is set, nobody gets an account without it. The code never appears in a reply, a
+   log or the saved data.
 
 ## Other rules
 - A trip is refused if a rule reads weather or a field that it doesn't have, divides by zero, or
@@ -36,6 +32,10 @@
   trip, or all of that day if the rule is per day.
 - Used-up and washable things always add, so two different templates that each ask for a pair of
   socks a day give two a day. Someone who is in two overlapping activities gets those of each.
+- A washable thing's rule that's applied once for the whole trip gives spares, even if it's written
+  as `days`. If the trip has a wash, even on its last evening, the line's summary says how many.
+- A saved list keeps its words until it's refreshed or changed. New words alone don't make it out of
+  date, or raise its `version`.
 - An item has one kind. Toothpaste is marked used up, and gets a rule that isn't per person, such as
   `people / 40` a day.
 - A parent types the weather in. The service calls nobody.
@@ -66,6 +66,8 @@
 - An invitation works once, for a week, and ends if its maker leaves. To change a role, remove the
   member and invite them again.
 - The last parent can't leave. If they delete their account, the household is deleted with it.
+- While a join code is set, a sign-up without it gets 403 before its name or password is looked at.
+  So does one whose body can't be read, or whose `join_code` isn't text. Wrong tries aren't limited.
 - There's no password reset.
 - An account can be in 20 households. A household can have 50 members and invitations, 30 people,
   100 fields with 20 options each, 500 items, 100 templates with 2,000 rules in all, and 2,000 trips
