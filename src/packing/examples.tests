@@ -21,7 +21,8 @@ pub fn family_with(templates: Str) -> Setup {
         "socks": {"name": "Socks", "kind": "washable"},
         "towel": {"name": "Towel", "kind": "reusable", "category": "swim"},
         "sled": {"name": "Sled", "kind": "shared"},
-        "thermos": {"name": "Thermos", "kind": "shared"}
+        "thermos": {"name": "Thermos", "kind": "shared"},
+        "vest": {"name": "Life vest", "kind": "shared"}
       },
       "templates": TEMPLATES
     }
@@ -46,6 +47,12 @@ pub fn week_with(members: Str) -> Trip {
 // The same week, for Elsa alone.
 pub fn elsas_week_with(members: Str) -> Trip {
   Trip { ..week_with(members), people: Set.of(["elsa"]) }
+}
+
+// Elsa and Nils go away from 1 to 14 July.
+pub fn fortnight_with(members: Str) -> Trip {
+  text = `{"name":"July","start":"2027-07-01","end":"2027-07-14","people":["elsa","nils"],MORE}`
+  json.decode_strict<Trip>(text.replace("MORE", members)) catch e { panic("{e}") }
 }
 
 // Reads "3 1/2" and the like back, in twelfths.

@@ -1,4 +1,6 @@
-import ./examples { elsas_week_with, family_with, family_with_rules, twelfths, week_with }
+import ./examples {
+  elsas_week_with, family_with, family_with_rules, fortnight_with, twelfths, week_with,
+}
 import ./templates
 
 fn quantities(lines: [Line]) -> Text {
@@ -95,6 +97,73 @@ test "a shared thing that's needed on different days isn't packed for each" {
   apart = plan(setup, week_with(trip.replace("SNOW", "false")))
   expect quantities(apart) == "1 sled for all, 3 thermos for all"
   expect apart[1].why.reasons.map(it => "{it.counted} of {it.asked}") == ["0 of 2", "3 of 3"]
+}
+
+const by_the_water = `
+  {
+    "lake": {"name": "Lake", "rules": [
+      {"item": "vest", "quantity": 1, "per": ["person"], "when": "person.age < 3"}
+    ]},
+    "canoe": {"name": "Canoe", "rules": [{"item": "vest", "quantity": 1, "per": ["person"]}]},
+    "rapids": {"name": "Rapids", "rules": [
+      {"item": "vest", "per": ["person"], "when": "person.age >= 3"}
+    ]},
+    "extra": {"name": "Extra", "rules": [{"item": "vest"}]}
+  }
+  `
+
+fn with_paddling(for_trip: Str, for_activity: Str, paddlers: Str) -> Trip {
+  members = `
+    "templates": TRIP,
+    "activities": [
+      {"name": "Paddling", "templates": ["ACTIVITY"], "people": PADDLERS,
+       "dates": ["2027-07-02"], "from": "10:00", "until": "12:00"}
+    ]
+    `
+  fortnight_with(
+    members
+      .replace("TRIP", for_trip)
+      .replace("ACTIVITY", for_activity)
+      .replace("PADDLERS", paddlers)
+  )
+}
+
+// A line's quantity and what each reason counted, as in "2: lake 1, canoe 1".
+fn made_up_of(line: Line) -> Text {
+  counts = line.why.reasons.map(it => "{it.origin.value.template} {it.counted}")
+  "{line.quantity}: {counts.join(", ")}"
+}
+
+test "a child on the jetty keeps a life vest while another paddles" {
+  for (template, paddlers, expected) in [
+    ("canoe", `["elsa"]`, "2: lake 1, canoe 1"),
+    ("canoe", `["nils"]`, "1: lake 1, canoe 0"),
+    ("canoe", `["elsa","nils"]`, "2: lake 0, canoe 2"),
+    ("rapids", `["elsa","nils"]`, "2: lake 1, rapids 1"),
+  ] {
+    planned = plan(family_with(by_the_water), with_paddling(`["lake"]`, template, paddlers))
+    expect planned.map(made_up_of).join("; ") == expected
+  }
+}
+
+test "a life vest is still borrowed from or by a rule that isn't per person" {
+  for (for_trip, for_activity, expected) in [
+    (`["extra"]`, "canoe", 1),
+    (`["extra","lake"]`, "canoe", 2),
+    (`["lake"]`, "extra", 1),
+  ] {
+    planned = plan(family_with(by_the_water), with_paddling(for_trip, for_activity, `["elsa"]`))
+    expect quantities(planned) == "{expected} vest for all"
+  }
+}
+
+test "people's shares add across the trip and an activity, and are rounded up once" {
+  var trip = with_paddling(`["lake"]`, "canoe", `["elsa","erik"]`)
+  trip.people.add("erik")
+  vests = plan(family_with(by_the_water.replace(`"quantity": 1`, `"quantity": 0.5`)), trip)[0]
+  expect made_up_of(vests) == "2: lake 1/2, canoe 1" and vests.why.rounding == "1/2"
+  expect vests.why.summary
+    == "It's used again. The most needed at one time is 2, on 2027-07-02 at 10:00."
 }
 
 test "each person gets their own towels, for their greatest need" {
