@@ -172,14 +172,16 @@ fn needed_together(asks: [Ask]) -> Int {
 
 test "a shared thing is enough for the trip, and for the busiest hour" (world: World) {
   asks = world.asks()
-  var halves = needed_together(asks.filter(ask => ask.session is none))
+  for_trip = asks.filter(ask => ask.session is none)
+  var halves = needed_together(for_trip)
   for day in 0..7 {
     for hour in 8..=13 {
       under_way = asks.filter(ask => {
         ask.session is some((at, on)) and on == day and world.activities[at].is_under_way(hour)
       })
 
-      halves = max(halves, needed_together(under_way))
+      per_person = (for_trip + under_way).filter(ask => ask.who is not none)
+      halves = max(halves, max(needed_together(under_way), needed_together(per_person)))
     }
   }
 

@@ -65,11 +65,30 @@ spec fn is_enough(parts: Int, needs: [Need], time: Time) -> Bool {
   }
 }
 
+// Whether these are some of `needs` that are asked at one minute, each for a different person.
+spec fn are_for_different_people(these: [Need], needs: [Need], minute: Int) -> Bool {
+  (every need in these {
+    needs.has(need) and need.person is not none and need.from <= minute < need.until
+  })
+    and every i in 0..these.size {
+      every j in 0..i { these[i].person != these[j].person }
+    }
+}
+
 // What's along for the whole trip can be used in its activities, so only the larger of those two
 // counts.
 pub fn count_reusable(needs: [Need], unit: Denominator) -> Tally {
   // Nobody is left without what a rule asked for.
   claim every need in needs { need.parts <= result.quantity * unit }
+
+  // Nor does anyone have to give theirs up for someone else, wherever the two of them are.
+  claim every minute: Int {
+    every these: List<Need> {
+      if are_for_different_people(these, needs, minute) {
+        these.sum(need => need.parts) <= result.quantity * unit
+      }
+    }
+  }
 
   // At any minute there's enough for the trip itself, and enough for the activities under way.
   claim every time: Time {

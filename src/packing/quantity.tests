@@ -37,13 +37,15 @@ test "reusable things match a model that tries every minute" (
     none => along(request.parts, request.person)
   })
 
-  var most = asked_by(requests.filter(request => request.activity is none))
+  for_trip = requests.filter(request => request.activity is none)
+  var most = asked_by(for_trip)
   for minute in 0..8 {
     under_way = requests.filter(request => {
       request.activity is some(at) and times[at].0 <= minute <= times[at].0 + times[at].1
     })
 
-    most = max(most, asked_by(under_way))
+    per_person = (for_trip + under_way).filter(request => request.person is not none)
+    most = max(most, max(asked_by(under_way), asked_by(per_person)))
   }
 
   unit = extra_parts + 1

@@ -183,7 +183,8 @@ fn most_at_once(world: World, asks: [Ask]) -> Int {
         from <= minute < until
       })
 
-      most = max(most, needed_together(under_way))
+      per_person = (for_trip + under_way).filter(ask => ask.who is not none)
+      most = max(most, max(needed_together(under_way), needed_together(per_person)))
     }
   }
 
@@ -269,6 +270,20 @@ test "a shared thing is packed for its busiest day" (any_world: World) {
     for edit rule in template.rules {
       rule.item = :apron
       rule.per = (rule.per.0, true, false)
+    }
+  }
+
+  expect_just_enough(world)
+}
+
+// With all twelve rules per person and on one shared thing, the trip's meet the activities'.
+test "everyone can have their share of a shared thing at the same time" (any_world: World) {
+  var world = any_world
+  world.items[0].kind = :shared
+  for edit template in world.templates {
+    for edit rule in template.rules {
+      rule.item = :apron
+      rule.per.0 = true
     }
   }
 
