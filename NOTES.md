@@ -1,9 +1,7 @@
 # Notes
 
 ## Open questions
-- **May an activity borrow a shared thing that the trip asks for someone else?** Today it does. If
-  the trip asks for a life vest for Nils, and canoeing asks for one for Elsa, the list has one. The
-  alternative is two, by adding different people across the trip and its activities.
+None.
 
 ## Rules that must always hold
 1. We never run out: what gets used up is added across the whole trip, and there's something clean
@@ -12,7 +10,8 @@
    trip has too is counted by the day instead.
 2. We don't carry more of a reusable thing than is needed at one time, and never fewer. A
    person's line for a reusable thing is the most that any one rule asks of them on any one
-   occasion, rounded up.
+   occasion, rounded up. There's always enough of a shared thing for everyone to have, at the same
+   time, the most that any rule per person asks for them, whether it's the trip's or an activity's.
 3. Every quantity is a whole number, and its reasons add up to it.
 4. Nothing that we own is counted twice, and we're only told that something is missing if it is.
 5. Changing a trip never loses a check mark, and doing what the list says to add and remove leaves
@@ -43,7 +42,7 @@
   up.
 - If an item has both rules that are per person and rules that aren't, what's for everyone comes on
   top: on a line of its own, or on the one line of a shared item. On that line, an activity can
-  still use whatever the trip has along.
+  still borrow from the trip, as README.md says.
 - If two rules ask one person for the same amount of a reusable or shared thing at one time, just
   one of the reasons counts. Of one occasion's rules that aren't per person, the largest counts.
 - An activity's template applies each time it takes place, even if a rule is per day and there are

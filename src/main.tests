@@ -217,6 +217,48 @@ test "a child in two activities at once isn't missing a second helmet" with scen
   })
 }
 
+test "a second life vest is missing once the canoeing moves to a day on the jetty" with scenarios {
+  with_server(() => {
+    erik = sign_up("erik")
+    home = found_household(erik)
+    define_family(erik, home)
+    lake = `
+      {"name": "Lake", "rules": [
+        {"item": "vest", "per": ["person", "day"], "when": "person.age < 3 and weather.high >= 20"}
+      ]}
+      `
+    define(erik, home, [
+      ("items/vest", `{"name":"Life vest","kind":"shared","owned":1}`),
+      ("templates/lake", lake),
+      ("templates/canoe", `{"name":"Canoe","rules":[{"item":"vest","per":["person"]}]}`),
+    ])
+
+    july = `
+      {
+        "name": "July", "start": "2027-07-01", "end": "2027-07-14",
+        "people": ["elsa", "nils"],
+        "templates": ["lake"],
+        "weather": {"low": 10, "high": 15},
+        "forecast": {"2027-07-03": {"low": 10, "high": 25}},
+        "activities": [{"name": "Canoeing", "templates": ["canoe"], "people": ["elsa"],
+                        "dates": ["2027-07-02"], "from": "10:00", "until": "12:00"}]
+      }
+      `
+    created = erik.post("{home}/trips", july)
+    expect things_at(created, "to_do.add") == "1 vest in family"
+    expect things_at(created, "missing") == ""
+    trip = "{home}/trips/{created.text_at("id")}"
+    expect check_off(erik, trip, "family vest", 1).status() == 204
+
+    moved = erik.put(trip, july.replace("2027-07-02", "2027-07-03"))
+    expect moved.int_at("bags.0.lines.0.quantity") == 2
+    expect moved.int_at("bags.0.lines.0.packed") == 1 and moved.int_at("version") == 2
+    for list in ["changes.add", "to_do.add", "missing"] {
+      expect things_at(moved, list) == "1 vest in family"
+    }
+  })
+}
+
 test "trips are listed newest first, and one that can't be planned isn't saved" with scenarios {
   with_server(() => {
     (erik, home, first) = set_up_trip()

@@ -287,6 +287,13 @@ test "a saved list is out of date if today's rules give more or fewer" {
   }
 }
 
+test "a list that was saved with one life vest for two children is out of date" {
+  (setup, trip) = (family_with(by_the_water), with_paddling(`["lake"]`, "canoe", `["elsa"]`))
+  var saved = plan(setup, trip)
+  saved[0].quantity = 1
+  expect not is_current(saved, setup, trip)
+}
+
 type Few = Int where 0 <= it <= 3
 data AnyRule { item: Few, top: Few, bottom: Few, per: Set<templates.Per> }
 

@@ -37,15 +37,22 @@ spec fn is_same_request(a: Need, b: Need) -> Bool {
   a.person == b.person and (a.person is not none or a.activity == b.activity)
 }
 
-// A minute, either of the trip itself or of the activities that are then under way.
-data Time { minute: Int, is_for_activities: Bool }
+// Which needs have to be met together: the trip's own, those of the activities that are under way,
+// or all that are per person, whichever of the two asks for them.
+type Scope = trip | activities | people
+
+data Time { minute: Int, scope: Scope }
 
 fn Need.start(self) -> Time {
-  Time { minute: @from, is_for_activities: @activity is not none }
+  Time { minute: @from, scope: if @activity is none { :trip } else { :activities } }
 }
 
 spec fn is_needed(need: Need, time: Time) -> Bool {
-  (need.activity is not none) == time.is_for_activities and need.from <= time.minute < need.until
+  need.from <= time.minute < need.until and match time.scope {
+    :trip => need.activity is none
+    :activities => need.activity is not none
+    :people => need.person is not none
+  }
 }
 
 // Whether these are some of `needs` that have to be met at one time, each by things of its own.
@@ -75,8 +82,8 @@ spec fn are_for_different_people(these: [Need], needs: [Need], minute: Int) -> B
     }
 }
 
-// What's along for the whole trip can be used in its activities, so only the larger of those two
-// counts.
+// An activity can use what's along for the trip, unless that takes one person's to give to another.
+// So only the largest scope counts.
 pub fn count_reusable(needs: [Need], unit: Denominator) -> Tally {
   // Nobody is left without what a rule asked for.
   claim every need in needs { need.parts <= result.quantity * unit }
@@ -90,7 +97,7 @@ pub fn count_reusable(needs: [Need], unit: Denominator) -> Tally {
     }
   }
 
-  // At any minute there's enough for the trip itself, and enough for the activities under way.
+  // At any minute there's enough for each scope.
   claim every time: Time {
     is_enough(result.counted.sum(need => need.parts), needs, time)
   }
@@ -99,7 +106,7 @@ pub fn count_reusable(needs: [Need], unit: Denominator) -> Tally {
   claim is_just_enough(result.quantity, unit, result.counted)
   claim any time: Time {
     come_together(result.counted, needs, time)
-      and result.peak == if time.is_for_activities { some(time.minute) } else { none }
+      and result.peak == if time.scope == :trip { none } else { some(time.minute) }
   }
 
   claim any minute: Int {
@@ -118,7 +125,7 @@ pub fn count_reusable(needs: [Need], unit: Denominator) -> Tally {
   }
 
   groups = group_requests(needs)
-  var busiest = Time { minute: 0, is_for_activities: false }
+  var busiest = Time { minute: 0, scope: :trip }
   var counted = largest_requests(groups, busiest, proof_only(needs))
   starts = start_times(needs)
   for at, start in starts {
@@ -129,7 +136,7 @@ pub fn count_reusable(needs: [Need], unit: Denominator) -> Tally {
 
     // An activity is only the reason if it needs more than the trip has along.
     at_once = largest_requests(groups, start, proof_only(needs))
-    wins_a_tie = busiest.is_for_activities and not start.is_for_activities
+    wins_a_tie = busiest.scope != :trip and start.scope == :trip
     if total(at_once) > total(counted) or (wins_a_tie and total(at_once) == total(counted)) {
       counted = at_once
       busiest = start
@@ -138,6 +145,7 @@ pub fn count_reusable(needs: [Need], unit: Denominator) -> Tally {
 
   spec most = counted.sum(need => need.parts)
   prove every time: Time { is_enough(most, needs, time) } by { peaks_at_a_start(needs, time, most) }
+  proof covers_everyone(needs, most)
   prove every need in needs { need.parts <= most } by {
     prove come_together([need], needs, need.start())
   }
@@ -153,26 +161,52 @@ pub fn count_reusable(needs: [Need], unit: Denominator) -> Tally {
     }
   }
 
-  peak = if busiest.is_for_activities { some(busiest.minute) } else { none }
+  peak = if busiest.scope == :trip { none } else { some(busiest.minute) }
   Tally { quantity: total(counted).ceil_div(unit), counted, peak }
 }
 
-// What's in use only goes up when a need starts, so those are the times to try.
+spec fn has_several_people(needs: [Need]) -> Bool {
+  any a in needs {
+    any b in needs {
+      a.person is not none and b.person is not none and a.person != b.person
+    }
+  }
+}
+
+// What's in use only goes up when a need starts, so those are the times to try. One person's needs
+// come to their largest, which the other two scopes find.
 fn start_times(needs: [Need]) -> List<Time> {
   claim every need in needs { result.has(need.start()) }
+  claim if has_several_people(needs) {
+    every need in needs { result.has(Time { minute: need.from, scope: :people }) }
+  }
 
-  Set.of(needs.map(need => need.start())).keys()
+  starts = Set.of(needs.map(need => need.start())).keys()
+  someone = needs.first_where(need => need.person is not none)?.person
+  if needs.all(need => need.person is none or need.person == someone) { return starts }
+  starts + starts.map(start => Time { ..start, scope: :people })
 }
 
 // All that's in use at some minute was also in use when the last of it started.
 proof fn peaks_at_a_start(needs: [Need], time: Time, most: Int) {
   require most >= 0, every need in needs { is_enough(most, needs, need.start()) }
+  require if has_several_people(needs) {
+    every need in needs {
+      is_enough(most, needs, Time { minute: need.from, scope: :people })
+    }
+  }
+
   claim is_enough(most, needs, time)
 
   prove every these: List<Need> {
     if come_together(these, needs, time) { these.sum(need => need.parts) <= most }
   } by {
-    if last_start(these, time.minute) is some(minute) {
+    if these.size == 1 {
+      prove come_together(these, needs, these[0].start())
+      prove is_enough(most, needs, these[0].start())
+    } else if last_start(these, time.minute) is some(minute) {
+      prove needs.has(these[0]) and needs.has(these[1]) and not is_same_request(these[1], these[0])
+      prove time.scope != :people or has_several_people(needs)
       prove come_together(these, needs, Time { ..time, minute })
       prove is_enough(most, needs, Time { ..time, minute })
     } else {
@@ -180,6 +214,18 @@ proof fn peaks_at_a_start(needs: [Need], time: Time, most: Int) {
         if these.size > 0 { prove is_needed(these[0], time) }
       }
     }
+  }
+}
+
+proof fn covers_everyone(needs: [Need], most: Int) {
+  require every time: Time { is_enough(most, needs, time) }
+  claim every minute: Int {
+    every these: List<Need> {
+      if are_for_different_people(these, needs, minute) { these.sum(need => need.parts) <= most }
+    }
+  } by {
+    prove come_together(these, needs, Time { minute, scope: :people })
+    prove is_enough(most, needs, Time { minute, scope: :people })
   }
 }
 
@@ -317,7 +363,8 @@ fn largest_need(needs: [Need], time: Time) -> Need? {
 }
 
 fn Need.counts_at(self, time: Time) -> Bool {
-  @from <= time.minute < @until and (@activity is not none) == time.is_for_activities
+  @from <= time.minute < @until
+    and if time.scope == :people { @person is not none } else { @start().scope == time.scope }
 }
 
 // A wash is run on the evening of each of `wash_days`, counted from 0, and takes all that's been
