@@ -393,6 +393,24 @@ test "an edited template changes a list only when a parent refreshes it" with sc
   })
 }
 
+test "new words alone don't make a list out of date, or raise its version" with scenarios {
+  with_server(() => {
+    (erik, home, trip) = set_up_trip()
+    daily = `{"name":"Cabin","rules":[{"item":"socks","per":["day"]}]}`
+    define(erik, home, [("templates/cabin", daily)])
+    saved = erik.patch(trip, `{"laundry":{"every_days":3}}`)
+
+    spares = `{"name":"Cabin","rules":[{"item":"socks","quantity":3}]}`
+    define(erik, home, [("templates/cabin", spares)])
+    shown = erik.get(trip)
+    expect shown.json_at("is_out_of_date") == "false" and not shown.contains("spares")
+
+    refreshed = erik.post("{trip}/refresh", "")
+    expect refreshed.text_at("bags.0.lines.0.why.summary").ends_with("isn't per day: 3.")
+    expect refreshed.int_at("version") == saved.int_at("version")
+  })
+}
+
 test "no check mark is lost when people pack while the trip changes" with scenarios {
   with_server(() => {
     (erik, home, trip) = set_up_trip()

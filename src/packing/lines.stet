@@ -139,8 +139,13 @@ fn work_out(
   }
 
   count = Count.of(tally.quantity) else fail Problem { message: "it comes to over {max_count}" }
+  var summary = summarize(kind, tally, mixed_number(quantity.total(needs), unit), start)
+  if kind == :washable and not schedule.laundry.wash_days.is_empty() {
+    if about_spares(needs, unit, origins) is some(sentence) { summary += " {sentence}" }
+  }
+
   why = Why {
-    summary: summarize(kind, tally, mixed_number(quantity.total(needs), unit), start),
+    summary,
     reasons: reasons(needs, tally, unit, origins),
     rounding: mixed_number(tally.quantity * unit - quantity.total(tally.counted), unit),
   }
@@ -221,4 +226,12 @@ fn summarize(kind: Kind, tally: Tally, asked: Str, start: Date) -> Text {
 
   clock = "{(peak % minutes_per_day / 60).zero_pad(2)}:{(peak % 60).zero_pad(2)}"
   "It's used again. The most needed at one time is {tally.quantity}, on {date} at {clock}."
+}
+
+fn about_spares(needs: [Need], unit: Denominator, origins: [Origin]) -> Text? {
+  parts = quantity.total(needs.filter(need => origins[need.reason].is_once_for_trip()))
+  if parts == 0 { return none }
+
+  spares = mixed_number(parts, unit)
+  "That includes spares, which no wash cuts down since their rule isn't per day: {spares}."
 }

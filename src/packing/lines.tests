@@ -193,6 +193,44 @@ test "laundry cuts down the socks, but not the spare pair" {
   }
 }
 
+const washed = "It's washed between uses. The most in use, dirty or drying is"
+const with_spares = "That includes spares, which no wash cuts down since their rule isn't per day:"
+
+test "socks that are written as `days` say that they're spares, if there's a wash" {
+  setup = family_with_rules(`{"item":"socks","quantity":"days","per":["person"]}`)
+  for (laundry, ending) in [
+    (`{"every_days":3}`, " {with_spares} 14."),
+    (`{"dates":["2027-07-14"]}`, " {with_spares} 14."),
+    (`{"every_days":15}`, ""),
+    (`{}`, ""),
+  ] {
+    planned = plan(setup, fortnight_with(`"templates":["only"],"laundry":` + laundry))
+    expect quantities(planned) == "14 socks for elsa, 14 socks for nils"
+    for line in planned {
+      expect line.why.summary == "{washed} 14, on 2027-07-01.{ending}"
+    }
+  }
+}
+
+test "a line's spares are added up unrounded, and a rule per day gives none" {
+  trip = fortnight_with(`"templates":["only"],"laundry":{"every_days":3}`)
+  daily = `{"item":"socks","per":["person","day"]}`
+  without = plan(family_with_rules(daily), trip)[0]
+  expect without.quantity == 3 and without.why.summary == "{washed} 3, on 2027-07-03."
+
+  spares = `{"item":"socks","per":["person"]},{"item":"socks","quantity":0.5,"per":["person"]}`
+  socks = plan(family_with_rules("{daily},{spares}"), trip)[0]
+  expect socks.quantity == 5
+  expect socks.why.summary == "{washed} 5, on 2027-07-03. {with_spares} 1 1/2."
+}
+
+test "on a trip of one day, what's per day or for an all-day activity isn't a spare" {
+  setup = family_with_rules(`{"item":"socks","per":["day"]},{"item":"socks","per":["activity"]}`)
+  week = week_with(`"templates":["only"],"activities":[{"name":"A"}],"laundry":{"every_days":1}`)
+  planned = plan(setup, Trip { ..week, end: week.start })
+  expect planned[0].why.summary == "{washed} 2, on 2027-03-01."
+}
+
 // A trip that has one template, with hikes on three days that have another, or the same.
 fn with_hikes(for_trip: Str, for_hikes: Str) -> Trip {
   members = `
@@ -281,6 +319,7 @@ test "a saved list is out of date if today's rules give more or fewer" {
     setup = family_with_rules(`{"item":"ITEM","per":["person"]}`.replace("ITEM", item))
     var saved = plan(setup, trip)
     saved[0].why.reasons.clear()
+    saved[0].why.summary = "Older words."
     expect is_current(saved, setup, trip)
     saved[0].quantity = saved_quantity
     expect not is_current(saved, setup, trip)

@@ -26,6 +26,9 @@ pub data Origin {
   note: Name?,
 }
 
+// Whether the rule is applied once for the whole trip. Its times can't tell, on a trip of one day.
+pub fn Origin.is_once_for_trip(self) -> Bool { @activity is none and not @per.has(:day) }
+
 // One application of a rule that asked for something. `person` is a position among the trip's
 // people, and `origin` is one among the origins.
 pub data Request {

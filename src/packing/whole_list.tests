@@ -336,6 +336,17 @@ test "a line's reasons are the rules that asked for it, and add up to it" (world
   }
 }
 
+test "a summary tells of spares just when a wash leaves some on a washable line" (world: World) {
+  wanted = wanted_lines(world)
+  is_washed = every_day(world).any(day => has_wash(world, day))
+  for at, line in lines.plan(world.setup(), world.trip()) {
+    spares = total(wanted[at].asks.filter(ask => ask.when.day is none))
+    told = line.why.summary.cut_text("isn't per day: ").1.map(it => twelfths(it.trim_suffix(".")))
+    should_tell = line.kind == :washable and is_washed and spares > 0
+    expect told == if should_tell { some(spares) } else { none }
+  }
+}
+
 test "what's missing is what a person's own and the household's don't cover" (world: World) {
   setup = world.setup()
   planned = lines.plan(setup, world.trip())
