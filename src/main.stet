@@ -4,6 +4,7 @@
 import cores
 import settings
 import system
+import server/account
 import server/auth
 import server/config
 import server/http
@@ -13,6 +14,7 @@ import server/saved_state
 import ./access
 import ./accounts
 import ./households
+import ./join_code
 import ./packing/checks
 import ./refusals
 import ./setup_routes
@@ -26,6 +28,11 @@ claim never uses private_rows.read_as except [access.member]
 // A whole bag is only ever checked off after its list's version has been compared.
 claim never uses checks.finish_bag except [state.SavedTrip.finish_bag]
 
+// Accounts are only made by the route that asks for the join code.
+claim never uses members.sign_up_by_name except [accounts.join]
+claim never uses account.sign_up_with_rules except [members.sign_up_by_name]
+claim never uses members.add_account
+
 fn add_routes(edit router: http.Router<Text>) {
   accounts.add_routes(edit router)
   households.add_routes(edit router)
@@ -38,7 +45,8 @@ fn sign_in(request: http.SignInRequest) -> auth.SignIn<Text> {
   members.identify_caller(request, database.members())
 }
 
-// HOSTS lists the names that the server answers to, and DATA is the folder for its data.
+// HOSTS lists the names that the server answers to, DATA is the folder for its data, and JOIN_CODE
+// is what someone has to know to sign up.
 fn main() {
   system.private_file_modes()  // so that this machine's other users can't read what it saves
   host = settings.host("HOST") else "127.0.0.1"
@@ -48,7 +56,8 @@ fn main() {
 
   // Check the settings first, since opening the data may upgrade it, and that can't be undone.
   http_config.validate(host)
-  with saved_state.Store = database.open() {
+  code = join_code.from_settings()
+  with settings.Given = settings.give(code), saved_state.Store = database.open() {
     cores.each(config.core_count(port), _ => {
       http.serve(
         host,
