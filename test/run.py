@@ -84,7 +84,9 @@ def longest_list(home):
         home.define(f"items/i{n}", name="å" * 80, kind="washable")
     rules = [{"item": f"i{n}", "per": ["person"], "note": "å" * 80} for n in range(500)]
     trip = {"people": home.add_people(10), "templates": home.add_rules(rules), "bags": [{"name": "all"}]}
-    assert quantities(home.exercise("longest list", **trip)) == [1] * 5000
+    first = home.exercise("longest list", **trip, laundry={"every_days": 3})
+    assert quantities(first) == [1] * 5000
+    assert all(line["why"]["summary"].endswith("isn't per day: 1.") for line in first["bags"][0]["lines"])
 
 
 def longest_formulas(home):
@@ -119,6 +121,21 @@ def most_activities(home):
     ]
     trip = home.exercise("most activities", people=home.add_people(30), templates=templates, activities=activities)
     assert quantities(trip) == [30 + 500, 3 * 501]
+
+
+def most_life_vests(home):
+    """48,600 tries for one shared line: half of 30 people are on the jetty, and half in 500 activities."""
+    home.define("person-fields/paddles", type="flag", default=False)
+    people = home.add_people(30)
+    for person in people[:15]:
+        home.define(f"people/{person}", name=person, fields={"paddles": True})
+    home.define("items/vest", name="Life vest", kind="shared")
+    jetty = {"item": "vest", "per": ["person", "day"], "when": "not person.paddles"}
+    canoe = {"item": "vest", "per": ["person", "activity"], "when": "person.paddles"}
+    templates = home.add_rules([jetty] + [canoe] * 3)
+    activities = [{"name": "a", "dates": ["2027-01-01"], "from": f"{n // 60:02}:{n % 60:02}"} for n in range(500)]
+    trip = home.exercise("most life vests", people=people, templates=templates, activities=activities)
+    assert quantities(trip) == [30]
 
 
 def add_wordy_rules(home):
@@ -201,7 +218,7 @@ server = start()
 try:
     token = call(None, "POST", "/join", {"name": "erik", "password": "a long password"})["token"]
     saved = {}
-    for case in [longest_list, longest_formulas, most_washing, most_activities]:
+    for case in [longest_list, longest_formulas, most_washing, most_activities, most_life_vests]:
         home = Household(token)
         case(home)
         path = home.path + "/trips/" + home.call("GET", "/trips")["trips"][0]["id"]
