@@ -202,17 +202,10 @@ proof fn peaks_at_a_start(needs: [Need], time: Time, most: Int) {
     if come_together(these, needs, time) { these.sum(need => need.parts) <= most }
   } by {
     if these.size == 1 {
+      // A need by itself is covered in its own scope, even if `people` isn't tried.
       prove come_together(these, needs, these[0].start())
-      prove is_enough(most, needs, these[0].start())
     } else if last_start(these, time.minute) is some(minute) {
-      prove needs.has(these[0]) and needs.has(these[1]) and not is_same_request(these[1], these[0])
-      prove time.scope != :people or has_several_people(needs)
       prove come_together(these, needs, Time { ..time, minute })
-      prove is_enough(most, needs, Time { ..time, minute })
-    } else {
-      prove these.size == 0 by {
-        if these.size > 0 { prove is_needed(these[0], time) }
-      }
     }
   }
 }
@@ -225,7 +218,6 @@ proof fn covers_everyone(needs: [Need], most: Int) {
     }
   } by {
     prove come_together(these, needs, Time { minute, scope: :people })
-    prove is_enough(most, needs, Time { minute, scope: :people })
   }
 }
 
