@@ -12,7 +12,8 @@ None.
    person's line for a reusable thing is the most that any one rule asks of them on any one
    occasion, rounded up. There's always enough of a shared thing for everyone to have, at the same
    time, the most that any rule per person asks for them, whether it's the trip's or an activity's.
-3. Every quantity is a whole number, and its reasons add up to it.
+3. Every quantity is a whole number. What's in the bag and what's already there together make
+   exactly what's needed, and a line's reasons add up to that.
 4. Nothing that we own is counted twice, and we're only told that something is missing if it is.
 5. Changing a trip never loses a check mark, and doing what the list says to add and remove leaves
    the bags exactly right. A list's `version` rises whenever a quantity or a bag differs, and a
@@ -21,10 +22,14 @@ None.
    parents can change anything else.
 7. While a join code is set, nobody gets an account without it. The code never appears in a reply, a
    log or the saved data.
+8. Nothing at a destination is promised twice. Lists that are neither out of date nor finished never
+   together count on more than is there, even if two parents save at once.
+9. A trip uses things up only once, and the destinations never have more than we own.
 
 ## Other rules
 - A trip is refused if a rule reads weather or a field that it doesn't have, divides by zero, or
-  gives less than zero. A line whose quantity is 0 is left out.
+  gives less than zero. A line is left out if none of it is needed, and stays with a quantity of 0
+  if all of it is already there.
 - A saved trip that would now be refused, for that or for a limit, keeps its list and says
   `is_out_of_date`.
 - A reusable or shared thing that the trip's own templates ask for counts as needed for the whole
@@ -38,8 +43,21 @@ None.
 - An item has one kind. Toothpaste is marked used up, and gets a rule that isn't per person, such as
   `people / 40` a day.
 - A parent types the weather in. The service calls nobody.
-- Each trip is compared with all that the family owns, and doesn't lower the count of what was used
-  up.
+- Each trip is compared with all that's at home, since things at home are never held. Only finishing
+  a trip lowers the count of what was used up, and it goes by the list, not by the check marks.
+- A list that's out of date still holds what it counts on. So if a destination's count is lowered,
+  several lists can go out of date at once, and the first to be refreshed gets what the others leave.
+- A list is out of date if it would count on someone's own in place of the household's, or the
+  reverse, even if `already_there` would be the same. Its `version` only rises if what goes in a bag
+  differs, so not for that, nor for a line that's all there and comes, goes or changes bags.
+- If an item's kind is changed, a saved list is still finished by the kind that its line has. Its hold
+  lasts whatever the dates if either that line or the item is now used up.
+- A trip to a destination that has been removed keeps its list, and is out of date. Finishing it
+  takes off only what its `supply` takes from home. If the key is used again, its holds apply there.
+- A trip can be finished on any date, and can't be reopened. It still shows `already_there` and
+  `to_do`, and counts toward the household's limits.
+- `kept_at` leaves out a destination whose count is 0, but not one whose things are all held.
+- Checking off a whole bag leaves no check mark on a line whose quantity is 0.
 - If an item has both rules that are per person and rules that aren't, what's for everyone comes on
   top: on a line of its own, or on the one line of a shared item. On that line, an activity can
   still borrow from the trip, as README.md says.
@@ -50,8 +68,8 @@ None.
   starts, and times are clock times with no zone.
 - An activity's dates, a forecast and a wash have to be during the trip. PATCH merges `forecast` and
   `fields`, so use PUT to drop an entry from one.
-- Everyone uses their own things first. The household's go to people in the trip's order. What's
-  owned is read as it is today, even for an old list.
+- Everyone uses their own things first. The household's go to people in the trip's order. What's at
+  home is read as it is today, even for an old list.
 - A check mark is a count in one bag, and may be over the quantity. If a thing leaves the list or
   changes bags, it stays in its old bag with a quantity of 0 until someone sets its count to 0.
 - A check mark shows who made it for as long as they're in the household.
@@ -59,7 +77,7 @@ None.
 - A field, an item or a template can't be removed (409) or changed (422) in a way that breaks a
   template. Saved trips don't hold anything back: they keep their lists, and have to be mended when
   they're next changed. Removing a person field removes its values, and removing a person removes
-  what they own.
+  what they own. Removing a person or an item removes their things at every destination.
 - Helpers see all of the household's trips, each with its fields and its reasons, and who is in the
   household.
 - An invitation works once, for a week, and ends if its maker leaves. To change a role, remove the
@@ -69,9 +87,10 @@ None.
   So does one whose body can't be read, or whose `join_code` isn't text. Wrong tries aren't limited.
 - There's no password reset.
 - An account can be in 20 households. A household can have 50 members and invitations, 30 people,
-  100 fields with 20 options each, 500 items, 100 templates with 2,000 rules in all, and 2,000 trips
-  with 100,000 reasons and 100,000 check marks in all. Its trips and their lists can take 100 MiB of
-  memory. What's already over that, or over a trip's limit on check marks, is kept but can't grow.
+  100 fields with 20 options each, 500 items, 20 destinations, 100 templates with 2,000 rules in all,
+  and 2,000 trips with 100,000 reasons and 100,000 check marks in all. Its trips and their lists can
+  take 100 MiB of memory. What's already over that, or over a trip's limit on check marks, is kept but
+  can't grow.
 - A trip can have 120 days, 500 sessions of activities, 50 bags, 50,000 applications of rules, 5,000
   reasons and 10,000 check marks. A quantity can be 100,000, a formula 200 characters, and a request
   64 KiB. A field's number has two decimal places, and is within a million of zero. A fraction whose
