@@ -81,3 +81,16 @@ pub fn may_replace_trip(
   later = now.read(viewer.reader) else return false
   earlier.may_become(later)
 }
+
+// For `State.rules` too.
+pub fn may_save_setup(
+  state: State,
+  member_id: Str,
+  household_id: Str,
+  now: Private<Setup>,
+) -> Bool {
+  viewer = member(state, member_id, household_id) catch _ { return false }
+  setup = now.read(viewer.reader) else return false
+  setup.check_totals() catch _ { return false }
+  true
+}

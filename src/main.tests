@@ -9,6 +9,7 @@ import ./clients {
   add_member, add_trip, cabin_trip, check_off, things_at, define, define_family, found_household,
   invite, log_in, sign_up,
 }
+import ./keeping { Family, preschool_with }
 import ./packing_day { Step }
 
 fn with_server(scenario: fn()) { scenarios.run(main, scenario) }
@@ -566,6 +567,52 @@ test "whatever fails, a check mark that was acknowledged is kept" with scenarios
   })
 }
 
+test "the destinations can only have what the family owns, each thing once" with scenarios {
+  with_server(() => {
+    family = Family()
+    Family { parent, home } = family
+    before = family.setup()
+    expect before.json_at("destinations.preschool") == preschool_with(30)
+
+    sled = `{"item":"sled","count":1}`
+    for (key, things, message) in [
+      ("preschool", `{"item":"sled","count":2}`, "3 of the household's `sled`, out of 2 in all"),
+      ("cabin", `{"item":"towel","person":"nils","count":1}`, "`nils`'s `towel`, out of 0 in all"),
+      ("cabin", `{"item":"skis","count":0}`, "destination `cabin`: there's no item `skis`"),
+      ("cabin", `{"item":"socks","person":"bo","count":0}`, "there's no person `bo`"),
+      ("cabin", "{sled},{sled}", "it lists the household's `sled` twice"),
+    ] {
+      refused = parent.put("{home}/destinations/{key}", `{"name":"It","things":[` + things + "]}")
+      expect refused.status() == 422 and refused.text_at("message").ends_with(message)
+    }
+
+    fewer = `{"name":"Diapers","kind":"used_up","owned_by":{"nils":29}}`
+    expect parent.put("{home}/items/diapers", fewer).status() == 422
+    expect family.setup().body == before.body
+
+    family.define("destinations/preschool", preschool_with(30).replace("]", ",{sled}]"))
+    expect parent.delete("{home}/people/nils").status() == 204
+    expect family.setup().json_at("destinations.preschool.things") == "[{sled}]"
+
+    for path in ["templates/snow", "items/sled", "destinations/cabin"] {
+      expect parent.delete("{home}/{path}").status() == 204
+    }
+
+    expect family.setup().json_at("destinations")
+      == `{"preschool":{"name":"Preschool","things":[]}}`
+    expect parent.delete("{home}/destinations/cabin").status() == 404
+  })
+}
+
+test "a household can have 20 destinations and no more" with scenarios {
+  with_server(() => {
+    family = Family()
+    for at in 2..20 { family.define("destinations/d{at}", `{"name":"Empty"}`) }
+    expect family.parent.put("{family.home}/destinations/more", `{"name":"More"}`).status() == 422
+    family.define("destinations/preschool", preschool_with(50))
+  })
+}
+
 fn define_with_few_words(parent: TestClient, home: Str) {
   define(parent, home, [
     ("people/a", `{"name":"a"}`),
@@ -637,6 +684,10 @@ const unused_definitions: [(Str, Str)] = [
   ("people/bo", `{"name":"Bo","fields":{"naps":true,"size":"m"}}`),
   ("items/kite", `{"name":"Kite","kind":"shared"}`),
   ("templates/fun", `{"name":"Fun","rules":[{"item":"sled","quantity":"1"}]}`),
+  (
+    "destinations/shed",
+    `{"name":"Shed","things":[{"item":"towel","count":1},{"item":"socks","person":"elsa","count":2}]}`,
+  ),
 ]
 
 // Creates one household. The tests that use this find each route by themselves.

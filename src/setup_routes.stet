@@ -3,6 +3,7 @@ import error
 import server/http { Request, Response, SignedIn }
 import server/verbs { Verbs }
 import ./access
+import ./packing/destinations { Destination }
 import ./packing/fields { Field }
 import ./packing/items { Item }
 import ./packing/names { FieldName, Key }
@@ -25,6 +26,8 @@ pub fn add_routes(edit router: http.Router<Text>) {
   router.write("DELETE /households/:household/items/:key", delete_item)
   router.write("PUT /households/:household/templates/:key", put_template)
   router.write("DELETE /households/:household/templates/:key", delete_template)
+  router.write("PUT /households/:household/destinations/:key", put_destination)
+  router.write("DELETE /households/:household/destinations/:key", delete_destination)
 }
 
 fn show(caller: Caller, request: Request, household: Str) -> Setup {
@@ -117,7 +120,7 @@ fn put_item(caller: Caller, request: Request, household: Str, key: Key, item: It
 }
 
 fn delete_item(caller: Caller, request: Request, household: Str, key: Key) -> Response {
-  delete(caller, request, household, it => remove(edit it.items, key))
+  delete(caller, request, household, it => it.remove_item(key))
 }
 
 fn put_template(
@@ -132,4 +135,19 @@ fn put_template(
 
 fn delete_template(caller: Caller, request: Request, household: Str, key: Key) -> Response {
   delete(caller, request, household, it => remove(edit it.templates, key))
+}
+
+fn put_destination(
+  caller: Caller,
+  request: Request,
+  household: Str,
+  key: Key,
+  destination: Destination,
+) -> Response {
+  put(caller, request, household, it => it.destinations[key] = destination)
+}
+
+// Whatever isn't at a destination is at home, so that's where its things then are.
+fn delete_destination(caller: Caller, request: Request, household: Str, key: Key) -> Response {
+  delete(caller, request, household, it => remove(edit it.destinations, key))
 }

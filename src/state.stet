@@ -74,6 +74,12 @@ pub State is saved_state.Stored {
     kept_define = tx.keeps_rule("only a household's parents change its definitions", parents_define)
     proved require kept_define
 
+    owns_enough = setups.all_changes(before.setups, (id, _, now) => {
+      if now is some(setup) { access.may_save_setup(before, tx.user_id, id, setup) } else { true }
+    })
+
+    tx.guard_rule("the destinations never have more than the household owns", owns_enough)
+
     parents_plan = trips.all_changes(before.trips, ((id, _), _, now) => {
       before.role(id, tx.user_id) == :parent and is_owned_by(now, id)
     })

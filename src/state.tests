@@ -1,6 +1,8 @@
 // These tests break each rule in `State.rules` on purpose. The routes never do, so nothing else
 // would notice if a rule were weakened or removed.
+import ./packing/destinations { Destination, Kept }
 import ./packing/examples { family_with_rules, week_with }
+import ./packing/items { Item }
 
 // Erik is the parent of "home", and Mormor helps.
 fn family() -> State {
@@ -100,6 +102,19 @@ test "only a household's parents change its definitions" {
   for user_id in ["mormor", "stranger"] {
     expect not is_allowed(user_id, state => state.setups.put("home", Private("home", Setup {})))
   }
+}
+
+fn keep_sleds(edit state: State, at_each_of_two: Int) {
+  var setup = family_with_rules("")
+  setup.items["sled"] = Item { name: "Sled", kind: :shared, owned: 2 }
+  things = [Kept { item: "sled", count: at_each_of_two }]
+  for key in ["cabin", "preschool"] { setup.destinations[key] = Destination { name: key, things } }
+  state.setups.put("home", Private("home", setup))
+}
+
+test "the destinations never have more than the household owns" {
+  expect is_allowed("erik", state => keep_sleds(edit state, 1))
+  expect not is_allowed("erik", state => keep_sleds(edit state, 2))
 }
 
 fn add_trip(edit state: State, id: Str, planned: [Line] = []) {

@@ -1,8 +1,9 @@
 // All that a household has defined. It's checked as a whole after each edit, so one definition
 // can't be changed in a way that breaks another.
 import json { Json }
+import ./destinations { Destination, Destinations, kept_away }
 import ./fields { Fields, FieldValues }
-import ./items { Item }
+import ./items { Item, Stock }
 import ./names { FieldName, Key, Name }
 import ./problem { Problem }
 import ./templates { Template, Vocabulary }
@@ -17,14 +18,31 @@ pub data Setup is Json {
   people: Map<Key, Person> = Map(),
   items: Map<Key, Item> = Map(),
   templates: Map<Key, Template> = Map(),
+  destinations: Destinations = Map(),
+}
+
+// If an item has been deleted, the family has none.
+pub spec fn owned(setup: Setup, stock: Stock) -> Int {
+  item = setup.items.get(stock.item) else return 0
+  match stock.owner {
+    some(person) => item.owned_by.get(person) else 0
+    none => item.owned
+  }
+}
+
+pub spec fn owns_all_that_is_kept(setup: Setup) -> Bool {
+  every stock: Stock { kept_away(setup.destinations, stock) <= owned(setup, stock) }
 }
 
 pub fn Setup.check(self) {
+  claim if succeeds { owns_all_that_is_kept(self) }
+
   check_limit(@person_fields.size + @trip_fields.size, 100, "fields")
   check_limit(@people.size, max_people, "people")
   check_limit(@items.size, 500, "items")
   check_limit(@templates.size, 100, "templates")
   check_limit(@templates.map((_, template) => template.rules.size).sum(), 2000, "rules")
+  check_limit(@destinations.size, 20, "destinations")
 
   for name, field in @person_fields {
     field.check() catch e { fail e.at("person field `{name}`") }
@@ -46,6 +64,47 @@ pub fn Setup.check(self) {
   for key, template in @templates {
     @check_template(template, vocabulary) catch e { fail e.at("template `{key}`") }
   }
+
+  for key, destination in @destinations {
+    @check_destination(destination) catch e { fail e.at("destination `{key}`") }
+  }
+
+  @check_totals()
+}
+
+pub fn Setup.count_owned(self, stock: Stock) -> Int {
+  @items.get(stock.item)?.count_for(stock.owner) else 0
+}
+
+// Fails if the destinations together have more of something than its owner does.
+pub fn Setup.check_totals(self) {
+  claim succeeds == owns_all_that_is_kept(self)
+
+  for stock, away in destinations.totals(@destinations) {
+    in_all = @count_owned(stock)
+    if away > in_all {
+      fail Problem {
+        message: "the destinations would have {away} of {describe(stock)}, out of {in_all} in all",
+      }
+    }
+  }
+}
+
+fn Setup.check_destination(self, destination: Destination) {
+  var listed = Set<Stock>()
+  for kept in destination.things {
+    _ = find(@items, kept.item, "item")
+    if kept.person is some(person) { _ = find(@people, person, "person") }
+
+    stock = kept.stock()
+    if listed.has(stock) { fail Problem { message: "it lists {describe(stock)} twice" } }
+    listed.add(stock)
+  }
+}
+
+fn describe(stock: Stock) -> Text {
+  person = stock.owner else return "the household's `{stock.item}`"
+  "`{person}`'s `{stock.item}`"
 }
 
 fn Setup.check_item(self, item: Item) {
@@ -119,5 +178,12 @@ pub fn Setup.remove_person_field(edit self, name: FieldName) -> Bool {
 // Their own things go with them.
 pub fn Setup.remove_person(edit self, key: Key) -> Bool {
   for _, edit item in @items { _ = remove(edit item.owned_by, key) }
+  for _, edit destination in @destinations { destination.things.retain(it => it.person != key) }
   remove(edit @people, key)
+}
+
+// Those that are kept at a destination go too.
+pub fn Setup.remove_item(edit self, key: Key) -> Bool {
+  for _, edit destination in @destinations { destination.things.retain(it => it.item != key) }
+  remove(edit @items, key)
 }

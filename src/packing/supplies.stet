@@ -1,14 +1,11 @@
 // Compares a list with what the family owns.
 import json { Json }
-import ./items { Item }
+import ./items { Item, Stock }
 import ./lines { Line }
 import ./names { Key }
 
 // Where a line's things come from.
 pub data Supply is Json { own: Int, from_household: Int, missing: Int }
-
-// An item, and whose it is. The household's have no owner.
-data Stock { item: Key, owner: Key? }
 
 // If the item has been deleted since the list was made, the family has none.
 spec fn owned(items: Map<Key, Item>, key: Key, owner: Key?) -> Int {
@@ -114,9 +111,8 @@ spec fn is_empty(taken: Map<Stock, Int>, items: Map<Key, Item>, item: Key, owner
 // Takes as many as are wanted, or else all that are left, and returns how many that was.
 fn take_from(edit taken: Map<Stock, Int>, items: Map<Key, Item>, stock: Stock, wanted: Int) -> Int {
   item = items.get(stock.item) else return 0
-  in_all = if stock.owner is some(person) { item.owned_by.get(person) else 0 } else { item.owned }
   before = taken.get(stock) else 0
-  count = min(wanted, in_all - before)
+  count = min(wanted, item.count_for(stock.owner) - before)
   taken[stock] = before + count
   count
 }

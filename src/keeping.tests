@@ -1,0 +1,48 @@
+// The family that keeps things at the cabin and at preschool, for the tests that call the server.
+import server/scenarios { TestClient }
+import ./clients { define, found_household, sign_up }
+
+pub data Family { parent: TestClient, home: Text }
+
+const cabin = `
+  {"name": "Cabin", "things": [
+    {"item": "sled", "count": 1},
+    {"item": "towel", "count": 1},
+    {"item": "socks", "person": "elsa", "count": 2}
+  ]}
+  `
+
+pub fn preschool_with(diapers: Int) -> Text {
+  `{"name":"Preschool","things":[{"item":"diapers","person":"nils","count":COUNT}]}`.replace(
+    "COUNT",
+    "{diapers}",
+  )
+}
+
+pub fn Family.new() -> Family {
+  parent = sign_up("erik")
+  home = found_household(parent)
+  define(parent, home, [
+    ("people/elsa", `{"name":"Elsa"}`),
+    ("people/nils", `{"name":"Nils"}`),
+    ("items/sled", `{"name":"Sled","kind":"shared","owned":2}`),
+    ("items/towel", `{"name":"Towel","kind":"reusable","owned":1,"owned_by":{"elsa":1}}`),
+    ("items/socks", `{"name":"Socks","kind":"washable","owned_by":{"elsa":6}}`),
+    ("items/diapers", `{"name":"Diapers","kind":"used_up","owned_by":{"nils":50}}`),
+    ("templates/snow", `{"name":"Snow","rules":[{"item":"sled","per":["person"]}]}`),
+    ("templates/swim", `{"name":"Swim","rules":[{"item":"towel","per":["person"]}]}`),
+    ("templates/clothes", `{"name":"Clothes","rules":[{"item":"socks","per":["person","day"]}]}`),
+    (
+      "templates/care",
+      `{"name":"Care","rules":[{"item":"diapers","quantity":4,"per":["person","day"]}]}`,
+    ),
+    ("destinations/cabin", cabin),
+    ("destinations/preschool", preschool_with(30)),
+  ])
+
+  Family { parent, home }
+}
+
+pub fn Family.define(self, path: Str, body: Str) { define(@parent, @home, [(path, body)]) }
+
+pub fn Family.setup(self) -> scenarios.Reply { @parent.get("{@home}/setup") }

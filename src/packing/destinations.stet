@@ -1,0 +1,38 @@
+// The places where a family keeps some of what it owns, such as a cabin or a preschool.
+import json { Json }
+import ./items { Count, Stock }
+import ./names { Key, Name }
+
+// These are part of the item's `owned`, or of its `owned_by` if they have a `person`.
+pub data Kept { item: Key, person: Key? = none, count: Count }
+
+pub data Destination is Json { name: Name, things: List<Kept> = [] }
+
+pub type Destinations = Map<Key, Destination>
+
+pub fn Kept.stock(self) -> Stock { Stock { item: @item, owner: @person } }
+
+pub spec fn kept_in(things: [Kept], stock: Stock) -> Int {
+  things.sum(it => if it.item == stock.item and it.person == stock.owner { it.count } else { 0 })
+}
+
+pub spec fn kept_away(all: Destinations, stock: Stock) -> Int {
+  all.values().sum(destination => kept_in(destination.things, stock))
+}
+
+// How many of each thing are at all the destinations together.
+pub fn totals(all: Destinations) -> Map<Stock, Size> {
+  claim every stock: Stock { (result.get(stock) else 0) == kept_away(all, stock) }
+
+  var counts = Map<Stock, Size>()
+  for _, destination in all { destination.add_to(edit counts) }
+  counts
+}
+
+fn Destination.add_to(self, edit counts: Map<Stock, Size>) {
+  claim every stock: Stock {
+    (counts.get(stock) else 0) == ((old counts).get(stock) else 0) + kept_in(@things, stock)
+  }
+
+  for kept in @things { counts.get_or_insert(kept.stock(), 0) += kept.count }
+}
