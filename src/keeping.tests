@@ -1,4 +1,5 @@
 // The family that keeps things at the cabin and at preschool, for the tests that call the server.
+import json
 import server/scenarios { TestClient }
 import ./clients { define, found_household, sign_up }
 
@@ -46,3 +47,22 @@ pub fn Family.new() -> Family {
 pub fn Family.define(self, path: Str, body: Str) { define(@parent, @home, [(path, body)]) }
 
 pub fn Family.setup(self) -> scenarios.Reply { @parent.get("{@home}/setup") }
+
+// The days are in March 2027, `people` and `templates` are words, and `more` is JSON's members.
+pub fn trip_json(people: Str, first: Int, last: Int, templates: Str, more: Str = "") -> Text {
+  body = json.object()
+    .put("name", "Trip")
+    .put("start", "2027-03-{first.zero_pad(2)}")
+    .put("end", "2027-03-{last.zero_pad(2)}")
+    .put("people", people.words().map(word => "{word}"))
+    .put("templates", templates.words().map(word => "{word}"))
+    .finish()
+  if more.is_empty() { body } else { "{body.trim_suffix("}")},{more}\}" }
+}
+
+// Returns the new trip's path.
+pub fn Family.save(self, trip: Str) -> Text {
+  reply = @parent.post("{@home}/trips", trip)
+  expect reply.status() == 201
+  "{@home}/trips/{reply.text_at("id")}"
+}

@@ -9,7 +9,7 @@ import ./clients {
   add_member, add_trip, cabin_trip, check_off, things_at, define, define_family, found_household,
   invite, log_in, sign_up,
 }
-import ./keeping { Family, preschool_with }
+import ./keeping { Family, preschool_with, trip_json }
 import ./packing_day { Step }
 
 fn with_server(scenario: fn()) { scenarios.run(main, scenario) }
@@ -610,6 +610,42 @@ test "a household can have 20 destinations and no more" with scenarios {
     for at in 2..20 { family.define("destinations/d{at}", `{"name":"Empty"}`) }
     expect family.parent.put("{family.home}/destinations/more", `{"name":"More"}`).status() == 422
     family.define("destinations/preschool", preschool_with(50))
+  })
+}
+
+test "the sled at the cabin is missing at home, until the cabin is removed" with scenarios {
+  with_server(() => {
+    family = Family()
+    trip = family.save(trip_json("elsa nils", 1, 1, "snow"))
+    list = family.parent.get(trip)
+    expect list.int_at("bags.0.lines.0.quantity") == 2
+    expect list.json_at("bags.0.lines.0.supply") == `{"own":0,"from_household":1,"missing":1}`
+    expect list.json_at("missing")
+      == `[{"bag":"family","item":"sled","name":"Sled","count":1,"kept_at":["cabin"]}]`
+
+    expect family.parent.delete("{family.home}/destinations/cabin").status() == 204
+    after = family.parent.get(trip)
+    expect after.json_at("missing") == "[]" and after.json_at("is_out_of_date") == "false"
+  })
+}
+
+test "what's missing is kept wherever there's one of the person's own or the household's"
+    with scenarios {
+  with_server(() => {
+    family = Family()
+    family.define(
+      "items/towel",
+      `{"name":"Towel","kind":"reusable","owned":1,"owned_by":{"elsa":1,"nils":1}}`,
+    )
+    for (key, person, count) in [("pool", "elsa", 1), ("beach", "nils", 1), ("attic", "elsa", 0)] {
+      towels = json.object().put("item", "towel").put("person", person).put("count", count).finish()
+      family.define("destinations/{key}", `{"name":"It","things":[` + towels + "]}")
+    }
+
+    list = family.parent.get(family.save(trip_json("elsa nils", 1, 1, "swim")))
+    expect things_at(list, "missing") == "1 towel in elsa, 1 towel in nils"
+    expect list.json_at("missing.0.kept_at") == `["cabin","pool"]`
+    expect list.json_at("missing.1.kept_at") == `["beach","cabin"]`
   })
 }
 

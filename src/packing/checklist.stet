@@ -1,7 +1,10 @@
 // A trip's list as people see it: bag by bag, and compared with what's been packed and with what
-// the family owns today.
+// the family has at home today.
+import format
 import json { Json }
 import ./checks { Checks, Difference, listed, packed }
+import ./destinations { Destinations }
+import ./items { Stock }
 import ./lines { has_one_line_each, Line, Place, Why }
 import ./names { Key, Name }
 import ./quantity { Kind }
@@ -28,8 +31,11 @@ pub data Things { bag: Key, item: Key, person: Key?, name: Name, count: Int }
 
 pub data Changes is Json { add: List<Things>, remove: List<Things> }
 
-// `to_do` makes the bags match the list, and `missing` has to be bought or borrowed.
-pub data Checklist is Json { to_do: Changes, missing: List<Things>, bags: List<BagList> }
+// `kept_at` has the keys of the destinations that some could be fetched from.
+pub data Missing { things: format.Flat<Things>, kept_at: List<Key> }
+
+// `to_do` makes the bags match the list, and `missing` has to be fetched, bought or borrowed.
+pub data Checklist is Json { to_do: Changes, missing: List<Missing>, bags: List<BagList> }
 
 spec fn count_at(all: [Things], place: Place) -> Int {
   all.sum(it => {
@@ -39,6 +45,10 @@ spec fn count_at(all: [Things], place: Place) -> Int {
       0
     }
   })
+}
+
+spec fn count_missing(all: [Missing], place: Place) -> Int {
+  count_at(all.map(it => it.things.value), place)
 }
 
 // Adding and removing what it says turns `from` into `to`, and neither is asked for needlessly.
@@ -76,7 +86,7 @@ pub fn Checklist.new(
   }
 
   claim every place: Place {
-    count_at(result.missing, place) == missing_at(planned, share_out(planned, setup.items), place)
+    count_missing(result.missing, place) == missing_at(planned, share_out(planned, setup), place)
   }
 
   // The bags show every line and every check mark, with the right counts.
@@ -90,7 +100,7 @@ pub fn Checklist.new(
     every entry in bag.lines {
       every at, line in planned {
         if line.place == place_of(bag, entry) and has_one_line_each(planned) {
-          entry.supply == share_out(planned, setup.items)[at]
+          entry.supply == share_out(planned, setup)[at]
         }
       }
     }
@@ -109,10 +119,11 @@ pub fn Checklist.new(
     bag.is_done or any entry in bag.lines { entry.packed != entry.quantity }
   }
 
-  shares = share_out(planned, setup.items)
+  shares = share_out(planned, setup)
   entries = list_entries(planned, shares, checked, member_name)
   to_do = describe(checks.left_to_do(checked, planned), place => entries.get(place)?.name)
-  Checklist { to_do, missing: list_missing(planned, shares), bags: by_bag(entries) }
+  missing = locate(list_missing(planned, shares), setup.destinations)
+  Checklist { to_do, missing, bags: by_bag(entries) }
 }
 
 spec fn is_right(entry: Entry, place: Place, planned: [Line], checked: Checks) -> Bool {
@@ -138,6 +149,23 @@ fn list_missing(planned: [Line], shares: [Supply]) -> List<Things> {
   }
 
   missing
+}
+
+fn locate(missing: [Things], all: Destinations) -> List<Missing> {
+  claim result.map(it => it.things.value) == missing
+
+  elsewhere = all.map((key, destination) => (key, destination.counts())).sorted_by(it => it.0[..])
+  missing.map(things => {
+    stocks = [
+      Stock { item: things.item, owner: things.person },
+      Stock { item: things.item, owner: none },
+    ]
+    kept_at = elsewhere.filter_map(((key, counts)) => {
+      if stocks.any(stock => (counts.get(stock) else 0) > 0) { some(key) } else { none }
+    })
+
+    Missing { things: format.Flat { value: things }, kept_at }
+  })
 }
 
 spec fn are_at_their_places(entries: Map<Place, Entry>) -> Bool {

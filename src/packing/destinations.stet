@@ -29,6 +29,14 @@ pub fn totals(all: Destinations) -> Map<Stock, Size> {
   counts
 }
 
+pub fn Destination.counts(self) -> Map<Stock, Size> {
+  claim every stock: Stock { (result.get(stock) else 0) == kept_in(@things, stock) }
+
+  var counts = Map<Stock, Size>()
+  @add_to(edit counts)
+  counts
+}
+
 fn Destination.add_to(self, edit counts: Map<Stock, Size>) {
   claim every stock: Stock {
     (counts.get(stock) else 0) == ((old counts).get(stock) else 0) + kept_in(@things, stock)

@@ -4,7 +4,7 @@ import json { Json }
 import time { Date }
 import ./bags { Bag }
 import ./fraction { Denominator, mixed_number, parts_in }
-import ./items { Count, max_count }
+import ./items { Count, max_count, Stock }
 import ./names { Key, Name }
 import ./problem { Problem }
 import ./quantity { Kind, minutes_per_day, Need, Tally }
@@ -22,6 +22,11 @@ pub data Why is Json { summary: Text, reasons: List<Reason>, rounding: Text }
 
 // What a line is about, and so what can be checked off. `person` is none if it's for everyone.
 pub data Place { bag: Key, item: Key, person: Key? }
+
+// What a line can draw on: its person's own, if it has a person, and the household's.
+pub fn Place.stocks(self) -> (Stock?, Stock) {
+  (@person.map(person => Stock { item: @item, owner: person }), Stock { item: @item, owner: none })
+}
 
 pub data Line { place: Place, name: Name, kind: Kind, quantity: Count, why: Why }
 

@@ -22,12 +22,16 @@ pub data Setup is Json {
 }
 
 // If an item has been deleted, the family has none.
-pub spec fn owned(setup: Setup, stock: Stock) -> Int {
+spec fn owned(setup: Setup, stock: Stock) -> Int {
   item = setup.items.get(stock.item) else return 0
   match stock.owner {
     some(person) => item.owned_by.get(person) else 0
     none => item.owned
   }
+}
+
+pub spec fn at_home(setup: Setup, stock: Stock) -> Int {
+  max(owned(setup, stock) - kept_away(setup.destinations, stock), 0)
 }
 
 pub spec fn owns_all_that_is_kept(setup: Setup) -> Bool {
@@ -72,8 +76,17 @@ pub fn Setup.check(self) {
   @check_totals()
 }
 
-pub fn Setup.count_owned(self, stock: Stock) -> Int {
+fn Setup.count_owned(self, stock: Stock) -> Int {
   @items.get(stock.item)?.count_for(stock.owner) else 0
+}
+
+// `away` is the destinations' totals, which a caller works out once for all of its lines.
+pub fn Setup.count_at_home(self, stock: Stock, away: Map<Stock, Size>) -> Size {
+  proved require (away.get(stock) else 0) == kept_away(@destinations, stock)
+  claim result == at_home(self, stock)
+
+  Size.of(@count_owned(stock) - (away.get(stock) else 0))
+    else panic("the destinations never have more than the household owns")
 }
 
 // Fails if the destinations together have more of something than its owner does.

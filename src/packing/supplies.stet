@@ -1,20 +1,13 @@
-// Compares a list with what the family owns.
+// Compares a list with what the family has at home.
 import json { Json }
-import ./items { Item, Stock }
+import ./destinations
+import ./items { Stock }
 import ./lines { Line }
 import ./names { Key }
+import ./setup { at_home, Setup }
 
 // Where a line's things come from.
 pub data Supply is Json { own: Int, from_household: Int, missing: Int }
-
-// If the item has been deleted since the list was made, the family has none.
-spec fn owned(items: Map<Key, Item>, key: Key, owner: Key?) -> Int {
-  item = items.get(key) else return 0
-  match owner {
-    some(person) => item.owned_by.get(person) else 0
-    none => item.owned
-  }
-}
 
 // How many of one owner's things a line is given.
 spec fn given(line: Line, supply: Supply, key: Key, owner: Key?) -> Int {
@@ -33,11 +26,11 @@ spec fn handed_out(planned: [Line], supplies: [Supply], key: Key, owner: Key?) -
 spec fn is_all_taken(
   planned: [Line],
   supplies: [Supply],
-  items: Map<Key, Item>,
+  setup: Setup,
   key: Key,
   owner: Key?,
 ) -> Bool {
-  handed_out(planned, supplies, key, owner) == owned(items, key, owner)
+  handed_out(planned, supplies, key, owner) == at_home(setup, Stock { item: key, owner })
 }
 
 spec fn adds_up(supply: Supply, line: Line) -> Bool {
@@ -50,69 +43,70 @@ spec fn adds_up(supply: Supply, line: Line) -> Bool {
 
 // Returns a supply for each line, in whatever order the lines are. Everyone uses their own first,
 // and the household's go to the earlier lines.
-pub fn share_out(planned: [Line], items: Map<Key, Item>) -> List<Supply> {
+pub fn share_out(planned: [Line], setup: Setup) -> List<Supply> {
   claim result.size == planned.size
   claim every at, line in planned { adds_up(result[at], line) }
 
-  // Nothing is handed out twice.
+  // Nothing is handed out twice, or from a destination.
   claim every key: Key {
     every owner: Key? {
-      handed_out(planned, result, key, owner) <= owned(items, key, owner)
+      handed_out(planned, result, key, owner) <= at_home(setup, Stock { item: key, owner })
     }
   }
 
-  // Nothing is missing while the household has one left.
+  // Nothing is missing while the household has one left at home.
   claim every at, line in planned {
-    if result[at].missing > 0 { is_all_taken(planned, result, items, line.place.item, none) }
+    if result[at].missing > 0 { is_all_taken(planned, result, setup, line.place.item, none) }
   }
 
-  // Nobody borrows one, or goes without, while they have one of their own left.
+  // Nobody borrows one, or goes without, while they have one of their own left at home.
   claim every at, line in planned {
     if result[at].own < line.quantity and line.place.person is not none {
-      is_all_taken(planned, result, items, line.place.item, line.place.person)
+      is_all_taken(planned, result, setup, line.place.item, line.place.person)
     }
   }
 
+  away = destinations.totals(setup.destinations)
   var supplies = List<Supply>(), taken = Map<Stock, Int>()
   for at, line in planned {
     invariant supplies.size == at
     invariant every stock: Stock {
       (taken.get(stock) else 0) == handed_out(planned, supplies, stock.item, stock.owner)
-        and 0 <= (taken.get(stock) else 0) <= owned(items, stock.item, stock.owner)
+        and 0 <= (taken.get(stock) else 0) <= at_home(setup, stock)
     }
 
     invariant every i, earlier in planned[..at] {
       place = earlier.place
       adds_up(supplies[i], earlier)
-        and (supplies[i].missing == 0 or is_empty(taken, items, place.item, none))
+        and (supplies[i].missing == 0 or is_empty(taken, setup, place.item, none))
         and (supplies[i].own == earlier.quantity
           or place.person is none
-          or is_empty(taken, items, place.item, place.person))
+          or is_empty(taken, setup, place.item, place.person))
     }
 
-    (item, person) = (line.place.item, line.place.person)
-    own = if person is none {
-      0
+    (its_own, households) = line.place.stocks()
+    own = if its_own is some(stock) {
+      take_from(edit taken, stock, setup.count_at_home(stock, away), line.quantity)
     } else {
-      take_from(edit taken, items, Stock { item, owner: person }, line.quantity)
+      0
     }
 
-    from_household = take_from(edit taken, items, Stock { item, owner: none }, line.quantity - own)
+    in_all = setup.count_at_home(households, away)
+    from_household = take_from(edit taken, households, in_all, line.quantity - own)
     supplies.push(Supply { own, from_household, missing: line.quantity - own - from_household })
   }
 
   supplies
 }
 
-spec fn is_empty(taken: Map<Stock, Int>, items: Map<Key, Item>, item: Key, owner: Key?) -> Bool {
-  (taken.get(Stock { item, owner }) else 0) == owned(items, item, owner)
+spec fn is_empty(taken: Map<Stock, Int>, setup: Setup, item: Key, owner: Key?) -> Bool {
+  (taken.get(Stock { item, owner }) else 0) == at_home(setup, Stock { item, owner })
 }
 
 // Takes as many as are wanted, or else all that are left, and returns how many that was.
-fn take_from(edit taken: Map<Stock, Int>, items: Map<Key, Item>, stock: Stock, wanted: Int) -> Int {
-  item = items.get(stock.item) else return 0
+fn take_from(edit taken: Map<Stock, Int>, stock: Stock, in_all: Int, wanted: Int) -> Int {
   before = taken.get(stock) else 0
-  count = min(wanted, item.count_for(stock.owner) - before)
+  count = min(wanted, in_all - before)
   taken[stock] = before + count
   count
 }

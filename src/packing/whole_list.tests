@@ -378,7 +378,7 @@ test "what's missing is what a person's own and the household's don't cover" (wo
     }
   }
 
-  expect list.missing == missing
+  expect list.missing.map(it => it.things.value) == missing
 }
 
 // Whether a rule reads what was left out. A condition that's false keeps the rest from being read.
