@@ -60,6 +60,33 @@ pub fn trip_json(people: Str, first: Int, last: Int, templates: Str, more: Str =
   if more.is_empty() { body } else { "{body.trim_suffix("}")},{more}\}" }
 }
 
+pub const to_cabin = `"destination":"cabin"`
+
+// Nils goes to preschool from that Monday to Friday.
+pub fn week_from(monday: Int) -> Text {
+  trip_json("nils", monday, monday + 4, "care", `"destination":"preschool"`)
+}
+
+// Describes a reply's lines, as in "sled: 1 there + 0, socks: 2 there + 1".
+pub fn lines_of(reply: scenarios.Reply) -> Text {
+  var described = List<Text>()
+  for bag in 0..reply.int_at("bags.size") {
+    for at in 0..reply.int_at("bags.{bag}.lines.size") {
+      line = "bags.{bag}.lines.{at}"
+      (there, quantity) = (reply.int_at("{line}.already_there"), reply.int_at("{line}.quantity"))
+      described.push("{reply.text_at("{line}.item")}: {there} there + {quantity}")
+    }
+  }
+
+  described.join(", ")
+}
+
+pub fn Family.lines(self, trip: Str) -> Text { lines_of(@parent.get(trip)) }
+
+pub fn Family.is_out_of_date(self, trip: Str) -> Bool {
+  @parent.get(trip).json_at("is_out_of_date") == "true"
+}
+
 // Returns the new trip's path.
 pub fn Family.save(self, trip: Str) -> Text {
   reply = @parent.post("{@home}/trips", trip)

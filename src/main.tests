@@ -9,7 +9,7 @@ import ./clients {
   add_member, add_trip, cabin_trip, check_off, things_at, define, define_family, found_household,
   invite, log_in, sign_up,
 }
-import ./keeping { Family, preschool_with, trip_json }
+import ./keeping { Family, lines_of, preschool_with, to_cabin, trip_json, week_from }
 import ./packing_day { Step }
 
 fn with_server(scenario: fn()) { scenarios.run(main, scenario) }
@@ -618,7 +618,7 @@ test "the sled at the cabin is missing at home, until the cabin is removed" with
     family = Family()
     trip = family.save(trip_json("elsa nils", 1, 1, "snow"))
     list = family.parent.get(trip)
-    expect list.int_at("bags.0.lines.0.quantity") == 2
+    expect lines_of(list) == "sled: 0 there + 2"
     expect list.json_at("bags.0.lines.0.supply") == `{"own":0,"from_household":1,"missing":1}`
     expect list.json_at("missing")
       == `[{"bag":"family","item":"sled","name":"Sled","count":1,"kept_at":["cabin"]}]`
@@ -649,11 +649,104 @@ test "what's missing is kept wherever there's one of the person's own or the hou
   })
 }
 
+test "what's already at the cabin isn't packed" with scenarios {
+  with_server(() => {
+    family = Family()
+    more = to_cabin + `,"laundry":{"every_days":3}`
+    trip = family.save(trip_json("elsa", 1, 7, "snow clothes", more))
+    list = family.parent.get(trip)
+    expect lines_of(list) == "socks: 2 there + 1, sled: 1 there + 0"
+    expect list.text_at("bags.1.name") == "family" and list.json_at("bags.1.is_done") == "true"
+    expect list.text_at("bags.0.lines.0.why.reasons.0.counted") == "3"
+    expect list.json_at("bags.0.lines.0.supply") == `{"own":1,"from_household":0,"missing":0}`
+    expect things_at(list, "to_do.add") == "1 socks in elsa"
+
+    changed = family.parent.patch(trip, `{"destination":null}`)
+    expect things_at(changed, "changes.add") == "1 sled in family, 2 socks in elsa"
+    expect lines_of(changed) == "socks: 0 there + 3, sled: 0 there + 1"
+  })
+}
+
+test "someone's own at home comes before the household's at the cabin" with scenarios {
+  with_server(() => {
+    family = Family()
+    trip = family.save(trip_json("elsa nils", 1, 1, "swim", to_cabin))
+    list = family.parent.get(trip)
+    expect lines_of(list) == "towel: 0 there + 1, towel: 1 there + 0"
+    expect list.int_at("bags.0.lines.0.supply.own") == 1 and list.json_at("missing") == "[]"
+
+    family.define("items/towel", `{"name":"Towel","kind":"reusable","owned":1}`)
+    expect family.is_out_of_date(trip)
+    refreshed = family.parent.post("{trip}/refresh", "")
+    expect lines_of(refreshed) == "towel: 1 there + 0, towel: 0 there + 1"
+    expect things_at(refreshed, "missing") == "1 towel in nils"
+    expect refreshed.json_at("missing.0.kept_at") == "[]"
+  })
+}
+
+test "editing a destination changes a list only when a parent refreshes it" with scenarios {
+  with_server(() => {
+    family = Family()
+    trip = family.save(week_from(1))
+    family.define("destinations/preschool", preschool_with(5))
+    expect family.lines(trip) == "diapers: 20 there + 0" and family.is_out_of_date(trip)
+    expect lines_of(family.parent.post("{trip}/refresh", "")) == "diapers: 5 there + 15"
+
+    expect family.parent.delete("{family.home}/destinations/preschool").status() == 204
+    expect family.lines(trip) == "diapers: 5 there + 15" and family.is_out_of_date(trip)
+    expect family.parent.post("{trip}/refresh", "").status() == 422
+  })
+}
+
+test "a list is out of date if it would count on someone else's there" with scenarios {
+  with_server(() => {
+    family = Family()
+    trip = family.save(trip_json("elsa", 1, 1, "swim", to_cabin))
+    family.define("items/towel", `{"name":"Towel","kind":"reusable","owned":1}`)
+    expect family.parent.post("{trip}/refresh", "").int_at("version") == 2
+
+    family.define(
+      "items/towel",
+      `{"name":"Towel","kind":"reusable","owned":1,"owned_by":{"elsa":1}}`,
+    )
+    family.define(
+      "destinations/cabin",
+      `{"name":"Cabin","things":[{"item":"towel","person":"elsa","count":1}]}`,
+    )
+    expect family.lines(trip) == "towel: 1 there + 0" and family.is_out_of_date(trip)
+    refreshed = family.parent.post("{trip}/refresh", "")
+    expect lines_of(refreshed) == "towel: 1 there + 0" and refreshed.int_at("version") == 2
+    expect not family.is_out_of_date(trip)
+  })
+}
+
+test "a trip to an unknown destination isn't saved" with scenarios {
+  with_server(() => {
+    Family { parent, home } = Family()
+    refused = parent.post("{home}/trips", week_from(1).replace("preschool", "moon"))
+    expect refused.status() == 422 and refused.text_at("message") == "there's no destination `moon`"
+    expect parent.get("{home}/trips").int_at("trips.size") == 0
+  })
+}
+
+test "checking off a bag leaves no mark on a line that's all there" with scenarios {
+  was_packed = each(0, 1)
+  with_server(() => {
+    family = Family()
+    trip = family.save(trip_json("elsa", 1, 1, "snow", to_cabin))
+    expect check_off(family.parent, trip, "family sled", was_packed).status() == 204
+    expect family.parent.post("{trip}/bags/family/done", `{"version":1}`).status() == 204
+    expect not family.parent.get(trip).contains("checked_by")
+    expect family.parent.patch(trip, `{"templates":[]}`).json_at("bags") == "[]"
+  })
+}
+
 fn define_with_few_words(parent: TestClient, home: Str) {
   define(parent, home, [
     ("people/a", `{"name":"a"}`),
     ("items/a", `{"name":"a","kind":"shared"}`),
     ("templates/a", `{"name":"a","rules":[{"item":"a"}]}`),
+    ("destinations/a", `{"name":"a"}`),
   ])
 }
 
@@ -764,6 +857,7 @@ const fullest_trip = `
   {
     "name": "Fullest", "start": "2027-03-01", "end": "2027-03-04",
     "people": ["elsa", "nils"],
+    "destination": "shed",
     "templates": ["cabin", "swim"],
     "fields": {"place": "cabin", "by_car": true},
     "weather": {"low": -8, "high": -2, "rain": true, "snow": true},

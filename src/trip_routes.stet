@@ -66,6 +66,7 @@ fn view_of(state: State, viewer: Viewer, id: Str, saved: SavedTrip) -> TripView 
   members = state.household(viewer).members
   list = Checklist(
     viewer.setup(state),
+    saved.trip.destination,
     saved.lines,
     viewer.checks(state, id),
     member_id => members.get(member_id)?.name,

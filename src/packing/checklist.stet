@@ -18,6 +18,7 @@ pub data Entry is Json {
   name: Name,
   kind: Kind? = none,
   quantity: Int = 0,
+  already_there: Int = 0,
   packed: Int = 0,
   checked_by: Text? = none,
   checked_at: Moment? = none,
@@ -31,7 +32,7 @@ pub data Things { bag: Key, item: Key, person: Key?, name: Name, count: Int }
 
 pub data Changes is Json { add: List<Things>, remove: List<Things> }
 
-// `kept_at` has the keys of the destinations that some could be fetched from.
+// `kept_at` has the keys of the other destinations that some could be fetched from.
 pub data Missing { things: format.Flat<Things>, kept_at: List<Key> }
 
 // `to_do` makes the bags match the list, and `missing` has to be fetched, bought or borrowed.
@@ -77,6 +78,7 @@ spec fn shows(bags: [BagList], place: Place) -> Bool {
 // `member_name` returns none for someone who has left the household.
 pub fn Checklist.new(
   setup: Setup,
+  destination: Key?,
   planned: [Line],
   checked: Checks,
   member_name: fn(Str) -> Text?,
@@ -122,7 +124,7 @@ pub fn Checklist.new(
   shares = share_out(planned, setup)
   entries = list_entries(planned, shares, checked, member_name)
   to_do = describe(checks.left_to_do(checked, planned), place => entries.get(place)?.name)
-  missing = locate(list_missing(planned, shares), setup.destinations)
+  missing = locate(list_missing(planned, shares), setup.destinations, destination)
   Checklist { to_do, missing, bags: by_bag(entries) }
 }
 
@@ -151,10 +153,12 @@ fn list_missing(planned: [Line], shares: [Supply]) -> List<Things> {
   missing
 }
 
-fn locate(missing: [Things], all: Destinations) -> List<Missing> {
+fn locate(missing: [Things], all: Destinations, going_to: Key?) -> List<Missing> {
   claim result.map(it => it.things.value) == missing
 
-  elsewhere = all.map((key, destination) => (key, destination.counts())).sorted_by(it => it.0[..])
+  elsewhere = all
+    .filter_map((key, it) => if key == going_to { none } else { some((key, it.counts())) })
+    .sorted_by(it => it.0[..])
   missing.map(things => {
     stocks = [
       Stock { item: things.item, owner: things.person },
@@ -213,13 +217,14 @@ fn list_entries(
       }
     }
 
-    Line { place, name, kind, quantity, why } = line
+    Line { place, name, kind, quantity, why, .. } = line
     entries[place] = Entry {
       item: place.item,
       person: place.person,
       name,
       kind,
       quantity,
+      already_there: line.already_there(),
       supply: shares[at],
       why,
     }

@@ -158,7 +158,9 @@ pub fn finish_bag(edit checks: Checks, planned: [Line], bag: Key, by: Str, at: M
   is_known =
     planned.any(line => line.place.bag == bag) or checks.any((place, _) => place.bag == bag)
   wanted = quantities(planned)
-  checks.retain((place, _) => place.bag != bag or wanted.has(place))
+
+  // A line that's all at the destination gets no mark, or it would stay in the bag after it's gone.
+  checks.retain((place, _) => place.bag != bag or (wanted.get(place) else 0) > 0)
   for done, line in planned {
     invariant every place, _ in checks { place.bag != bag or wanted.has(place) }
     invariant every place: Place {
@@ -167,12 +169,12 @@ pub fn finish_bag(edit checks: Checks, planned: [Line], bag: Key, by: Str, at: M
 
     invariant every earlier in planned[..done] {
       if earlier.place.bag == bag {
-        checks.get(earlier.place)?.count == wanted.get(earlier.place)
+        packed(checks, earlier.place) == (wanted.get(earlier.place) else 0)
       }
     }
 
     count = Count.of(wanted.get(line.place) else 0) else panic("a place has one line")
-    if line.place.bag == bag and checks.get(line.place)?.count != count {
+    if line.place.bag == bag and (checks.get(line.place)?.count else 0) != count {
       checks[line.place] = Check { count, name: line.name, by, at }
     }
   }

@@ -4,6 +4,7 @@ import json { Json }
 import time { Date }
 import ./bags { Bag }
 import ./fraction { Denominator, mixed_number, parts_in }
+import ./holds
 import ./items { Count, max_count, Stock }
 import ./names { Key, Name }
 import ./problem { Problem }
@@ -17,7 +18,7 @@ import ./trips { Trip }
 // in the quantity. The rest is covered by washing or using a thing again.
 pub data Reason { origin: format.Flat<Origin>, times: Int, asked: Text, counted: Text }
 
-// The reasons' `counted` and `rounding` add up to `quantity`.
+// The reasons' `counted` and `rounding` add up to what's needed.
 pub data Why is Json { summary: Text, reasons: List<Reason>, rounding: Text }
 
 // What a line is about, and so what can be checked off. `person` is none if it's for everyone.
@@ -28,7 +29,20 @@ pub fn Place.stocks(self) -> (Stock?, Stock) {
   (@person.map(person => Stock { item: @item, owner: person }), Stock { item: @item, owner: none })
 }
 
-pub data Line { place: Place, name: Name, kind: Kind, quantity: Count, why: Why }
+// What a line counts on at the trip's destination: its person's own, and the household's.
+pub data There { own: Count = 0, from_household: Count = 0 }
+
+// `quantity` goes in the bag, and the rest of what's needed is `there`.
+pub data Line {
+  place: Place,
+  name: Name,
+  kind: Kind,
+  quantity: Count,
+  why: Why,
+  there: There = There {},
+}
+
+pub fn Line.already_there(self) -> Int { @there.own + @there.from_household }
 
 // Read as they're written, what the reasons counted and the rounding come to exactly `count`. The
 // rounding is less than one, except that each load of a washable thing has its own.
@@ -63,7 +77,23 @@ pub spec fn has_one_line_each(planned: [Line]) -> Bool {
 pub fn plan(setup: Setup, trip: Trip) -> List<Line> {
   claim if succeeds { has_one_line_each(result) }
   claim if succeeds {
-    every line in result { is_explained(line.quantity, line.kind, line.why) }
+    every line in result {
+      is_explained(line.quantity + line.already_there(), line.kind, line.why)
+    }
+  }
+
+  needs = list_needs(setup, trip)
+  key = trip.destination else return needs
+  holds.count_on(needs, setup, find(setup.destinations, key, "destination").counts())
+}
+
+// Returns the list for a trip that has to bring everything.
+fn list_needs(setup: Setup, trip: Trip) -> List<Line> {
+  claim if succeeds { has_one_line_each(result) }
+  claim if succeeds {
+    every line in result {
+      is_explained(line.quantity, line.kind, line.why) and line.already_there() == 0
+    }
   }
 
   for bag in trip.bags {
@@ -83,6 +113,7 @@ pub fn plan(setup: Setup, trip: Trip) -> List<Line> {
   for done, (key, position) in in_order {
     invariant lines.size == done
     invariant every line in lines { is_explained(line.quantity, line.kind, line.why) }
+    invariant every line in lines { line.already_there() == 0 }
     invariant every i, line in lines {
       line.place.item == in_order[i].0
         and if in_order[i].1 is some(at) {
@@ -109,11 +140,12 @@ pub fn plan(setup: Setup, trip: Trip) -> List<Line> {
   lines
 }
 
-// Returns whether planning the trip again would give the same quantities in the same bags. A trip
-// that can no longer be planned isn't current.
+// Returns whether planning the trip again would give the same quantities in the same bags, and
+// count on the same things at its destination. A trip that can no longer be planned isn't current.
 pub fn is_current(planned: [Line], setup: Setup, trip: Trip) -> Bool {
   fresh = plan(setup, trip) catch Problem(_) { return false }
-  fresh.map(line => (line.place, line.quantity)) == planned.map(line => (line.place, line.quantity))
+  fresh.map(line => (line.place, line.quantity, line.there))
+    == planned.map(line => (line.place, line.quantity, line.there))
 }
 
 fn check_bag(bag: Bag, setup: Setup) {

@@ -104,7 +104,7 @@ spec fn is_empty(taken: Map<Stock, Int>, setup: Setup, item: Key, owner: Key?) -
 }
 
 // Takes as many as are wanted, or else all that are left, and returns how many that was.
-fn take_from(edit taken: Map<Stock, Int>, stock: Stock, in_all: Int, wanted: Int) -> Int {
+pub fn take_from(edit taken: Map<Stock, Int>, stock: Stock, in_all: Int, wanted: Int) -> Int {
   before = taken.get(stock) else 0
   count = min(wanted, in_all - before)
   taken[stock] = before + count

@@ -47,6 +47,7 @@ pub data Trip is Json {
   forecast: Map<Date, Weather> = Map(),
   laundry: LaundryPlan = LaundryPlan {},
   bags: Bags = [],
+  destination: Key? = none,
 }
 
 pub fn Trip.last_day(self) -> Date { @end else @start }
