@@ -2,6 +2,8 @@
 import error
 import server/private_rows { Private, Reader }
 import ./packing/checks { Checks }
+import ./packing/holds { Hold }
+import ./packing/names { Key }
 import ./packing/setup { Setup }
 import ./state { Role, SavedTrip, State }
 
@@ -61,6 +63,18 @@ pub fn Viewer.setup(self, state: State) -> Setup {
 pub fn Viewer.trip(self, state: State, id: Str) -> SavedTrip {
   stored = error.found(state.trips.get((@household_id(), id)))
   @open(stored)
+}
+
+// What the household's other trips hold at this one's destination. Holds aren't stored apart from
+// the lists, so a list that's replaced or deleted has given up its own.
+pub fn Viewer.held_by_others(self, state: State, id: Str, destination: Key?) -> List<Hold> {
+  key = destination else return []
+  var held = List<Hold>()
+  for row in state.trips.all().under(@household_id()) {
+    if row.key().1 != id { held.append(row.read(stored => @open(stored).holds_at(key))) }
+  }
+
+  held
 }
 
 pub fn Viewer.checks(self, state: State, trip_id: Str) -> Checks {

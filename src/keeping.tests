@@ -20,8 +20,8 @@ pub fn preschool_with(diapers: Int) -> Text {
   )
 }
 
-pub fn Family.new() -> Family {
-  parent = sign_up("erik")
+pub fn Family.new(name: Str = "erik") -> Family {
+  parent = sign_up(name)
   home = found_household(parent)
   define(parent, home, [
     ("people/elsa", `{"name":"Elsa"}`),

@@ -10,6 +10,7 @@ import server/store
 import ./access
 import ./packing/checklist { Changes }
 import ./packing/checks { Checks, listed, lists_the_same, packed }
+import ./packing/holds { Hold }
 import ./packing/lines { Line, Place }
 import ./packing/names { Key, Name }
 import ./packing/setup { Setup }
@@ -18,6 +19,10 @@ import ./packing/trips { Trip }
 // The list is kept as it was made, so that editing a template doesn't change a trip that's packed.
 // `version` goes up whenever a quantity or a bag changes.
 pub data SavedTrip { trip: Trip, lines: List<Line>, version: Int = 1 }
+
+pub fn SavedTrip.holds_at(self, destination: Key) -> List<Hold> {
+  if @trip.destination == destination { holds.holds_of(@lines, @trip) } else { [] }
+}
 
 // Adds up the size of each household's trips, for its quotas.
 pub data TripIndexes { reasons: store.Index<Text>, memory: store.Index<Text> }

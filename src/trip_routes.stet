@@ -11,7 +11,6 @@ import ./packing/checks
 import ./packing/items { Count }
 import ./packing/lines { Line, Place }
 import ./packing/names { Key }
-import ./packing/setup { Setup }
 import ./packing/trips { Trip }
 import ./refusals
 import ./state { database, SavedTrip, State }
@@ -51,8 +50,8 @@ fn list(caller: Caller, request: Request, household: Str, wanted: Wanted) -> Tri
   })
 }
 
-// It's `is_out_of_date` if the household's definitions would now give another list. Only the reply
-// to a change has `changes`.
+// It's `is_out_of_date` if the household's definitions and other trips would now give another list.
+// Only the reply to a change has `changes`.
 data TripView is Json {
   id: Text,
   version: Int,
@@ -81,7 +80,8 @@ fn show(caller: Caller, request: Request, household: Str, trip: Str) -> TripView
 fn look_at(state: State, member_id: Str, household: Str, trip: Str) -> TripView {
   viewer = access.member(state, member_id, household)
   saved = viewer.trip(state, trip)
-  is_out_of_date = not lines.is_current(saved.lines, viewer.setup(state), saved.trip)
+  held = viewer.held_by_others(state, trip, saved.trip.destination)
+  is_out_of_date = not lines.is_current(saved.lines, viewer.setup(state), saved.trip, held)
   TripView { ..view_of(state, viewer, trip, saved), is_out_of_date }
 }
 
@@ -111,15 +111,17 @@ pub fn hides_trips(
   proof_only(first is :refused(_) and identical(first, second))
 }
 
-fn plan(setup: Setup, trip: Trip) -> List<Line> {
-  lines.plan(setup, trip) catch problem { fail refusals.unusable(problem) }
+// This is called in the change that saves the list, so two parents can't count on the same things.
+fn plan(state: State, parent: Viewer, id: Str, trip: Trip) -> List<Line> {
+  held = parent.held_by_others(state, id, trip.destination)
+  lines.plan(parent.setup(state), trip, held) catch problem { fail refusals.unusable(problem) }
 }
 
 fn create(caller: Caller, request: Request, household: Str, new: Trip) -> Response {
   database.write(request, caller, (state, tx) => {
     parent = access.parent(state, tx.user_id, household)
     id = tx.new_id()
-    saved = SavedTrip { trip: new, lines: plan(parent.setup(state), new) }
+    saved = SavedTrip { trip: new, lines: plan(state, parent, id, new) }
     response = Created(view_of(state, parent, id, saved)).respond()
     state.trips.insert((household, id), parent.own(saved))
     response
@@ -162,7 +164,7 @@ fn replan(
     parent = access.parent(state, tx.user_id, household)
     before = parent.trip(state, id)
     trip = change(before.trip)
-    planned = plan(parent.setup(state), trip)
+    planned = plan(state, parent, id, trip)
     (saved, changes) = before.revised(trip, planned)
     response = http.json_of(200, TripView { ..view_of(state, parent, id, saved), changes })
     state.trips.put((household, id), parent.own(saved))

@@ -1,9 +1,14 @@
-// What a list counts on at its trip's destination.
-import ./destinations
-import ./items { Stock }
+// What a list counts on at its trip's destination, which is then held for it.
+import ./destinations { Destination, kept_in }
+import ./items { Count, Stock }
 import ./lines { Line, There }
 import ./setup { at_home, Setup }
 import ./supplies { take_from }
+import ./trips { Trip }
+
+// What one line of a saved list counts on, of one owner's things. The days are its trip's, as day
+// numbers, which are quicker to compare than dates.
+pub data Hold { stock: Stock, count: Count, is_used_up: Bool, first_day: Int, last_day: Int }
 
 // How many of one owner's things at the destination a line counts on.
 pub spec fn line_counts_on(line: Line, stock: Stock) -> Int {
@@ -14,6 +19,126 @@ pub spec fn line_counts_on(line: Line, stock: Stock) -> Int {
 
 pub spec fn counted_on(planned: [Line], stock: Stock) -> Int {
   planned.sum(line => line_counts_on(line, stock))
+}
+
+// How many the holds keep from another list on that day. `is_used_up` is about the item as it is
+// today, which a line that was saved with another kind doesn't know.
+spec fn held_on(held: [Hold], stock: Stock, is_used_up: Bool, day: Int) -> Int {
+  held.sum(hold => {
+    lasts = is_used_up or hold.is_used_up or hold.first_day <= day <= hold.last_day
+    if hold.stock == stock and lasts { hold.count } else { 0 }
+  })
+}
+
+// What's there and isn't held. It's negative if the destination has fewer than it once did.
+spec fn unheld(
+  destination: Destination,
+  setup: Setup,
+  held: [Hold],
+  stock: Stock,
+  day: Int,
+) -> Int {
+  is_used_up = setup.items.get(stock.item)?.kind == :used_up
+  kept_in(destination.things, stock) - held_on(held, stock, is_used_up, day)
+}
+
+spec fn is_during(trip: Trip, day: Int) -> Bool {
+  trip.start.day_number() <= day <= trip.last_day().day_number()
+}
+
+// Whatever the list counts on is there, and isn't held for another list on any of its days.
+pub spec fn promises_nothing_twice(
+  planned: [Line],
+  setup: Setup,
+  trip: Trip,
+  held: [Hold],
+) -> Bool {
+  every stock: Stock {
+    counted_on(planned, stock) == 0
+      or (trip.destination is some(key)
+        and setup.destinations.get(key) is some(destination)
+        and every day: Int {
+          if is_during(trip, day) {
+            counted_on(planned, stock) <= unheld(destination, setup, held, stock, day)
+          }
+        })
+  }
+}
+
+pub fn holds_of(planned: [Line], trip: Trip) -> List<Hold> {
+  claim every stock: Stock {
+    every is_used_up: Bool {
+      every day: Int {
+        held_on(result, stock, is_used_up, day) == planned.sum(line => {
+          lasts = is_used_up or line.kind == :used_up or is_during(trip, day)
+          if lasts { line_counts_on(line, stock) } else { 0 }
+        })
+      }
+    }
+  }
+
+  (first_day, last_day) = (trip.start.day_number(), trip.last_day().day_number())
+  var held = List<Hold>()
+  for line in planned {
+    if line.already_there() == 0 { continue }
+
+    is_used_up = line.kind == :used_up
+    (its_own, households) = line.place.stocks()
+    if its_own is some(stock) and line.there.own > 0 {
+      held.push(Hold { stock, count: line.there.own, is_used_up, first_day, last_day })
+    }
+
+    if line.there.from_household > 0 {
+      count = line.there.from_household
+      held.push(Hold { stock: households, count, is_used_up, first_day, last_day })
+    }
+  }
+
+  held
+}
+
+// How many of each thing at the destination the other lists leave free on every one of a trip's
+// days.
+pub fn left_free(
+  destination: Destination,
+  setup: Setup,
+  trip: Trip,
+  held: [Hold],
+) -> Map<Stock, Size> {
+  claim every stock: Stock {
+    every day: Int {
+      if is_during(trip, day) {
+        (result.get(stock) else 0) <= max(unheld(destination, setup, held, stock, day), 0)
+      }
+    }
+  }
+
+  (first_day, last_day) = (trip.start.day_number(), trip.last_day().day_number())
+  var free = destination.counts()
+  for stock, its_holds in held.group_by(hold => hold.stock) {
+    edit count = free.get(stock) else continue
+    is_used_up = setup.items.get(stock.item)?.kind == :used_up
+    count = max(count - most_held(its_holds, is_used_up, first_day, last_day), 0)
+  }
+
+  free
+}
+
+fn most_held(held: [Hold], is_used_up: Bool, first_day: Int, last_day: Int) -> Int {
+  var most = 0
+  for day in first_day..last_day + 1 {
+    that_day = held.sum(hold => {
+      if is_used_up or hold.is_used_up or hold.first_day <= day <= hold.last_day {
+        hold.count
+      } else {
+        0
+      }
+    })
+
+    most = max(most, that_day)
+  }
+
+  most
 }
 
 // Whether it's the same line, with what's needed split between the bag and the destination.

@@ -4,7 +4,7 @@ import json { Json }
 import time { Date }
 import ./bags { Bag }
 import ./fraction { Denominator, mixed_number, parts_in }
-import ./holds
+import ./holds { Hold, promises_nothing_twice }
 import ./items { Count, max_count, Stock }
 import ./names { Key, Name }
 import ./problem { Problem }
@@ -73,8 +73,10 @@ pub spec fn has_one_line_each(planned: [Line]) -> Bool {
   }
 }
 
-// Lines are in the order of their items' keys, and then of the trip's people.
-pub fn plan(setup: Setup, trip: Trip) -> List<Line> {
+// Lines are in the order of their items' keys, and then of the trip's people. `held` is what the
+// other lists hold at the trip's destination.
+pub fn plan(setup: Setup, trip: Trip, held: [Hold] = []) -> List<Line> {
+  claim if succeeds { promises_nothing_twice(result, setup, trip, held) }
   claim if succeeds { has_one_line_each(result) }
   claim if succeeds {
     every line in result {
@@ -84,7 +86,8 @@ pub fn plan(setup: Setup, trip: Trip) -> List<Line> {
 
   needs = list_needs(setup, trip)
   key = trip.destination else return needs
-  holds.count_on(needs, setup, find(setup.destinations, key, "destination").counts())
+  destination = find(setup.destinations, key, "destination")
+  holds.count_on(needs, setup, holds.left_free(destination, setup, trip, held))
 }
 
 // Returns the list for a trip that has to bring everything.
@@ -142,8 +145,10 @@ fn list_needs(setup: Setup, trip: Trip) -> List<Line> {
 
 // Returns whether planning the trip again would give the same quantities in the same bags, and
 // count on the same things at its destination. A trip that can no longer be planned isn't current.
-pub fn is_current(planned: [Line], setup: Setup, trip: Trip) -> Bool {
-  fresh = plan(setup, trip) catch Problem(_) { return false }
+pub fn is_current(planned: [Line], setup: Setup, trip: Trip, held: [Hold] = []) -> Bool {
+  claim if result { promises_nothing_twice(planned, setup, trip, held) }
+
+  fresh = plan(setup, trip, held) catch Problem(_) { return false }
   fresh.map(line => (line.place, line.quantity, line.there))
     == planned.map(line => (line.place, line.quantity, line.there))
 }
