@@ -65,6 +65,12 @@ pub fn Viewer.trip(self, state: State, id: Str) -> SavedTrip {
   @open(stored)
 }
 
+pub fn Viewer.unfinished_trip(self, state: State, id: Str) -> SavedTrip {
+  saved = @trip(state, id)
+  saved.require_unfinished()
+  saved
+}
+
 // What the household's other trips hold at this one's destination. Holds aren't stored apart from
 // the lists, so a list that's replaced or deleted has given up its own.
 pub fn Viewer.held_by_others(self, state: State, id: Str, destination: Key?) -> List<Hold> {
@@ -107,4 +113,16 @@ pub fn may_save_setup(
   setup = now.read(viewer.reader) else return false
   setup.check_totals() catch _ { return false }
   true
+}
+
+// For `State.rules` too. A trip that the member can't open counts as finished, so it can't change.
+pub fn is_finished(
+  state: State,
+  member_id: Str,
+  household_id: Str,
+  trip: Private<SavedTrip>?,
+) -> Bool {
+  stored = trip else return false
+  viewer = member(state, member_id, household_id) catch _ { return true }
+  stored.read(viewer.reader)?.is_finished != false
 }

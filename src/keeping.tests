@@ -93,3 +93,14 @@ pub fn Family.save(self, trip: Str) -> Text {
   expect reply.status() == 201
   "{@home}/trips/{reply.text_at("id")}"
 }
+
+pub fn Family.finish(self, trip: Str) -> scenarios.Reply { @parent.post("{trip}/finish", "") }
+
+// How many are at preschool, and how many Nils owns.
+pub fn Family.diapers(self) -> (Int, Int) {
+  setup = @setup()
+  (
+    setup.int_at("destinations.preschool.things.0.count"),
+    setup.int_at("items.diapers.owned_by.nils"),
+  )
+}

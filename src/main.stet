@@ -16,6 +16,7 @@ import ./accounts
 import ./households
 import ./join_code
 import ./packing/checks
+import ./packing/coming_home
 import ./refusals
 import ./setup_routes
 import ./state { database }
@@ -27,6 +28,9 @@ claim never uses private_rows.read_as except [access.member]
 
 // A whole bag is only ever checked off after its list's version has been compared.
 claim never uses checks.finish_bag except [state.SavedTrip.finish_bag]
+
+// Things are only used up by marking a trip as finished, which can't be undone or done again.
+claim never uses coming_home.use_up except [state.SavedTrip.finish]
 
 // Accounts are only made by the route that asks for the join code.
 claim never uses members.sign_up_by_name except [accounts.join]

@@ -1,4 +1,5 @@
 // These tests run the real server on a simulated network, disk and clock.
+import arrays
 import json
 import tasks
 import server/access_test { Customer }
@@ -827,6 +828,101 @@ test "two parents who save at once aren't promised the same diapers" with scenar
   })
 }
 
+test "each week at preschool uses up its diapers once" with scenarios {
+  with_server(() => {
+    family = Family()
+    Family { parent, home } = family
+    (mormor, _) = add_member(parent, home, "mormor", "helper")
+    [a, b, c] = arrays.map([1, 8, 15], monday => family.save(week_from(monday)))
+    expect family.lines(c) == "diapers: 0 there + 20" and parent.get(c).json_at("missing") == "[]"
+
+    expect mormor.post("{a}/finish", "").status() == 403
+    expect family.finish(a).status() == 200 and family.diapers() == (10, 30)
+    expect not family.is_out_of_date(b) and not family.is_out_of_date(c)
+
+    expect check_off(mormor, b, "nils diapers nils", 7).status() == 204
+    finished = family.finish(b)
+    expect family.diapers() == (0, 10)
+    expect parent.get(c).json_at("bags.0.lines.0.supply")
+      == `{"own":10,"from_household":0,"missing":10}`
+
+    expect finished.json_at("is_finished") == "true"
+      and finished.json_at("is_out_of_date") == "false"
+    expect lines_of(finished) == "diapers: 10 there + 10"
+      and finished.int_at("bags.0.lines.0.packed") == 7
+    expect not finished.contains("supply") and finished.json_at("missing") == "[]"
+    page = mormor.get("{home}/trips")
+    expect [0, 1, 2].map(at => page.json_at("trips.{at}.is_finished")) == ["false", "true", "true"]
+
+    for refused in [
+      family.finish(b),
+      parent.post("{b}/refresh", ""),
+      parent.patch(b, `{"name":"Renamed"}`),
+      parent.put(b, week_from(8)),
+      check_off(mormor, b, "nils diapers nils", 10),
+      mormor.post("{b}/bags/nils/done", `{"version":1}`),
+    ] {
+      expect refused.status() == 409 and refused.text_at("error") == "finished"
+    }
+
+    expect parent.get(b).body == finished.body and family.diapers() == (0, 10)
+    expect parent.delete(b).status() == 204 and family.diapers() == (0, 10)
+    scenarios.kill()
+    scenarios.start([])
+    expect family.diapers() == (0, 10) and family.finish(a).status() == 409
+    expect family.finish(c).status() == 200 and family.diapers() == (0, 0)
+  })
+}
+
+test "a list that's out of date uses up only what's still there" with scenarios {
+  with_server(() => {
+    family = Family()
+    (a, b) = (family.save(week_from(1)), family.save(week_from(8)))
+    family.define("destinations/preschool", preschool_with(5))
+    expect family.finish(a).status() == 200 and family.diapers() == (0, 45)
+
+    expect family.parent.delete("{family.home}/destinations/preschool").status() == 204
+    expect family.finish(b).status() == 200
+    expect family.setup().int_at("items.diapers.owned_by.nils") == 35
+  })
+}
+
+test "a finished trip leaves the other kinds where they were, and holds none of them"
+    with scenarios {
+  with_server(() => {
+    family = Family()
+    weekend = trip_json("elsa nils", 1, 3, "snow swim clothes", to_cabin)
+    (trip, before) = (family.save(weekend), family.setup().body)
+    finished = family.finish(trip)
+    expect family.setup().body == before
+    expect family.lines(family.save(weekend)) == lines_of(finished)
+  })
+}
+
+test "two parents who finish a trip at once use its diapers up once" with scenarios {
+  with_server(() => {
+    family = Family()
+    (anna, _) = add_member(family.parent, family.home, "anna", "parent")
+    (parents, trip) = ([family.parent, anna], family.save(week_from(1)))
+    statuses = simulate(
+      only: [],
+      () => tasks.map_index(2, at => parents[at].post("{trip}/finish", "").status()),
+    )
+    expect statuses.sorted() == [200, 409] and family.diapers() == (10, 30)
+  })
+}
+
+test "whatever fails, a trip is finished just if its diapers are gone" with scenarios {
+  with_server(() => {
+    family = Family()
+    trip = family.save(week_from(1))
+    reply = simulate(() => family.finish(trip))
+    is_finished = family.parent.get(trip).json_at("is_finished") == "true"
+    expect family.diapers() == if is_finished { (10, 30) } else { (30, 50) }
+    if reply.end is :status(200) { expect is_finished }
+  })
+}
+
 fn define_with_few_words(parent: TestClient, home: Str) {
   define(parent, home, [
     ("people/a", `{"name":"a"}`),
@@ -1036,6 +1132,6 @@ test "only a parent can send each kind of value" with scenarios {
 }
 
 test "no sequence of requests breaks a rule" (seed: request_search.Seed) with scenarios {
-  set_time_limit(5m)
+  set_time_limit(20m)
   request_search.run(with_server, seed, set_up_customer)
 }

@@ -10,6 +10,7 @@ import server/store
 import ./access
 import ./packing/checklist { Changes }
 import ./packing/checks { Checks, listed, lists_the_same, packed }
+import ./packing/coming_home
 import ./packing/holds { Hold }
 import ./packing/lines { Line, Place }
 import ./packing/names { Key, Name }
@@ -18,10 +19,29 @@ import ./packing/trips { Trip }
 
 // The list is kept as it was made, so that editing a template doesn't change a trip that's packed.
 // `version` goes up whenever a quantity or a bag changes.
-pub data SavedTrip { trip: Trip, lines: List<Line>, version: Int = 1 }
+pub data SavedTrip { trip: Trip, lines: List<Line>, version: Int = 1, is_finished: Bool = false }
 
 pub fn SavedTrip.holds_at(self, destination: Key) -> List<Hold> {
-  if @trip.destination == destination { holds.holds_of(@lines, @trip) } else { [] }
+  if @is_finished or @trip.destination != destination { return [] }
+
+  holds.holds_of(@lines, @trip)
+}
+
+pub fn SavedTrip.require_unfinished(self) {
+  if @is_finished {
+    fail error.conflict("The trip is finished.", code: "finished")
+  }
+}
+
+// Takes what the trip has used up off `setup`, which has to be saved in the same change.
+pub fn SavedTrip.finish(edit self, edit setup: Setup) {
+  claim succeeds == not old @is_finished
+  claim identical(self, SavedTrip { ..old self, is_finished: true })
+  claim if fails { identical(setup, old setup) }
+
+  @require_unfinished()
+  coming_home.use_up(edit setup, @trip.destination, @lines)
+  @is_finished = true
 }
 
 // Adds up the size of each household's trips, for its quotas.
@@ -102,6 +122,20 @@ pub State is saved_state.Stored {
 
     kept_versions = tx.keeps_rule("a list's version rises whenever it differs", versions_rise)
     proved require kept_versions
+
+    stays_finished = trips.all_changes(before.trips, ((id, _), was, now) => {
+      now is none or not access.is_finished(before, tx.user_id, id, was)
+    })
+
+    kept_finished = tx.keeps_rule("a finished trip can only be deleted", stays_finished)
+    proved require kept_finished
+
+    marks_stay = checks.all_changes(before.checks, (key, _, _) => {
+      not access.is_finished(before, tx.user_id, key.0, trips.get(key))
+    })
+
+    kept_marks = tx.keeps_rule("a finished trip's check marks stay as they are", marks_stay)
+    proved require kept_marks
 
     members_check = checks.all_changes(before.checks, ((id, _), _, now) => {
       before.role(id, tx.user_id) is not none and is_owned_by(now, id)

@@ -181,6 +181,30 @@ test "changing a trip leaves its check marks alone" {
   })
 }
 
+fn put_trip(edit state: State, version: Int, is_finished: Bool) {
+  saved = SavedTrip { trip: week_with(`"templates":[]`), lines: [], version, is_finished }
+  state.trips.put(("home", "cabin"), Private("home", saved))
+}
+
+test "a finished trip and its check marks can only be deleted" {
+  was_finished = each(false, true)
+  var before = family()
+  put_trip(edit before, 1, was_finished)
+  check_off_many(edit before, 1)
+  for is_finished in [false, true] {
+    expect is_allowed_after(before, "erik", state => put_trip(edit state, 2, is_finished))
+      != was_finished
+  }
+
+  expect is_allowed_after(before, "erik", state => check_off_many(edit state, 2)) != was_finished
+  expect is_allowed_after(before, "erik", state => state.checks.remove(("home", "cabin")))
+    != was_finished
+  expect is_allowed_after(before, "erik", state => {
+    state.trips.remove(("home", "cabin"))
+    state.checks.remove(("home", "cabin"))
+  })
+}
+
 test "a household has at most 2,000 trips, with 100,000 reasons" {
   expect is_allowed("erik", state => for i in 0..2000 { add_trip(edit state, "{i}") })
   expect not is_allowed("erik", state => for i in 0..2001 { add_trip(edit state, "{i}") })

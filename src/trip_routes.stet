@@ -24,12 +24,13 @@ pub fn add_routes(edit router: http.Router<Text>) {
   router.write("PUT /households/:household/trips/:trip", replace_trip)
   router.write("PATCH /households/:household/trips/:trip", amend)
   router.write("POST /households/:household/trips/:trip/refresh", refresh)
+  router.write("POST /households/:household/trips/:trip/finish", finish)
   router.write("DELETE /households/:household/trips/:trip", delete)
   router.write("PUT /households/:household/trips/:trip/packed", check_off)
   router.write("POST /households/:household/trips/:trip/bags/:bag/done", finish_bag)
 }
 
-data TripSummary { id: Text, name: Text, start: Date, end: Date }
+data TripSummary { id: Text, name: Text, start: Date, end: Date, is_finished: Bool }
 data TripPage { trips: List<TripSummary>, next: Text? }
 TripPage is Json { writes_null = true }
 
@@ -42,8 +43,8 @@ fn list(caller: Caller, request: Request, household: Str, wanted: Wanted) -> Tri
     viewer = access.member(state, caller.id, household)
     rows = state.trips.all().under(household).reversed()
     page = rows.page(wanted.from, wanted.limit, ((_, id), stored) => {
-      trip = viewer.open(stored).trip
-      TripSummary { id, name: trip.name, start: trip.start, end: trip.last_day() }
+      SavedTrip { trip, is_finished, .. } = viewer.open(stored)
+      TripSummary { id, name: trip.name, start: trip.start, end: trip.last_day(), is_finished }
     })
 
     TripPage { trips: page.items, next: page.next }
@@ -55,6 +56,7 @@ fn list(caller: Caller, request: Request, household: Str, wanted: Wanted) -> Tri
 data TripView is Json {
   id: Text,
   version: Int,
+  is_finished: Bool,
   is_out_of_date: Bool = false,
   trip: Trip,
   changes: Changes? = none,
@@ -67,10 +69,17 @@ fn view_of(state: State, viewer: Viewer, id: Str, saved: SavedTrip) -> TripView 
     viewer.setup(state),
     saved.trip.destination,
     saved.lines,
+    saved.is_finished,
     viewer.checks(state, id),
     member_id => members.get(member_id)?.name,
   )
-  TripView { id, version: saved.version, trip: saved.trip, checklist: Flat { value: list } }
+  TripView {
+    id,
+    version: saved.version,
+    is_finished: saved.is_finished,
+    trip: saved.trip,
+    checklist: Flat { value: list },
+  }
 }
 
 fn show(caller: Caller, request: Request, household: Str, trip: Str) -> TripView {
@@ -80,6 +89,8 @@ fn show(caller: Caller, request: Request, household: Str, trip: Str) -> TripView
 fn look_at(state: State, member_id: Str, household: Str, trip: Str) -> TripView {
   viewer = access.member(state, member_id, household)
   saved = viewer.trip(state, trip)
+  if saved.is_finished { return view_of(state, viewer, trip, saved) }
+
   held = viewer.held_by_others(state, trip, saved.trip.destination)
   is_out_of_date = not lines.is_current(saved.lines, viewer.setup(state), saved.trip, held)
   TripView { ..view_of(state, viewer, trip, saved), is_out_of_date }
@@ -162,12 +173,24 @@ fn replan(
 ) -> Response {
   database.write(request, caller, (state, tx) => {
     parent = access.parent(state, tx.user_id, household)
-    before = parent.trip(state, id)
+    before = parent.unfinished_trip(state, id)
     trip = change(before.trip)
     planned = plan(state, parent, id, trip)
     (saved, changes) = before.revised(trip, planned)
     response = http.json_of(200, TripView { ..view_of(state, parent, id, saved), changes })
     state.trips.put((household, id), parent.own(saved))
+    response
+  })
+}
+
+fn finish(caller: Caller, request: Request, household: Str, trip: Str) -> Response {
+  database.write(request, caller, (state, tx) => {
+    parent = access.parent(state, tx.user_id, household)
+    var saved = parent.trip(state, trip), setup = parent.setup(state)
+    saved.finish(edit setup)
+    state.setups.put(household, parent.own(setup))
+    response = http.json_of(200, view_of(state, parent, trip, saved))
+    state.trips.put((household, trip), parent.own(saved))
     response
   })
 }
@@ -192,7 +215,7 @@ fn check_off(
 ) -> Response {
   database.write(request, caller, (state, tx) => {
     viewer = access.member(state, tx.user_id, household)
-    planned = viewer.trip(state, trip).lines
+    planned = viewer.unfinished_trip(state, trip).lines
     place = Place { bag: packed.bag, item: packed.item, person: packed.person }
     var checked = viewer.checks(state, trip)
     if not checks.check_off(edit checked, planned, place, packed.count, tx.user_id, tx.now) {
@@ -218,7 +241,7 @@ fn finish_bag(
 ) -> Response {
   database.write(request, caller, (state, tx) => {
     viewer = access.member(state, tx.user_id, household)
-    saved = viewer.trip(state, trip)
+    saved = viewer.unfinished_trip(state, trip)
     var checked = viewer.checks(state, trip)
     saved.finish_bag(edit checked, bag, seen.version, tx.user_id, tx.now)
     state.checks.put((household, trip), viewer.own(checked))

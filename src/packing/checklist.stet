@@ -80,6 +80,7 @@ pub fn Checklist.new(
   setup: Setup,
   destination: Key?,
   planned: [Line],
+  is_finished: Bool,
   checked: Checks,
   member_name: fn(Str) -> Text?,
 ) -> Checklist {
@@ -88,7 +89,8 @@ pub fn Checklist.new(
   }
 
   claim every place: Place {
-    count_missing(result.missing, place) == missing_at(planned, share_out(planned, setup), place)
+    count_missing(result.missing, place)
+      == if is_finished { 0 } else { missing_at(planned, share_out(planned, setup), place) }
   }
 
   // The bags show every line and every check mark, with the right counts.
@@ -102,7 +104,7 @@ pub fn Checklist.new(
     every entry in bag.lines {
       every at, line in planned {
         if line.place == place_of(bag, entry) and has_one_line_each(planned) {
-          entry.supply == share_out(planned, setup)[at]
+          entry.supply == if is_finished { none } else { some(share_out(planned, setup)[at]) }
         }
       }
     }
@@ -121,7 +123,8 @@ pub fn Checklist.new(
     bag.is_done or any entry in bag.lines { entry.packed != entry.quantity }
   }
 
-  shares = share_out(planned, setup)
+  // A finished trip takes nothing more from home, so its lines have no supply.
+  shares: List<Supply> = if is_finished { [] } else { share_out(planned, setup) }
   entries = list_entries(planned, shares, checked, member_name)
   to_do = describe(checks.left_to_do(checked, planned), place => entries.get(place)?.name)
   missing = locate(list_missing(planned, shares), setup.destinations, destination)
@@ -134,19 +137,19 @@ spec fn is_right(entry: Entry, place: Place, planned: [Line], checked: Checks) -
 }
 
 fn list_missing(planned: [Line], shares: [Supply]) -> List<Things> {
-  proved require shares.size == planned.size and every supply in shares { supply.missing >= 0 }
+  proved require shares.size <= planned.size and every supply in shares { supply.missing >= 0 }
   claim every place: Place {
     count_at(result, place) == missing_at(planned, shares, place)
   }
 
   var missing = List<Things>()
-  for at, line in planned {
+  for at, supply in shares {
     invariant every place: Place {
       count_at(missing, place) == missing_at(planned, shares[..at], place)
     }
 
-    if shares[at].missing > 0 {
-      missing.push(things(line.place, line.name, shares[at].missing))
+    if supply.missing > 0 {
+      missing.push(things(planned[at].place, planned[at].name, supply.missing))
     }
   }
 
@@ -225,7 +228,7 @@ fn list_entries(
       kind,
       quantity,
       already_there: line.already_there(),
-      supply: shares[at],
+      supply: shares.get(at),
       why,
     }
   }

@@ -22,7 +22,7 @@ pub data Setup is Json {
 }
 
 // If an item has been deleted, the family has none.
-spec fn owned(setup: Setup, stock: Stock) -> Int {
+pub spec fn owned(setup: Setup, stock: Stock) -> Int {
   item = setup.items.get(stock.item) else return 0
   match stock.owner {
     some(person) => item.owned_by.get(person) else 0
@@ -78,6 +78,21 @@ pub fn Setup.check(self) {
 
 fn Setup.count_owned(self, stock: Stock) -> Int {
   @items.get(stock.item)?.count_for(stock.owner) else 0
+}
+
+// A count that reaches 0 stays listed.
+pub fn Setup.own_fewer(edit self, stock: Stock, count: Int) {
+  claim identical(@destinations, old @destinations)
+  claim every other: Stock {
+    owned(self, other) == owned(old self, other) - if other == stock { count } else { 0 }
+  }
+
+  // The item or the person may have been removed, and then has none to take.
+  if count == 0 { return }
+
+  edit item = @items.get(stock.item) else panic("only what's owned is used up")
+  left = item.count_for(stock.owner) - count
+  if stock.owner is some(person) { item.owned_by[person] = left } else { item.owned = left }
 }
 
 // `away` is the destinations' totals, which a caller works out once for all of its lines.

@@ -16,7 +16,7 @@ spec fn given(line: Line, supply: Supply, key: Key, owner: Key?) -> Int {
   if line.place.person == owner { supply.own } else { 0 }
 }
 
-spec fn handed_out(planned: [Line], supplies: [Supply], key: Key, owner: Key?) -> Int {
+pub spec fn handed_out(planned: [Line], supplies: [Supply], key: Key, owner: Key?) -> Int {
   if supplies.size == 0 or supplies.size > planned.size { return 0 }
   last = supplies.size - 1
   handed_out(planned, supplies[..last], key, owner)

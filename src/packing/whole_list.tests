@@ -350,7 +350,7 @@ test "a summary tells of spares just when a wash leaves some on a washable line"
 test "what's missing is what a person's own and the household's don't cover" (world: World) {
   setup = world.setup()
   planned = lines.plan(setup, world.trip())
-  list = Checklist(setup, none, planned, Map(), _ => none)
+  list = Checklist(setup, none, planned, is_finished: false, Map(), _ => none)
   var in_cupboard = world.items.map(item => Int(item.owned)), missing = List<checklist.Things>()
   for at, wanted in wanted_lines(world) {
     Line { place, name, quantity, .. } = planned[at]

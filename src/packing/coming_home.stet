@@ -1,0 +1,77 @@
+// Takes what a trip has used up off what the family owns.
+import ./destinations { Destination, kept_away, kept_in }
+import ./holds { counted_on }
+import ./items { Stock }
+import ./lines { Line }
+import ./names { Key }
+import ./setup { owned, owns_all_that_is_kept, Setup }
+import ./supplies { handed_out, share_out, take_from }
+
+spec fn kept_at(setup: Setup, destination: Key?, stock: Stock) -> Int {
+  key = destination else return 0
+  found = setup.destinations.get(key) else return 0
+  kept_in(found.things, stock)
+}
+
+// What the lines count on at the destination, as far as it's still there.
+spec fn used_there(setup: Setup, destination: Key?, used: [Line], stock: Stock) -> Int {
+  min(counted_on(used, stock), kept_at(setup, destination, stock))
+}
+
+// `planned` is the trip's saved list, which may be out of date.
+pub fn use_up(edit setup: Setup, destination: Key?, planned: [Line]) {
+  spec before = old setup
+  spec used_up = planned.filter(line => line.kind == :used_up)
+  claim every stock: Stock {
+    every key: Key {
+      kept_at(setup, key, stock)
+        == kept_at(before, key, stock)
+          - if key == destination { used_there(before, destination, used_up, stock) } else { 0 }
+    }
+  }
+
+  claim every stock: Stock {
+    owned(setup, stock)
+      == owned(before, stock)
+        - used_there(before, destination, used_up, stock)
+        - handed_out(used_up, share_out(used_up, before), stock.item, stock.owner)
+  }
+
+  claim if owns_all_that_is_kept(before) { owns_all_that_is_kept(setup) }
+
+  // An item's lines all have the same kind, so leaving out the others changes no supply.
+  used = planned.filter(line => line.kind == :used_up)
+  shares = share_out(used, setup)
+  var counted = Map<Stock, Size>()
+  for at, line in used {
+    (its_own, households) = line.place.stocks()
+    if its_own is some(stock) {
+      setup.own_fewer(stock, shares[at].own)
+      counted.get_or_insert(stock, 0) += line.there.own
+    }
+
+    setup.own_fewer(households, shares[at].from_household)
+    counted.get_or_insert(households, 0) += line.there.from_household
+  }
+
+  key = destination else return
+  edit visited = setup.destinations.get(key) else return
+  for stock, count in take_off(edit visited, counted) { setup.own_fewer(stock, count) }
+}
+
+// Returns how many of each were still there to take.
+fn take_off(edit destination: Destination, counted: Map<Stock, Size>) -> Map<Stock, Int> {
+  claim every stock: Stock {
+    had = kept_in((old destination).things, stock)
+    gone = min(counted.get(stock) else 0, had)
+    (result.get(stock) else 0) == gone and kept_in(destination.things, stock) == had - gone
+  }
+
+  var taken = Map<Stock, Int>()
+  for edit kept in destination.things {
+    stock = kept.stock()
+    kept.count -= take_from(edit taken, stock, counted.get(stock) else 0, kept.count)
+  }
+
+  taken
+}
