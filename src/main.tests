@@ -12,6 +12,7 @@ import ./clients {
 }
 import ./keeping { Family, lines_of, preschool_with, to_cabin, trip_json, week_from }
 import ./packing_day { Step }
+import ./season { Season }
 
 fn with_server(scenario: fn()) { scenarios.run(main, scenario) }
 
@@ -899,6 +900,28 @@ test "a finished trip leaves the other kinds where they were, and holds none of 
   })
 }
 
+test "a trip can be finished after its person or its item is removed" with scenarios {
+  with_server(() => {
+    family = Family()
+    Family { parent, home } = family
+    family.define(
+      "items/diapers",
+      `{"name":"Diapers","kind":"used_up","owned":8,"owned_by":{"nils":30}}`,
+    )
+    [a, b, c] = arrays.map([1, 8, 15], monday => family.save(week_from(monday)))
+    expect parent.delete("{home}/people/nils").status() == 204
+    expect family.finish(a).status() == 200 and family.setup().int_at("items.diapers.owned") == 8
+    expect family.finish(b).status() == 200 and family.setup().int_at("items.diapers.owned") == 0
+    expect family.setup().json_at("items.diapers.owned_by") == "\{\}"
+
+    for path in ["templates/care", "items/diapers"] {
+      expect parent.delete("{home}/{path}").status() == 204
+    }
+
+    expect family.finish(c).status() == 200 and not family.setup().contains("diapers")
+  })
+}
+
 test "two parents who finish a trip at once use its diapers up once" with scenarios {
   with_server(() => {
     family = Family()
@@ -920,6 +943,15 @@ test "whatever fails, a trip is finished just if its diapers are gone" with scen
     is_finished = family.parent.get(trip).json_at("is_finished") == "true"
     expect family.diapers() == if is_finished { (10, 30) } else { (30, 50) }
     if reply.end is :status(200) { expect is_finished }
+  })
+}
+
+test "a season of trips goes as a slow model says, with nothing promised twice" (drawn: Season)
+    with scenarios {
+  set_time_limit(120s)
+  with_server(() => {
+    erik = sign_up("erik")
+    season.play(erik, found_household(erik), drawn)
   })
 }
 
@@ -997,7 +1029,7 @@ const unused_definitions: [(Str, Str)] = [
   ("templates/fun", `{"name":"Fun","rules":[{"item":"sled","quantity":"1"}]}`),
   (
     "destinations/shed",
-    `{"name":"Shed","things":[{"item":"towel","count":1},{"item":"socks","person":"elsa","count":2}]}`,
+    `{"name":"Shed","things":[{"item":"diapers","count":3},{"item":"socks","person":"elsa","count":2}]}`,
   ),
 ]
 
@@ -1017,7 +1049,8 @@ fn set_up_customer(name: Str) -> Customer {
   define(parent, home, unused_definitions)
   trip = add_trip(parent, home)
   expect check_off(helper, trip, "pool towel elsa", 1).status() == 204
-  expect helper.post("{trip}/bags/elsa/done", `{"version":1}`).status() == 204
+  expect parent.patch(trip, `{"destination":"shed"}`).status() == 200
+  expect helper.post("{trip}/bags/elsa/done", `{"version":2}`).status() == 204
   Customer {
     people: [parent, helper],
     refused: [
