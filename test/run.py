@@ -19,7 +19,7 @@ def call(token, method, path, body=None, status=200):
     headers = {"content-type": "application/json"}
     if token:
         headers["authorization"] = f"Bearer {token}"
-    data = None if body is None else json.dumps(body, ensure_ascii=False).encode()
+    data = None if body is None else json.dumps(body, ensure_ascii=False, separators=(",", ":")).encode()
     request = urllib.request.Request(os.environ["URL"] + path, data, headers, method=method)
     try:
         response = urllib.request.urlopen(request, timeout=30)
@@ -214,6 +214,40 @@ def most_trips(home):
         home.call("POST", "/trips", trip, 201)
 
 
+def fullest_destinations(home):
+    """20 destinations that each fill a request, and 20 of the longest lists, which all hold things at one."""
+    began = time.monotonic()
+    people, items = home.add_people(10), [f"i{n}" for n in range(500)]
+    for n, item in enumerate(items):
+        owned_by = {person: 20 for person in people} if n < 120 else {}
+        home.define(f"items/{item}", name=item, kind=["used_up", "washable"][n % 2], owned=8000, owned_by=owned_by)
+    templates = home.add_rules([{"item": item, "per": ["person"], "quantity": 2} for item in items])
+    things = [{"item": item, "count": 400} for item in items]
+    things += [{"item": item, "person": person, "count": 1} for item in items[:120] for person in people]
+    for n in range(20):
+        home.define(f"destinations/d{n}", name="Cabin", things=things)
+
+    trip = {"name": "Trip", "start": "2027-01-01", "end": "2027-04-30", "people": people, "templates": templates}
+    all_missing = home.call("POST", "/trips", trip, 201)
+    assert [len(missing["kept_at"]) for missing in all_missing["missing"]] == [20] * 5000
+    home.call("DELETE", "/trips/" + all_missing["id"], status=204)
+
+    for _ in range(20):
+        last = home.call("POST", "/trips", {**trip, "destination": "d0"}, 201)
+    path = "/trips/" + last["id"]
+    assert quantities(last) == [0] * 5000 and not home.call("GET", path)["is_out_of_date"]
+    home.call("POST", f"{path}/bags/p0/done", {"version": 1}, 204)
+    home.call("POST", f"{path}/refresh")
+    assert home.call("POST", f"{path}/finish")["is_finished"]
+    setup = home.call("GET", "/setup")
+    assert [setup["items"][item]["owned"] for item in items] == [7980, 8000] * 250
+    assert [kept["count"] for kept in setup["destinations"]["d0"]["things"][:500]] == [380, 400] * 250
+
+    home.call("DELETE", "/people/p0", status=204)
+    home.call("DELETE", "/destinations/d1", status=204)
+    print(f"fullest destinations: {time.monotonic() - began:.2f} s")
+
+
 server = start()
 try:
     token = call(None, "POST", "/join", {"name": "erik", "password": "a long password"})["token"]
@@ -224,7 +258,7 @@ try:
         path = home.path + "/trips/" + home.call("GET", "/trips")["trips"][0]["id"]
         saved[path] = call(token, "GET", path)
 
-    for case in [far_over_the_limits, most_check_marks, most_trips, wordiest_lists]:
+    for case in [far_over_the_limits, most_check_marks, most_trips, wordiest_lists, fullest_destinations]:
         home = Household(token)
         case(home)
         home.call("DELETE", "", status=204)
