@@ -104,7 +104,8 @@ pub fn Checklist.new(
     every entry in bag.lines {
       every at, line in planned {
         if line.place == place_of(bag, entry) and has_one_line_each(planned) {
-          entry.supply == if is_finished { none } else { some(share_out(planned, setup)[at]) }
+          entry.already_there == line.there.own + line.there.from_household
+            and entry.supply == if is_finished { none } else { some(share_out(planned, setup)[at]) }
         }
       }
     }
@@ -179,7 +180,7 @@ spec fn are_at_their_places(entries: Map<Place, Entry>) -> Bool {
   every place, entry in entries { entry.item == place.item and entry.person == place.person }
 }
 
-// Whether the first `count` lines have been given theirs.
+// Whether the first `count` lines have been given their supplies, and what's already there.
 spec fn has_supplies(
   entries: Map<Place, Entry>,
   planned: [Line],
@@ -189,6 +190,7 @@ spec fn has_supplies(
   every at, line in planned {
     if at < count and has_one_line_each(planned) {
       entries.get(line.place)?.supply == shares.get(at)
+        and entries.get(line.place)?.already_there == line.there.own + line.there.from_household
     }
   }
 }

@@ -41,22 +41,56 @@ pub fn use_up(edit setup: Setup, destination: Key?, planned: [Line]) {
 
   // An item's lines all have the same kind, so leaving out the others changes no supply.
   used = planned.filter(line => line.kind == :used_up)
-  shares = share_out(used, setup)
-  var counted = Map<Stock, Size>()
-  for at, line in used {
-    (its_own, households) = line.place.stocks()
-    if its_own is some(stock) {
-      setup.own_fewer(stock, shares[at].own)
-      counted.get_or_insert(stock, 0) += line.there.own
-    }
-
-    setup.own_fewer(households, shares[at].from_household)
-    counted.get_or_insert(households, 0) += line.there.from_household
-  }
+  take_from_home(edit setup, used)
 
   key = destination else return
   edit visited = setup.destinations.get(key) else return
-  for stock, count in take_off(edit visited, counted) { setup.own_fewer(stock, count) }
+  gone = take_off(edit visited, count_up(used))
+  spec emptied = setup
+  for stock, count in gone {
+    invariant identical(setup.destinations, emptied.destinations)
+    invariant every other: Stock {
+      owned(setup, other)
+        == owned(emptied, other) - if _rest.has(other) { 0 } else { gone.get(other) else 0 }
+    }
+
+    setup.own_fewer(stock, count)
+  }
+}
+
+fn take_from_home(edit setup: Setup, used: [Line]) {
+  claim identical(setup.destinations, (old setup).destinations)
+  claim every stock: Stock {
+    owned(setup, stock)
+      == owned(old setup, stock)
+        - handed_out(used, share_out(used, old setup), stock.item, stock.owner)
+  }
+
+  shares = share_out(used, setup)
+  for at, line in used {
+    invariant identical(setup.destinations, (old setup).destinations)
+    invariant every stock: Stock {
+      owned(setup, stock)
+        == owned(old setup, stock) - handed_out(used, shares[..at], stock.item, stock.owner)
+    }
+
+    (its_own, households) = line.place.stocks()
+    if its_own is some(stock) { setup.own_fewer(stock, shares[at].own) }
+    setup.own_fewer(households, shares[at].from_household)
+  }
+}
+
+fn count_up(used: [Line]) -> Map<Stock, Size> {
+  claim every stock: Stock { (result.get(stock) else 0) == counted_on(used, stock) }
+
+  var counted = Map<Stock, Size>()
+  for line in used {
+    (its_own, households) = line.place.stocks()
+    if its_own is some(stock) { counted.get_or_insert(stock, 0) += line.there.own }
+    counted.get_or_insert(households, 0) += line.there.from_household
+  }
+
+  counted
 }
 
 // Returns how many of each were still there to take.
@@ -68,7 +102,14 @@ fn take_off(edit destination: Destination, counted: Map<Stock, Size>) -> Map<Sto
   }
 
   var taken = Map<Stock, Int>()
-  for edit kept in destination.things {
+  for at, edit kept in destination.things {
+    invariant destination.things[at..] == (old destination).things[at..]
+    invariant every other: Stock {
+      had = kept_in((old destination).things[..at], other)
+      gone = min(counted.get(other) else 0, had)
+      (taken.get(other) else 0) == gone and kept_in(destination.things[..at], other) == had - gone
+    }
+
     stock = kept.stock()
     kept.count -= take_from(edit taken, stock, counted.get(stock) else 0, kept.count)
   }

@@ -115,7 +115,26 @@ pub fn left_free(
 
   (first_day, last_day) = (trip.start.day_number(), trip.last_day().day_number())
   var free = destination.counts()
-  for stock, its_holds in held.group_by(hold => hold.stock) {
+  by_stock = held.group_by(hold => hold.stock)
+  for stock, its_holds in by_stock {
+    invariant every other: Stock {
+      (free.get(other) else 0) <= kept_in(destination.things, other)
+    }
+
+    invariant every other: Stock {
+      every day: Int {
+        if is_during(trip, day) and not _rest.has(other) {
+          (free.get(other) else 0) <= max(unheld(destination, setup, held, other, day), 0)
+        }
+      }
+    }
+
+    prove every used_up: Bool {
+      every day: Int {
+        held_on(held, stock, used_up, day) == total_on(its_holds, used_up, day)
+      }
+    }
+
     edit count = free.get(stock) else continue
     is_used_up = setup.items.get(stock.item)?.kind == :used_up
     count = max(count - most_held(its_holds, is_used_up, first_day, last_day), 0)
@@ -124,9 +143,22 @@ pub fn left_free(
   free
 }
 
+spec fn total_on(held: [Hold], is_used_up: Bool, day: Int) -> Int {
+  held.sum(hold => {
+    lasts = is_used_up or hold.is_used_up or hold.first_day <= day <= hold.last_day
+    if lasts { hold.count } else { 0 }
+  })
+}
+
 fn most_held(held: [Hold], is_used_up: Bool, first_day: Int, last_day: Int) -> Int {
+  claim result >= 0
+  claim every day in first_day..last_day + 1 { total_on(held, is_used_up, day) <= result }
+
   var most = 0
   for day in first_day..last_day + 1 {
+    invariant most >= 0
+    invariant every earlier in first_day..day { total_on(held, is_used_up, earlier) <= most }
+
     that_day = held.sum(hold => {
       if is_used_up or hold.is_used_up or hold.first_day <= day <= hold.last_day {
         hold.count

@@ -77,6 +77,13 @@ pub spec fn has_one_line_each(planned: [Line]) -> Bool {
 // other lists hold at the trip's destination.
 pub fn plan(setup: Setup, trip: Trip, held: [Hold] = []) -> List<Line> {
   claim if succeeds { promises_nothing_twice(result, setup, trip, held) }
+
+  // What's in the bag and what's already there make exactly what's needed.
+  claim if succeeds {
+    needs = list_needs(setup, trip)
+    result.size == needs.size and every at, line in result { holds.is_split_from(line, needs[at]) }
+  }
+
   claim if succeeds { has_one_line_each(result) }
   claim if succeeds {
     every line in result {
