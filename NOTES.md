@@ -48,8 +48,8 @@ None.
 - A list that's out of date still holds what it counts on. So if a destination's count is lowered,
   several lists can go out of date at once, and the first to be refreshed gets what the others leave.
 - A list is out of date if it would count on someone's own in place of the household's, or the
-  reverse, even if `already_there` would be the same. Its `version` only rises if what goes in a bag
-  differs, so not for that, nor for a line that's all there and comes, goes or changes bags.
+  reverse, even if `already_there` would be the same. That alone doesn't raise its `version`. A line
+  that's all there does raise it if it comes, goes or changes bags, though `changes` is then empty.
 - If an item's kind is changed, a saved list is still finished by the kind that its line has. Its hold
   lasts whatever the dates if either that line or the item is now used up.
 - A trip to a destination that has been removed keeps its list, and is out of date. Finishing it

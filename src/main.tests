@@ -743,6 +743,19 @@ test "checking off a bag leaves no mark on a line that's all there" with scenari
   })
 }
 
+test "a list's version rises when a line that's all there changes bags, goes or comes"
+    with scenarios {
+  with_server(() => {
+    family = Family()
+    trip = family.save(trip_json("elsa", 1, 1, "snow", to_cabin))
+    for at, patch in [`{"bags":[{"name":"car"}]}`, `{"templates":[]}`, `{"templates":["snow"]}`] {
+      changed = family.parent.patch(trip, patch)
+      expect changed.json_at("changes") == `{"add":[],"remove":[]}`
+      expect changed.int_at("version") == at + 2
+    }
+  })
+}
+
 test "diapers are held for one week, until it's deleted" with scenarios {
   with_server(() => {
     family = Family()

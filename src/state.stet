@@ -9,7 +9,7 @@ import server/saved_state { Tx }
 import server/store
 import ./access
 import ./packing/checklist { Changes }
-import ./packing/checks { Checks, listed, lists_the_same, packed }
+import ./packing/checks { Checks, has_the_same_lines, listed, packed }
 import ./packing/coming_home
 import ./packing/holds { Hold }
 import ./packing/lines { Line, Place }

@@ -9,17 +9,18 @@ pub fn SavedTrip.revised(self, take trip: Trip, take planned: List<Line>) -> (Sa
   }
 
   claim result.0.version
-    == if lists_the_same(@lines, result.0.lines) { @version } else { @version + 1 }
+    == if has_the_same_lines(@lines, result.0.lines) { @version } else { @version + 1 }
 
   changes = checklist.changes_between(@lines, planned)
-  version = if changes.is_empty() { @version } else { @version + 1 }
+  version = if checks.are_same(@lines, planned) { @version } else { @version + 1 }
   (SavedTrip { trip, lines: planned, version }, changes)
 }
 
 // Whether `now` may be saved over this. No version is ever used for two different lists.
 pub fn SavedTrip.may_become(self, now: SavedTrip) -> Bool {
   claim result
-    == (now.version > @version or (now.version == @version and lists_the_same(@lines, now.lines)))
+    == (now.version > @version
+      or (now.version == @version and has_the_same_lines(@lines, now.lines)))
 
   now.version > @version or (now.version == @version and checks.are_same(@lines, now.lines))
 }

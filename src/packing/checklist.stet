@@ -312,7 +312,7 @@ fn by_bag(entries: Map<Place, Entry>) -> List<BagList> {
   bags.values().sorted_by(bag => bag.name[..])
 }
 
-pub fn Changes.is_empty(self) -> Bool { @add.is_empty() and @remove.is_empty() }
+spec fn Changes.is_empty(self) -> Bool { @add.is_empty() and @remove.is_empty() }
 
 pub fn changes_between(before: [Line], after: [Line]) -> Changes {
   claim result.is_empty() == checks.lists_the_same(before, after)

@@ -49,19 +49,23 @@ pub spec fn lists_the_same(these: [Line], those: [Line]) -> Bool {
   every place: Place { listed(these, place) == listed(those, place) }
 }
 
+// A line that's all at the destination has a bag too, which the quantities alone don't show.
+pub spec fn has_the_same_lines(these: [Line], those: [Line]) -> Bool {
+  lists_the_same(these, those) and every place: Place {
+    these.any(line => line.place == place) == those.any(line => line.place == place)
+  }
+}
+
 // Whether two lists have the same quantities in the same bags, whatever their reasons are.
 pub fn are_same(these: [Line], those: [Line]) -> Bool {
-  claim result == lists_the_same(these, those)
+  claim result == has_the_same_lines(these, those)
 
   // They're nearly always in the same order too, which is much quicker to see.
-  if match_line_by_line(these, those) { return true }
-
-  changes = between(these, those)
-  changes.add.is_empty() and changes.remove.is_empty()
+  match_line_by_line(these, those) or quantities(these) == quantities(those)
 }
 
 fn match_line_by_line(these: [Line], those: [Line]) -> Bool {
-  claim if result { lists_the_same(these, those) }
+  claim if result { has_the_same_lines(these, those) }
 
   if these.size != those.size { return false }
   for at, line in these {
