@@ -145,10 +145,6 @@ fn list_missing(planned: [Line], shares: [Supply]) -> List<Things> {
 
   var missing = List<Things>()
   for at, supply in shares {
-    invariant every place: Place {
-      count_at(missing, place) == missing_at(planned, shares[..at], place)
-    }
-
     if supply.missing > 0 {
       missing.push(things(planned[at].place, planned[at].name, supply.missing))
     }

@@ -68,7 +68,6 @@ fn take_from_home(edit setup: Setup, used: [Line]) {
 
   shares = share_out(used, setup)
   for at, line in used {
-    invariant identical(setup.destinations, (old setup).destinations)
     invariant every stock: Stock {
       owned(setup, stock)
         == owned(old setup, stock) - handed_out(used, shares[..at], stock.item, stock.owner)

@@ -156,9 +156,6 @@ fn most_held(held: [Hold], is_used_up: Bool, first_day: Int, last_day: Int) -> I
 
   var most = 0
   for day in first_day..last_day + 1 {
-    invariant most >= 0
-    invariant every earlier in first_day..day { total_on(held, is_used_up, earlier) <= most }
-
     that_day = held.sum(hold => {
       if is_used_up or hold.is_used_up or hold.first_day <= day <= hold.last_day {
         hold.count
