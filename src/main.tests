@@ -1,5 +1,4 @@
 // These tests run the real server on a simulated network, disk and clock.
-import arrays
 import json
 import tasks
 import server/access_test { Customer }
@@ -847,7 +846,7 @@ test "each week at preschool uses up its diapers once" with scenarios {
     family = Family()
     Family { parent, home } = family
     (mormor, _) = add_member(parent, home, "mormor", "helper")
-    [a, b, c] = arrays.map([1, 8, 15], monday => family.save(week_from(monday)))
+    (a, b, c) = (family.save(week_from(1)), family.save(week_from(8)), family.save(week_from(15)))
     expect family.lines(c) == "diapers: 0 there + 20" and parent.get(c).json_at("missing") == "[]"
 
     expect mormor.post("{a}/finish", "").status() == 403
@@ -921,7 +920,7 @@ test "a trip can be finished after its person or its item is removed" with scena
       "items/diapers",
       `{"name":"Diapers","kind":"used_up","owned":8,"owned_by":{"nils":30}}`,
     )
-    [a, b, c] = arrays.map([1, 8, 15], monday => family.save(week_from(monday)))
+    (a, b, c) = (family.save(week_from(1)), family.save(week_from(8)), family.save(week_from(15)))
     expect parent.delete("{home}/people/nils").status() == 204
     expect family.finish(a).status() == 200 and family.setup().int_at("items.diapers.owned") == 8
     expect family.finish(b).status() == 200 and family.setup().int_at("items.diapers.owned") == 0
