@@ -1,7 +1,9 @@
 # Notes
 
 ## Open questions
-None.
+- Should reopening a trip give back what finishing it used up? The ticket doesn't say. It does, since
+  the trip may not have taken place, and finishing it again would otherwise use things up twice (rule
+  9). But a parent who has already put the counts right by hand then has to lower them again.
 
 ## Rules that must always hold
 1. We never run out: what gets used up is added across the whole trip, and there's something clean
@@ -19,12 +21,14 @@ None.
    the bags exactly right. A list's `version` rises whenever a quantity or a bag differs, and a
    whole bag can only be checked off against the current one.
 6. Only our household sees our lists. Grandparents and sitters can check things off, and only
-   parents can change anything else.
+   parents can change anything else. So only a parent can reopen a trip.
 7. While a join code is set, nobody gets an account without it. The code never appears in a reply, a
    log or the saved data.
 8. Nothing at a destination is promised twice. Lists that are neither out of date nor finished never
    together count on more than is there, even if two parents save at once.
-9. A trip uses things up only once, and the destinations never have more than we own.
+9. A trip uses things up only once, however often it's reopened and finished, and the destinations
+   never have more than we own.
+10. Reopening a trip never loses a check mark, and never changes what any saved list says to pack.
 
 ## Other rules
 - A trip is refused if a rule reads weather or a field that it doesn't have, divides by zero, or
@@ -54,8 +58,16 @@ None.
   lasts whatever the dates if either that line or the item is now used up.
 - A trip to a destination that has been removed keeps its list, and is out of date. Finishing it
   takes off only what its `supply` takes from home. If the key is used again, its holds apply there.
-- A trip can be finished on any date, and can't be reopened. It still shows `already_there` and
+- A trip can be finished and reopened on any date. A finished one still shows `already_there` and
   `to_do`, and counts toward the household's limits.
+- Reopening adds what finishing really took off to today's counts, even if an item's kind has changed.
+  What was taken at the destination goes back there, even if it's no longer listed, or home if the
+  destination has been removed. Nothing comes back of a removed item or to a removed person, unless the
+  key is used again. If an item is now shared, what was someone's own becomes the household's.
+- Reopening gets 409 `too_many` if giving back would take a count over 100,000, until a parent lowers
+  that count. Dropping the rest would let the trip use it up twice.
+- A reopened list holds what it counts on again. If another list has counted on the same things
+  meanwhile, both are out of date, and the first to be refreshed gets what the other leaves.
 - `kept_at` leaves out a destination whose count is 0, but not one whose things are all held.
 - Checking off a whole bag leaves no check mark on a line whose quantity is 0.
 - If an item has both rules that are per person and rules that aren't, what's for everyone comes on
