@@ -10,7 +10,7 @@ import server/store
 import ./access
 import ./packing/checklist { Changes }
 import ./packing/checks { Checks, has_the_same_lines, listed, packed }
-import ./packing/coming_home
+import ./packing/coming_home { Used }
 import ./packing/holds { Hold }
 import ./packing/lines { Line, Place }
 import ./packing/names { Key, Name }
@@ -19,7 +19,15 @@ import ./packing/trips { Trip }
 
 // The list is kept as it was made, so that editing a template doesn't change a trip that's packed.
 // `version` goes up whenever a quantity or a bag changes.
-pub data SavedTrip { trip: Trip, lines: List<Line>, version: Int = 1, is_finished: Bool = false }
+pub data SavedTrip {
+  trip: Trip,
+  lines: List<Line>,
+  version: Int = 1,
+  is_finished: Bool = false,
+
+  // Only a finished trip has this, and not one that was finished before it was recorded.
+  used: Used? = none,
+}
 
 pub fn SavedTrip.holds_at(self, destination: Key) -> List<Hold> {
   if @is_finished or @trip.destination != destination { return [] }
@@ -36,11 +44,11 @@ pub fn SavedTrip.require_unfinished(self) {
 // Takes what the trip has used up off `setup`, which has to be saved in the same change.
 pub fn SavedTrip.finish(edit self, edit setup: Setup) {
   claim succeeds == not old @is_finished
-  claim identical(self, SavedTrip { ..old self, is_finished: true })
-  claim if fails { identical(setup, old setup) }
+  claim identical(self, SavedTrip { ..old self, is_finished: true, used: @used })
+  claim if fails { identical(self, old self) and identical(setup, old setup) }
 
   @require_unfinished()
-  coming_home.use_up(edit setup, @trip.destination, @lines)
+  @used = coming_home.use_up(edit setup, @trip.destination, @lines)
   @is_finished = true
 }
 
@@ -51,8 +59,15 @@ pub TripIndexes is store.Indexes<(Text, Text), Private<SavedTrip>> {
   fn add_keys(edit self, key: (Text, Text), stored: Private<SavedTrip>) {
     saved = stored.read_for_index(@reasons)
     @reasons.add_amount(key.0, saved.lines.sum(line => line.why.reasons.size))
-    @memory.add_amount(key.0, bytes.memory_size(saved) else panic("a trip is plain data"))
+
+    // This leaves out `used`, so that a full household can still finish its trips. That has just a
+    // few counts for each line, and the limit on reasons bounds the lines.
+    @memory.add_amount(key.0, memory_of(saved.trip) + memory_of(saved.lines))
   }
+}
+
+fn memory_of<T: Owned>(part: T) -> Int {
+  bytes.memory_size(part) else panic("a trip is plain data")
 }
 
 pub data CheckIndexes { marks: store.Index<Text>, trip_marks: store.Index<(Text, Text)> }

@@ -235,6 +235,20 @@ test "a household's trips take at most 100 MiB, or as much as they did" {
   expect not is_allowed_after(before, "erik", state => add_large_trip(edit state, "third", 3))
 }
 
+test "a household with no room for more trips can still finish one" {
+  var before = family(), setup = family_with_rules("")
+  setup.items["snack"] = Item { name: "Snack", kind: :used_up, owned: 5 }
+  add_large_trip(edit before, "full", 100)
+  var saved = access.parent(before, "erik", "home").trip(before, "full")
+  saved.finish(edit setup)
+  expect saved.used == Used { from_home: [Kept { item: "snack", count: 1 }] }
+  expect is_allowed_after(
+    before,
+    "erik",
+    state => state.trips.put(("home", "full"), Private("home", saved)),
+  )
+}
+
 test "a household has at most 50 members and invitations" {
   expect is_allowed("erik", state => for i in 0..47 { set_role(edit state, "{i}", :helper) })
   expect not is_allowed("erik", state => for i in 0..48 { set_role(edit state, "{i}", :helper) })

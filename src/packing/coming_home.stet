@@ -1,11 +1,14 @@
 // Takes what a trip has used up off what the family owns.
-import ./destinations { Destination, kept_away, kept_in }
+import ./destinations { Destination, Kept, kept_away, kept_in }
 import ./holds { counted_on }
 import ./items { Stock }
 import ./lines { Line }
 import ./names { Key }
 import ./setup { owned, owns_all_that_is_kept, Setup }
 import ./supplies { handed_out, share_out, take_from }
+
+// What finishing a trip really took off. That depended on the day's counts, so its list can't say.
+pub data Used { from_home: List<Kept> = [], there: List<Kept> = [] }
 
 spec fn kept_at(setup: Setup, destination: Key?, stock: Stock) -> Int {
   key = destination else return 0
@@ -19,7 +22,7 @@ spec fn used_there(setup: Setup, destination: Key?, used: [Line], stock: Stock) 
 }
 
 // `planned` is the trip's saved list, which may be out of date.
-pub fn use_up(edit setup: Setup, destination: Key?, planned: [Line]) {
+pub fn use_up(edit setup: Setup, destination: Key?, planned: [Line]) -> Used {
   spec before = old setup
   spec used_up = planned.filter(line => line.kind == :used_up)
   claim every stock: Stock {
@@ -39,14 +42,22 @@ pub fn use_up(edit setup: Setup, destination: Key?, planned: [Line]) {
 
   claim if owns_all_that_is_kept(before) { owns_all_that_is_kept(setup) }
 
+  // The result is just what was taken off.
+  claim every stock: Stock {
+    kept_in(result.there, stock) == used_there(before, destination, used_up, stock)
+      and kept_in(result.from_home, stock) + kept_in(result.there, stock)
+        == owned(before, stock) - owned(setup, stock)
+  }
+
   // An item's lines all have the same kind, so leaving out the others changes no supply.
   used = planned.filter(line => line.kind == :used_up)
-  take_from_home(edit setup, used)
+  from_home = take_from_home(edit setup, used)
 
-  key = destination else return
-  edit visited = setup.destinations.get(key) else return
+  key = destination else return Used { from_home }
+  edit visited = setup.destinations.get(key) else return Used { from_home }
   gone = take_off(edit visited, count_up(used))
   spec emptied = setup
+  var there = List<Kept>()
   for stock, count in gone {
     invariant identical(setup.destinations, emptied.destinations)
     invariant every other: Stock {
@@ -54,11 +65,20 @@ pub fn use_up(edit setup: Setup, destination: Key?, planned: [Line]) {
         == owned(emptied, other) - if _rest.has(other) { 0 } else { gone.get(other) else 0 }
     }
 
-    setup.own_fewer(stock, count)
+    use(edit setup, edit there, stock, count)
+  }
+
+  Used { from_home, there }
+}
+
+fn use(edit setup: Setup, edit taken: List<Kept>, stock: Stock, count: Int) {
+  setup.own_fewer(stock, count)
+  if count != 0 {
+    taken.push(Kept { item: stock.item, person: stock.owner, count })
   }
 }
 
-fn take_from_home(edit setup: Setup, used: [Line]) {
+fn take_from_home(edit setup: Setup, used: [Line]) -> List<Kept> {
   claim identical(setup.destinations, (old setup).destinations)
   claim every stock: Stock {
     owned(setup, stock)
@@ -66,7 +86,12 @@ fn take_from_home(edit setup: Setup, used: [Line]) {
         - handed_out(used, share_out(used, old setup), stock.item, stock.owner)
   }
 
+  claim every stock: Stock {
+    kept_in(result, stock) == owned(old setup, stock) - owned(setup, stock)
+  }
+
   shares = share_out(used, setup)
+  var taken = List<Kept>()
   for at, line in used {
     invariant every stock: Stock {
       owned(setup, stock)
@@ -74,9 +99,11 @@ fn take_from_home(edit setup: Setup, used: [Line]) {
     }
 
     (its_own, households) = line.place.stocks()
-    if its_own is some(stock) { setup.own_fewer(stock, shares[at].own) }
-    setup.own_fewer(households, shares[at].from_household)
+    if its_own is some(stock) { use(edit setup, edit taken, stock, shares[at].own) }
+    use(edit setup, edit taken, households, shares[at].from_household)
   }
+
+  taken
 }
 
 fn count_up(used: [Line]) -> Map<Stock, Size> {
