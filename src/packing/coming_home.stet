@@ -1,4 +1,5 @@
-// Takes what a trip has used up off what the family owns.
+// Takes what a trip has used up off what the family owns, and gives it back if the trip is
+// reopened.
 import ./destinations { Destination, Kept, kept_away, kept_in }
 import ./holds { counted_on }
 import ./items { Stock }
@@ -141,4 +142,25 @@ fn take_off(edit destination: Destination, counted: Map<Stock, Size>) -> Map<Sto
   }
 
   taken
+}
+
+// Adds what `use_up` took off to today's counts. If it fails, `setup` mustn't be saved.
+pub fn give_back(edit setup: Setup, destination: Key?, used: Used) {
+  (from_home, there) = (as_owned_today(used.from_home, setup), as_owned_today(used.there, setup))
+  for kept in from_home + there { setup.own_more(kept.stock(), kept.count) }
+
+  // If the destination has been removed, its things are at home.
+  key = destination else return
+  edit visited = setup.destinations.get(key) else return
+  visited.put_back(there)
+}
+
+// A removed item or person has taken its things along, and a shared item is the household's.
+fn as_owned_today(things: [Kept], setup: Setup) -> List<Kept> {
+  things.filter_map(kept => {
+    item = try setup.items.get(kept.item)
+    if kept.person is some(person) and not setup.people.has(person) { return none }
+
+    if item.kind == :shared { Kept { ..kept, person: none } } else { kept }
+  })
 }

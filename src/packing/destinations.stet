@@ -44,3 +44,10 @@ fn Destination.add_to(self, edit counts: Map<Stock, Size>) {
 
   for kept in @things { counts.get_or_insert(kept.stock(), 0) += kept.count }
 }
+
+// Adds to what's listed, and lists what isn't.
+pub fn Destination.put_back(edit self, things: [Kept]) {
+  var left = Destination { name: @name, things }.counts()
+  for edit kept in @things { kept.count += left.swap_remove(kept.stock()) else 0 }
+  for stock, count in left { @things.push(Kept { item: stock.item, person: stock.owner, count }) }
+}

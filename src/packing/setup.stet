@@ -3,7 +3,7 @@
 import json { Json }
 import ./destinations { Destination, Destinations, kept_away }
 import ./fields { Fields, FieldValues }
-import ./items { Item, Stock }
+import ./items { Count, Item, max_count, Stock }
 import ./names { FieldName, Key, Name }
 import ./problem { Problem }
 import ./templates { Template, Vocabulary }
@@ -93,6 +93,16 @@ pub fn Setup.own_fewer(edit self, stock: Stock, count: Int) {
   edit item = @items.get(stock.item) else panic("only what's owned is used up")
   left = item.count_for(stock.owner) - count
   if stock.owner is some(person) { item.owned_by[person] = left } else { item.owned = left }
+}
+
+// Fails if that would be more than a count can be.
+pub fn Setup.own_more(edit self, stock: Stock, count: Count) {
+  edit item = @items.get(stock.item) else panic("nothing comes back of a removed item")
+  total = Count.of(item.count_for(stock.owner) + count) else fail Problem {
+    message: "{count} more of {describe(stock)} would come to over {max_count}",
+  }
+
+  if stock.owner is some(person) { item.owned_by[person] = total } else { item.owned = total }
 }
 
 // `away` is the destinations' totals, which a caller works out once for all of its lines.
