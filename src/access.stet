@@ -126,3 +126,17 @@ pub fn is_finished(
   viewer = member(state, member_id, household_id) catch _ { return true }
   stored.read(viewer.reader)?.is_finished != false
 }
+
+// For `State.rules` too.
+pub fn is_reopening(
+  state: State,
+  member_id: Str,
+  household_id: Str,
+  was: Private<SavedTrip>?,
+  now: Private<SavedTrip>?,
+) -> Bool {
+  viewer = member(state, member_id, household_id) catch _ { return false }
+  earlier = was?.read(viewer.reader) else return false
+  later = now?.read(viewer.reader) else return false
+  earlier.reopens_as(later)
+}

@@ -96,6 +96,8 @@ pub fn Family.save(self, trip: Str) -> Text {
 
 pub fn Family.finish(self, trip: Str) -> scenarios.Reply { @parent.post("{trip}/finish", "") }
 
+pub fn Family.reopen(self, trip: Str) -> scenarios.Reply { @parent.post("{trip}/reopen", "") }
+
 // How many are at preschool, and how many Nils owns.
 pub fn Family.diapers(self) -> (Int, Int) {
   setup = @setup()

@@ -29,8 +29,9 @@ claim never uses private_rows.read_as except [access.member]
 // A whole bag is only ever checked off after its list's version has been compared.
 claim never uses checks.finish_bag except [state.SavedTrip.finish_bag]
 
-// Things are only used up by marking a trip as finished, which can't be undone or done again.
+// Things are only used up by marking a trip as finished, and only given back by undoing that.
 claim never uses coming_home.use_up except [state.SavedTrip.finish]
+claim never uses coming_home.give_back except [state.SavedTrip.reopen]
 
 // Accounts are only made by the route that asks for the join code.
 claim never uses members.sign_up_by_name except [accounts.join]

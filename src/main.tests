@@ -958,6 +958,129 @@ test "whatever fails, a trip is finished just if its diapers are gone" with scen
   })
 }
 
+fn socks_a_day(count: Int) -> Text {
+  `{"name":"Clothes","rules":[{"item":"socks","quantity":COUNT,"per":["person","day"]}]}`.replace(
+    "COUNT",
+    "{count}",
+  )
+}
+
+// Elsa's trip has 3 of socks and a towel, and Mormor has packed 2 of the socks. Returns Mormor, the
+// trip's path, and how it looked just before it was finished.
+fn finish_by_mistake() -> (Family, TestClient, Text, Text) {
+  parent = sign_up("erik")
+  family = Family { parent, home: found_household(parent) }
+  define(parent, family.home, [
+    ("people/elsa", `{"name":"Elsa"}`),
+    ("items/towel", `{"name":"Towel","kind":"reusable","owned":1}`),
+    ("items/socks", `{"name":"Socks","kind":"washable","owned_by":{"elsa":6}}`),
+    ("templates/swim", `{"name":"Swim","rules":[{"item":"towel","per":["person"]}]}`),
+  ])
+
+  family.define("templates/clothes", socks_a_day(1))
+  (mormor, _) = add_member(parent, family.home, "mormor", "helper")
+  trip = family.save(trip_json("elsa", 1, 3, "swim clothes"))
+  expect check_off(mormor, trip, "elsa socks elsa", 2).status() == 204
+  before = parent.get(trip).body
+  wait(1h)
+  expect family.finish(trip).status() == 200
+  (family, mormor, trip, before)
+}
+
+const socks_line = "bags.0.lines.0"
+
+test "a reopened trip is as it was, and can be checked off, changed and deleted" with scenarios {
+  with_server(() => {
+    (family, mormor, trip, before) = finish_by_mistake()
+    reopened = family.reopen(trip)
+    expect reopened.status() == 200 and reopened.body == before and not reopened.contains("changes")
+    expect ["is_finished", "is_out_of_date", "version"].map(it => reopened.json_at(it))
+      == ["false", "false", "1"]
+    expect ["quantity", "supply.own", "packed"].map(it => reopened.int_at("{socks_line}.{it}"))
+      == [3, 3, 2]
+    expect reopened.text_at("{socks_line}.checked_by") == "mormor"
+    expect reopened.int_at("bags.0.lines.1.supply.from_household") == 1
+    expect things_at(reopened, "to_do.add") == "1 socks in elsa, 1 towel in elsa"
+    expect mormor.get("{family.home}/trips").json_at("trips.0.is_finished") == "false"
+
+    expect mormor.post("{trip}/bags/elsa/done", `{"version":1}`).status() == 204
+    expect mormor.get(trip).json_at("bags.0.is_done") == "true"
+    longer = family.parent.patch(trip, `{"end":"2027-03-04"}`)
+    expect longer.int_at("version") == 2 and things_at(longer, "to_do.add") == "1 socks in elsa"
+    expect family.parent.delete(trip).status() == 204
+  })
+}
+
+test "only a parent can reopen a trip, and only a finished one" with scenarios {
+  with_server(() => {
+    (family, mormor, trip, before) = finish_by_mistake()
+    finished = mormor.get(trip).body
+    expect mormor.post("{trip}/reopen", "").status() == 403
+    expect sign_up("neighbor").post("{trip}/reopen", "").status() == 404
+    expect family.reopen("{family.home}/trips/unknown").status() == 404
+    expect mormor.get(trip).body == finished
+
+    expect family.reopen(trip).status() == 200
+    again = family.reopen(trip)
+    expect again.status() == 409 and again.text_at("error") == "not_finished"
+    expect mormor.get(trip).body == before
+  })
+}
+
+test "reopening doesn't work the list out afresh" with scenarios {
+  with_server(() => {
+    (family, _, trip, _) = finish_by_mistake()
+    family.define("templates/clothes", socks_a_day(2))
+    counts = ["version", "{socks_line}.quantity", "{socks_line}.packed"]
+    reopened = family.reopen(trip)
+    expect counts.map(it => reopened.int_at(it)) == [1, 3, 2]
+    expect reopened.json_at("is_out_of_date") == "true"
+
+    refreshed = family.parent.post("{trip}/refresh", "")
+    expect counts.map(it => refreshed.int_at(it)) == [2, 6, 2]
+    expect things_at(refreshed, "to_do.add") == "4 socks in elsa, 1 towel in elsa"
+  })
+}
+
+test "a reopened trip is compared with what's at home today" with scenarios {
+  with_server(() => {
+    (family, _, trip, _) = finish_by_mistake()
+    family.define("items/socks", `{"name":"Socks","kind":"washable","owned_by":{"elsa":1}}`)
+    reopened = family.reopen(trip)
+    expect reopened.json_at("is_out_of_date") == "false"
+    expect reopened.int_at("{socks_line}.supply.own") == 1
+    expect things_at(reopened, "missing") == "2 socks in elsa"
+    expect reopened.json_at("missing.0.kept_at") == "[]"
+  })
+}
+
+test "a trip can be reopened though it would be refused as a new one" with scenarios {
+  with_server(() => {
+    (family, _, trip, _) = finish_by_mistake()
+    expect family.parent.delete("{family.home}/people/elsa").status() == 204
+    reopened = family.reopen(trip)
+    expect reopened.status() == 200 and reopened.json_at("is_out_of_date") == "true"
+    expect lines_of(reopened) == "socks: 0 there + 3, towel: 0 there + 1"
+    expect reopened.int_at("{socks_line}.packed") == 2
+    expect family.parent.post("{trip}/refresh", "").status() == 422
+  })
+}
+
+test "a trip can be reopened again, on any date and after a restart" with scenarios {
+  with_server(() => {
+    (family, mormor, trip, before) = finish_by_mistake()
+    expect family.reopen(trip).status() == 200
+    scenarios.kill()
+    scenarios.start([])
+    expect mormor.get(trip).body == before
+
+    expect family.finish(trip).status() == 200
+    expect check_off(mormor, trip, "elsa socks elsa", 3).status() == 409
+    wait(day * 5)
+    expect family.reopen(trip).body == before
+  })
+}
+
 test "a season of trips goes as a slow model says, with nothing promised twice" (drawn: Season)
     with scenarios {
   set_time_limit(120s)
@@ -1063,6 +1186,8 @@ fn set_up_customer(name: Str) -> Customer {
   expect check_off(helper, trip, "pool towel elsa", 1).status() == 204
   expect parent.patch(trip, `{"destination":"shed"}`).status() == 200
   expect helper.post("{trip}/bags/elsa/done", `{"version":2}`).status() == 204
+  expect parent.post("{trip}/finish", "").status() == 200
+  expect parent.post("{trip}/reopen", "").status() == 200
   Customer {
     people: [parent, helper],
     refused: [

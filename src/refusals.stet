@@ -13,6 +13,13 @@ pub fn in_use(problem: Problem) -> error.Error {
   explained(error.conflict(code: "in_use"), problem.at("removing it would break this"))
 }
 
+pub fn too_many(problem: Problem) -> error.Error {
+  explained(
+    error.conflict(code: "too_many"),
+    problem.at("what the trip used up can't be given back"),
+  )
+}
+
 fn explained(take failure: error.Error, problem: Problem) -> error.Error {
   error.with_sentence(failure, `{problem}`, [("problem", problem.message)])
 }

@@ -16,6 +16,7 @@ import ./packing/lines { Line, Place }
 import ./packing/names { Key, Name }
 import ./packing/setup { Setup }
 import ./packing/trips { Trip }
+import ./refusals
 
 // The list is kept as it was made, so that editing a template doesn't change a trip that's packed.
 // `version` goes up whenever a quantity or a bag changes.
@@ -50,6 +51,34 @@ pub fn SavedTrip.finish(edit self, edit setup: Setup) {
   @require_unfinished()
   @used = coming_home.use_up(edit setup, @trip.destination, @lines)
   @is_finished = true
+}
+
+// Gives back to `setup` what finishing took off, so it has to be saved in the same change.
+pub fn SavedTrip.reopen(edit self, edit setup: Setup) {
+  claim if succeeds {
+    old @is_finished and identical(self, SavedTrip { ..old self, is_finished: false, used: none })
+  }
+
+  if not @is_finished {
+    fail error.conflict("The trip isn't finished.", code: "not_finished")
+  }
+
+  used = @used else fail error.conflict(
+    "The trip was finished before the service recorded what trips use up.",
+    code: "finished_for_good",
+  )
+
+  coming_home.give_back(edit setup, @trip.destination, used) catch problem {
+    fail refusals.too_many(problem)
+  }
+
+  @is_finished = false
+  @used = none
+}
+
+// Whether `now` is this finished trip, with no change but that it's been reopened.
+pub fn SavedTrip.reopens_as(self, now: SavedTrip) -> Bool {
+  @used is not none and now == SavedTrip { ..self, is_finished: false, used: none }
 }
 
 // Adds up the size of each household's trips, for its quotas.
@@ -139,10 +168,12 @@ pub State is saved_state.Stored {
     proved require kept_versions
 
     stays_finished = trips.all_changes(before.trips, ((id, _), was, now) => {
-      now is none or not access.is_finished(before, tx.user_id, id, was)
+      now is none
+        or not access.is_finished(before, tx.user_id, id, was)
+        or access.is_reopening(before, tx.user_id, id, was, now)
     })
 
-    kept_finished = tx.keeps_rule("a finished trip can only be deleted", stays_finished)
+    kept_finished = tx.keeps_rule("a finished trip can only be reopened or deleted", stays_finished)
     proved require kept_finished
 
     marks_stay = checks.all_changes(before.checks, (key, _, _) => {

@@ -186,7 +186,7 @@ fn put_trip(edit state: State, version: Int, is_finished: Bool) {
   state.trips.put(("home", "cabin"), Private("home", saved))
 }
 
-test "a finished trip and its check marks can only be deleted" {
+test "a finished trip's version and check marks stay as they are until it's reopened or deleted" {
   was_finished = each(false, true)
   var before = family()
   put_trip(edit before, 1, was_finished)
@@ -203,6 +203,44 @@ test "a finished trip and its check marks can only be deleted" {
     state.trips.remove(("home", "cabin"))
     state.checks.remove(("home", "cabin"))
   })
+}
+
+fn put_saved(edit state: State, saved: SavedTrip) {
+  state.trips.put(("home", "cabin"), Private("home", saved))
+}
+
+test "only a parent can reopen a trip, and reopening changes nothing else about it" {
+  (trip, setup) = (week_with(`"templates":["only"]`), family_with_rules(`{"item":"snack"}`))
+  open = SavedTrip { trip, lines: lines.plan(setup, trip) }
+  var before = family()
+  put_saved(edit before, SavedTrip { ..open, is_finished: true, used: Used {} })
+  check_off_many(edit before, 1)
+  for user_id in ["erik", "mormor", "stranger"] {
+    expect is_allowed_after(before, user_id, state => put_saved(edit state, open))
+      == (user_id == "erik")
+  }
+
+  for changed in [
+    SavedTrip { ..open, version: 2 },
+    SavedTrip { ..open, version: 2, lines: [] },
+    SavedTrip { ..open, trip: Trip { ..trip, name: "Renamed" } },
+    SavedTrip { ..open, used: Used {} },
+  ] {
+    expect not is_allowed_after(before, "erik", state => put_saved(edit state, changed))
+  }
+
+  expect not is_allowed_after(before, "erik", state => {
+    put_saved(edit state, open)
+    state.checks.remove(("home", "cabin"))
+  })
+}
+
+test "a trip that was finished with no record of what it used up can't be reopened" {
+  open = SavedTrip { trip: week_with(`"templates":[]`), lines: [] }
+  var saved = SavedTrip { ..open, is_finished: true }, setup = Setup {}, before = family()
+  put_saved(edit before, saved)
+  expect not is_allowed_after(before, "erik", state => put_saved(edit state, open))
+  expect saved.reopen(edit setup) fails error.Error { status: 409, .. }
 }
 
 test "a household has at most 2,000 trips, with 100,000 reasons" {

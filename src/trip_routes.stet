@@ -25,6 +25,7 @@ pub fn add_routes(edit router: http.Router<Text>) {
   router.write("PATCH /households/:household/trips/:trip", amend)
   router.write("POST /households/:household/trips/:trip/refresh", refresh)
   router.write("POST /households/:household/trips/:trip/finish", finish)
+  router.write("POST /households/:household/trips/:trip/reopen", reopen)
   router.write("DELETE /households/:household/trips/:trip", delete)
   router.write("PUT /households/:household/trips/:trip/packed", check_off)
   router.write("POST /households/:household/trips/:trip/bags/:bag/done", finish_bag)
@@ -192,6 +193,17 @@ fn finish(caller: Caller, request: Request, household: Str, trip: Str) -> Respon
     response = http.json_of(200, view_of(state, parent, trip, saved))
     state.trips.put((household, trip), parent.own(saved))
     response
+  })
+}
+
+fn reopen(caller: Caller, request: Request, household: Str, trip: Str) -> Response {
+  database.write(request, caller, (state, tx) => {
+    parent = access.parent(state, tx.user_id, household)
+    var saved = parent.trip(state, trip), setup = parent.setup(state)
+    saved.reopen(edit setup)
+    state.setups.put(household, parent.own(setup))
+    state.trips.put((household, trip), parent.own(saved))
+    http.json_of(200, look_at(state, tx.user_id, household, trip))
   })
 }
 

@@ -49,5 +49,7 @@ fn Destination.add_to(self, edit counts: Map<Stock, Size>) {
 pub fn Destination.put_back(edit self, things: [Kept]) {
   var left = Destination { name: @name, things }.counts()
   for edit kept in @things { kept.count += left.swap_remove(kept.stock()) else 0 }
-  for stock, count in left { @things.push(Kept { item: stock.item, person: stock.owner, count }) }
+  for stock, count in left {
+    @things.push(Kept { item: stock.item, person: stock.owner, count })
+  }
 }
