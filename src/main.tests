@@ -1081,6 +1081,94 @@ test "a trip can be reopened again, on any date and after a restart" with scenar
   })
 }
 
+test "a week uses up its diapers once, however often it's reopened" with scenarios {
+  with_server(() => {
+    family = Family()
+    (this_week, next_week) = (family.save(week_from(1)), family.save(week_from(8)))
+    pages = ["{family.home}/setup", this_week, next_week]
+    before = pages.map(page => family.parent.get(page).body)
+    for _ in 0..3 {
+      expect family.finish(next_week).status() == 200 and family.diapers() == (20, 30)
+      scenarios.kill()
+      scenarios.start([])
+      expect family.reopen(next_week).status() == 200 and family.reopen(next_week).status() == 409
+      expect pages.map(page => family.parent.get(page).body) == before
+    }
+
+    expect family.finish(this_week).status() == 200 and family.diapers() == (10, 30)
+    expect family.finish(next_week).status() == 200 and family.diapers() == (0, 10)
+  })
+}
+
+test "reopening adds only what was really taken to today's counts" with scenarios {
+  with_server(() => {
+    family = Family()
+    trip = family.save(week_from(1))
+    family.define("destinations/preschool", preschool_with(5))
+    expect family.finish(trip).status() == 200 and family.diapers() == (0, 45)
+    family.define("destinations/preschool", preschool_with(12))
+    expect family.reopen(trip).json_at("is_out_of_date") == "true" and family.diapers() == (17, 50)
+  })
+}
+
+test "reopening is refused while there's no room to give the diapers back" with scenarios {
+  with_server(() => {
+    family = Family()
+    trip = family.save(week_from(1))
+    expect family.finish(trip).status() == 200
+    item = `{"name":"Diapers","kind":"used_up","owned_by":{"nils":COUNT}}`
+    family.define("items/diapers", item.replace("COUNT", "99981"))
+    refused = family.reopen(trip)
+    expect refused.status() == 409 and refused.text_at("error") == "too_many"
+    expect refused.contains("20 more of `nils`'s `diapers`") and family.diapers() == (10, 99_981)
+
+    family.define("items/diapers", item.replace("COUNT", "99980"))
+    expect family.reopen(trip).status() == 200 and family.diapers() == (30, 100_000)
+  })
+}
+
+test "a reopened trip isn't promised the sled that another has counted on since" with scenarios {
+  with_server(() => {
+    family = Family()
+    weekend = trip_json("elsa", 1, 3, "snow", to_cabin)
+    first = family.save(weekend)
+    expect family.finish(first).status() == 200
+    second = family.save(weekend)
+    expect family.reopen(first).json_at("is_out_of_date") == "true"
+      and family.is_out_of_date(second)
+    expect [first, second].all(trip => family.lines(trip) == "sled: 1 there + 0")
+
+    expect lines_of(family.parent.post("{first}/refresh", "")) == "sled: 0 there + 1"
+    expect not family.is_out_of_date(first) and not family.is_out_of_date(second)
+  })
+}
+
+test "two parents who reopen a trip at once get its diapers back once" with scenarios {
+  with_server(() => {
+    family = Family()
+    (anna, _) = add_member(family.parent, family.home, "anna", "parent")
+    (parents, trip) = ([family.parent, anna], family.save(week_from(1)))
+    expect family.finish(trip).status() == 200
+    statuses = simulate(
+      only: [],
+      () => tasks.map_index(2, at => parents[at].post("{trip}/reopen", "").status()),
+    )
+    expect statuses.sorted() == [200, 409] and family.diapers() == (30, 50)
+  })
+}
+
+test "whatever fails, a trip is reopened just if its diapers are back" with scenarios {
+  with_server(() => {
+    family = Family()
+    trip = family.save(week_from(1))
+    expect family.finish(trip).status() == 200
+    reply = simulate(() => family.reopen(trip))
+    is_finished = family.parent.get(trip).json_at("is_finished") == "true"
+    expect family.diapers() == if is_finished { (10, 30) } else { (30, 50) }
+    if reply.end is :status(200) { expect not is_finished }
+  })
+}
+
 test "a season of trips goes as a slow model says, with nothing promised twice" (drawn: Season)
     with scenarios {
   set_time_limit(120s)

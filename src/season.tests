@@ -35,6 +35,7 @@ pub type Step =
   | save(Slot, Outing)
   | refresh(Slot)
   | finish(Slot)
+  | reopen(Slot)
   | delete(Slot)
   | keep(Site, Thing, Owner, Few)
   | own(Thing, Owner, Few, Few)
@@ -47,7 +48,17 @@ pub data Season { at_cabin: Few, at_home: Few, first_trips: [Outing; 3], steps: 
 
 // The line for everyone has the household as its `who`.
 data Row { thing: Thing, who: Owner, kind: Kind, own_there: Int, shared_there: Int, in_bag: Int }
-data Saved { path: Text, outing: Outing, rows: List<Row>, is_finished: Bool = false }
+
+// One thing that finishing took, from a site or from home.
+data Gone { thing: Thing, owner: Owner, site: Site? }
+
+data Saved {
+  path: Text,
+  outing: Outing,
+  rows: List<Row>,
+  is_finished: Bool = false,
+  gone: List<Gone> = [],
+}
 
 type Counts = Map<(Thing, Owner), Int>
 
@@ -168,7 +179,8 @@ fn Model.supplies(self, rows: [Row]) -> List<Supply> {
   supplies
 }
 
-fn Model.use_up(edit self, trip: Saved) {
+fn Model.use_up(edit self, trip: Saved) -> List<Gone> {
+  var gone = List<Gone>()
   for at, supply in @supplies(trip.rows) {
     row = trip.rows[at]
     if row.kind != :used_up { continue }
@@ -177,14 +189,25 @@ fn Model.use_up(edit self, trip: Saved) {
       (row.who, row.own_there, supply.own),
       (Owner.household, row.shared_there, supply.from_household),
     ] {
-      for _ in 0..from_home { expect take_one(edit @owned, row.thing, owner) }
+      for _ in 0..from_home { gone.push(Gone { thing: row.thing, owner, site: none }) }
       for _ in 0..there {
         edit counts = @sites.get(trip.outing.goal.site else break) else break
         if take_one(edit counts, row.thing, owner) {
-          expect take_one(edit @owned, row.thing, owner)
+          gone.push(Gone { thing: row.thing, owner, site: trip.outing.goal.site })
         }
       }
     }
+  }
+
+  for it in gone { expect take_one(edit @owned, it.thing, it.owner) }
+  gone
+}
+
+fn Model.give_back(edit self, gone: [Gone]) {
+  for it in gone {
+    @owned.increment((it.thing, it.owner))
+    edit counts = @sites.get(it.site else continue) else continue
+    counts.increment((it.thing, it.owner))
   }
 }
 
@@ -306,8 +329,16 @@ fn Game.take_step(edit self, step: Step) {
     :finish(slot) => if changed.trips.get(slot) is some(trip) {
       expect @parent.post("{trip.path}/finish", "").status()
         == if trip.is_finished { 409 } else { 200 }
-      if not trip.is_finished { @model.use_up(trip) }
-      @model.trips[slot] = Saved { ..trip, is_finished: true }
+      gone = if trip.is_finished { trip.gone } else { @model.use_up(trip) }
+      @model.trips[slot] = Saved { ..trip, is_finished: true, gone }
+    }
+    :reopen(slot) => if changed.trips.get(slot) is some(trip) {
+      reply = @parent.post("{trip.path}/reopen", "")
+      expect reply.status() == if trip.is_finished { 200 } else { 409 }
+      @model.give_back(trip.gone)
+      reopened = Saved { ..trip, is_finished: false, gone: [] }
+      @model.trips[slot] = reopened
+      if trip.is_finished { expect read_as<Page>(reply) == @model.page(slot, reopened) }
     }
     :delete(slot) => if @model.trips.swap_remove(slot) is some(trip) {
       expect @parent.delete(trip.path).status() == 204
@@ -388,6 +419,9 @@ pub fn play(parent: TestClient, home: Str, season: Season) {
     :refresh(1),
     :finish(1),
     :finish(2),
+    :reopen(0),
+    :reopen(2),
+    :finish(0),
   ]
   for step in season.steps[..] + ending {
     game.take_step(step)
