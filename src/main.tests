@@ -1143,6 +1143,42 @@ test "a reopened trip isn't promised the sled that another has counted on since"
   })
 }
 
+test "a trip that's reopened as another is saved says whether it's out of date" with scenarios {
+  with_server(() => {
+    family = Family()
+    weekend = trip_json("elsa", 1, 3, "snow", to_cabin)
+    first = family.save(weekend)
+    expect family.finish(first).status() == 200
+    calls = [("{first}/reopen", ""), ("{family.home}/trips", weekend)]
+    replies = simulate(
+      only: [],
+      () => tasks.map_index(2, at => family.parent.post(calls[at].0, calls[at].1)),
+    )
+
+    // The new trip only gets the sled if it was saved first.
+    has_sled = lines_of(replies[1]) == "sled: 1 there + 0"
+    expect replies[0].json_at("is_out_of_date") == "{has_sled}"
+      and family.is_out_of_date(first) == has_sled
+  })
+}
+
+test "a repeat of a reopening gets its first reply, and reopens nothing" with scenarios {
+  with_server(() => {
+    family = Family()
+    trip = family.save(week_from(1))
+    expect family.finish(trip).status() == 200
+    retrying = Family {
+      ..family,
+      parent: family.parent.with_header("idempotency-key", "only-once"),
+    }
+
+    first = retrying.reopen(trip)
+    expect first.status() == 200 and retrying.reopen(trip).body == first.body
+    expect family.finish(trip).status() == 200
+    expect retrying.reopen(trip).body == first.body and family.diapers() == (10, 30)
+  })
+}
+
 test "two parents who reopen a trip at once get its diapers back once" with scenarios {
   with_server(() => {
     family = Family()

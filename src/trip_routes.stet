@@ -8,9 +8,11 @@ import server/verbs { Verbs }
 import ./access { Viewer }
 import ./packing/checklist { Changes, Checklist }
 import ./packing/checks
+import ./packing/holds { Hold }
 import ./packing/items { Count }
 import ./packing/lines { Line, Place }
 import ./packing/names { Key }
+import ./packing/setup { Setup }
 import ./packing/trips { Trip }
 import ./refusals
 import ./state { database, SavedTrip, State }
@@ -196,14 +198,44 @@ fn finish(caller: Caller, request: Request, household: Str, trip: Str) -> Respon
   })
 }
 
+// A trip and the definitions as reopening would leave them, and what the other lists hold.
+data Reopened { saved: SavedTrip, setup: Setup, held: List<Hold> }
+
+fn Reopened.new(state: State, parent: Viewer, id: Str) -> Reopened {
+  var saved = parent.trip(state, id), setup = parent.setup(state)
+  saved.reopen(edit setup)
+  held = parent.held_by_others(state, id, saved.trip.destination)
+  Reopened { saved, setup, held }
+}
+
+fn Reopened.is_out_of_date(self) -> Bool {
+  not lines.is_current(@saved.lines, @setup, @saved.trip, @held)
+}
+
 fn reopen(caller: Caller, request: Request, household: Str, trip: Str) -> Response {
+  // Comparing the list with a fresh one can take longer than a change may, so it's done first, and
+  // again only if something has changed meanwhile. Refusals are left to the change, which knows
+  // whether this request is a repeat.
+  foreseen = database.read(request, state => {
+    reopened = Reopened(state, access.parent(state, caller.id, household), trip) catch _ {
+      return none
+    }
+
+    some((reopened, reopened.is_out_of_date()))
+  })
+
   database.write(request, caller, (state, tx) => {
     parent = access.parent(state, tx.user_id, household)
-    var saved = parent.trip(state, trip), setup = parent.setup(state)
-    saved.reopen(edit setup)
-    state.setups.put(household, parent.own(setup))
-    state.trips.put((household, trip), parent.own(saved))
-    http.json_of(200, look_at(state, tx.user_id, household, trip))
+    reopened = Reopened(state, parent, trip)
+    is_out_of_date = if foreseen is some((seen, answer)) and seen == reopened {
+      answer
+    } else {
+      reopened.is_out_of_date()
+    }
+
+    state.setups.put(household, parent.own(reopened.setup))
+    state.trips.put((household, trip), parent.own(reopened.saved))
+    http.json_of(200, TripView { ..view_of(state, parent, trip, reopened.saved), is_out_of_date })
   })
 }
 

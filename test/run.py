@@ -69,7 +69,10 @@ class Household:
         self.call("POST", f"{path}/bags/{bag['name']}/done", {"version": 1}, 204)
         self.call("PUT", f"{path}/packed", {**line, "count": 0}, 204)
         self.call("PATCH", path, {"bags": [{"name": "other"}]})
-        assert not self.call("GET", path)["is_out_of_date"]
+        before = self.call("GET", path)
+        assert not before["is_out_of_date"]
+        self.call("POST", f"{path}/finish")
+        assert self.call("POST", f"{path}/reopen") == before
         print(f"{label}: {time.monotonic() - began:.2f} s")
         return first
 
@@ -165,6 +168,19 @@ def far_over_the_limits(home):
     assert "30 people" in home.call("POST", "/trips", trip, 422)["message"]
 
 
+def slowest_formulas(home):
+    """A trip can be reopened though its list now takes longer to work out than a change may."""
+    home.define("items/snack", name="Snack", kind="used_up")
+    trip = {"name": "Trip", "start": "2027-01-01", "end": "2027-04-30", "people": home.add_people(1)}
+    path = "/trips/" + home.call("POST", "/trips", {**trip, "templates": home.add_rules([])}, 201)["id"]
+    home.call("POST", f"{path}/finish")
+    slow = "46368/75025" + "*1" * 93
+    home.add_rules([{"item": "snack", "per": ["day"], "quantity": slow, "when": slow + ">0"}] * 416)
+    began = time.monotonic()
+    assert home.call("POST", f"{path}/reopen")["is_out_of_date"]
+    print(f"slowest formulas: {time.monotonic() - began:.2f} s")
+
+
 def most_check_marks(home):
     """The longest list is packed again in one new bag after another, and the old ones aren't emptied."""
     items = [f"{n:040}" for n in range(500)]
@@ -195,6 +211,8 @@ def wordiest_lists(home):
 
     path = "/trips/" + home.call("GET", "/trips")["trips"][0]["id"]
     home.call("POST", f"{path}/bags/p0/done", {"version": 1}, 204)
+    home.call("POST", f"{path}/finish")
+    home.call("POST", f"{path}/reopen")
     home.call("DELETE", path, status=204)
     home.call("POST", "/trips", trip, 201)
 
@@ -238,6 +256,10 @@ def fullest_destinations(home):
     assert quantities(last) == [0] * 5000 and not home.call("GET", path)["is_out_of_date"]
     home.call("POST", f"{path}/bags/p0/done", {"version": 1}, 204)
     home.call("POST", f"{path}/refresh")
+    before = home.call("GET", "/setup"), home.call("GET", path)
+    home.call("POST", f"{path}/finish")
+    reopened = home.call("POST", f"{path}/reopen")
+    assert (home.call("GET", "/setup"), reopened) == before
     assert home.call("POST", f"{path}/finish")["is_finished"]
     setup = home.call("GET", "/setup")
     assert [setup["items"][item]["owned"] for item in items] == [7980, 8000] * 250
@@ -258,7 +280,9 @@ try:
         path = home.path + "/trips/" + home.call("GET", "/trips")["trips"][0]["id"]
         saved[path] = call(token, "GET", path)
 
-    for case in [far_over_the_limits, most_check_marks, most_trips, wordiest_lists, fullest_destinations]:
+    for case in [
+        far_over_the_limits, slowest_formulas, most_check_marks, most_trips, wordiest_lists, fullest_destinations
+    ]:
         home = Household(token)
         case(home)
         home.call("DELETE", "", status=204)
