@@ -14,7 +14,7 @@ import ./packing/coming_home { Used }
 import ./packing/holds { Hold }
 import ./packing/lines { Line, Place }
 import ./packing/names { Key, Name }
-import ./packing/setup { Setup }
+import ./packing/setup { has_only_real_owners, Setup }
 import ./packing/trips { Trip }
 import ./refusals
 
@@ -55,9 +55,17 @@ pub fn SavedTrip.finish(edit self, edit setup: Setup) {
 
 // Gives back to `setup` what finishing took off, so it has to be saved in the same change.
 pub fn SavedTrip.reopen(edit self, edit setup: Setup) {
-  claim if succeeds {
-    old @is_finished and identical(self, SavedTrip { ..old self, is_finished: false, used: none })
+  claim if old @is_finished and old @used is some(used) {
+    succeeds == coming_home.has_room_for(old setup, used)
   }
+
+  claim if succeeds {
+    old @is_finished
+      and old @used is not none
+      and identical(self, SavedTrip { ..old self, is_finished: false, used: none })
+  }
+
+  claim if succeeds { (old self).reopens_as(self) }
 
   if not @is_finished {
     fail error.conflict("The trip isn't finished.", code: "not_finished")
@@ -76,9 +84,24 @@ pub fn SavedTrip.reopen(edit self, edit setup: Setup) {
   @used = none
 }
 
+// Nothing calls this, but it's proved. A trip that's just been finished can be reopened, and every
+// count is then as it was, so finishing it again doesn't use anything up twice.
+pub fn reopening_undoes_finishing(saved: SavedTrip, setup: Setup) -> ProofOnly<Bool> fails nothing {
+  proved require has_only_real_owners(setup)
+  claim result
+
+  var trip = copy saved, after = copy setup
+  trip.finish(edit after) catch _ { return proof_only(saved.is_finished) }
+  spec used = trip.used else Used {}
+  proof coming_home.each_is_due_their_own(after, used.from_home)
+  proof coming_home.each_is_due_their_own(after, used.there)
+  trip.reopen(edit after) catch _ { return proof_only(false) }
+  proof_only(coming_home.has_the_same_counts(after, setup))
+}
+
 // Whether `now` is this finished trip, with no change but that it's been reopened.
 pub fn SavedTrip.reopens_as(self, now: SavedTrip) -> Bool {
-  @used is not none and now == SavedTrip { ..self, is_finished: false, used: none }
+  @is_finished and @used is not none and now == SavedTrip { ..self, is_finished: false, used: none }
 }
 
 // Adds up the size of each household's trips, for its quotas.
@@ -175,6 +198,15 @@ pub State is saved_state.Stored {
 
     kept_finished = tx.keeps_rule("a finished trip can only be reopened or deleted", stays_finished)
     proved require kept_finished
+
+    reopens_alone = trips.all_changes(before.trips, (key, was, now) => {
+      not access.is_reopening(before, tx.user_id, key.0, was, now)
+        or (trips.all_changes(before.trips, (other, _, _) => other == key)
+          and checks.all_changes(before.checks, (_, _, _) => false))
+    })
+
+    kept_alone = tx.keeps_rule("reopening changes no other trip, and no check mark", reopens_alone)
+    proved require kept_alone
 
     marks_stay = checks.all_changes(before.checks, (key, _, _) => {
       not access.is_finished(before, tx.user_id, key.0, trips.get(key))

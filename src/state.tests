@@ -233,6 +233,16 @@ test "only a parent can reopen a trip, and reopening changes nothing else about 
     put_saved(edit state, open)
     state.checks.remove(("home", "cabin"))
   })
+
+  expect not is_allowed_after(before, "erik", state => {
+    put_saved(edit state, open)
+    check_off_many(edit state, 1, "other")
+  })
+
+  expect not is_allowed_after(before, "erik", state => {
+    put_saved(edit state, open)
+    add_trip(edit state, "other")
+  })
 }
 
 test "a trip that was finished with no record of what it used up can't be reopened" {

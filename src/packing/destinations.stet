@@ -47,9 +47,28 @@ fn Destination.add_to(self, edit counts: Map<Stock, Size>) {
 
 // Adds to what's listed, and lists what isn't.
 pub fn Destination.put_back(edit self, things: [Kept]) {
+  claim every stock: Stock {
+    kept_in(@things, stock) == kept_in(old @things, stock) + kept_in(things, stock)
+  }
+
   var left = Destination { name: @name, things }.counts()
-  for edit kept in @things { kept.count += left.swap_remove(kept.stock()) else 0 }
+  for at, edit kept in @things {
+    invariant @things[at..] == (old @things)[at..]
+    invariant every other: Stock {
+      kept_in(@things[..at], other) + (left.get(other) else 0)
+        == kept_in((old @things)[..at], other) + kept_in(things, other)
+    }
+
+    kept.count += left.swap_remove(kept.stock()) else 0
+  }
+
+  spec listed = @things
   for stock, count in left {
+    invariant every other: Stock {
+      kept_in(@things, other)
+        == kept_in(listed, other) + if _rest.has(other) { 0 } else { left.get(other) else 0 }
+    }
+
     @things.push(Kept { item: stock.item, person: stock.owner, count })
   }
 }

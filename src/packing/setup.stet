@@ -38,8 +38,21 @@ pub spec fn owns_all_that_is_kept(setup: Setup) -> Bool {
   every stock: Stock { kept_away(setup.destinations, stock) <= owned(setup, stock) }
 }
 
+// Who has that owner's things today. A removed item or person has taken them along, and a shared
+// item is the household's.
+pub spec fn heir(setup: Setup, stock: Stock) -> Stock? {
+  item = try setup.items.get(stock.item)
+  person = stock.owner else return stock
+  if not setup.people.has(person) { return none }
+  if item.kind == :shared { Stock { item: stock.item, owner: none } } else { stock }
+}
+
+pub spec fn has_only_real_owners(setup: Setup) -> Bool {
+  every stock: Stock { owned(setup, stock) == 0 or heir(setup, stock) == stock }
+}
+
 pub fn Setup.check(self) {
-  claim if succeeds { owns_all_that_is_kept(self) }
+  claim if succeeds { owns_all_that_is_kept(self) and has_only_real_owners(self) }
 
   check_limit(@person_fields.size + @trip_fields.size, 100, "fields")
   check_limit(@people.size, max_people, "people")
@@ -61,6 +74,8 @@ pub fn Setup.check(self) {
   }
 
   for key, item in @items {
+    invariant every other, it in @items { _rest.has(other) or may_be_owned(self, it) }
+
     @check_item(item) catch e { fail e.at("item `{key}`") }
   }
 
@@ -87,6 +102,8 @@ pub fn Setup.own_fewer(edit self, stock: Stock, count: Int) {
     owned(self, other) == owned(old self, other) - if other == stock { count } else { 0 }
   }
 
+  claim every other: Stock { heir(self, other) == heir(old self, other) }
+
   // The item or the person may have been removed, and then has none to take.
   if count == 0 { return }
 
@@ -97,6 +114,13 @@ pub fn Setup.own_fewer(edit self, stock: Stock, count: Int) {
 
 // Fails if that would be more than a count can be.
 pub fn Setup.own_more(edit self, stock: Stock, count: Count) {
+  claim succeeds == (owned(old self, stock) + count <= max_count)
+  claim identical(@destinations, old @destinations)
+  claim every other: Stock {
+    owned(self, other)
+      == owned(old self, other) + if succeeds and other == stock { count } else { 0 }
+  }
+
   edit item = @items.get(stock.item) else panic("nothing comes back of a removed item")
   total = Count.of(item.count_for(stock.owner) + count) else fail Problem {
     message: "{count} more of {describe(stock)} would come to over {max_count}",
@@ -145,7 +169,13 @@ fn describe(stock: Stock) -> Text {
   "`{person}`'s `{stock.item}`"
 }
 
+spec fn may_be_owned(setup: Setup, item: Item) -> Bool {
+  every person, _ in item.owned_by { item.kind != :shared and setup.people.has(person) }
+}
+
 fn Setup.check_item(self, item: Item) {
+  claim if succeeds { may_be_owned(self, item) }
+
   if item.kind == :shared and not item.owned_by.is_empty() {
     fail Problem { message: "a shared item is the household's, so count it in `owned`" }
   }
