@@ -181,8 +181,6 @@ pub proof fn each_is_due_their_own(setup: Setup, things: [Kept]) {
 
   if things.last() is some(last) {
     earlier = things[..things.size - 1]
-    prove every stock: Stock { kept_in(earlier, stock) <= kept_in(things, stock) }
-    prove last.count <= kept_in(things, Stock { item: last.item, owner: last.person })
     each_is_due_their_own(setup, earlier)
   }
 }
@@ -212,12 +210,10 @@ pub fn give_back(edit setup: Setup, destination: Key?, used: Used) {
   }
 
   for at, kept in returning {
-    invariant identical(setup.destinations, before.destinations)
     invariant every stock: Stock {
       owned(setup, stock) == owned(before, stock) + kept_in(returning[..at], stock)
     }
 
-    prove kept_in(returning[..at], kept.stock()) + kept.count <= kept_in(returning, kept.stock())
     prove owned(setup, kept.stock()) + kept.count <= owned_with(before, used, kept.stock())
     setup.own_more(kept.stock(), kept.count)
   }
