@@ -66,3 +66,56 @@ These all gave the right answer:
   repeated and misspelled members, and PATCH of weather, forecasts and laundry.
 - Finishing and reopening the wordiest list of 5,000 lines, with 10,000 check marks and 20 destinations,
   in a full household and after a restart. Each took under a second.
+
+## 2027-01-08, of 6634c3c
+I read the code and ran the built server, looking where the review above didn't. I found no new bug.
+The code hasn't changed since that review, so its bug and its seven questions still stand.
+
+### For the owner to decide
+Each of these looks deliberate, and each could hurt. I saw them all. README.md and NOTES.md don't
+mention the first two, and do allow the rest.
+1. **A wrong password deletes the account.** Log in, and send DELETE /me with `{"password": "wrong
+   password"}`, or with no body. It gets 204, and if that was the only parent, the household and its
+   trips are gone. The password isn't looked at for ten minutes after logging in, though README.md
+   lists it as the route's body.
+2. **Leaving out `rain` means that it's dry.** With a rule `"when": "weather.rain"`, a trip with no
+   weather is refused, but one with just a `low` and a `high` gets no rain gear. If a day trip's
+   `weather` has `"rain": true`, adding a `forecast` with just that day's temperatures takes the rain
+   gear off its list.
+3. **One weekend uses up the whole tube of toothpaste.** Own 1, with the rule that NOTES.md suggests,
+   `people / 40` a day. Two people for two days need a tenth of it. Finishing leaves the family with 0,
+   and the next list says that it's missing.
+4. **Renaming an item can undo its counts,** since PUT replaces all of it. Sending just a `name` and a
+   `kind` turned 30 of the household's and 5 of Elsa's into none, with 204. Sending back a copy that was
+   read before a week was finished raised `owned` from 20 to 30 again.
+5. **A week in June takes the diapers from a week in March.** With 12 at preschool and 10 needed each
+   week, save June's first. March's list counts on 2, and says that 8 are missing, with `kept_at` `[]`.
+   Nothing in it shows that 10 more are there, or which trip holds them.
+6. **A check mark outlasts what it was for.** Check off a week's 10 diapers, and PATCH its dates to the
+   next week. They're still packed, with nothing to do, and none have been used up. Or check off `boots`,
+   change their name from "Rain boots" to "Winter boots", and refresh. The winter boots show as packed.
+7. **Adding a template can lower a quantity.** Two hikes on one day each have a template with a snack
+   per person and day, which gives 2. Giving the trip that template too gives 1.
+8. **Planning to wash can mean packing more.** Pyjamas at `1/7` a day come to 1 for a week. With a wash
+   every day and `drying_days` 2, they come to 3.
+9. **The join code can be guessed at full speed.** 5,000 wrong ones took under 2 s, and none was held off.
+
+### What else I tried
+These all gave the right answer:
+- 4,000 drawn trips over New Year, against a model of my own in Python. They had nested formulas,
+  templates that include each other, overlapping activities, forecasts, laundry and a destination.
+  Every quantity, supply and sum of reasons agreed, as did the refusals, apart from one for too fine a
+  fraction, which NOTES.md allows. Each saved trip could be sent back by PUT, and gave the same list.
+- Data from three older builds (2e117ac, 58401de and a3a2cae). Lists, check marks, sessions and
+  invitations were kept, and the trips could be finished and reopened. The older builds then refused
+  to open it.
+- Data files that were missing, cut short or had a bit changed, a second server on the same data, data
+  behind a link, and a file that couldn't grow (507). Each gave the same list or a refusal, except that a
+  journal cut in half after a kill opened without its later check marks, and logged the cut.
+- Eight people accepting one invitation at once, two parents removing each other or deleting their
+  accounts at once, a deleted account's name being used again, and logging out before a restart.
+- One `idempotency-key` sent eight times at once, after a kill, and by a stranger.
+- Paging through 2,000 trips while deleting them, and the order of a trip's people after a restart.
+- Swedish letters, emoji and control characters in names, deeply nested JSON and formulas, odd times of
+  day and paths, and a join code with Swedish letters, which stayed out of the log and the data.
+- Eight reads at once of a list with the slowest formulas. They took up to 8 s, and held up no write.
