@@ -172,6 +172,27 @@ test "an old session needs the password to delete the account" with scenarios {
   })
 }
 
+test "a new session needs the password too, and is refused as an old one is" with scenarios {
+  has_logged_in = each(false, true)
+  with_server(() => {
+    (founder, _, trip) = set_up_trip()
+    erik = if has_logged_in { log_in("erik") } else { founder }
+    bodies = [`{"password":"wrong password"}`, ""]
+    at_once = bodies.map(body => erik.call("DELETE", "/me", body))
+    expect at_once.map(reply => reply.status()) == [403, 403]
+
+    // Setting the clock back makes the session seem newer still.
+    for by in [-1h, day] {
+      scenarios.move_clock(by)
+      expect bodies.map(body => erik.call("DELETE", "/me", body).body) == at_once.map(it => it.body)
+    }
+
+    expect erik.get(trip).status() == 200
+    expect log_in("erik").call("DELETE", "/me", `{"password":"erik password"}`).status() == 204
+    expect erik.get(trip).status() == 401
+  })
+}
+
 test "others can write while a deleted account's households are being removed" with scenarios {
   with_server(() => {
     (erik, mormor) = (sign_up("erik"), sign_up("mormor"))
