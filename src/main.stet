@@ -38,6 +38,10 @@ claim never uses members.sign_up_by_name except [accounts.join]
 claim never uses account.sign_up_with_rules except [members.sign_up_by_name]
 claim never uses members.add_account
 
+// An account is only removed by the route that asks for its password, however new the session is.
+claim never uses members.remove_account except [accounts.leave]
+claim before members.delete_account(password_grace: grace) { grace == 0s }
+
 fn add_routes(edit router: http.Router<Text>) {
   accounts.add_routes(edit router)
   households.add_routes(edit router)
