@@ -29,6 +29,7 @@
 9. A trip uses things up only once, however often it's reopened and finished, and the destinations
    never have more than we own.
 10. Reopening a trip never loses a check mark, and never changes what any saved list says to pack.
+11. Nobody deletes an account without its password.
 
 ## Other rules
 - A trip is refused if a rule reads weather or a field that it doesn't have, divides by zero, or

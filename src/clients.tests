@@ -11,6 +11,10 @@ pub fn log_in(name: Str) -> TestClient {
     .with_login(anonymous().post("/login", "name={name}&password={name}+password", :form))
 }
 
+pub fn delete_account(client: TestClient) -> Reply {
+  client.call("DELETE", "/me", json.object().put("password", "{client.name} password").finish())
+}
+
 // Returns the new household's path.
 pub fn found_household(parent: TestClient) -> Text {
   reply = parent.post("/households", json.object().put("name", "{parent.name}'s home").finish())

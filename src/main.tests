@@ -6,8 +6,8 @@ import server/request_search
 import server/scenarios { TestClient, anonymous, day, set_disk_fault, wait }
 import server/two_worlds
 import ./clients {
-  add_member, add_trip, cabin_trip, check_off, things_at, define, define_family, found_household,
-  invite, log_in, sign_up,
+  add_member, add_trip, cabin_trip, check_off, things_at, define, define_family, delete_account,
+  found_household, invite, log_in, sign_up,
 }
 import ./keeping { Family, lines_of, preschool_with, to_cabin, trip_json, week_from }
 import ./packing_day { Step }
@@ -188,7 +188,7 @@ test "a new session needs the password too, and is refused as an old one is" wit
     }
 
     expect erik.get(trip).status() == 200
-    expect log_in("erik").call("DELETE", "/me", `{"password":"erik password"}`).status() == 204
+    expect delete_account(log_in("erik")).status() == 204
     expect erik.get(trip).status() == 401
   })
 }
@@ -203,7 +203,7 @@ test "others can write while a deleted account's households are being removed" w
     }
 
     set_disk_fault(:slow(100ms))
-    expect erik.delete("/me").status() == 204
+    expect delete_account(erik).status() == 204
     var left = List<Int>()
     for _ in 0..20 {
       define(mormor, hers, [("people/p{left.size}", `{"name":"P"}`)])
@@ -230,7 +230,7 @@ test "however a membership ends, a repeated request no longer shows the househol
       "is removed" => erik.delete(membership)
       "leaves" => sitter.delete(membership)
       "household is deleted" => erik.delete(home)
-      else => erik.delete("/me")
+      else => delete_account(erik)
     }
 
     wait(10s)
