@@ -440,6 +440,40 @@ test "changing a trip keeps its check marks, and says what to add and remove" wi
   })
 }
 
+test "a forecast day follows the trip's weather for the rain or snow that it leaves out"
+    with scenarios {
+  word = each("rain", "snow")
+  with_server(() => {
+    erik = sign_up("erik")
+    home = found_household(erik)
+    wet = `{"name":"Wet","rules":[{"item":"raincoat","per":["person"],"when":"weather.rain"}]}`
+    define(erik, home, [
+      ("people/elsa", `{"name":"Elsa"}`),
+      ("items/raincoat", `{"name":"Raincoat","kind":"reusable"}`),
+      ("templates/wet", wet.replace("weather.rain", "weather.{word}")),
+    ])
+
+    outing = trip_json("elsa", 1, 1, "wet", `"weather":{"low":0,"high":5,"rain":true}`)
+    trip = Family { parent: erik, home }.save(outing.replace("rain", word))
+    forecast = erik.patch(trip, `{"forecast":{"2027-03-01":{"low":1,"high":4}}}`)
+    expect lines_of(forecast) == "raincoat: 0 there + 1" and forecast.int_at("version") == 1
+
+    scenarios.kill()
+    scenarios.start([])
+    expect erik.put(trip, erik.get(trip).json_at("trip")).int_at("version") == 1
+    for (patch, count) in [
+      (`{"weather":{"rain":false}}`, 0),
+      (`{"weather":{"rain":true}}`, 1),
+      (`{"forecast":{"2027-03-01":{"rain":false}}}`, 0),
+      (`{"forecast":{"2027-03-01":{"rain":null}}}`, 1),
+      (`{"weather":null}`, 0),
+      (`{"forecast":{"2027-03-01":{"rain":true}}}`, 1),
+    ] {
+      expect erik.patch(trip, patch.replace("rain", word)).int_at("to_do.add.size") == count
+    }
+  })
+}
+
 test "giving the trip an activity's template adds to what the activity uses up" with scenarios {
   with_server(() => {
     erik = sign_up("erik")
