@@ -24,8 +24,8 @@ pub fn AnyItem.own(self, who: Who) -> Int? {
 
 pub data AnyPerson { age: Few?, swims: Bool? }
 
-// The low is from -2 to 1, and the high is `spread` above it.
-pub data Sky { mildness: Few, spread: Few, rain: Bool, snow: Bool }
+// The low is from -2 to 1, and the high is `spread` above it. A parent may leave out the rest.
+pub data Sky { mildness: Few, spread: Few, rain: Bool?, snow: Bool? }
 
 pub fn Sky.low(self) -> Int { @mildness - 2 }
 
@@ -246,7 +246,10 @@ fn World.date(self, day: Int) -> Text {
 fn clock(minute: Int) -> Text { "{(minute / 60).zero_pad(2)}:{(minute % 60).zero_pad(2)}" }
 
 fn Sky.typed(self) -> json.Writer {
-  json.object().put("low", @low()).put("high", @high()).put("rain", @rain).put("snow", @snow)
+  var typed = json.object().put("low", @low()).put("high", @high())
+  if @rain is some(rain) { typed = typed.put("rain", rain) }
+  if @snow is some(snow) { typed = typed.put("snow", snow) }
+  typed
 }
 
 fn World.typed_activity(self, at: Int) -> Text {

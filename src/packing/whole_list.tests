@@ -1,12 +1,14 @@
 // Takes drawn households and trips from the JSON that a parent types to their lines, and compares
 // those with a slow model of README.md's rules. The model calls none of the program's code, and
 // counts in twelfths.
+import json
 import ./checklist { Checklist }
 import ./drawn { Amount, AnyActivity, Condition, Gap, Sky, Thing, Which, Who, World }
 import ./examples { twelfths }
 import ./lines { Line, Place }
 import ./problem { Problem }
 import ./supplies
+import ./trips { Trip }
 
 // When a rule is applied. An activity's session has both a `day` and an `activity`, one of the
 // trip's days has only the first, and the whole trip has neither.
@@ -53,8 +55,8 @@ fn age(world: World, who: Who?) -> Int { person(world, who).age else world.defau
 
 fn holds(world: World, condition: Condition, when: When, who: Who?) -> Bool {
   match condition {
-    :rainy => skies(world, when).any(sky => sky.rain)
-    :snowless => skies(world, when).all(sky => not sky.snow)
+    :rainy => skies(world, when).any(sky => (sky.rain else world.weather.rain) == true)
+    :snowless => skies(world, when).all(sky => (sky.snow else world.weather.snow) != true)
     :warm => high(world, when) >= 1
     :swimmer => person(world, who).swims != false
     :toddler_or_alone => age(world, who) < 2 or people_at(world, when).size == 1
@@ -404,11 +406,21 @@ fn falls_into(world: World, gap: Gap) -> Bool {
   is_read
 }
 
-test "a trip is refused if a rule reads what was left out, and only then" (world: World, gap: Gap) {
+test "a trip is refused if a rule reads what was left out, and only then" (whole: World, gap: Gap) {
+  // With no weather, a forecast has no rain or snow to follow.
+  silent = Sky { ..whole.weather, rain: none, snow: none }
+  world = if gap == :weather { World { ..whole, weather: silent } } else { whole }
   (setup, trip) = (world.setup(gap), world.trip(gap))
   if falls_into(world, gap) {
     expect lines.plan(setup, trip) fails Problem { .. }
   } else {
     expect lines.plan(setup, trip) == lines.plan(world.setup(), world.trip())
   }
+}
+
+test "a trip that's read and sent back still follows a change of weather" (world: World, sky: Sky) {
+  changed = World { ..world, weather: sky }.trip()
+  sent_back = json.decode_strict<Trip>(json.encode(world.trip()))
+  expect lines.plan(world.setup(), Trip { ..sent_back, weather: changed.weather })
+    == lines.plan(world.setup(), changed)
 }
