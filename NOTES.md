@@ -48,6 +48,8 @@
 - An item has one kind. Toothpaste is marked used up, and gets a rule that isn't per person, such as
   `people / 40` a day.
 - A parent types the weather in. The service calls nobody.
+- A forecast day's `rain` or `snow` isn't shown if it was left out, and setting it to null leaves it out
+  again. A day that was saved before it could follow the trip's `weather` has `false` there, and means it.
 - Each trip is compared with all that's at home, since things at home are never held. Only finishing
   a trip lowers the count of what was used up, and it goes by the list, not by the check marks.
 - A list that's out of date still holds what it counts on. So if a destination's count is lowered,

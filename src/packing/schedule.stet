@@ -41,7 +41,7 @@ pub fn Schedule.new(trip: Trip) -> Schedule {
       until: (day + 1) * minutes_per_day,
       session: none,
       people: trip.people,
-      weather: trip.forecast.get(date) else trip.weather,
+      weather: trip.weather_on(date),
     })
   }
 

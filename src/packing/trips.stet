@@ -1,4 +1,5 @@
 // A trip as a parent describes it.
+import bytes { Bytes }
 import json { Json }
 import time { Date, TimeOfDay }
 import ./bags { Bags }
@@ -10,6 +11,20 @@ pub const max_days = 120
 // Temperatures are in whatever unit the household's formulas assume.
 pub data Weather { low: Number, high: Number, rain: Bool = false, snow: Bool = false }
   where low <= high, "can't have a low above its high"
+
+// One day's weather, which follows the trip's for the `rain` or `snow` that it leaves out.
+pub data Forecast { low: Number, high: Number, rain: Bool? = none, snow: Bool? = none }
+  where low <= high, "can't have a low above its high"
+
+// A day that was saved as a Weather keeps what it showed, though it may have left something out.
+pub Forecast is Bytes {
+  version = 2
+  fn upgrade(take old: Weather) -> Forecast {
+    Forecast { low: old.low, high: old.high, rain: old.rain, snow: old.snow }
+  }
+}
+
+pub Weather is Bytes
 
 pub type ClockTime = TimeOfDay where it.second == 0 and it.ms == 0, "must be a whole minute"
 
@@ -34,7 +49,7 @@ pub data LaundryPlan {
   drying_days: DryingDays = 0,
 }
 
-// `weather` is for the days that `forecast` doesn't have. A day trip needs no `end`.
+// `weather` is for whatever `forecast` doesn't give. A day trip needs no `end`.
 pub data Trip is Json {
   name: Name,
   start: Date,
@@ -44,10 +59,20 @@ pub data Trip is Json {
   activities: List<Activity> = [],
   fields: FieldValues = Map(),
   weather: Weather? = none,
-  forecast: Map<Date, Weather> = Map(),
+  forecast: Map<Date, Forecast> = Map(),
   laundry: LaundryPlan = LaundryPlan {},
   bags: Bags = [],
   destination: Key? = none,
 }
 
 pub fn Trip.last_day(self) -> Date { @end else @start }
+
+pub fn Trip.weather_on(self, date: Date) -> Weather? {
+  day = @forecast.get(date) else return @weather
+  Weather {
+    low: day.low,
+    high: day.high,
+    rain: day.rain else @weather?.rain else false,
+    snow: day.snow else @weather?.snow else false,
+  }
+}
