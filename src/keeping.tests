@@ -106,3 +106,28 @@ pub fn Family.diapers(self) -> (Int, Int) {
     setup.int_at("items.diapers.owned_by.nils"),
   )
 }
+
+// Elsa needs 2 diapers a day, and they're all the household's.
+pub fn family_with_diapers(owned: Int, kind: Str = "used_up") -> Family {
+  parent = sign_up("erik")
+  family = Family { parent, home: found_household(parent) }
+  family.define("people/elsa", `{"name":"Elsa"}`)
+  family.set_diapers(owned, kind)
+  family.define(
+    "templates/care",
+    `{"name":"Care","rules":[{"item":"diapers","quantity":2,"per":["person","day"]}]}`,
+  )
+  family
+}
+
+pub fn Family.set_diapers(self, owned: Int, kind: Str = "used_up") {
+  item = json.object().put("name", "Diapers").put("kind", kind).put("owned", owned)
+  @define("items/diapers", item.finish())
+}
+
+pub fn Family.owned(self) -> Int { @setup().int_at("items.diapers.owned") }
+
+// Elsa's trip from that Monday to Friday, which needs 10 diapers.
+pub fn elsas_week(monday: Int, more: Str = "") -> Text {
+  trip_json("elsa", monday, monday + 4, "care", more)
+}

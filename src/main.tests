@@ -9,7 +9,9 @@ import ./clients {
   add_member, add_trip, cabin_trip, check_off, things_at, define, define_family, delete_account,
   found_household, invite, log_in, sign_up,
 }
-import ./keeping { Family, lines_of, preschool_with, to_cabin, trip_json, week_from }
+import ./keeping {
+  elsas_week, Family, family_with_diapers, lines_of, preschool_with, to_cabin, trip_json, week_from,
+}
 import ./packing_day { Step }
 import ./season { Season }
 
@@ -964,6 +966,17 @@ test "a finished trip leaves the other kinds where they were, and holds none of 
     finished = family.finish(trip)
     expect family.setup().body == before
     expect family.lines(family.save(weekend)) == lines_of(finished)
+  })
+}
+
+test "finishing goes by the kind that the item has that day" with scenarios {
+  (was, now, left) = each(("used_up", "washable", 10), ("washable", "used_up", 0))
+  with_server(() => {
+    family = family_with_diapers(10, was)
+    trip = family.save(elsas_week(1))
+    family.set_diapers(10, now)
+    expect family.finish(trip).status() == 200 and family.owned() == left
+    expect family.reopen(trip).status() == 200 and family.owned() == 10
   })
 }
 
