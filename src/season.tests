@@ -183,7 +183,7 @@ fn Model.use_up(edit self, trip: Saved) -> List<Gone> {
   var gone = List<Gone>()
   for at, supply in @supplies(trip.rows) {
     row = trip.rows[at]
-    if row.kind != :used_up { continue }
+    if @kinds.get(row.thing) != :used_up { continue }
 
     for (owner, there, from_home) in [
       (row.who, row.own_there, supply.own),

@@ -41,6 +41,11 @@ pub fn use_up(edit setup: Setup, destination: Key?, planned: [Line]) -> Used {
         - handed_out(used_up, share_out(used_up, before), stock.item, stock.owner)
   }
 
+  // The family keeps all of whatever isn't a used-up thing today.
+  claim every stock: Stock {
+    before.items.get(stock.item)?.kind == :used_up or owned(setup, stock) == owned(before, stock)
+  }
+
   claim if owns_all_that_is_kept(before) { owns_all_that_is_kept(setup) }
 
   claim every stock: Stock { heir(setup, stock) == heir(before, stock) }
