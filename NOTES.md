@@ -57,8 +57,8 @@
 - A list is out of date if it would count on someone's own in place of the household's, or the
   reverse, even if `already_there` would be the same. That alone doesn't raise its `version`. A line
   that's all there does raise it if it comes, goes or changes bags, though `changes` is then empty.
-- If an item's kind is changed, a saved list is still finished by the kind that its line has. Its hold
-  lasts whatever the dates if either that line or the item is now used up.
+- If an item's kind is changed, a saved list's hold lasts whatever the dates if either its line or the
+  item is now used up.
 - A trip to a destination that has been removed keeps its list, and is out of date. Finishing it
   takes off only what its `supply` takes from home. If the key is used again, its holds apply there.
 - A trip can be finished and reopened on any date. A finished one still shows `already_there` and

@@ -25,7 +25,7 @@ spec fn used_there(setup: Setup, destination: Key?, used: [Line], stock: Stock) 
 // `planned` is the trip's saved list, which may be out of date.
 pub fn use_up(edit setup: Setup, destination: Key?, planned: [Line]) -> Used {
   spec before = old setup
-  spec used_up = planned.filter(line => line.kind == :used_up)
+  spec used_up = planned.filter(line => before.items.get(line.place.item)?.kind == :used_up)
   claim every stock: Stock {
     every key: Key {
       kept_at(setup, key, stock)
@@ -57,8 +57,8 @@ pub fn use_up(edit setup: Setup, destination: Key?, planned: [Line]) -> Used {
         == owned(before, stock) - owned(setup, stock)
   }
 
-  // An item's lines all have the same kind, so leaving out the others changes no supply.
-  used = planned.filter(line => line.kind == :used_up)
+  // An item's lines are all kept or all left out, so this changes no supply.
+  used = planned.filter(line => setup.items.get(line.place.item)?.kind == :used_up)
   from_home = take_from_home(edit setup, used)
 
   key = destination else return Used { from_home }
