@@ -61,10 +61,11 @@ pub fn trip_json(people: Str, first: Int, last: Int, templates: Str, more: Str =
 }
 
 pub const to_cabin = `"destination":"cabin"`
+pub const to_preschool = `"destination":"preschool"`
 
 // Nils goes to preschool from that Monday to Friday.
 pub fn week_from(monday: Int) -> Text {
-  trip_json("nils", monday, monday + 4, "care", `"destination":"preschool"`)
+  trip_json("nils", monday, monday + 4, "care", to_preschool)
 }
 
 // Describes a reply's lines, as in "sled: 1 there + 0, socks: 2 there + 1".
@@ -126,6 +127,16 @@ pub fn Family.set_diapers(self, owned: Int, kind: Str = "used_up") {
 }
 
 pub fn Family.owned(self) -> Int { @setup().int_at("items.diapers.owned") }
+
+pub fn Family.keep_at(self, destination: Str, diapers: Int) {
+  things = json.object().put("item", "diapers").put("count", diapers).finish()
+  @define("destinations/{destination}", `{"name":"It","things":[` + things + "]}")
+}
+
+// How many of the household's diapers are at preschool, and how many it owns.
+pub fn Family.kept_and_owned(self) -> (Int, Int) {
+  (@setup().int_at("destinations.preschool.things.0.count"), @owned())
+}
 
 // Elsa's trip from that Monday to Friday, which needs 10 diapers.
 pub fn elsas_week(monday: Int, more: Str = "") -> Text {

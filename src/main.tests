@@ -10,7 +10,8 @@ import ./clients {
   found_household, invite, log_in, sign_up,
 }
 import ./keeping {
-  elsas_week, Family, family_with_diapers, lines_of, preschool_with, to_cabin, trip_json, week_from,
+  elsas_week, Family, family_with_diapers, lines_of, preschool_with, to_cabin, to_preschool,
+  trip_json, week_from,
 }
 import ./packing_day { Step }
 import ./season { Season }
@@ -954,6 +955,42 @@ test "a list that's out of date uses up only what's still there" with scenarios 
     expect family.parent.delete("{family.home}/destinations/preschool").status() == 204
     expect family.finish(b).status() == 200
     expect family.setup().int_at("items.diapers.owned_by.nils") == 35
+  })
+}
+
+test "finishing finds diapers that have moved to preschool, unless they're held" with scenarios {
+  with_server(() => {
+    family = family_with_diapers(12)
+    family.define("destinations/preschool", `{"name":"Preschool"}`)
+    this_week = family.save(elsas_week(1, to_preschool))
+    expect family.lines(this_week) == "diapers: 0 there + 10"
+    family.keep_at("preschool", 10)
+    expect family.finish(this_week).status() == 200 and family.kept_and_owned() == (2, 2)
+    expect family.reopen(this_week).status() == 200 and family.kept_and_owned() == (10, 12)
+
+    next_week = family.save(elsas_week(8, to_preschool))
+    expect family.lines(next_week) == "diapers: 10 there + 0"
+    expect family.finish(this_week).status() == 200 and family.kept_and_owned() == (10, 10)
+    expect not family.is_out_of_date(next_week)
+  })
+}
+
+test "finishing finds diapers that have moved home, but not to another destination" with scenarios {
+  with_server(() => {
+    family = family_with_diapers(12)
+    family.keep_at("preschool", 10)
+    trip = family.save(elsas_week(1, to_preschool))
+    expect family.lines(trip) == "diapers: 10 there + 0"
+    family.keep_at("preschool", 4)
+    expect family.finish(trip).status() == 200 and family.kept_and_owned() == (0, 2)
+    expect family.reopen(trip).status() == 200 and family.kept_and_owned() == (4, 12)
+
+    expect family.parent.delete("{family.home}/destinations/preschool").status() == 204
+    expect family.finish(trip).status() == 200 and family.owned() == 2
+    expect family.reopen(trip).status() == 200 and family.owned() == 12
+
+    family.keep_at("cabin", 7)
+    expect family.finish(trip).status() == 200 and family.owned() == 7
   })
 }
 
