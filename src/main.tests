@@ -14,7 +14,7 @@ import ./keeping {
   trip_json, week_from,
 }
 import ./packing_day { Step }
-import ./season { Season }
+import ./season { Recounts, Season }
 
 fn with_server(scenario: fn()) { scenarios.run(main, scenario) }
 
@@ -1316,6 +1316,15 @@ test "a season of trips goes as a slow model says, with nothing promised twice" 
   with_server(() => {
     erik = sign_up("erik")
     season.play(erik, found_household(erik), drawn)
+  })
+}
+
+test "trips whose things have moved are finished as the season's model says" (drawn: Recounts)
+    with scenarios {
+  set_time_limit(120s)
+  with_server(() => {
+    erik = sign_up("erik")
+    season.play_recounts(erik, found_household(erik), drawn)
   })
 }
 

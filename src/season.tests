@@ -44,7 +44,12 @@ pub type Step =
   | restart
 
 // At first, every owner has that many of each thing at the cabin and at home, and one at school.
-pub data Season { at_cabin: Few, at_home: Few, first_trips: [Outing; 3], steps: [Step; 12] }
+data Opening { at_cabin: Few, at_home: Few, first_trips: [Outing; 3] }
+
+pub data Season { opening: Opening, steps: [Step; 12] }
+
+// The lists are saved, and then each owner's snacks at the cabin are counted again, twice.
+pub data Recounts { opening: Opening, at_cabin: [[Few; 3]; 2] }
 
 // The line for everyone has the household as its `who`.
 data Row { thing: Thing, who: Owner, kind: Kind, own_there: Int, shared_there: Int, in_bag: Int }
@@ -179,27 +184,57 @@ fn Model.supplies(self, rows: [Row]) -> List<Supply> {
   supplies
 }
 
-fn Model.use_up(edit self, trip: Saved) -> List<Gone> {
-  var gone = List<Gone>()
-  for at, supply in @supplies(trip.rows) {
-    row = trip.rows[at]
+// Takes one thing off the counts, if its place has more than `spared`.
+fn Model.take_off(edit self, it: Gone, spared: Int = 0) -> Bool {
+  if it.site is some(site) {
+    edit counts = @sites.get(site) else return false
+    if count_in(counts, it.thing, it.owner) <= spared { return false }
+    expect take_one(edit counts, it.thing, it.owner)
+  } else if count_in(@at_home(), it.thing, it.owner) == 0 {
+    return false
+  }
+
+  take_one(edit @owned, it.thing, it.owner)
+}
+
+fn Model.use_up(edit self, slot: Int, trip: Saved) -> List<Gone> {
+  (site, supplies) = (trip.outing.goal.site, @supplies(trip.rows))
+  home: Site? = none
+  var gone = List<Gone>(), still_needed = List<Row>()
+  for at, row in trip.rows {
     if @kinds.get(row.thing) != :used_up { continue }
 
-    for (owner, there, from_home) in [
-      (row.who, row.own_there, supply.own),
-      (Owner.household, row.shared_there, supply.from_household),
+    for _ in 0..supplies[at].missing { still_needed.push(row) }
+    for (owner, from, count) in [
+      (row.who, site, row.own_there),
+      (row.who, home, supplies[at].own),
+      (Owner.household, site, row.shared_there),
+      (Owner.household, home, supplies[at].from_household),
     ] {
-      for _ in 0..from_home { gone.push(Gone { thing: row.thing, owner, site: none }) }
-      for _ in 0..there {
-        edit counts = @sites.get(trip.outing.goal.site else break) else break
-        if take_one(edit counts, row.thing, owner) {
-          gone.push(Gone { thing: row.thing, owner, site: trip.outing.goal.site })
-        }
+      for _ in 0..count {
+        it = Gone { thing: row.thing, owner, site: from }
+        if @take_off(it) { gone.push(it) } else { still_needed.push(row) }
       }
     }
   }
 
-  for it in gone { expect take_one(edit @owned, it.thing, it.owner) }
+  others = @trips.keys().filter(it => it != slot)
+  for row in still_needed {
+    for (owner, from) in [
+      (row.who, site),
+      (row.who, home),
+      (Owner.household, site),
+      (Owner.household, home),
+    ] {
+      it = Gone { thing: row.thing, owner, site: from }
+      held = from.map(there => @held(others, there, row.thing, owner, trip.outing.first())) else 0
+      if @take_off(it, spared: held) {
+        gone.push(it)
+        break
+      }
+    }
+  }
+
   gone
 }
 
@@ -329,7 +364,7 @@ fn Game.take_step(edit self, step: Step) {
     :finish(slot) => if changed.trips.get(slot) is some(trip) {
       expect @parent.post("{trip.path}/finish", "").status()
         == if trip.is_finished { 409 } else { 200 }
-      gone = if trip.is_finished { trip.gone } else { @model.use_up(trip) }
+      gone = if trip.is_finished { trip.gone } else { @model.use_up(slot, trip) }
       @model.trips[slot] = Saved { ..trip, is_finished: true, gone }
     }
     :reopen(slot) => if changed.trips.get(slot) is some(trip) {
@@ -394,11 +429,11 @@ const rules = `
   `
 
 // `home` is the path of an empty household.
-pub fn play(parent: TestClient, home: Str, season: Season) {
+fn play_steps(parent: TestClient, home: Str, opening: Opening, steps: [Step]) {
   model = Model {
     kinds: Map.of_pairs([(Thing.snack, Kind.used_up), (Thing.towel, Kind.reusable)]),
-    owned: counts_of(season.at_cabin + season.at_home + 1),
-    sites: Map.of_pairs([(Site.school, counts_of(1)), (Site.cabin, counts_of(season.at_cabin))]),
+    owned: counts_of(opening.at_cabin + opening.at_home + 1),
+    sites: Map.of_pairs([(Site.school, counts_of(1)), (Site.cabin, counts_of(opening.at_cabin))]),
   }
 
   for who in ["elsa", "nils"] { define(parent, home, [("people/{who}", `{"name":"It"}`)]) }
@@ -412,7 +447,14 @@ pub fn play(parent: TestClient, home: Str, season: Season) {
 
   define(parent, home, [("templates/all", rules)])
   var game = Game { parent, home, model }
-  for slot, outing in season.first_trips { game.take_step(:save(slot, outing)) }
+  for slot, outing in opening.first_trips { game.take_step(:save(slot, outing)) }
+  for step in steps {
+    game.take_step(step)
+    game.compare()
+  }
+}
+
+pub fn play(parent: TestClient, home: Str, season: Season) {
   ending: List<Step> = [
     :finish(0),
     :set_kind(:towel, :used_up),
@@ -423,8 +465,16 @@ pub fn play(parent: TestClient, home: Str, season: Season) {
     :reopen(2),
     :finish(0),
   ]
-  for step in season.steps[..] + ending {
-    game.take_step(step)
-    game.compare()
+  play_steps(parent, home, season.opening, season.steps[..] + ending)
+}
+
+pub fn play_recounts(parent: TestClient, home: Str, recounts: Recounts) {
+  var steps = List<Step>()
+  for counts in recounts.at_cabin {
+    for at, owner in Owner.all { steps.push(:keep(:cabin, :snack, owner, counts[at])) }
+    steps.append([:finish(0), :finish(1), :reopen(0), :reopen(1), :reopen(0)])
   }
+
+  steps.append([:remove_site(:cabin), :finish(2), :finish(0), :reopen(2)])
+  play_steps(parent, home, recounts.opening, steps)
 }
