@@ -30,6 +30,8 @@
    never have more than we own.
 10. Reopening a trip never loses a check mark, and never changes what any saved list says to pack.
 11. Nobody deletes an account without its password.
+12. Finishing takes off all that a trip needed of a used-up thing, as far as README.md's rules let it
+    reach that many, and never anything of another kind.
 
 ## Other rules
 - A trip is refused if a rule reads weather or a field that it doesn't have, divides by zero, or
@@ -60,7 +62,9 @@
 - If an item's kind is changed, a saved list's hold lasts whatever the dates if either its line or the
   item is now used up.
 - A trip to a destination that has been removed keeps its list, and is out of date. Finishing it
-  takes off only what its `supply` takes from home. If the key is used again, its holds apply there.
+  takes all that it needs from home. If the key is used again, its holds apply there.
+- If a destination has fewer than a list counts on, finishing gives them to its earlier lines. A removed
+  person's line is still finished, from the household's things.
 - A trip can be finished and reopened on any date. A finished one still shows `already_there` and
   `to_do`, and counts toward the household's limits.
 - Reopening adds what finishing really took off to today's counts, even if an item's kind has changed.

@@ -945,16 +945,16 @@ test "each week at preschool uses up its diapers once" with scenarios {
   })
 }
 
-test "a list that's out of date uses up only what's still there" with scenarios {
+test "a list that's out of date uses up what's still there, and the rest from home" with scenarios {
   with_server(() => {
     family = Family()
     (a, b) = (family.save(week_from(1)), family.save(week_from(8)))
     family.define("destinations/preschool", preschool_with(5))
-    expect family.finish(a).status() == 200 and family.diapers() == (0, 45)
+    expect family.finish(a).status() == 200 and family.diapers() == (0, 30)
 
     expect family.parent.delete("{family.home}/destinations/preschool").status() == 204
     expect family.finish(b).status() == 200
-    expect family.setup().int_at("items.diapers.owned_by.nils") == 35
+    expect family.setup().int_at("items.diapers.owned_by.nils") == 10
   })
 }
 
@@ -1023,7 +1023,7 @@ test "a trip can be finished after its person or its item is removed" with scena
     Family { parent, home } = family
     family.define(
       "items/diapers",
-      `{"name":"Diapers","kind":"used_up","owned":8,"owned_by":{"nils":30}}`,
+      `{"name":"Diapers","kind":"used_up","owned":28,"owned_by":{"nils":30}}`,
     )
     (a, b, c) = (family.save(week_from(1)), family.save(week_from(8)), family.save(week_from(15)))
     expect parent.delete("{home}/people/nils").status() == 204
@@ -1210,7 +1210,7 @@ test "reopening adds only what was really taken to today's counts" with scenario
     family = Family()
     trip = family.save(week_from(1))
     family.define("destinations/preschool", preschool_with(5))
-    expect family.finish(trip).status() == 200 and family.diapers() == (0, 45)
+    expect family.finish(trip).status() == 200 and family.diapers() == (0, 30)
     family.define("destinations/preschool", preschool_with(12))
     expect family.reopen(trip).json_at("is_out_of_date") == "true" and family.diapers() == (17, 50)
   })

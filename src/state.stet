@@ -42,14 +42,15 @@ pub fn SavedTrip.require_unfinished(self) {
   }
 }
 
-// Takes what the trip has used up off `setup`, which has to be saved in the same change.
-pub fn SavedTrip.finish(edit self, edit setup: Setup) {
+// Takes what the trip has used up off `setup`, which has to be saved in the same change. `held` is
+// what the other lists hold at its destination.
+pub fn SavedTrip.finish(edit self, edit setup: Setup, held: [Hold]) {
   claim succeeds == not old @is_finished
   claim identical(self, SavedTrip { ..old self, is_finished: true, used: @used })
   claim if fails { identical(self, old self) and identical(setup, old setup) }
 
   @require_unfinished()
-  @used = coming_home.use_up(edit setup, @trip.destination, @lines)
+  @used = coming_home.use_up(edit setup, @trip.destination, @lines, held)
   @is_finished = true
 }
 
@@ -86,12 +87,13 @@ pub fn SavedTrip.reopen(edit self, edit setup: Setup) {
 
 // Nothing calls this, but it's proved. A trip that's just been finished can be reopened, and every
 // count is then as it was, so finishing it again doesn't use anything up twice.
-pub fn reopening_undoes_finishing(saved: SavedTrip, setup: Setup) -> ProofOnly<Bool> fails nothing {
+pub fn reopening_undoes_finishing(saved: SavedTrip, setup: Setup, held: [Hold]) -> ProofOnly<Bool>
+    fails nothing {
   proved require has_only_real_owners(setup)
   claim result
 
   var trip = copy saved, after = copy setup
-  trip.finish(edit after) catch _ { return proof_only(saved.is_finished) }
+  trip.finish(edit after, held) catch _ { return proof_only(saved.is_finished) }
   spec used = trip.used else Used {}
   proof coming_home.each_is_due_their_own(after, used.from_home)
   proof coming_home.each_is_due_their_own(after, used.there)

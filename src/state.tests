@@ -288,7 +288,7 @@ test "a household with no room for more trips can still finish one" {
   setup.items["snack"] = Item { name: "Snack", kind: :used_up, owned: 5 }
   add_large_trip(edit before, "full", 100)
   var saved = access.parent(before, "erik", "home").trip(before, "full")
-  saved.finish(edit setup)
+  saved.finish(edit setup, [])
   expect saved.used == Used { from_home: [Kept { item: "snack", count: 1 }] }
   expect is_allowed_after(
     before,

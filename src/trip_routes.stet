@@ -190,7 +190,7 @@ fn finish(caller: Caller, request: Request, household: Str, trip: Str) -> Respon
   database.write(request, caller, (state, tx) => {
     parent = access.parent(state, tx.user_id, household)
     var saved = parent.trip(state, trip), setup = parent.setup(state)
-    saved.finish(edit setup)
+    saved.finish(edit setup, parent.held_by_others(state, trip, saved.trip.destination))
     state.setups.put(household, parent.own(setup))
     response = http.json_of(200, view_of(state, parent, trip, saved))
     state.trips.put((household, trip), parent.own(saved))

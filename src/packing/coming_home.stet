@@ -1,11 +1,11 @@
 // Takes what a trip has used up off what the family owns, and gives it back if the trip is
 // reopened.
 import ./destinations { Destination, Kept, kept_away, kept_in }
-import ./holds { counted_on }
+import ./holds { counted_on, held_in_all, Hold }
 import ./items { max_count, Stock }
-import ./lines { Line }
+import ./lines { Line, Place }
 import ./names { Key }
-import ./setup { heir, owned, owns_all_that_is_kept, Setup }
+import ./setup { at_home, heir, owned, owns_all_that_is_kept, Setup }
 import ./supplies { handed_out, share_out, take_from }
 
 // What finishing a trip really took off. That depended on the day's counts, so its list can't say.
@@ -22,23 +22,41 @@ spec fn used_there(setup: Setup, destination: Key?, used: [Line], stock: Stock) 
   min(counted_on(used, stock), kept_at(setup, destination, stock))
 }
 
-// `planned` is the trip's saved list, which may be out of date.
-pub fn use_up(edit setup: Setup, destination: Key?, planned: [Line]) -> Used {
+// What's at the destination and isn't held for another list.
+spec fn free_at(setup: Setup, destination: Key?, held: [Hold], stock: Stock) -> Int {
+  max(kept_at(setup, destination, stock) - held_in_all(held, stock), 0)
+}
+
+// `planned` is the trip's saved list, which may be out of date, and `held` is what the other lists
+// hold at its destination.
+pub fn use_up(edit setup: Setup, destination: Key?, planned: [Line], held: [Hold]) -> Used {
   spec before = old setup
   spec used_up = planned.filter(line => before.items.get(line.place.item)?.kind == :used_up)
+
+  // The result is just what was taken off, and other destinations keep all that they have.
+  claim every stock: Stock {
+    owned(setup, stock)
+      == owned(before, stock) - kept_in(result.from_home, stock) - kept_in(result.there, stock)
+  }
+
   claim every stock: Stock {
     every key: Key {
       kept_at(setup, key, stock)
         == kept_at(before, key, stock)
-          - if key == destination { used_there(before, destination, used_up, stock) } else { 0 }
+          - if key == destination { kept_in(result.there, stock) } else { 0 }
     }
   }
 
+  // It takes all that the list says, and whatever else it takes isn't held.
   claim every stock: Stock {
-    owned(setup, stock)
-      == owned(before, stock)
-        - used_there(before, destination, used_up, stock)
-        - handed_out(used_up, share_out(used_up, before), stock.item, stock.owner)
+    listed = used_there(before, destination, used_up, stock)
+    listed <= kept_in(result.there, stock) <= max(listed, free_at(before, destination, held, stock))
+  }
+
+  claim every stock: Stock {
+    handed_out(used_up, share_out(used_up, before), stock.item, stock.owner)
+      <= kept_in(result.from_home, stock)
+      <= at_home(before, stock)
   }
 
   // The family keeps all of whatever isn't a used-up thing today.
@@ -50,109 +68,97 @@ pub fn use_up(edit setup: Setup, destination: Key?, planned: [Line]) -> Used {
 
   claim every stock: Stock { heir(setup, stock) == heir(before, stock) }
 
-  // The result is just what was taken off.
-  claim every stock: Stock {
-    kept_in(result.there, stock) == used_there(before, destination, used_up, stock)
-      and kept_in(result.from_home, stock) + kept_in(result.there, stock)
-        == owned(before, stock) - owned(setup, stock)
-  }
-
   // An item's lines are all kept or all left out, so this changes no supply.
   used = planned.filter(line => setup.items.get(line.place.item)?.kind == :used_up)
-  from_home = take_from_home(edit setup, used)
-
-  key = destination else return Used { from_home }
-  edit visited = setup.destinations.get(key) else return Used { from_home }
-  gone = take_off(edit visited, count_up(used))
-  spec emptied = setup
-  var there = List<Kept>()
-  for stock, count in gone {
-    invariant identical(setup.destinations, emptied.destinations)
-    invariant every other: Stock {
-      owned(setup, other)
-        == owned(emptied, other) - if _rest.has(other) { 0 } else { gone.get(other) else 0 }
-    }
-
-    invariant every other: Stock {
-      kept_in(there, other) == if _rest.has(other) { 0 } else { gone.get(other) else 0 }
-    }
-
-    use(edit setup, edit there, stock, count)
-  }
-
-  Used { from_home, there }
+  (listed, unmet) = find_as_listed(used, setup, destination)
+  take_off(edit setup, destination, listed)
+  moved = find_in_what_is_left(unmet, setup, destination, held)
+  take_off(edit setup, destination, moved)
+  Used { from_home: listed.from_home + moved.from_home, there: listed.there + moved.there }
 }
 
-fn use(edit setup: Setup, edit taken: List<Kept>, stock: Stock, count: Int) {
-  setup.own_fewer(stock, count)
-  if count != 0 {
-    taken.push(Kept { item: stock.item, person: stock.owner, count })
-  }
+// How many more a line needs than have been found for it.
+data Unmet { place: Place, count: Int }
+
+// What's been found in one place so far.
+type Pile { things: List<Kept> = [], counts: Map<Stock, Int> = Map() }
+  claim every stock: Stock { (@counts.get(stock) else 0) == kept_in(@things, stock) }
+
+// Adds as many as are wanted, or else the rest of `in_all`, and returns how many that was.
+fn Pile.gather(edit self, stock: Stock, in_all: Int, wanted: Int) -> Int {
+  count = take_from(edit @counts, stock, in_all, wanted)
+  record(edit @things, stock, count)
+  count
 }
 
-fn take_from_home(edit setup: Setup, used: [Line]) -> List<Kept> {
-  claim identical(setup.destinations, (old setup).destinations)
+fn counts_at(setup: Setup, destination: Key?) -> Map<Stock, Size> {
   claim every stock: Stock {
-    owned(setup, stock)
-      == owned(old setup, stock)
-        - handed_out(used, share_out(used, old setup), stock.item, stock.owner)
+    (result.get(stock) else 0) == kept_at(setup, destination, stock)
   }
 
+  key = destination else return Map()
+  setup.destinations.get(key)?.counts() else Map()
+}
+
+// Finds what each line's supply takes from home, and what it counts on at the destination, as far
+// as that's still there.
+fn find_as_listed(used: [Line], setup: Setup, destination: Key?) -> (Used, List<Unmet>) {
   claim every stock: Stock {
-    kept_in(result, stock) == owned(old setup, stock) - owned(setup, stock)
+    kept_in(result.0.there, stock) == used_there(setup, destination, used, stock)
+      and kept_in(result.0.from_home, stock)
+        == handed_out(used, share_out(used, setup), stock.item, stock.owner)
   }
 
-  shares = share_out(used, setup)
-  var taken = List<Kept>()
+  (shares, kept) = (share_out(used, setup), counts_at(setup, destination))
+  var from_home = List<Kept>(), there = Pile {}, unmet = List<Unmet>()
   for at, line in used {
-    invariant every stock: Stock {
-      owned(setup, stock)
-        == owned(old setup, stock) - handed_out(used, shares[..at], stock.item, stock.owner)
+    (its_own, households) = line.place.stocks()
+    var count = shares[at].missing + line.already_there()
+    if its_own is some(stock) {
+      count -= there.gather(stock, kept.get(stock) else 0, line.there.own)
+      record(edit from_home, stock, shares[at].own)
     }
 
-    (its_own, households) = line.place.stocks()
-    if its_own is some(stock) { use(edit setup, edit taken, stock, shares[at].own) }
-    use(edit setup, edit taken, households, shares[at].from_household)
+    count -= there.gather(households, kept.get(households) else 0, line.there.from_household)
+    record(edit from_home, households, shares[at].from_household)
+    if count > 0 { unmet.push(Unmet { place: line.place, count }) }
   }
 
-  taken
+  (Used { from_home, there: there.things }, unmet)
 }
 
-fn count_up(used: [Line]) -> Map<Stock, Size> {
-  claim every stock: Stock { (result.get(stock) else 0) == counted_on(used, stock) }
-
-  var counted = Map<Stock, Size>()
-  for line in used {
-    (its_own, households) = line.place.stocks()
-    if its_own is some(stock) { counted.get_or_insert(stock, 0) += line.there.own }
-    counted.get_or_insert(households, 0) += line.there.from_household
-  }
-
-  counted
-}
-
-// Returns how many of each were still there to take.
-fn take_off(edit destination: Destination, counted: Map<Stock, Size>) -> Map<Stock, Int> {
-  claim every stock: Stock {
-    had = kept_in((old destination).things, stock)
-    gone = min(counted.get(stock) else 0, had)
-    (result.get(stock) else 0) == gone and kept_in(destination.things, stock) == had - gone
-  }
-
-  var taken = Map<Stock, Int>()
-  for at, edit kept in destination.things {
-    invariant destination.things[at..] == (old destination).things[at..]
-    invariant every other: Stock {
-      had = kept_in((old destination).things[..at], other)
-      gone = min(counted.get(other) else 0, had)
-      (taken.get(other) else 0) == gone and kept_in(destination.things[..at], other) == had - gone
+// Each line looks in the order that a new list would, but only for what it still needs.
+fn find_in_what_is_left(unmet: [Unmet], setup: Setup, destination: Key?, held: [Hold]) -> Used {
+  free = holds.less_all(counts_at(setup, destination), held)
+  away = destinations.totals(setup.destinations)
+  var from_home = Pile {}, there = Pile {}
+  for need in unmet {
+    (its_own, households) = need.place.stocks()
+    var count = need.count
+    if its_own is some(stock) {
+      count -= there.gather(stock, free.get(stock) else 0, count)
+      count -= from_home.gather(stock, setup.count_at_home(stock, away), count)
     }
 
-    stock = kept.stock()
-    kept.count -= take_from(edit taken, stock, counted.get(stock) else 0, kept.count)
+    count -= there.gather(households, free.get(households) else 0, count)
+    _ = from_home.gather(households, setup.count_at_home(households, away), count)
   }
 
-  taken
+  Used { from_home: from_home.things, there: there.things }
+}
+
+fn record(edit things: List<Kept>, stock: Stock, count: Int) {
+  if count != 0 {
+    things.push(Kept { item: stock.item, person: stock.owner, count })
+  }
+}
+
+fn take_off(edit setup: Setup, destination: Key?, used: Used) {
+  for kept in used.from_home + used.there { setup.own_fewer(kept.stock(), kept.count) }
+
+  key = destination else return
+  edit visited = setup.destinations.get(key) else return
+  visited.take_out(used.there)
 }
 
 // How many of these things now belong to one owner.

@@ -11,16 +11,17 @@ test "only what was really taken off is recorded" {
   setup.destinations["cabin"] = Destination { name: "Cabin", things }
   planned = lines.plan(setup, week_with(`"templates":["only"],"destination":"cabin"`))
 
-  // The list still counts on 6 at the cabin, and has 4 more in the bag for Nils.
+  // The list still counts on 6 at the cabin, and has 4 more in the bag for Nils, who has 7 at home.
   setup.destinations["cabin"] = Destination {
     name: "Cabin",
     things: [Kept { ..things[0], count: 2 }, things[1]],
   }
 
-  expect use_up(edit setup, "cabin", planned) == Used {
+  expect use_up(edit setup, "cabin", planned, []) == Used {
     from_home: [
       Kept { item: "diaper", count: 4 },
       Kept { item: "diaper", person: "nils", count: 4 },
+      Kept { item: "diaper", person: "nils", count: 3 },
     ],
     there: [Kept { item: "diaper", person: "nils", count: 2 }],
   }

@@ -45,6 +45,28 @@ fn Destination.add_to(self, edit counts: Map<Stock, Size>) {
   for kept in @things { counts.get_or_insert(kept.stock(), 0) += kept.count }
 }
 
+// Takes these off what's listed, as far as there are that many. A count that reaches 0 stays
+// listed.
+pub fn Destination.take_out(edit self, things: [Kept]) {
+  claim every stock: Stock {
+    kept_in(@things, stock) == max(kept_in(old @things, stock) - kept_in(things, stock), 0)
+  }
+
+  var left = Destination { name: @name, things }.counts()
+  for at, edit kept in @things {
+    invariant @things[at..] == (old @things)[at..]
+    invariant every other: Stock {
+      spare = kept_in((old @things)[..at], other) - kept_in(things, other)
+      kept_in(@things[..at], other) == max(spare, 0) and (left.get(other) else 0) == max(-spare, 0)
+    }
+
+    edit wanted = left.get(kept.stock()) else continue
+    count = min(wanted, kept.count)
+    kept.count -= count
+    wanted -= count
+  }
+}
+
 // Adds to what's listed, and lists what isn't.
 pub fn Destination.put_back(edit self, things: [Kept]) {
   claim every stock: Stock {

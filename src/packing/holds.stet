@@ -143,6 +143,26 @@ pub fn left_free(
   free
 }
 
+// How many the holds keep of a used-up thing, which is held whatever the dates.
+pub spec fn held_in_all(held: [Hold], stock: Stock) -> Int {
+  held.sum(hold => if hold.stock == stock { hold.count } else { 0 })
+}
+
+// What the holds leave of a destination's counts, for things that are used up.
+pub fn less_all(take counts: Map<Stock, Size>, held: [Hold]) -> Map<Stock, Size> {
+  claim every stock: Stock {
+    (result.get(stock) else 0)
+      == max(((old counts).get(stock) else 0) - held_in_all(held, stock), 0)
+  }
+
+  for hold in held {
+    edit count = counts.get(hold.stock) else continue
+    count = max(count - hold.count, 0)
+  }
+
+  counts
+}
+
 spec fn total_on(held: [Hold], is_used_up: Bool, day: Int) -> Int {
   held.sum(hold => {
     lasts = is_used_up or hold.is_used_up or hold.first_day <= day <= hold.last_day
