@@ -1232,6 +1232,89 @@ test "reopening is refused while there's no room to give the diapers back" with 
   })
 }
 
+fn is_stopped_by(reply: scenarios.Reply, trip: Str) -> Bool {
+  id = trip.cut_last('/').1 else panic("that's a path")
+  reply.status() == 409
+    and reply.text_at("error") == "finished_since"
+    and reply.text_at("message").contains(id)
+}
+
+test "reopening doesn't bring back diapers that a later week went short of" with scenarios {
+  with_server(() => {
+    family = family_with_diapers(12)
+    (this_week, next_week) = (family.save(elsas_week(1)), family.save(elsas_week(8)))
+    for trip in [next_week, this_week] { expect family.finish(trip).status() == 200 }
+    finished = family.parent.get(next_week).body
+    for _ in 0..2 {
+      expect is_stopped_by(family.reopen(next_week), this_week)
+      expect family.parent.get(next_week).body == finished and family.owned() == 0
+      scenarios.kill()
+      scenarios.start([])
+    }
+
+    expect family.reopen(this_week).status() == 200 and family.owned() == 2
+    expect family.reopen(next_week).status() == 200 and family.owned() == 12
+    expect family.finish(this_week).status() == 200 and family.owned() == 2
+    expect family.parent.get(next_week).json_at("bags.0.lines.0.supply")
+      == `{"own":0,"from_household":2,"missing":8}`
+  })
+}
+
+test "a later week only stops a reopening if it went short, and until it's deleted" with scenarios {
+  with_server(() => {
+    family = family_with_diapers(30)
+    (this_week, next_week) = (family.save(elsas_week(1)), family.save(elsas_week(8)))
+    for trip in [next_week, this_week] { expect family.finish(trip).status() == 200 }
+    expect family.owned() == 10 and family.reopen(next_week).status() == 200
+    expect family.owned() == 20 and family.reopen(this_week).status() == 200
+
+    family.set_diapers(12)
+    for trip in [this_week, next_week] { expect family.finish(trip).status() == 200 }
+    expect family.owned() == 0 and is_stopped_by(family.reopen(this_week), next_week)
+    family.set_diapers(50)
+    expect is_stopped_by(family.reopen(this_week), next_week)
+    expect family.parent.delete(next_week).status() == 204
+    expect family.reopen(this_week).status() == 200 and family.owned() == 60
+  })
+}
+
+test "a refused reopening names the last week to go short, whatever the clock says" with scenarios {
+  with_server(() => {
+    family = family_with_diapers(12)
+    (a, b, c) =
+      (family.save(elsas_week(1)), family.save(elsas_week(8)), family.save(elsas_week(15)))
+    for trip in [a, c, b] {
+      expect family.finish(trip).status() == 200
+      scenarios.move_clock(-1h)
+    }
+
+    expect [a, c].all(trip => is_stopped_by(family.reopen(trip), b))
+    expect family.reopen(b).status() == 200 and is_stopped_by(family.reopen(a), c)
+    expect [c, a].all(trip => family.reopen(trip).status() == 200) and family.owned() == 12
+  })
+}
+
+test "a week that's reopened as another is finished leaves the 2 diapers, or is refused"
+    with scenarios {
+  with_server(() => {
+    family = family_with_diapers(12)
+    (anna, _) = add_member(family.parent, family.home, "anna", "parent")
+    (this_week, next_week) = (family.save(elsas_week(1)), family.save(elsas_week(8)))
+    expect family.finish(next_week).status() == 200
+    replies = simulate(only: [], () => tasks.map_index(2, at => match at {
+      0 => family.reopen(next_week)
+      else => anna.post("{this_week}/finish", "")
+    }))
+
+    expect replies[1].status() == 200
+    expect if replies[0].status() == 200 {
+      family.owned() == 2
+    } else {
+      is_stopped_by(replies[0], this_week) and family.owned() == 0
+    }
+  })
+}
+
 test "a reopened trip isn't promised the sled that another has counted on since" with scenarios {
   with_server(() => {
     family = Family()
