@@ -99,6 +99,14 @@ pub fn Family.finish(self, trip: Str) -> scenarios.Reply { @parent.post("{trip}/
 
 pub fn Family.reopen(self, trip: Str) -> scenarios.Reply { @parent.post("{trip}/reopen", "") }
 
+// Whether a reopening was refused because of that trip.
+pub fn is_stopped_by(reply: scenarios.Reply, trip: Str) -> Bool {
+  id = trip.cut_last('/').1 else panic("that's a path")
+  reply.status() == 409
+    and reply.text_at("error") == "finished_since"
+    and reply.text_at("message").contains(id)
+}
+
 // How many are at preschool, and how many Nils owns.
 pub fn Family.diapers(self) -> (Int, Int) {
   setup = @setup()

@@ -10,8 +10,8 @@ import ./clients {
   found_household, invite, log_in, sign_up,
 }
 import ./keeping {
-  elsas_week, Family, family_with_diapers, lines_of, preschool_with, to_cabin, to_preschool,
-  trip_json, week_from,
+  elsas_week, Family, family_with_diapers, is_stopped_by, lines_of, preschool_with, to_cabin,
+  to_preschool, trip_json, week_from,
 }
 import ./packing_day { Step }
 import ./season { Recounts, Season }
@@ -1232,13 +1232,6 @@ test "reopening is refused while there's no room to give the diapers back" with 
   })
 }
 
-fn is_stopped_by(reply: scenarios.Reply, trip: Str) -> Bool {
-  id = trip.cut_last('/').1 else panic("that's a path")
-  reply.status() == 409
-    and reply.text_at("error") == "finished_since"
-    and reply.text_at("message").contains(id)
-}
-
 test "reopening doesn't bring back diapers that a later week went short of" with scenarios {
   with_server(() => {
     family = family_with_diapers(12)
@@ -1390,6 +1383,37 @@ test "whatever fails, a trip is reopened just if its diapers are back" with scen
     is_finished = family.parent.get(trip).json_at("is_finished") == "true"
     expect family.diapers() == if is_finished { (10, 30) } else { (30, 50) }
     if reply.end is :status(200) { expect not is_finished }
+  })
+}
+
+type Stocked = Int where 0 <= it <= 24
+type Outing = Int where 0 <= it < 4
+
+// This knows nothing of when a reopening is refused.
+test "however trips are finished and reopened, we own just what the finished ones leave" (
+  stocked: Stocked,
+  toggled: [Outing; 16],
+) with scenarios {
+  with_server(() => {
+    family = family_with_diapers(stocked)
+    days = [5, 5, 3, 1]
+    trips = days.map(count => family.save(trip_json("elsa", 1, count, "care")))
+    var finished = Set<Int>()
+    for at in toggled {
+      if not finished.has(at) {
+        expect family.finish(trips[at]).status() == 200
+        finished.add(at)
+      } else {
+        reply = family.reopen(trips[at])
+        if reply.status() == 200 {
+          finished.retain(other => other != at)
+        } else {
+          expect finished.any(other => other != at and is_stopped_by(reply, trips[other]))
+        }
+      }
+
+      expect family.owned() == max(stocked - finished.keys().sum(it => 2 * days[it]), 0)
+    }
   })
 }
 

@@ -3,6 +3,7 @@
 import json { Json }
 import server/scenarios { kill, Reply, start, TestClient }
 import ./clients { define }
+import ./keeping { is_stopped_by }
 
 type Few = Int where 0 <= it <= 4
 type Day = Int where 1 <= it <= 4
@@ -63,6 +64,7 @@ data Saved {
   rows: List<Row>,
   is_finished: Bool = false,
   gone: List<Gone> = [],
+  short_of: Set<Thing> = Set(),
 }
 
 type Counts = Map<(Thing, Owner), Int>
@@ -72,6 +74,9 @@ type Model {
   owned: Counts,
   sites: Map<Site, Counts>,
   trips: Map<Int, Saved> = Map(),
+
+  // A slot is added each time that its trip is finished, and taken out of its earlier place.
+  finishing_order: List<Int> = [],
 }
 
 fn counts_of(count: Int) -> Counts {
@@ -197,7 +202,7 @@ fn Model.take_off(edit self, it: Gone, spared: Int = 0) -> Bool {
   take_one(edit @owned, it.thing, it.owner)
 }
 
-fn Model.use_up(edit self, slot: Int, trip: Saved) -> List<Gone> {
+fn Model.finish(edit self, slot: Int, trip: Saved) {
   (site, supplies) = (trip.outing.goal.site, @supplies(trip.rows))
   home: Site? = none
   var gone = List<Gone>(), still_needed = List<Row>()
@@ -235,7 +240,27 @@ fn Model.use_up(edit self, slot: Int, trip: Saved) -> List<Gone> {
     }
   }
 
-  gone
+  short_of = Set.of(Thing.all.filter(thing => {
+    needed = trip.rows
+      .filter(it => it.thing == thing)
+      .sum(it => it.own_there + it.shared_there + it.in_bag)
+    @kinds.get(thing) == :used_up and gone.count(it => it.thing == thing) < needed
+  }))
+
+  @trips[slot] = Saved { ..trip, is_finished: true, gone, short_of }
+  @finishing_order = @finishing_order.filter(it => it != slot) + [slot]
+}
+
+// The path of the trip that has to be reopened before this one.
+fn Model.in_the_way(self, slot: Int, trip: Saved) -> Text? {
+  for other in reverse @finishing_order {
+    if other == slot { break }
+
+    later = @trips.get(other) else continue
+    if later.is_finished and trip.gone.any(it => later.short_of.has(it.thing)) { return later.path }
+  }
+
+  none
 }
 
 fn Model.give_back(edit self, gone: [Gone]) {
@@ -364,14 +389,18 @@ fn Game.take_step(edit self, step: Step) {
     :finish(slot) => if changed.trips.get(slot) is some(trip) {
       expect @parent.post("{trip.path}/finish", "").status()
         == if trip.is_finished { 409 } else { 200 }
-      gone = if trip.is_finished { trip.gone } else { @model.use_up(slot, trip) }
-      @model.trips[slot] = Saved { ..trip, is_finished: true, gone }
+      if not trip.is_finished { @model.finish(slot, trip) }
     }
     :reopen(slot) => if changed.trips.get(slot) is some(trip) {
       reply = @parent.post("{trip.path}/reopen", "")
+      if @model.in_the_way(slot, trip) is some(path) {
+        expect is_stopped_by(reply, path)
+        return
+      }
+
       expect reply.status() == if trip.is_finished { 200 } else { 409 }
       @model.give_back(trip.gone)
-      reopened = Saved { ..trip, is_finished: false, gone: [] }
+      reopened = Saved { ..trip, is_finished: false, gone: [], short_of: Set() }
       @model.trips[slot] = reopened
       if trip.is_finished { expect read_as<Page>(reply) == @model.page(slot, reopened) }
     }
