@@ -1,9 +1,7 @@
 # Notes
 
 ## Open questions
-- Should reopening a trip give back what finishing it used up? The ticket doesn't say. It does, since
-  the trip may not have taken place, and finishing it again would otherwise use things up twice (rule
-  9). But a parent who has already put the counts right by hand then has to lower them again.
+None.
 
 ## Rules that must always hold
 1. We never run out: what gets used up is added across the whole trip, and there's something clean
@@ -32,6 +30,8 @@
 11. Nobody deletes an account without its password.
 12. Finishing takes off all that a trip needed of a used-up thing, as far as README.md's rules let it
     reach that many, and never anything of another kind.
+13. Reopening never brings back something that a trip finished since then went short of, unless that
+    trip has been reopened or deleted, or was finished before shortages were recorded.
 
 ## Other rules
 - A trip is refused if a rule reads weather or a field that it doesn't have, divides by zero, or
@@ -67,10 +67,15 @@
   person's line is still finished, from the household's things.
 - A trip can be finished and reopened on any date. A finished one still shows `already_there` and
   `to_do`, and counts toward the household's limits.
-- Reopening adds what finishing really took off to today's counts, even if an item's kind has changed.
-  What was taken at the destination goes back there, even if it's no longer listed, or home if the
+- Reopening adds what finishing really took off to today's counts, even if a parent has put them right
+  by hand, or an item's kind has changed. What was taken at the destination goes back there, even if it's no longer listed, or home if the
   destination has been removed. Nothing comes back of a removed item or to a removed person, unless the
   key is used again. If an item is now shared, what was someone's own becomes the household's.
+- A trip is short of an item whoever went without, and even if there were more that were held or at
+  another destination. It's only short of what was a used-up item on the day that it was finished, so not
+  of a removed one. What wouldn't come back, such as a removed person's own, stops no reopening.
+- `finished_since` comes before `too_many`. It also applies to a trip that was finished before shortages
+  were recorded, if a later one went short.
 - Reopening gets 409 `too_many` if giving back would take a count over 100,000, until a parent lowers
   that count. Dropping the rest would let the trip use it up twice.
 - A reopened list holds what it counts on again. If another list has counted on the same things

@@ -2,6 +2,7 @@
 import error
 import server/private_rows { Private, Reader }
 import ./packing/checks { Checks }
+import ./packing/coming_home { Finished }
 import ./packing/holds { Hold }
 import ./packing/names { Key }
 import ./packing/setup { Setup }
@@ -81,6 +82,21 @@ pub fn Viewer.held_by_others(self, state: State, id: Str, destination: Key?) -> 
   }
 
   held
+}
+
+// This leaves out those that have no record of what they used up.
+pub fn Viewer.finished_trips(self, state: State) -> List<Finished> {
+  var finished = List<Finished>()
+  for row in state.trips.all().under(@household_id()) {
+    found = row.read(stored => {
+      used = try @open(stored).used
+      some(Finished { id: row.key().1, turn: used.turn, short_of: used.short_of })
+    })
+
+    finished.push(found else continue)
+  }
+
+  finished
 }
 
 pub fn Viewer.checks(self, state: State, trip_id: Str) -> Checks {

@@ -20,6 +20,12 @@ pub fn too_many(problem: Problem) -> error.Error {
   )
 }
 
+pub fn finished_since(trip_id: Str) -> error.Error {
+  explained(error.conflict(code: "finished_since"), Problem {
+    message: "trip {trip_id} was finished later, and went short of something that this one would give back, so reopen that one first",
+  })
+}
+
 fn explained(take failure: error.Error, problem: Problem) -> error.Error {
   error.with_sentence(failure, `{problem}`, [("problem", problem.message)])
 }

@@ -10,11 +10,12 @@ import server/store
 import ./access
 import ./packing/checklist { Changes }
 import ./packing/checks { Checks, has_the_same_lines, listed, packed }
-import ./packing/coming_home { Used }
+import ./packing/coming_home { Finished, Used }
 import ./packing/holds { Hold }
+import ./packing/items { Stock }
 import ./packing/lines { Line, Place }
 import ./packing/names { Key, Name }
-import ./packing/setup { has_only_real_owners, Setup }
+import ./packing/setup { has_only_real_owners, owned, Setup }
 import ./packing/trips { Trip }
 import ./refusals
 
@@ -43,21 +44,39 @@ pub fn SavedTrip.require_unfinished(self) {
 }
 
 // Takes what the trip has used up off `setup`, which has to be saved in the same change. `held` is
-// what the other lists hold at its destination.
-pub fn SavedTrip.finish(edit self, edit setup: Setup, held: [Hold]) {
+// what the other lists hold at its destination, and `finished` is the household's finished trips.
+pub fn SavedTrip.finish(edit self, edit setup: Setup, held: [Hold], finished: [Finished]) {
   claim succeeds == not old @is_finished
   claim identical(self, SavedTrip { ..old self, is_finished: true, used: @used })
   claim if fails { identical(self, old self) and identical(setup, old setup) }
+  claim if succeeds {
+    @used is some(used) and used.turn > 0 and every other in finished { other.turn < used.turn }
+  }
 
   @require_unfinished()
-  @used = coming_home.use_up(edit setup, @trip.destination, @lines, held)
+  var turn = 1
+  for other in finished { turn = max(turn, other.turn + 1) }
+  @used = Used { ..coming_home.use_up(edit setup, @trip.destination, @lines, held), turn }
   @is_finished = true
 }
 
 // Gives back to `setup` what finishing took off, so it has to be saved in the same change.
-pub fn SavedTrip.reopen(edit self, edit setup: Setup) {
+pub fn SavedTrip.reopen(edit self, edit setup: Setup, finished: [Finished]) {
   claim if old @is_finished and old @used is some(used) {
-    succeeds == coming_home.has_room_for(old setup, used)
+    succeeds
+      == (coming_home.has_room_for(old setup, used)
+        and every other in finished { not coming_home.is_in_the_way(other, old setup, used) })
+  }
+
+  // Nothing comes back that a trip finished since then went short of.
+  claim if succeeds and old @used is some(used) {
+    every other in finished {
+      every stock: Stock {
+        if other.turn > used.turn and other.short_of.has(stock.item) {
+          owned(setup, stock) == owned(old setup, stock)
+        }
+      }
+    }
   }
 
   claim if succeeds {
@@ -77,6 +96,10 @@ pub fn SavedTrip.reopen(edit self, edit setup: Setup) {
     code: "finished_for_good",
   )
 
+  if coming_home.last_in_the_way(finished, setup, used) is some(later) {
+    fail refusals.finished_since(later.id)
+  }
+
   coming_home.give_back(edit setup, @trip.destination, used) catch problem {
     fail refusals.too_many(problem)
   }
@@ -87,17 +110,21 @@ pub fn SavedTrip.reopen(edit self, edit setup: Setup) {
 
 // Nothing calls this, but it's proved. A trip that's just been finished can be reopened, and every
 // count is then as it was, so finishing it again doesn't use anything up twice.
-pub fn reopening_undoes_finishing(saved: SavedTrip, setup: Setup, held: [Hold]) -> ProofOnly<Bool>
-    fails nothing {
+pub fn reopening_undoes_finishing(
+  saved: SavedTrip,
+  setup: Setup,
+  held: [Hold],
+  finished: [Finished],
+) -> ProofOnly<Bool> fails nothing {
   proved require has_only_real_owners(setup)
   claim result
 
   var trip = copy saved, after = copy setup
-  trip.finish(edit after, held) catch _ { return proof_only(saved.is_finished) }
+  trip.finish(edit after, held, finished) catch _ { return proof_only(saved.is_finished) }
   spec used = trip.used else Used {}
   proof coming_home.each_is_due_their_own(after, used.from_home)
   proof coming_home.each_is_due_their_own(after, used.there)
-  trip.reopen(edit after) catch _ { return proof_only(false) }
+  trip.reopen(edit after, finished) catch _ { return proof_only(false) }
   proof_only(coming_home.has_the_same_counts(after, setup))
 }
 

@@ -250,7 +250,27 @@ test "a trip that was finished with no record of what it used up can't be reopen
   var saved = SavedTrip { ..open, is_finished: true }, setup = Setup {}, before = family()
   put_saved(edit before, saved)
   expect not is_allowed_after(before, "erik", state => put_saved(edit state, open))
-  expect saved.reopen(edit setup) fails error.Error { status: 409, .. }
+  expect saved.reopen(edit setup, []) fails error.Error { status: 409, .. }
+}
+
+test "a trip that was finished before turns were recorded comes before all that have one" {
+  used = Used { from_home: [Kept { item: "snack", count: 4 }] }
+  var setup = family_with_rules(`{"item":"snack"}`)
+  trip = week_with(`"templates":["only"]`)
+  var later = SavedTrip { trip, lines: lines.plan(setup, trip) }
+  var saved = SavedTrip { ..later, is_finished: true, used }, state = family()
+  put_saved(edit state, saved)
+  parent = access.parent(state, "erik", "home")
+  later.finish(edit setup, [], parent.finished_trips(state))
+  state.trips.put(("home", "later"), Private("home", later))
+  expect saved.reopen(edit setup, parent.finished_trips(state)) fails error.Error {
+    status: 409,
+    ..,
+  }
+
+  state.trips.remove(("home", "later"))
+  saved.reopen(edit setup, parent.finished_trips(state))
+  expect setup.items.get("snack")?.owned == 4
 }
 
 test "a household has at most 2,000 trips, with 100,000 reasons" {
@@ -288,8 +308,8 @@ test "a household with no room for more trips can still finish one" {
   setup.items["snack"] = Item { name: "Snack", kind: :used_up, owned: 5 }
   add_large_trip(edit before, "full", 100)
   var saved = access.parent(before, "erik", "home").trip(before, "full")
-  saved.finish(edit setup, [])
-  expect saved.used == Used { from_home: [Kept { item: "snack", count: 1 }] }
+  saved.finish(edit setup, [], [])
+  expect saved.used == Used { from_home: [Kept { item: "snack", count: 1 }], turn: 1 }
   expect is_allowed_after(
     before,
     "erik",

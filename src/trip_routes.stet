@@ -190,7 +190,8 @@ fn finish(caller: Caller, request: Request, household: Str, trip: Str) -> Respon
   database.write(request, caller, (state, tx) => {
     parent = access.parent(state, tx.user_id, household)
     var saved = parent.trip(state, trip), setup = parent.setup(state)
-    saved.finish(edit setup, parent.held_by_others(state, trip, saved.trip.destination))
+    held = parent.held_by_others(state, trip, saved.trip.destination)
+    saved.finish(edit setup, held, parent.finished_trips(state))
     state.setups.put(household, parent.own(setup))
     response = http.json_of(200, view_of(state, parent, trip, saved))
     state.trips.put((household, trip), parent.own(saved))
@@ -203,7 +204,7 @@ data Reopened { saved: SavedTrip, setup: Setup, held: List<Hold> }
 
 fn Reopened.new(state: State, parent: Viewer, id: Str) -> Reopened {
   var saved = parent.trip(state, id), setup = parent.setup(state)
-  saved.reopen(edit setup)
+  saved.reopen(edit setup, parent.finished_trips(state))
   held = parent.held_by_others(state, id, saved.trip.destination)
   Reopened { saved, setup, held }
 }

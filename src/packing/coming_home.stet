@@ -9,7 +9,19 @@ import ./setup { at_home, heir, owned, owns_all_that_is_kept, Setup }
 import ./supplies { handed_out, share_out, take_from }
 
 // What finishing a trip really took off. That depended on the day's counts, so its list can't say.
-pub data Used { from_home: List<Kept> = [], there: List<Kept> = [] }
+pub data Used {
+  from_home: List<Kept> = [],
+  there: List<Kept> = [],
+
+  // The items of which it couldn't take all that the list needed.
+  short_of: Set<Key> = Set(),
+
+  // A trip that was finished later has a higher turn. Those from before this was recorded have 0.
+  turn: Int = 0,
+}
+
+// What it takes to tell whether a finished trip keeps another from being reopened.
+pub data Finished { id: Text, turn: Int, short_of: Set<Key> }
 
 spec fn kept_at(setup: Setup, destination: Key?, stock: Stock) -> Int {
   key = destination else return 0
@@ -74,7 +86,7 @@ pub fn use_up(edit setup: Setup, destination: Key?, planned: [Line], held: [Hold
   take_off(edit setup, destination, listed)
   moved = find_in_what_is_left(unmet, setup, destination, held)
   take_off(edit setup, destination, moved)
-  Used { from_home: listed.from_home + moved.from_home, there: listed.there + moved.there }
+  Used { ..moved, from_home: listed.from_home + moved.from_home, there: listed.there + moved.there }
 }
 
 // How many more a line needs than have been found for it.
@@ -131,7 +143,7 @@ fn find_as_listed(used: [Line], setup: Setup, destination: Key?) -> (Used, List<
 fn find_in_what_is_left(unmet: [Unmet], setup: Setup, destination: Key?, held: [Hold]) -> Used {
   free = holds.less_all(counts_at(setup, destination), held)
   away = destinations.totals(setup.destinations)
-  var from_home = Pile {}, there = Pile {}
+  var from_home = Pile {}, there = Pile {}, short_of = Set<Key>()
   for need in unmet {
     (its_own, households) = need.place.stocks()
     var count = need.count
@@ -141,10 +153,11 @@ fn find_in_what_is_left(unmet: [Unmet], setup: Setup, destination: Key?, held: [
     }
 
     count -= there.gather(households, free.get(households) else 0, count)
-    _ = from_home.gather(households, setup.count_at_home(households, away), count)
+    count -= from_home.gather(households, setup.count_at_home(households, away), count)
+    if count > 0 { short_of.add(need.place.item) }
   }
 
-  Used { from_home: from_home.things, there: there.things }
+  Used { from_home: from_home.things, there: there.things, short_of }
 }
 
 fn record(edit things: List<Kept>, stock: Stock, count: Int) {
@@ -194,6 +207,26 @@ pub proof fn each_is_due_their_own(setup: Setup, things: [Kept]) {
     earlier = things[..things.size - 1]
     each_is_due_their_own(setup, earlier)
   }
+}
+
+// Whether giving back would add to something that a later trip went short of.
+pub spec fn is_in_the_way(other: Finished, setup: Setup, used: Used) -> Bool {
+  other.turn > used.turn and any stock: Stock {
+    other.short_of.has(stock.item) and owned_with(setup, used, stock) > owned(setup, stock)
+  }
+}
+
+pub fn last_in_the_way(finished: [Finished], setup: Setup, used: Used) -> Finished? {
+  claim if result is some(last) { finished.has(last) and is_in_the_way(last, setup, used) }
+  claim every other in finished {
+    if is_in_the_way(other, setup, used) { result is some(last) and other.turn <= last.turn }
+  }
+
+  returning = as_owned_today(used.from_home + used.there, setup)
+  items = Set.of(returning.filter(kept => kept.count > 0).map(kept => kept.item))
+  finished
+    .filter(other => other.turn > used.turn and other.short_of.any(item => items.has(item)))
+    .max_by(other => other.turn)
 }
 
 // Adds what `use_up` took off to today's counts. If it fails, `setup` mustn't be saved.

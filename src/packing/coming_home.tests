@@ -24,6 +24,7 @@ test "only what was really taken off is recorded" {
       Kept { item: "diaper", person: "nils", count: 3 },
     ],
     there: [Kept { item: "diaper", person: "nils", count: 2 }],
+    short_of: Set.of(["diaper"]),
   }
 }
 
@@ -81,4 +82,17 @@ test "giving back can't take a count over its limit" {
   expect after_giving_back(setup).0 == 100_000
   setup.items["diaper"] = Item { name: "Diaper", kind: :washable, owned: 99_919 }
   expect after_giving_back(setup) fails Problem { .. }
+}
+
+test "a later trip is in the way if it went short of an item that would come back to anyone" {
+  var setup = family_with_cabin()
+  used = Used { there: [diapers("nils", 1)], turn: 2 }
+  finished = [(1, "diaper"), (4, "diaper"), (3, "diaper"), (5, "snack")].map(((turn, item)) => {
+    Finished { id: "{turn}", turn, short_of: Set.of([item]) }
+  })
+
+  expect last_in_the_way(finished, setup, used)?.id == "4"
+  expect last_in_the_way(finished, setup, Used { ..used, turn: 4 }) is none
+  expect setup.remove_person("nils")
+  expect last_in_the_way(finished, setup, used) is none
 }
