@@ -270,6 +270,30 @@ def fullest_destinations(home):
     print(f"fullest destinations: {time.monotonic() - began:.2f} s")
 
 
+def most_shortages(home):
+    """20 of the longest lists hold things at a destination that's then emptied, so every line looks further."""
+    people, items = home.add_people(10), [f"{n:040}" for n in range(500)]
+    for item in items:
+        home.define(f"items/{item}", name="Diapers", kind="used_up", owned=400, owned_by={p: 1 for p in people})
+    templates = home.add_rules([{"item": item, "per": ["person"], "quantity": 3} for item in items])
+    home.define("destinations/d", name="Cabin", things=[{"item": item, "count": 400} for item in items])
+    trip = {"name": "Trip", "start": "2027-01-01", "people": people, "templates": templates, "destination": "d"}
+    ids = [home.call("POST", "/trips", trip, 201)["id"] for _ in range(20)]
+    home.define("destinations/d", name="Cabin", things=[{"item": item, "count": 5} for item in items])
+    before = home.call("GET", "/setup")
+
+    # The first 13 take all but 20 of each item.
+    began = time.monotonic()
+    for id in ids:
+        home.call("POST", f"/trips/{id}/finish")
+    assert [item["owned"] for item in home.call("GET", "/setup")["items"].values()] == [0] * 500
+    assert ids[-1] in home.call("POST", f"/trips/{ids[0]}/reopen", status=409)["message"]
+    for id in reversed(ids):
+        home.call("POST", f"/trips/{id}/reopen")
+    assert home.call("GET", "/setup") == before
+    print(f"most shortages: {time.monotonic() - began:.2f} s")
+
+
 server = start()
 try:
     token = call(None, "POST", "/join", {"name": "erik", "password": "a long password"})["token"]
@@ -281,7 +305,8 @@ try:
         saved[path] = call(token, "GET", path)
 
     for case in [
-        far_over_the_limits, slowest_formulas, most_check_marks, most_trips, wordiest_lists, fullest_destinations
+        far_over_the_limits, slowest_formulas, most_check_marks, most_trips, wordiest_lists, fullest_destinations,
+        most_shortages,
     ]:
         home = Household(token)
         case(home)
