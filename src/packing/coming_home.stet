@@ -39,6 +39,35 @@ spec fn free_at(setup: Setup, destination: Key?, held: [Hold], stock: Stock) -> 
   max(kept_at(setup, destination, stock) - held_in_all(held, stock), 0)
 }
 
+// Neither its person nor the household has any more that finishing may take.
+spec fn is_out_of_reach(setup: Setup, destination: Key?, held: [Hold], place: Place) -> Bool {
+  every owner: Key? {
+    stock = Stock { item: place.item, owner }
+    if owner is none or owner == place.person {
+      at_home(setup, stock) == 0 and free_at(setup, destination, held, stock) == 0
+    }
+  }
+}
+
+spec fn needed_of(planned: [Line], item: Key) -> Int {
+  planned.sum(line => {
+    if line.place.item == item {
+      line.quantity + line.there.own + line.there.from_household
+    } else {
+      0
+    }
+  })
+}
+
+// How many of an item there are among these things, whoever owns them.
+spec fn count_of(things: [Kept], item: Key) -> Int {
+  things.sum(it => if it.item == item { it.count } else { 0 })
+}
+
+spec fn taken_of(used: Used, item: Key) -> Int {
+  count_of(used.from_home, item) + count_of(used.there, item)
+}
+
 // `planned` is the trip's saved list, which may be out of date, and `held` is what the other lists
 // hold at its destination.
 pub fn use_up(edit setup: Setup, destination: Key?, planned: [Line], held: [Hold]) -> Used {
@@ -71,6 +100,18 @@ pub fn use_up(edit setup: Setup, destination: Key?, planned: [Line], held: [Hold
       <= at_home(before, stock)
   }
 
+  // It takes just what was needed, or else says that it went short, and that's for want of more.
+  claim every item: Key {
+    taken_of(result, item) <= needed_of(used_up, item)
+      and result.short_of.has(item) == (taken_of(result, item) < needed_of(used_up, item))
+  }
+
+  claim every item in result.short_of {
+    any line in used_up {
+      line.place.item == item and is_out_of_reach(setup, destination, held, line.place)
+    }
+  }
+
   // The family keeps all of whatever isn't a used-up thing today.
   claim every stock: Stock {
     before.items.get(stock.item)?.kind == :used_up or owned(setup, stock) == owned(before, stock)
@@ -82,15 +123,38 @@ pub fn use_up(edit setup: Setup, destination: Key?, planned: [Line], held: [Hold
 
   // An item's lines are all kept or all left out, so this changes no supply.
   used = planned.filter(line => setup.items.get(line.place.item)?.kind == :used_up)
+  prove identical(used, used_up)
   (listed, unmet) = find_as_listed(used, setup, destination)
   take_off(edit setup, destination, listed)
+  spec between = setup
   moved = find_in_what_is_left(unmet, setup, destination, held)
   take_off(edit setup, destination, moved)
+  prove every need in unmet {
+    if has_all_for(need.place, moved.from_home, moved.there, between, destination, held) {
+      is_out_of_reach(setup, destination, held, need.place)
+    }
+  }
+
+  prove every item: Key {
+    before.items.get(item)?.kind == :used_up or needed_of(used, item) == 0
+  }
+
+  prove every stock: Stock {
+    kept_in(listed.from_home, stock) <= count_of(listed.from_home, stock.item)
+      and kept_in(listed.there, stock) <= count_of(listed.there, stock.item)
+      and kept_in(moved.from_home, stock) <= count_of(moved.from_home, stock.item)
+      and kept_in(moved.there, stock) <= count_of(moved.there, stock.item)
+  }
+
   Used { ..moved, from_home: listed.from_home + moved.from_home, there: listed.there + moved.there }
 }
 
 // How many more a line needs than have been found for it.
-data Unmet { place: Place, count: Int }
+data Unmet { place: Place, count: Size }
+
+spec fn unmet_of(unmet: [Unmet], item: Key) -> Int {
+  unmet.sum(it => if it.place.item == item { it.count } else { 0 })
+}
 
 // What's been found in one place so far.
 type Pile { things: List<Kept> = [], counts: Map<Stock, Int> = Map() }
@@ -98,6 +162,16 @@ type Pile { things: List<Kept> = [], counts: Map<Stock, Int> = Map() }
 
 // Adds as many as are wanted, or else the rest of `in_all`, and returns how many that was.
 fn Pile.gather(edit self, stock: Stock, in_all: Int, wanted: Int) -> Int {
+  claim result == min(wanted, in_all - kept_in(old @things, stock)) and result >= 0
+  claim every other: Stock {
+    kept_in(@things, other) == kept_in(old @things, other) + if other == stock { result } else { 0 }
+  }
+
+  claim every item: Key {
+    count_of(@things, item)
+      == count_of(old @things, item) + if item == stock.item { result } else { 0 }
+  }
+
   count = take_from(edit @counts, stock, in_all, wanted)
   record(edit @things, stock, count)
   count
@@ -121,9 +195,34 @@ fn find_as_listed(used: [Line], setup: Setup, destination: Key?) -> (Used, List<
         == handed_out(used, share_out(used, setup), stock.item, stock.owner)
   }
 
+  claim every item: Key {
+    taken_of(result.0, item) + unmet_of(result.1, item) == needed_of(used, item)
+  }
+
+  claim every need in result.1 {
+    any line in used { line.place == need.place }
+  }
+
   (shares, kept) = (share_out(used, setup), counts_at(setup, destination))
   var from_home = List<Kept>(), there = Pile {}, unmet = List<Unmet>()
   for at, line in used {
+    invariant every stock: Stock {
+      kept_in(there.things, stock) == used_there(setup, destination, used[..at], stock)
+    }
+
+    invariant every stock: Stock {
+      kept_in(from_home, stock) == handed_out(used, shares[..at], stock.item, stock.owner)
+    }
+
+    invariant every item: Key {
+      count_of(from_home, item) + count_of(there.things, item) + unmet_of(unmet, item)
+        == needed_of(used[..at], item)
+    }
+
+    invariant every need in unmet {
+      any earlier in used { earlier.place == need.place }
+    }
+
     (its_own, households) = line.place.stocks()
     var count = shares[at].missing + line.already_there()
     if its_own is some(stock) {
@@ -139,12 +238,65 @@ fn find_as_listed(used: [Line], setup: Setup, destination: Key?) -> (Used, List<
   (Used { from_home, there: there.things }, unmet)
 }
 
+// Whether what's been found is all that its person and the household have within reach.
+spec fn has_all_for(
+  place: Place,
+  from_home: [Kept],
+  there: [Kept],
+  setup: Setup,
+  destination: Key?,
+  held: [Hold],
+) -> Bool {
+  every owner: Key? {
+    stock = Stock { item: place.item, owner }
+    if owner is none or owner == place.person {
+      kept_in(from_home, stock) == at_home(setup, stock)
+        and kept_in(there, stock) == free_at(setup, destination, held, stock)
+    }
+  }
+}
+
 // Each line looks in the order that a new list would, but only for what it still needs.
 fn find_in_what_is_left(unmet: [Unmet], setup: Setup, destination: Key?, held: [Hold]) -> Used {
+  claim every stock: Stock {
+    kept_in(result.from_home, stock) <= at_home(setup, stock)
+      and kept_in(result.there, stock) <= free_at(setup, destination, held, stock)
+  }
+
+  claim every item: Key {
+    taken_of(result, item) <= unmet_of(unmet, item)
+      and result.short_of.has(item) == (taken_of(result, item) < unmet_of(unmet, item))
+  }
+
+  claim every item in result.short_of {
+    any need in unmet {
+      need.place.item == item
+        and has_all_for(need.place, result.from_home, result.there, setup, destination, held)
+    }
+  }
+
   free = holds.less_all(counts_at(setup, destination), held)
   away = destinations.totals(setup.destinations)
   var from_home = Pile {}, there = Pile {}, short_of = Set<Key>()
-  for need in unmet {
+  for at, need in unmet {
+    invariant every stock: Stock {
+      kept_in(from_home.things, stock) <= at_home(setup, stock)
+        and kept_in(there.things, stock) <= free_at(setup, destination, held, stock)
+    }
+
+    invariant every item: Key {
+      found = count_of(from_home.things, item) + count_of(there.things, item)
+      found <= unmet_of(unmet[..at], item)
+        and short_of.has(item) == (found < unmet_of(unmet[..at], item))
+    }
+
+    invariant every item in short_of {
+      any earlier in unmet {
+        earlier.place.item == item
+          and has_all_for(earlier.place, from_home.things, there.things, setup, destination, held)
+      }
+    }
+
     (its_own, households) = need.place.stocks()
     var count = need.count
     if its_own is some(stock) {
@@ -167,7 +319,41 @@ fn record(edit things: List<Kept>, stock: Stock, count: Int) {
 }
 
 fn take_off(edit setup: Setup, destination: Key?, used: Used) {
-  for kept in used.from_home + used.there { setup.own_fewer(kept.stock(), kept.count) }
+  spec before = old setup
+  proved require every stock: Stock {
+    kept_in(used.there, stock) <= kept_at(setup, destination, stock)
+  }
+
+  claim every stock: Stock {
+    owned(setup, stock)
+      == owned(before, stock) - kept_in(used.from_home, stock) - kept_in(used.there, stock)
+  }
+
+  claim every stock: Stock {
+    every key: Key {
+      kept_at(setup, key, stock)
+        == kept_at(before, key, stock)
+          - if key == destination { kept_in(used.there, stock) } else { 0 }
+    }
+  }
+
+  claim every stock: Stock {
+    kept_away(setup.destinations, stock)
+      == kept_away(before.destinations, stock) - kept_in(used.there, stock)
+  }
+
+  claim every stock: Stock { heir(setup, stock) == heir(before, stock) }
+
+  leaving = used.from_home + used.there
+  for at, kept in leaving {
+    invariant identical(setup.destinations, before.destinations)
+    invariant every stock: Stock { heir(setup, stock) == heir(before, stock) }
+    invariant every stock: Stock {
+      owned(setup, stock) == owned(before, stock) - kept_in(leaving[..at], stock)
+    }
+
+    setup.own_fewer(kept.stock(), kept.count)
+  }
 
   key = destination else return
   edit visited = setup.destinations.get(key) else return
@@ -211,9 +397,7 @@ pub proof fn each_is_due_their_own(setup: Setup, things: [Kept]) {
 
 // Whether giving back would add to something that a later trip went short of.
 pub spec fn is_in_the_way(other: Finished, setup: Setup, used: Used) -> Bool {
-  other.turn > used.turn and any stock: Stock {
-    other.short_of.has(stock.item) and owned_with(setup, used, stock) > owned(setup, stock)
-  }
+  other.turn > used.turn and any item in other.short_of { comes_back(setup, used, item) }
 }
 
 pub fn last_in_the_way(finished: [Finished], setup: Setup, used: Used) -> Finished? {
@@ -222,11 +406,38 @@ pub fn last_in_the_way(finished: [Finished], setup: Setup, used: Used) -> Finish
     if is_in_the_way(other, setup, used) { result is some(last) and other.turn <= last.turn }
   }
 
-  returning = as_owned_today(used.from_home + used.there, setup)
-  items = Set.of(returning.filter(kept => kept.count > 0).map(kept => kept.item))
+  items = items_coming_back(setup, used)
   finished
     .filter(other => other.turn > used.turn and other.short_of.any(item => items.has(item)))
     .max_by(other => other.turn)
+}
+
+spec fn comes_back(setup: Setup, used: Used, item: Key) -> Bool {
+  any stock: Stock {
+    stock.item == item and owned_with(setup, used, stock) > owned(setup, stock)
+  }
+}
+
+fn items_coming_back(setup: Setup, used: Used) -> Set<Key> {
+  claim every item: Key { result.has(item) == comes_back(setup, used, item) }
+
+  returning = as_owned_today(used.from_home, setup) + as_owned_today(used.there, setup)
+  prove every stock: Stock {
+    owned_with(setup, used, stock) == owned(setup, stock) + kept_in(returning, stock)
+  }
+
+  var items = Set<Key>()
+  for at, kept in returning {
+    invariant every item in items { comes_back(setup, used, item) }
+    invariant every stock: Stock {
+      kept_in(returning[..at], stock) == 0 or items.has(stock.item)
+    }
+
+    prove kept_in(returning, kept.stock()) >= kept.count
+    if kept.count > 0 { items.add(kept.item) }
+  }
+
+  items
 }
 
 // Adds what `use_up` took off to today's counts. If it fails, `setup` mustn't be saved.
