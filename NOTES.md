@@ -68,9 +68,10 @@ None.
 - A trip can be finished and reopened on any date. A finished one still shows `already_there` and
   `to_do`, and counts toward the household's limits.
 - Reopening adds what finishing really took off to today's counts, even if a parent has put them right
-  by hand, or an item's kind has changed. What was taken at the destination goes back there, even if it's no longer listed, or home if the
-  destination has been removed. Nothing comes back of a removed item or to a removed person, unless the
-  key is used again. If an item is now shared, what was someone's own becomes the household's.
+  by hand, or an item's kind has changed. What was taken at the destination goes back there, even if
+  it's no longer listed, or home if the destination has been removed. Nothing comes back of a removed
+  item or to a removed person, unless the key is used again. If an item is now shared, what was
+  someone's own becomes the household's.
 - A trip is short of an item whoever went without, and even if there were more that were held or at
   another destination. It's only short of what was a used-up item on the day that it was finished, so not
   of a removed one. What wouldn't come back, such as a removed person's own, stops no reopening.
