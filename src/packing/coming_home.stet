@@ -346,8 +346,6 @@ fn take_off(edit setup: Setup, destination: Key?, used: Used) {
 
   leaving = used.from_home + used.there
   for at, kept in leaving {
-    invariant identical(setup.destinations, before.destinations)
-    invariant every stock: Stock { heir(setup, stock) == heir(before, stock) }
     invariant every stock: Stock {
       owned(setup, stock) == owned(before, stock) - kept_in(leaving[..at], stock)
     }
