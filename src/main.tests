@@ -1593,6 +1593,9 @@ fn set_up_with_every_field(name: Str) -> Customer {
   // Sending this flag in a PATCH too keeps the access test from finishing.
   flag = `{"name":"Drive","start":"2027-03-01","people":["elsa"],"fields":{"by_car":true}}`
   expect parent.post("{home}/trips", flag).status() == 201
+
+  // Nor can it guess a password.
+  expect delete_account(sign_up("{name}_gone")).status() == 204
   customer
 }
 
