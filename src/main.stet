@@ -27,7 +27,7 @@ import ./trip_routes
 claim never uses private_rows.read_as except [access.member]
 
 // A whole bag is only ever checked off after its list's version has been compared.
-claim never uses checks.finish_bag except [state.SavedTrip.finish_bag]
+claim never uses checks.check_off_bag except [state.SavedTrip.check_off_bag]
 
 // Things are only used up by marking a trip as finished, and only given back by undoing that.
 claim never uses coming_home.use_up except [state.SavedTrip.finish]

@@ -30,7 +30,7 @@ pub fn add_routes(edit router: http.Router<Text>) {
   router.write("POST /households/:household/trips/:trip/reopen", reopen)
   router.write("DELETE /households/:household/trips/:trip", delete)
   router.write("PUT /households/:household/trips/:trip/packed", check_off)
-  router.write("POST /households/:household/trips/:trip/bags/:bag/done", finish_bag)
+  router.write("POST /households/:household/trips/:trip/bags/:bag/done", check_off_bag)
 }
 
 data TripSummary { id: Text, name: Text, start: Date, end: Date, is_finished: Bool }
@@ -276,7 +276,7 @@ fn check_off(
 // that was added after they last looked.
 data Seen is Json { version: Int }
 
-fn finish_bag(
+fn check_off_bag(
   caller: Caller,
   request: Request,
   household: Str,
@@ -288,7 +288,7 @@ fn finish_bag(
     viewer = access.member(state, tx.user_id, household)
     saved = viewer.unfinished_trip(state, trip)
     var checked = viewer.checks(state, trip)
-    saved.finish_bag(edit checked, bag, seen.version, tx.user_id, tx.now)
+    saved.check_off_bag(edit checked, bag, seen.version, tx.user_id, tx.now)
     state.checks.put((household, trip), viewer.own(checked))
     http.empty(204)
   })

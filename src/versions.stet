@@ -26,7 +26,14 @@ pub fn SavedTrip.may_become(self, now: SavedTrip) -> Bool {
 }
 
 // Checks off a whole bag for someone who packed it from the list with the version `seen`.
-pub fn SavedTrip.finish_bag(self, edit checked: Checks, bag: Key, seen: Int, by: Str, at: Moment) {
+pub fn SavedTrip.check_off_bag(
+  self,
+  edit checked: Checks,
+  bag: Key,
+  seen: Int,
+  by: Str,
+  at: Moment,
+) {
   claim succeeds
     == (seen == @version
       and (@lines.any(line => line.place.bag == bag)
@@ -40,7 +47,7 @@ pub fn SavedTrip.finish_bag(self, edit checked: Checks, bag: Key, seen: Int, by:
     fail error.conflict("The list has changed. Look at it again.", code: "list_changed")
   }
 
-  if not checks.finish_bag(edit checked, @lines, bag, by, at) {
+  if not checks.check_off_bag(edit checked, @lines, bag, by, at) {
     fail error.not_found("The list has no such bag.")
   }
 }

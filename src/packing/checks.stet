@@ -150,7 +150,7 @@ pub fn check_off(
 
 // Records that a bag holds just what the list says. Lines that were already right keep their marks.
 // Returns false if there's no such bag.
-pub fn finish_bag(edit checks: Checks, planned: [Line], bag: Key, by: Str, at: Moment) -> Bool {
+pub fn check_off_bag(edit checks: Checks, planned: [Line], bag: Key, by: Str, at: Moment) -> Bool {
   claim every place: Place {
     if place.bag == bag {
       packed(checks, place) == listed(planned, place)
