@@ -130,7 +130,7 @@ test "only a household's parents change its trips" {
 fn save_snacks(edit state: State, quantity: Str, version: Int) {
   trip = week_with(`"templates":["only"]`)
   setup = family_with_rules(json.object().put("item", "snack").put("quantity", quantity).finish())
-  saved = SavedTrip { trip, lines: lines.plan(setup, trip), version }
+  saved = SavedTrip { trip, lines: lines.plan(setup, trip, []), version }
   state.trips.put(("home", "cabin"), Private("home", saved))
 }
 
@@ -211,7 +211,7 @@ fn put_saved(edit state: State, saved: SavedTrip) {
 
 test "only a parent can reopen a trip, and reopening changes nothing else about it" {
   (trip, setup) = (week_with(`"templates":["only"]`), family_with_rules(`{"item":"snack"}`))
-  open = SavedTrip { trip, lines: lines.plan(setup, trip) }
+  open = SavedTrip { trip, lines: lines.plan(setup, trip, []) }
   var before = family()
   put_saved(edit before, SavedTrip { ..open, is_finished: true, used: Used {} })
   check_off_many(edit before, 1)
@@ -257,7 +257,7 @@ test "a trip that was finished before turns were recorded comes before all that 
   used = Used { from_home: [Kept { item: "snack", count: 4 }] }
   var setup = family_with_rules(`{"item":"snack"}`)
   trip = week_with(`"templates":["only"]`)
-  var later = SavedTrip { trip, lines: lines.plan(setup, trip) }
+  var later = SavedTrip { trip, lines: lines.plan(setup, trip, []) }
   var saved = SavedTrip { ..later, is_finished: true, used }, state = family()
   put_saved(edit state, saved)
   parent = access.parent(state, "erik", "home")
@@ -278,14 +278,15 @@ test "a household has at most 2,000 trips, with 100,000 reasons" {
   expect not is_allowed("erik", state => for i in 0..2001 { add_trip(edit state, "{i}") })
 
   setup = family_with_rules(List.filled(1000, `{"item":"snack"}`).join(","))
-  planned = lines.plan(setup, week_with(`"templates":["only"]`))
+  planned = lines.plan(setup, week_with(`"templates":["only"]`), [])
   expect is_allowed("erik", state => for i in 0..100 { add_trip(edit state, "{i}", planned) })
   expect not is_allowed("erik", state => for i in 0..101 { add_trip(edit state, "{i}", planned) })
 }
 
 // A trip whose list takes just over that many MiB.
 fn add_large_trip(edit state: State, id: Str, mib: Size) {
-  var planned = lines.plan(family_with_rules(`{"item":"snack"}`), week_with(`"templates":["only"]`))
+  var planned =
+    lines.plan(family_with_rules(`{"item":"snack"}`), week_with(`"templates":["only"]`), [])
   planned[0].why.summary = "x".repeat(1024).repeat(mib * 1024)
   add_trip(edit state, id, planned)
 }

@@ -9,7 +9,7 @@ test "only what was really taken off is recorded" {
   setup.items["sled"] = Item { name: "Sled", kind: :shared, owned: 1 }
   things = [Kept { item: "diaper", person: "nils", count: 6 }, Kept { item: "sled", count: 1 }]
   setup.destinations["cabin"] = Destination { name: "Cabin", things }
-  planned = lines.plan(setup, week_with(`"templates":["only"],"destination":"cabin"`))
+  planned = lines.plan(setup, week_with(`"templates":["only"],"destination":"cabin"`), [])
 
   // The list still counts on 6 at the cabin, and has 4 more in the bag for Nils, who has 7 at home.
   setup.destinations["cabin"] = Destination {

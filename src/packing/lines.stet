@@ -75,7 +75,7 @@ pub spec fn has_one_line_each(planned: [Line]) -> Bool {
 
 // Lines are in the order of their items' keys, and then of the trip's people. `held` is what the
 // other lists hold at the trip's destination.
-pub fn plan(setup: Setup, trip: Trip, held: [Hold] = []) -> List<Line> {
+pub fn plan(setup: Setup, trip: Trip, held: [Hold]) -> List<Line> {
   claim if succeeds { promises_nothing_twice(result, setup, trip, held) }
 
   // What's in the bag and what's already there make exactly what's needed.
@@ -152,7 +152,7 @@ fn list_needs(setup: Setup, trip: Trip) -> List<Line> {
 
 // Returns whether planning the trip again would give the same quantities in the same bags, and
 // count on the same things at its destination. A trip that can no longer be planned isn't current.
-pub fn is_current(planned: [Line], setup: Setup, trip: Trip, held: [Hold] = []) -> Bool {
+pub fn is_current(planned: [Line], setup: Setup, trip: Trip, held: [Hold]) -> Bool {
   claim if result { promises_nothing_twice(planned, setup, trip, held) }
 
   fresh = plan(setup, trip, held) catch Problem(_) { return false }

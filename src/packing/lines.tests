@@ -29,10 +29,10 @@ test "snacks add across activities, and sleds only while they overlap" {
        "dates": ["2027-03-03"], "from": "START", "until": "13:00"}
     ]
     `
-  apart = plan(family_with(outdoors), week_with(trip.replace("START", "12:00")))
+  apart = plan(family_with(outdoors), week_with(trip.replace("START", "12:00")), [])
   expect quantities(apart) == "1 sled for all, 5 snack for all"
 
-  together = plan(family_with(outdoors), week_with(trip.replace("START", "11:30")))
+  together = plan(family_with(outdoors), week_with(trip.replace("START", "11:30")), [])
   expect quantities(together) == "2 sled for all, 5 snack for all"
   why = together[0].why
   expect why.summary == "It's used again. The most needed at one time is 2, on 2027-03-03 at 11:30."
@@ -57,10 +57,10 @@ fn overlapping(first_people: Str, second_people: Str) -> Trip {
 
 test "someone in two overlapping activities takes up one seat on a sled" {
   setup = family_with_rules(`{"item":"sled","quantity":0.5,"per":["person"]}`)
-  expect quantities(plan(setup, overlapping(`["elsa","nils"]`, `["elsa","nils"]`)))
+  expect quantities(plan(setup, overlapping(`["elsa","nils"]`, `["elsa","nils"]`), []))
     == "1 sled for all"
 
-  three = plan(setup, overlapping(`["elsa","nils"]`, `["elsa","erik"]`))
+  three = plan(setup, overlapping(`["elsa","nils"]`, `["elsa","erik"]`), [])
   expect quantities(three) == "2 sled for all"
   expect three[0].why.reasons.map(it => it.counted) == ["1", "1/2"]
   expect three[0].why.rounding == "1/2"
@@ -72,7 +72,7 @@ test "what's used up, washable or not per person still adds across overlapping a
     {"item": "snack", "per": ["person"]},
     {"item": "socks", "per": ["person"]}
     `)
-  expect quantities(plan(setup, overlapping(`["elsa"]`, `["elsa"]`)))
+  expect quantities(plan(setup, overlapping(`["elsa"]`, `["elsa"]`), []))
     == "2 snack for elsa, 2 socks for elsa, 2 thermos for all"
 }
 
@@ -91,10 +91,10 @@ test "a shared thing that's needed on different days isn't packed for each" {
       "2027-03-05": {"low": -15, "high": -5, "snow": SNOW}
     }
     `
-  expect quantities(plan(setup, week_with(trip.replace("SNOW", "true"))))
+  expect quantities(plan(setup, week_with(trip.replace("SNOW", "true")), []))
     == "2 sled for all, 5 thermos for all"
 
-  apart = plan(setup, week_with(trip.replace("SNOW", "false")))
+  apart = plan(setup, week_with(trip.replace("SNOW", "false")), [])
   expect quantities(apart) == "1 sled for all, 3 thermos for all"
   expect apart[1].why.reasons.map(it => "{it.counted} of {it.asked}") == ["0 of 2", "3 of 3"]
 }
@@ -141,7 +141,7 @@ test "a child on the jetty keeps a life vest while another paddles" {
     ("canoe", `["elsa","nils"]`, "2: lake 0, canoe 2"),
     ("rapids", `["elsa","nils"]`, "2: lake 1, rapids 1"),
   ] {
-    planned = plan(family_with(by_the_water), with_paddling(`["lake"]`, template, paddlers))
+    planned = plan(family_with(by_the_water), with_paddling(`["lake"]`, template, paddlers), [])
     expect planned.map(made_up_of).join("; ") == expected
   }
 }
@@ -152,7 +152,7 @@ test "a life vest is still borrowed from or by a rule that isn't per person" {
     (`["extra","lake"]`, "canoe", 2),
     (`["lake"]`, "extra", 1),
   ] {
-    planned = plan(family_with(by_the_water), with_paddling(for_trip, for_activity, `["elsa"]`))
+    planned = plan(family_with(by_the_water), with_paddling(for_trip, for_activity, `["elsa"]`), [])
     expect quantities(planned) == "{expected} vest for all"
   }
 }
@@ -160,7 +160,7 @@ test "a life vest is still borrowed from or by a rule that isn't per person" {
 test "people's shares add across the trip and an activity, and are rounded up once" {
   var trip = with_paddling(`["lake"]`, "canoe", `["elsa","erik"]`)
   trip.people.add("erik")
-  vests = plan(family_with(by_the_water.replace(`"quantity": 1`, `"quantity": 0.5`)), trip)[0]
+  vests = plan(family_with(by_the_water.replace(`"quantity": 1`, `"quantity": 0.5`)), trip, [])[0]
   expect made_up_of(vests) == "2: lake 1/2, canoe 1" and vests.why.rounding == "1/2"
   expect vests.why.summary
     == "It's used again. The most needed at one time is 2, on 2027-07-02 at 10:00."
@@ -173,7 +173,7 @@ test "each person gets their own towels, for their greatest need" {
       {"name": "Sauna", "templates": ["sauna"], "people": ["erik"], "from": "19:00"}
     ]
     `
-  expect quantities(plan(family_with(outdoors), week_with(trip)))
+  expect quantities(plan(family_with(outdoors), week_with(trip), []))
     == "2 towel for erik, 1 towel for elsa"
 }
 
@@ -187,7 +187,7 @@ test "laundry cuts down the socks, but not the spare pair" {
     (`{"every_days":3}`, 4),
     (`{"every_days":3,"drying_days":1}`, 5),
   ] {
-    lines = plan(setup, week_with(`"templates":["only"],"laundry":` + laundry))
+    lines = plan(setup, week_with(`"templates":["only"],"laundry":` + laundry), [])
     expect quantities(lines) == "{expected} socks for elsa"
     expect lines[0].why.reasons.map(it => it.counted) == ["{expected - 1}", "1"]
   }
@@ -204,7 +204,7 @@ test "socks that are written as `days` say that they're spares, if there's a was
     (`{"every_days":15}`, ""),
     (`{}`, ""),
   ] {
-    planned = plan(setup, fortnight_with(`"templates":["only"],"laundry":` + laundry))
+    planned = plan(setup, fortnight_with(`"templates":["only"],"laundry":` + laundry), [])
     expect quantities(planned) == "14 socks for elsa, 14 socks for nils"
     for line in planned {
       expect line.why.summary == "{washed} 14, on 2027-07-01.{ending}"
@@ -215,11 +215,11 @@ test "socks that are written as `days` say that they're spares, if there's a was
 test "a line's spares are added up unrounded, and a rule per day gives none" {
   trip = fortnight_with(`"templates":["only"],"laundry":{"every_days":3}`)
   daily = `{"item":"socks","per":["person","day"]}`
-  without = plan(family_with_rules(daily), trip)[0]
+  without = plan(family_with_rules(daily), trip, [])[0]
   expect without.quantity == 3 and without.why.summary == "{washed} 3, on 2027-07-03."
 
   spares = `{"item":"socks","per":["person"]},{"item":"socks","quantity":0.5,"per":["person"]}`
-  socks = plan(family_with_rules("{daily},{spares}"), trip)[0]
+  socks = plan(family_with_rules("{daily},{spares}"), trip, [])[0]
   expect socks.quantity == 5
   expect socks.why.summary == "{washed} 5, on 2027-07-03. {with_spares} 1 1/2."
 }
@@ -227,7 +227,7 @@ test "a line's spares are added up unrounded, and a rule per day gives none" {
 test "on a trip of one day, what's per day or for an all-day activity isn't a spare" {
   setup = family_with_rules(`{"item":"socks","per":["day"]},{"item":"socks","per":["activity"]}`)
   week = week_with(`"templates":["only"],"activities":[{"name":"A"}],"laundry":{"every_days":1}`)
-  planned = plan(setup, Trip { ..week, end: week.start })
+  planned = plan(setup, Trip { ..week, end: week.start }, [])
   expect planned[0].why.summary == "{washed} 2, on 2027-03-01."
 }
 
@@ -250,7 +250,7 @@ test "a template that the trip and an activity both include counts for each" {
       "hike": {"name": "Hike", "includes": ["picnic"]}
     }
     `)
-  expect quantities(plan(setup, with_hikes("cabin", "hike"))) == "4 snack for elsa"
+  expect quantities(plan(setup, with_hikes("cabin", "hike"), [])) == "4 snack for elsa"
 }
 
 test "rules per day or per activity aren't doubled by an activity that has them too" {
@@ -258,7 +258,7 @@ test "rules per day or per activity aren't doubled by an activity that has them 
     {"item": "diaper", "quantity": 5, "per": ["person", "day"]},
     {"item": "drink", "per": ["person", "activity"]}
     `)
-  expect quantities(plan(setup, with_hikes("only", "only")))
+  expect quantities(plan(setup, with_hikes("only", "only"), []))
     == "35 diaper for elsa, 3 drink for elsa"
 }
 
@@ -269,19 +269,19 @@ test "the trip's washable towel is a spare beside those for the pool" {
     "templates": ["only"],
     "activities": [{"name": "Pool", "templates": ["only"], "dates": ["2027-03-02", "2027-03-05"]}]
     `
-  expect quantities(plan(setup, elsas_week_with(pool))) == "3 towel for elsa"
+  expect quantities(plan(setup, elsas_week_with(pool), [])) == "3 towel for elsa"
   with_wash = elsas_week_with(`"laundry":{"dates":["2027-03-03"]},` + pool)
-  expect quantities(plan(setup, with_wash)) == "2 towel for elsa"
+  expect quantities(plan(setup, with_wash, [])) == "2 towel for elsa"
 }
 
 test "a fraction a day is rounded up once, at the end" {
   setup = family_with_rules(`{"item":"snack","quantity":"1 / 7","per":["day"]}`)
-  expect quantities(plan(setup, week_with(`"templates":["only"]`))) == "1 snack for all"
+  expect quantities(plan(setup, week_with(`"templates":["only"]`), [])) == "1 snack for all"
 }
 
 test "a total that's too large is refused" {
   setup = family_with_rules(`{"item":"snack","quantity":20000,"per":["day"]}`)
-  expect plan(setup, week_with(`"templates":["only"]`)) fails Problem {
+  expect plan(setup, week_with(`"templates":["only"]`), []) fails Problem {
     message: "item `snack`: it comes to over 100000",
   }
 }
@@ -291,9 +291,9 @@ test "an activity's reasons count toward the limit, also if the trip has its tem
   var trip = week_with(`"templates":["only"]`)
   hike = with_hikes("only", "only").activities[0]
   trip.activities = List.filled(99, hike)
-  expect plan(setup, trip)[0].why.reasons.size == 5000
+  expect plan(setup, trip, [])[0].why.reasons.size == 5000
   trip.activities.push(hike)
-  expect plan(setup, trip) fails Problem {
+  expect plan(setup, trip, []) fails Problem {
     message: "template `only`: rule 50: a list can have at most 5000 reasons, so split the trip up",
   }
 }
@@ -304,9 +304,9 @@ test "each person's reason counts toward the limit, and a rule that asks for not
   var trip =
     elsas_week_with(`"activities":[{"name":"A","templates":["only"],"dates":["2027-03-02"]}]`)
   trip.activities = List.filled(100, trip.activities[0])
-  expect plan(setup, trip)[0].why.reasons.size == 5000
+  expect plan(setup, trip, [])[0].why.reasons.size == 5000
   trip.people.add("nils")
-  expect plan(setup, trip) fails Problem {
+  expect plan(setup, trip, []) fails Problem {
     message: "a list can have at most 5000 reasons, so split the trip up",
   }
 }
@@ -317,20 +317,20 @@ test "a saved list is out of date if today's rules give more or fewer" {
     ("towel", overlapping(`["elsa"]`, `["elsa"]`), 2),
   ] {
     setup = family_with_rules(`{"item":"ITEM","per":["person"]}`.replace("ITEM", item))
-    var saved = plan(setup, trip)
+    var saved = plan(setup, trip, [])
     saved[0].why.reasons.clear()
     saved[0].why.summary = "Older words."
-    expect is_current(saved, setup, trip)
+    expect is_current(saved, setup, trip, [])
     saved[0].quantity = saved_quantity
-    expect not is_current(saved, setup, trip)
+    expect not is_current(saved, setup, trip, [])
   }
 }
 
 test "a list that was saved with one life vest for two children is out of date" {
   (setup, trip) = (family_with(by_the_water), with_paddling(`["lake"]`, "canoe", `["elsa"]`))
-  var saved = plan(setup, trip)
+  var saved = plan(setup, trip, [])
   saved[0].quantity = 1
-  expect not is_current(saved, setup, trip)
+  expect not is_current(saved, setup, trip, [])
 }
 
 type Few = Int where 0 <= it <= 3
@@ -354,7 +354,7 @@ test "the reasons add up to the quantity" (rules: [AnyRule], every_days: Few, dr
     ]
     `)
   trip.laundry = trips.LaundryPlan { every_days: every_days + 1, drying_days }
-  for line in plan(family_with_rules(written.join(",")), trip) {
+  for line in plan(family_with_rules(written.join(",")), trip, []) {
     expect line.quantity > 0
     expect line.why.reasons.all(it => twelfths(it.counted) <= twelfths(it.asked))
     counted = line.why.reasons.sum(it => twelfths(it.counted))
@@ -368,7 +368,7 @@ fn bags_with(bags: Str) -> List<Text> {
     {"item": "socks", "per": ["person"]},
     {"item": "towel", "per": ["person"], "when": "person.swims"}
     `)
-  plan(setup, week_with(`"templates":["only"],"bags":` + bags)).map(line => "{line.place.bag}")
+  plan(setup, week_with(`"templates":["only"],"bags":` + bags), []).map(line => "{line.place.bag}")
 }
 
 test "each thing goes in the first bag that takes it, or else in its owner's" {

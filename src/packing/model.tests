@@ -74,7 +74,7 @@ fn World.plan(self, item: Key) -> List<Line> {
     })
   }
 
-  lines.plan(setup, trip)
+  lines.plan(setup, trip, [])
 }
 
 // With three templates, two steps reach all that can be reached.

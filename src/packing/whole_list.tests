@@ -237,7 +237,7 @@ fn is_enough(world: World, wanted: Wanted, packed: Int) -> Bool {
 }
 
 fn expect_just_enough(world: World) {
-  (planned, wanted) = (lines.plan(world.setup(), world.trip()), wanted_lines(world))
+  (planned, wanted) = (lines.plan(world.setup(), world.trip(), []), wanted_lines(world))
   expect planned.map(line => "{line.place.item} for {line.place.person else "all"}")
     == wanted.map(it => "{it.item.name} for {it.who?.name else "all"}")
 
@@ -306,13 +306,13 @@ fn bag_for(world: World, wanted: Wanted) -> Text {
 }
 
 test "each line is in the first bag that covers it" (world: World) {
-  expect lines.plan(world.setup(), world.trip()).map(line => "{line.place.bag}")
+  expect lines.plan(world.setup(), world.trip(), []).map(line => "{line.place.bag}")
     == wanted_lines(world).map(wanted => bag_for(world, wanted))
 }
 
 test "a line's reasons are the rules that asked for it, and add up to it" (world: World) {
   wanted = wanted_lines(world)
-  for at, line in lines.plan(world.setup(), world.trip()) {
+  for at, line in lines.plan(world.setup(), world.trip(), []) {
     reasons = line.why.reasons
     expected = wanted[at].asks
       .group_by(ask => (ask.template, ask.rule, ask.when.activity))
@@ -341,7 +341,7 @@ test "a line's reasons are the rules that asked for it, and add up to it" (world
 test "a summary tells of spares just when a wash leaves some on a washable line" (world: World) {
   wanted = wanted_lines(world)
   is_washed = every_day(world).any(day => has_wash(world, day))
-  for at, line in lines.plan(world.setup(), world.trip()) {
+  for at, line in lines.plan(world.setup(), world.trip(), []) {
     spares = total(wanted[at].asks.filter(ask => ask.when.day is none))
     told = line.why.summary.cut_text("isn't per day: ").1.map(it => twelfths(it.trim_suffix(".")))
     should_tell = line.kind == :washable and is_washed and spares > 0
@@ -351,7 +351,7 @@ test "a summary tells of spares just when a wash leaves some on a washable line"
 
 test "what's missing is what a person's own and the household's don't cover" (world: World) {
   setup = world.setup()
-  planned = lines.plan(setup, world.trip())
+  planned = lines.plan(setup, world.trip(), [])
   list = Checklist(setup, none, planned, is_finished: false, Map(), _ => none)
   var in_cupboard = world.items.map(item => Int(item.owned)), missing = List<checklist.Things>()
   for at, wanted in wanted_lines(world) {
@@ -412,15 +412,15 @@ test "a trip is refused if a rule reads what was left out, and only then" (whole
   world = if gap == :weather { World { ..whole, weather: silent } } else { whole }
   (setup, trip) = (world.setup(gap), world.trip(gap))
   if falls_into(world, gap) {
-    expect lines.plan(setup, trip) fails Problem { .. }
+    expect lines.plan(setup, trip, []) fails Problem { .. }
   } else {
-    expect lines.plan(setup, trip) == lines.plan(world.setup(), world.trip())
+    expect lines.plan(setup, trip, []) == lines.plan(world.setup(), world.trip(), [])
   }
 }
 
 test "a trip that's read and sent back still follows a change of weather" (world: World, sky: Sky) {
   changed = World { ..world, weather: sky }.trip()
   sent_back = json.decode_strict<Trip>(json.encode(world.trip()))
-  expect lines.plan(world.setup(), Trip { ..sent_back, weather: changed.weather })
-    == lines.plan(world.setup(), changed)
+  expect lines.plan(world.setup(), Trip { ..sent_back, weather: changed.weather }, [])
+    == lines.plan(world.setup(), changed, [])
 }
