@@ -3,8 +3,7 @@
 import format
 import json { Json }
 import ./checks { Checks, Difference, listed, packed }
-import ./destinations { Destinations }
-import ./items { Stock }
+import ./destinations { counts_of, Destinations }
 import ./lines { has_one_line_each, Line, Place, Why }
 import ./names { Key, Name }
 import ./quantity { Kind }
@@ -29,6 +28,8 @@ pub data Entry is Json {
 pub data BagList { name: Key, is_done: Bool, lines: List<Entry> }
 
 pub data Things { bag: Key, item: Key, person: Key?, name: Name, count: Int }
+
+fn Things.place(self) -> Place { Place { bag: @bag, item: @item, person: @person } }
 
 pub data Changes is Json { add: List<Things>, remove: List<Things> }
 
@@ -157,15 +158,13 @@ fn locate(missing: [Things], all: Destinations, going_to: Key?) -> List<Missing>
   claim result.map(it => it.things.value) == missing
 
   elsewhere = all
-    .filter_map((key, it) => if key == going_to { none } else { some((key, it.counts())) })
+    .filter_map((key, it) => if key == going_to { none } else { some((key, counts_of(it.things))) })
     .sorted_by(it => it.0[..])
   missing.map(things => {
-    stocks = [
-      Stock { item: things.item, owner: things.person },
-      Stock { item: things.item, owner: none },
-    ]
+    (its_own, households) = things.place().stocks()
     kept_at = elsewhere.filter_map(((key, counts)) => {
-      if stocks.any(stock => (counts.get(stock) else 0) > 0) { some(key) } else { none }
+      has_own = its_own is some(stock) and (counts.get(stock) else 0) > 0
+      if has_own or (counts.get(households) else 0) > 0 { some(key) } else { none }
     })
 
     Missing { things: format.Flat { value: things }, kept_at }

@@ -41,9 +41,9 @@ spec fn free_at(setup: Setup, destination: Key?, held: [Hold], stock: Stock) -> 
 
 // Neither its person nor the household has any more that finishing may take.
 spec fn is_out_of_reach(setup: Setup, destination: Key?, held: [Hold], place: Place) -> Bool {
-  every owner: Key? {
-    stock = Stock { item: place.item, owner }
-    if owner is none or owner == place.person {
+  every person: Key? {
+    stock = Stock { item: place.item, person }
+    if person is none or person == place.person {
       at_home(setup, stock) == 0 and free_at(setup, destination, held, stock) == 0
     }
   }
@@ -95,7 +95,7 @@ pub fn use_up(edit setup: Setup, destination: Key?, planned: [Line], held: [Hold
   }
 
   claim every stock: Stock {
-    handed_out(used_up, share_out(used_up, before), stock.item, stock.owner)
+    handed_out(used_up, share_out(used_up, before), stock)
       <= kept_in(result.from_home, stock)
       <= at_home(before, stock)
   }
@@ -183,7 +183,8 @@ fn counts_at(setup: Setup, destination: Key?) -> Map<Stock, Size> {
   }
 
   key = destination else return Map()
-  setup.destinations.get(key)?.counts() else Map()
+  visited = setup.destinations.get(key) else return Map()
+  destinations.counts_of(visited.things)
 }
 
 // Finds what each line's supply takes from home, and what it counts on at the destination, as far
@@ -191,8 +192,7 @@ fn counts_at(setup: Setup, destination: Key?) -> Map<Stock, Size> {
 fn find_as_listed(used: [Line], setup: Setup, destination: Key?) -> (Used, List<Unmet>) {
   claim every stock: Stock {
     kept_in(result.0.there, stock) == used_there(setup, destination, used, stock)
-      and kept_in(result.0.from_home, stock)
-        == handed_out(used, share_out(used, setup), stock.item, stock.owner)
+      and kept_in(result.0.from_home, stock) == handed_out(used, share_out(used, setup), stock)
   }
 
   claim every item: Key {
@@ -211,7 +211,7 @@ fn find_as_listed(used: [Line], setup: Setup, destination: Key?) -> (Used, List<
     }
 
     invariant every stock: Stock {
-      kept_in(from_home, stock) == handed_out(used, shares[..at], stock.item, stock.owner)
+      kept_in(from_home, stock) == handed_out(used, shares[..at], stock)
     }
 
     invariant every item: Key {
@@ -247,9 +247,9 @@ spec fn has_all_for(
   destination: Key?,
   held: [Hold],
 ) -> Bool {
-  every owner: Key? {
-    stock = Stock { item: place.item, owner }
-    if owner is none or owner == place.person {
+  every person: Key? {
+    stock = Stock { item: place.item, person }
+    if person is none or person == place.person {
       kept_in(from_home, stock) == at_home(setup, stock)
         and kept_in(there, stock) == free_at(setup, destination, held, stock)
     }
@@ -313,9 +313,7 @@ fn find_in_what_is_left(unmet: [Unmet], setup: Setup, destination: Key?, held: [
 }
 
 fn record(edit things: List<Kept>, stock: Stock, count: Int) {
-  if count != 0 {
-    things.push(Kept { item: stock.item, person: stock.owner, count })
-  }
+  if count != 0 { things.push(Kept(stock, count)) }
 }
 
 fn take_off(edit setup: Setup, destination: Key?, used: Used) {
@@ -360,7 +358,7 @@ fn take_off(edit setup: Setup, destination: Key?, used: Used) {
 
 // How many of these things now belong to one owner.
 spec fn due(setup: Setup, things: [Kept], stock: Stock) -> Int {
-  things.sum(it => if heir(setup, Stock { item: it.item, owner: it.person }) == stock {
+  things.sum(it => if heir(setup, Stock { item: it.item, person: it.person }) == stock {
     it.count
   } else {
     0

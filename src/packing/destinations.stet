@@ -3,17 +3,22 @@ import json { Json }
 import ./items { Count, Stock }
 import ./names { Key, Name }
 
-// These are part of the item's `owned`, or of its `owned_by` if they have a `person`.
+// A Stock and a count, as they're sent and saved. These are part of the item's `owned`, or of its
+// `owned_by` if they have a `person`.
 pub data Kept { item: Key, person: Key? = none, count: Count }
 
 pub data Destination is Json { name: Name, things: List<Kept> = [] }
 
 pub type Destinations = Map<Key, Destination>
 
-pub fn Kept.stock(self) -> Stock { Stock { item: @item, owner: @person } }
+pub fn Kept.new(stock: Stock, count: Count) -> Kept {
+  Kept { item: stock.item, person: stock.person, count }
+}
+
+pub fn Kept.stock(self) -> Stock { Stock { item: @item, person: @person } }
 
 pub spec fn kept_in(things: [Kept], stock: Stock) -> Int {
-  things.sum(it => if it.item == stock.item and it.person == stock.owner { it.count } else { 0 })
+  things.sum(it => if it.item == stock.item and it.person == stock.person { it.count } else { 0 })
 }
 
 pub spec fn kept_away(all: Destinations, stock: Stock) -> Int {
@@ -25,24 +30,24 @@ pub fn totals(all: Destinations) -> Map<Stock, Size> {
   claim every stock: Stock { (result.get(stock) else 0) == kept_away(all, stock) }
 
   var counts = Map<Stock, Size>()
-  for _, destination in all { destination.add_to(edit counts) }
+  for _, destination in all { add_to(edit counts, destination.things) }
   counts
 }
 
-pub fn Destination.counts(self) -> Map<Stock, Size> {
-  claim every stock: Stock { (result.get(stock) else 0) == kept_in(@things, stock) }
+pub fn counts_of(things: [Kept]) -> Map<Stock, Size> {
+  claim every stock: Stock { (result.get(stock) else 0) == kept_in(things, stock) }
 
   var counts = Map<Stock, Size>()
-  @add_to(edit counts)
+  add_to(edit counts, things)
   counts
 }
 
-fn Destination.add_to(self, edit counts: Map<Stock, Size>) {
+fn add_to(edit counts: Map<Stock, Size>, things: [Kept]) {
   claim every stock: Stock {
-    (counts.get(stock) else 0) == ((old counts).get(stock) else 0) + kept_in(@things, stock)
+    (counts.get(stock) else 0) == ((old counts).get(stock) else 0) + kept_in(things, stock)
   }
 
-  for kept in @things { counts.get_or_insert(kept.stock(), 0) += kept.count }
+  for kept in things { counts.get_or_insert(kept.stock(), 0) += kept.count }
 }
 
 // Takes these off what's listed, as far as there are that many. A count that reaches 0 stays
@@ -52,7 +57,7 @@ pub fn Destination.take_out(edit self, things: [Kept]) {
     kept_in(@things, stock) == max(kept_in(old @things, stock) - kept_in(things, stock), 0)
   }
 
-  var left = Destination { name: @name, things }.counts()
+  var left = counts_of(things)
   for at, edit kept in @things {
     invariant @things[at..] == (old @things)[at..]
     invariant every other: Stock {
@@ -73,7 +78,7 @@ pub fn Destination.put_back(edit self, things: [Kept]) {
     kept_in(@things, stock) == kept_in(old @things, stock) + kept_in(things, stock)
   }
 
-  var left = Destination { name: @name, things }.counts()
+  var left = counts_of(things)
   for at, edit kept in @things {
     invariant @things[at..] == (old @things)[at..]
     invariant every other: Stock {
@@ -91,6 +96,6 @@ pub fn Destination.put_back(edit self, things: [Kept]) {
         == kept_in(listed, other) + if _rest.has(other) { 0 } else { left.get(other) else 0 }
     }
 
-    @things.push(Kept { item: stock.item, person: stock.owner, count })
+    @things.push(Kept(stock, count))
   }
 }

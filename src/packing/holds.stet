@@ -13,8 +13,8 @@ pub data Hold { stock: Stock, count: Count, is_used_up: Bool, first_day: Int, la
 // How many of one owner's things at the destination a line counts on.
 pub spec fn line_counts_on(line: Line, stock: Stock) -> Int {
   if line.place.item != stock.item { return 0 }
-  if stock.owner is none { return line.there.from_household }
-  if line.place.person == stock.owner { line.there.own } else { 0 }
+  if stock.person is none { return line.there.from_household }
+  if line.place.person == stock.person { line.there.own } else { 0 }
 }
 
 pub spec fn counted_on(planned: [Line], stock: Stock) -> Int {
@@ -114,7 +114,7 @@ pub fn left_free(
   }
 
   (first_day, last_day) = (trip.start.day_number(), trip.last_day().day_number())
-  var free = destination.counts()
+  var free = destinations.counts_of(destination.things)
   by_stock = held.group_by(hold => hold.stock)
   for stock, its_holds in by_stock {
     invariant every other: Stock {

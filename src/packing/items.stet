@@ -17,8 +17,8 @@ pub data Item is Json {
   owned_by: Map<Key, Count> = Map(),
 }
 
-// An item, and whose it is. The household's have no owner.
-pub data Stock { item: Key, owner: Key? }
+// An item, and whose it is. The household's have no `person`.
+pub data Stock { item: Key, person: Key? }
 
 pub fn Item.count_for(self, owner: Key?) -> Count {
   if owner is some(person) { @owned_by.get(person) else 0 } else { @owned }

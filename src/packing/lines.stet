@@ -26,7 +26,10 @@ pub data Place { bag: Key, item: Key, person: Key? }
 
 // What a line can draw on: its person's own, if it has a person, and the household's.
 pub fn Place.stocks(self) -> (Stock?, Stock) {
-  (@person.map(person => Stock { item: @item, owner: person }), Stock { item: @item, owner: none })
+  (
+    @person.map(person => Stock { item: @item, person: person }),
+    Stock { item: @item, person: none },
+  )
 }
 
 // What a line counts on at the trip's destination: its person's own, and the household's.

@@ -24,7 +24,7 @@ pub data Setup is Json {
 // If an item has been deleted, the family has none.
 pub spec fn owned(setup: Setup, stock: Stock) -> Int {
   item = setup.items.get(stock.item) else return 0
-  match stock.owner {
+  match stock.person {
     some(person) => item.owned_by.get(person) else 0
     none => item.owned
   }
@@ -42,9 +42,9 @@ pub spec fn owns_all_that_is_kept(setup: Setup) -> Bool {
 // item is the household's.
 pub spec fn heir(setup: Setup, stock: Stock) -> Stock? {
   item = try setup.items.get(stock.item)
-  person = stock.owner else return stock
+  person = stock.person else return stock
   if not setup.people.has(person) { return none }
-  if item.kind == :shared { Stock { item: stock.item, owner: none } } else { stock }
+  if item.kind == :shared { Stock { item: stock.item, person: none } } else { stock }
 }
 
 pub spec fn has_only_real_owners(setup: Setup) -> Bool {
@@ -92,7 +92,7 @@ pub fn Setup.check(self) {
 }
 
 fn Setup.count_owned(self, stock: Stock) -> Int {
-  @items.get(stock.item)?.count_for(stock.owner) else 0
+  @items.get(stock.item)?.count_for(stock.person) else 0
 }
 
 // A count that reaches 0 stays listed.
@@ -108,8 +108,8 @@ pub fn Setup.own_fewer(edit self, stock: Stock, count: Int) {
   if count == 0 { return }
 
   edit item = @items.get(stock.item) else panic("only what's owned is used up")
-  left = item.count_for(stock.owner) - count
-  if stock.owner is some(person) { item.owned_by[person] = left } else { item.owned = left }
+  left = item.count_for(stock.person) - count
+  if stock.person is some(person) { item.owned_by[person] = left } else { item.owned = left }
 }
 
 // Fails if that would be more than a count can be.
@@ -122,11 +122,11 @@ pub fn Setup.own_more(edit self, stock: Stock, count: Count) {
   }
 
   edit item = @items.get(stock.item) else panic("nothing comes back of a removed item")
-  total = Count.of(item.count_for(stock.owner) + count) else fail Problem {
+  total = Count.of(item.count_for(stock.person) + count) else fail Problem {
     message: "{count} more of {describe(stock)} would come to over {max_count}",
   }
 
-  if stock.owner is some(person) { item.owned_by[person] = total } else { item.owned = total }
+  if stock.person is some(person) { item.owned_by[person] = total } else { item.owned = total }
 }
 
 // `away` is the destinations' totals, which a caller works out once for all of its lines.
@@ -165,7 +165,7 @@ fn Setup.check_destination(self, destination: Destination) {
 }
 
 fn describe(stock: Stock) -> Text {
-  person = stock.owner else return "the household's `{stock.item}`"
+  person = stock.person else return "the household's `{stock.item}`"
   "`{person}`'s `{stock.item}`"
 }
 

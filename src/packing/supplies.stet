@@ -2,35 +2,27 @@
 import json { Json }
 import ./destinations
 import ./items { Stock }
-import ./lines { Line }
-import ./names { Key }
+import ./lines { Line, Place }
 import ./setup { at_home, Setup }
 
 // Where a line's things come from.
 pub data Supply is Json { own: Int, from_household: Int, missing: Int }
 
 // How many of one owner's things a line is given.
-spec fn given(line: Line, supply: Supply, key: Key, owner: Key?) -> Int {
-  if line.place.item != key { return 0 }
-  if owner is none { return supply.from_household }
-  if line.place.person == owner { supply.own } else { 0 }
+spec fn given(line: Line, supply: Supply, stock: Stock) -> Int {
+  if line.place.item != stock.item { return 0 }
+  if stock.person is none { return supply.from_household }
+  if line.place.person == stock.person { supply.own } else { 0 }
 }
 
-pub spec fn handed_out(planned: [Line], supplies: [Supply], key: Key, owner: Key?) -> Int {
+pub spec fn handed_out(planned: [Line], supplies: [Supply], stock: Stock) -> Int {
   if supplies.size == 0 or supplies.size > planned.size { return 0 }
   last = supplies.size - 1
-  handed_out(planned, supplies[..last], key, owner)
-    + given(planned[last], supplies[last], key, owner)
+  handed_out(planned, supplies[..last], stock) + given(planned[last], supplies[last], stock)
 }
 
-spec fn is_all_taken(
-  planned: [Line],
-  supplies: [Supply],
-  setup: Setup,
-  key: Key,
-  owner: Key?,
-) -> Bool {
-  handed_out(planned, supplies, key, owner) == at_home(setup, Stock { item: key, owner })
+spec fn is_all_taken(planned: [Line], supplies: [Supply], setup: Setup, stock: Stock) -> Bool {
+  handed_out(planned, supplies, stock) == at_home(setup, stock)
 }
 
 spec fn adds_up(supply: Supply, line: Line) -> Bool {
@@ -48,21 +40,19 @@ pub fn share_out(planned: [Line], setup: Setup) -> List<Supply> {
   claim every at, line in planned { adds_up(result[at], line) }
 
   // Nothing is handed out twice, or from a destination.
-  claim every key: Key {
-    every owner: Key? {
-      handed_out(planned, result, key, owner) <= at_home(setup, Stock { item: key, owner })
-    }
-  }
+  claim every stock: Stock { handed_out(planned, result, stock) <= at_home(setup, stock) }
 
   // Nothing is missing while the household has one left at home.
   claim every at, line in planned {
-    if result[at].missing > 0 { is_all_taken(planned, result, setup, line.place.item, none) }
+    households = Stock { item: line.place.item, person: none }
+    if result[at].missing > 0 { is_all_taken(planned, result, setup, households) }
   }
 
   // Nobody borrows one, or goes without, while they have one of their own left at home.
   claim every at, line in planned {
     if result[at].own < line.quantity and line.place.person is not none {
-      is_all_taken(planned, result, setup, line.place.item, line.place.person)
+      its_own = Stock { item: line.place.item, person: line.place.person }
+      is_all_taken(planned, result, setup, its_own)
     }
   }
 
@@ -71,17 +61,17 @@ pub fn share_out(planned: [Line], setup: Setup) -> List<Supply> {
   for at, line in planned {
     invariant supplies.size == at
     invariant every stock: Stock {
-      (taken.get(stock) else 0) == handed_out(planned, supplies, stock.item, stock.owner)
+      (taken.get(stock) else 0) == handed_out(planned, supplies, stock)
         and 0 <= (taken.get(stock) else 0) <= at_home(setup, stock)
     }
 
     invariant every i, earlier in planned[..at] {
-      place = earlier.place
+      Place { item, person, .. } = earlier.place
       adds_up(supplies[i], earlier)
-        and (supplies[i].missing == 0 or is_empty(taken, setup, place.item, none))
+        and (supplies[i].missing == 0 or is_empty(taken, setup, Stock { item, person: none }))
         and (supplies[i].own == earlier.quantity
-          or place.person is none
-          or is_empty(taken, setup, place.item, place.person))
+          or person is none
+          or is_empty(taken, setup, Stock { item, person }))
     }
 
     (its_own, households) = line.place.stocks()
@@ -99,8 +89,8 @@ pub fn share_out(planned: [Line], setup: Setup) -> List<Supply> {
   supplies
 }
 
-spec fn is_empty(taken: Map<Stock, Int>, setup: Setup, item: Key, owner: Key?) -> Bool {
-  (taken.get(Stock { item, owner }) else 0) == at_home(setup, Stock { item, owner })
+spec fn is_empty(taken: Map<Stock, Int>, setup: Setup, stock: Stock) -> Bool {
+  (taken.get(stock) else 0) == at_home(setup, stock)
 }
 
 // Takes as many as are wanted, or else all that are left, and returns how many that was.

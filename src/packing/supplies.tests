@@ -1,5 +1,6 @@
 import ./examples { family_with_rules, week_with }
 import ./items { Item }
+import ./names { Key }
 
 test "one child's spare socks don't cover the other, but the household's do" {
   var setup = family_with_rules(`{"item":"socks","quantity":4,"per":["person"]}`)
