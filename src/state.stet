@@ -54,9 +54,8 @@ pub fn SavedTrip.finish(edit self, edit setup: Setup, held: [Hold], finished: [F
   }
 
   @require_unfinished()
-  var turn = 1
-  for other in finished { turn = max(turn, other.turn + 1) }
-  @used = Used { ..coming_home.use_up(edit setup, @trip.destination, @lines, held), turn }
+  turn = coming_home.next_turn(finished)
+  @used = coming_home.use_up(edit setup, @trip.destination, @lines, held, turn)
   @is_finished = true
 }
 

@@ -69,10 +69,18 @@ spec fn taken_of(used: Used, item: Key) -> Int {
 }
 
 // `planned` is the trip's saved list, which may be out of date, and `held` is what the other lists
-// hold at its destination.
-pub fn use_up(edit setup: Setup, destination: Key?, planned: [Line], held: [Hold]) -> Used {
+// hold at its destination. `turn` is only recorded.
+pub fn use_up(
+  edit setup: Setup,
+  destination: Key?,
+  planned: [Line],
+  held: [Hold],
+  turn: Int,
+) -> Used {
   spec before = old setup
   spec used_up = planned.filter(line => before.items.get(line.place.item)?.kind == :used_up)
+
+  claim result.turn == turn
 
   // The result is just what was taken off, and other destinations keep all that they have.
   claim every stock: Stock {
@@ -121,13 +129,20 @@ pub fn use_up(edit setup: Setup, destination: Key?, planned: [Line], held: [Hold
 
   claim every stock: Stock { heir(setup, stock) == heir(before, stock) }
 
-  // An item's lines are all kept or all left out, so this changes no supply.
-  used = planned.filter(line => setup.items.get(line.place.item)?.kind == :used_up)
-  prove identical(used, used_up)
-  (listed, unmet) = find_as_listed(used, setup, destination)
+  // Only these lines lose anything. Items never draw on each other's counts, so the lines get the
+  // same supplies without the rest of the list as they showed with it.
+  used_up_lines = planned.filter(line => setup.items.get(line.place.item)?.kind == :used_up)
+  prove identical(used_up_lines, used_up)
+
+  // There are two passes, so that a line which has to look further can't take what the list gave to
+  // a later line. In the first, every line takes its things from where the list says they are.
+  (listed, unmet) = find_as_listed(used_up_lines, setup, destination)
   take_off(edit setup, destination, listed)
   spec between = setup
-  moved = find_in_what_is_left(unmet, setup, destination, held)
+
+  // Things may have moved since the list was saved. So in the second, each line takes what it still
+  // needs from whatever is left within its reach.
+  (moved, short_of) = find_in_what_is_left(unmet, setup, destination, held)
   take_off(edit setup, destination, moved)
   prove every need in unmet {
     if has_all_for(need.place, moved.from_home, moved.there, between, destination, held) {
@@ -136,7 +151,7 @@ pub fn use_up(edit setup: Setup, destination: Key?, planned: [Line], held: [Hold
   }
 
   prove every item: Key {
-    before.items.get(item)?.kind == :used_up or needed_of(used, item) == 0
+    before.items.get(item)?.kind == :used_up or needed_of(used_up_lines, item) == 0
   }
 
   prove every stock: Stock {
@@ -146,7 +161,19 @@ pub fn use_up(edit setup: Setup, destination: Key?, planned: [Line], held: [Hold
       and kept_in(moved.there, stock) <= count_of(moved.there, stock.item)
   }
 
-  Used { ..moved, from_home: listed.from_home + moved.from_home, there: listed.there + moved.there }
+  Used {
+    from_home: listed.from_home + moved.from_home,
+    there: listed.there + moved.there,
+    short_of,
+    turn,
+  }
+}
+
+// What one pass finds to take off, at home and at the destination.
+data Found { from_home: List<Kept>, there: List<Kept> }
+
+spec fn found_of(found: Found, item: Key) -> Int {
+  count_of(found.from_home, item) + count_of(found.there, item)
 }
 
 // How many more a line needs than have been found for it.
@@ -189,38 +216,39 @@ fn counts_at(setup: Setup, destination: Key?) -> Map<Stock, Size> {
 
 // Finds what each line's supply takes from home, and what it counts on at the destination, as far
 // as that's still there.
-fn find_as_listed(used: [Line], setup: Setup, destination: Key?) -> (Used, List<Unmet>) {
+fn find_as_listed(planned: [Line], setup: Setup, destination: Key?) -> (Found, List<Unmet>) {
   claim every stock: Stock {
-    kept_in(result.0.there, stock) == used_there(setup, destination, used, stock)
-      and kept_in(result.0.from_home, stock) == handed_out(used, share_out(used, setup), stock)
+    kept_in(result.0.there, stock) == used_there(setup, destination, planned, stock)
+      and kept_in(result.0.from_home, stock)
+        == handed_out(planned, share_out(planned, setup), stock)
   }
 
   claim every item: Key {
-    taken_of(result.0, item) + unmet_of(result.1, item) == needed_of(used, item)
+    found_of(result.0, item) + unmet_of(result.1, item) == needed_of(planned, item)
   }
 
   claim every need in result.1 {
-    any line in used { line.place == need.place }
+    any line in planned { line.place == need.place }
   }
 
-  (shares, kept) = (share_out(used, setup), counts_at(setup, destination))
+  (shares, kept) = (share_out(planned, setup), counts_at(setup, destination))
   var from_home = List<Kept>(), there = Pile {}, unmet = List<Unmet>()
-  for at, line in used {
+  for at, line in planned {
     invariant every stock: Stock {
-      kept_in(there.things, stock) == used_there(setup, destination, used[..at], stock)
+      kept_in(there.things, stock) == used_there(setup, destination, planned[..at], stock)
     }
 
     invariant every stock: Stock {
-      kept_in(from_home, stock) == handed_out(used, shares[..at], stock)
+      kept_in(from_home, stock) == handed_out(planned, shares[..at], stock)
     }
 
     invariant every item: Key {
       count_of(from_home, item) + count_of(there.things, item) + unmet_of(unmet, item)
-        == needed_of(used[..at], item)
+        == needed_of(planned[..at], item)
     }
 
     invariant every need in unmet {
-      any earlier in used { earlier.place == need.place }
+      any earlier in planned { earlier.place == need.place }
     }
 
     (its_own, households) = line.place.stocks()
@@ -235,7 +263,7 @@ fn find_as_listed(used: [Line], setup: Setup, destination: Key?) -> (Used, List<
     if count > 0 { unmet.push(Unmet { place: line.place, count }) }
   }
 
-  (Used { from_home, there: there.things }, unmet)
+  (Found { from_home, there: there.things }, unmet)
 }
 
 // Whether what's been found is all that its person and the household have within reach.
@@ -256,22 +284,28 @@ spec fn has_all_for(
   }
 }
 
-// Each line looks in the order that a new list would, but only for what it still needs.
-fn find_in_what_is_left(unmet: [Unmet], setup: Setup, destination: Key?, held: [Hold]) -> Used {
+// Each line looks in the order that a new list would, but only for what it still needs. Also
+// returns the items of which some line couldn't find enough.
+fn find_in_what_is_left(
+  unmet: [Unmet],
+  setup: Setup,
+  destination: Key?,
+  held: [Hold],
+) -> (Found, Set<Key>) {
   claim every stock: Stock {
-    kept_in(result.from_home, stock) <= at_home(setup, stock)
-      and kept_in(result.there, stock) <= free_at(setup, destination, held, stock)
+    kept_in(result.0.from_home, stock) <= at_home(setup, stock)
+      and kept_in(result.0.there, stock) <= free_at(setup, destination, held, stock)
   }
 
   claim every item: Key {
-    taken_of(result, item) <= unmet_of(unmet, item)
-      and result.short_of.has(item) == (taken_of(result, item) < unmet_of(unmet, item))
+    found_of(result.0, item) <= unmet_of(unmet, item)
+      and result.1.has(item) == (found_of(result.0, item) < unmet_of(unmet, item))
   }
 
-  claim every item in result.short_of {
+  claim every item in result.1 {
     any need in unmet {
       need.place.item == item
-        and has_all_for(need.place, result.from_home, result.there, setup, destination, held)
+        and has_all_for(need.place, result.0.from_home, result.0.there, setup, destination, held)
     }
   }
 
@@ -309,40 +343,40 @@ fn find_in_what_is_left(unmet: [Unmet], setup: Setup, destination: Key?, held: [
     if count > 0 { short_of.add(need.place.item) }
   }
 
-  Used { from_home: from_home.things, there: there.things, short_of }
+  (Found { from_home: from_home.things, there: there.things }, short_of)
 }
 
 fn record(edit things: List<Kept>, stock: Stock, count: Int) {
   if count != 0 { things.push(Kept(stock, count)) }
 }
 
-fn take_off(edit setup: Setup, destination: Key?, used: Used) {
+fn take_off(edit setup: Setup, destination: Key?, found: Found) {
   spec before = old setup
   proved require every stock: Stock {
-    kept_in(used.there, stock) <= kept_at(setup, destination, stock)
+    kept_in(found.there, stock) <= kept_at(setup, destination, stock)
   }
 
   claim every stock: Stock {
     owned(setup, stock)
-      == owned(before, stock) - kept_in(used.from_home, stock) - kept_in(used.there, stock)
+      == owned(before, stock) - kept_in(found.from_home, stock) - kept_in(found.there, stock)
   }
 
   claim every stock: Stock {
     every key: Key {
       kept_at(setup, key, stock)
         == kept_at(before, key, stock)
-          - if key == destination { kept_in(used.there, stock) } else { 0 }
+          - if key == destination { kept_in(found.there, stock) } else { 0 }
     }
   }
 
   claim every stock: Stock {
     kept_away(setup.destinations, stock)
-      == kept_away(before.destinations, stock) - kept_in(used.there, stock)
+      == kept_away(before.destinations, stock) - kept_in(found.there, stock)
   }
 
   claim every stock: Stock { heir(setup, stock) == heir(before, stock) }
 
-  leaving = used.from_home + used.there
+  leaving = found.from_home + found.there
   for at, kept in leaving {
     invariant every stock: Stock {
       owned(setup, stock) == owned(before, stock) - kept_in(leaving[..at], stock)
@@ -353,7 +387,7 @@ fn take_off(edit setup: Setup, destination: Key?, used: Used) {
 
   key = destination else return
   edit visited = setup.destinations.get(key) else return
-  visited.take_out(used.there)
+  visited.take_out(found.there)
 }
 
 // How many of these things now belong to one owner.
@@ -389,6 +423,15 @@ pub proof fn each_is_due_their_own(setup: Setup, things: [Kept]) {
     earlier = things[..things.size - 1]
     each_is_due_their_own(setup, earlier)
   }
+}
+
+// The turn of a trip that's finished now, which doesn't depend on the clock.
+pub fn next_turn(finished: [Finished]) -> Int {
+  claim result > 0 and every other in finished { other.turn < result }
+
+  var turn = 1
+  for other in finished { turn = max(turn, other.turn + 1) }
+  turn
 }
 
 // Whether giving back would add to something that a later trip went short of.

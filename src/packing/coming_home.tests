@@ -17,7 +17,7 @@ test "only what was really taken off is recorded" {
     things: [Kept { ..things[0], count: 2 }, things[1]],
   }
 
-  expect use_up(edit setup, "cabin", planned, []) == Used {
+  expect use_up(edit setup, "cabin", planned, [], turn: 3) == Used {
     from_home: [
       Kept { item: "diaper", count: 4 },
       Kept { item: "diaper", person: "nils", count: 4 },
@@ -25,6 +25,7 @@ test "only what was really taken off is recorded" {
     ],
     there: [Kept { item: "diaper", person: "nils", count: 2 }],
     short_of: Set.of(["diaper"]),
+    turn: 3,
   }
 }
 
