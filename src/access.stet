@@ -2,10 +2,10 @@
 import error
 import server/private_rows { Private, Reader }
 import ./packing/checks { Checks }
-import ./packing/coming_home { Finished }
 import ./packing/holds { Hold }
 import ./packing/names { Key }
 import ./packing/setup { Setup }
+import ./packing/shortages { Finished }
 import ./state { Role, SavedTrip, State }
 
 // A member of one household. The fields are private, so that a handler can't read a row by itself.

@@ -16,7 +16,8 @@ import ./accounts
 import ./households
 import ./join_code
 import ./packing/checks
-import ./packing/coming_home
+import ./packing/giving_back
+import ./packing/using_up
 import ./refusals
 import ./setup_routes
 import ./state { database }
@@ -30,8 +31,8 @@ claim never uses private_rows.read_as except [access.member]
 claim never uses checks.check_off_bag except [state.SavedTrip.check_off_bag]
 
 // Things are only used up by marking a trip as finished, and only given back by undoing that.
-claim never uses coming_home.use_up except [state.SavedTrip.finish]
-claim never uses coming_home.give_back except [state.SavedTrip.reopen]
+claim never uses using_up.use_up except [state.SavedTrip.finish]
+claim never uses giving_back.give_back except [state.SavedTrip.reopen]
 
 // Accounts are only made by the route that asks for the join code.
 claim never uses members.sign_up_by_name except [accounts.join]

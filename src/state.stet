@@ -10,13 +10,16 @@ import server/store
 import ./access
 import ./packing/checklist { Changes }
 import ./packing/checks { Checks, has_the_same_lines, listed, packed }
-import ./packing/coming_home { Finished, Used }
+import ./packing/coming_home { Used }
+import ./packing/giving_back
 import ./packing/holds { Hold }
 import ./packing/items { Stock }
 import ./packing/lines { Line, Place }
 import ./packing/names { Key, Name }
 import ./packing/setup { has_only_real_owners, owned, Setup }
+import ./packing/shortages { Finished }
 import ./packing/trips { Trip }
+import ./packing/using_up
 import ./refusals
 
 // The list is kept as it was made, so that editing a template doesn't change a trip that's packed.
@@ -54,8 +57,8 @@ pub fn SavedTrip.finish(edit self, edit setup: Setup, held: [Hold], finished: [F
   }
 
   @require_unfinished()
-  turn = coming_home.next_turn(finished)
-  @used = coming_home.use_up(edit setup, @trip.destination, @lines, held, turn)
+  turn = shortages.next_turn(finished)
+  @used = using_up.use_up(edit setup, @trip.destination, @lines, held, turn)
   @is_finished = true
 }
 
@@ -63,8 +66,8 @@ pub fn SavedTrip.finish(edit self, edit setup: Setup, held: [Hold], finished: [F
 pub fn SavedTrip.reopen(edit self, edit setup: Setup, finished: [Finished]) {
   claim if old @is_finished and old @used is some(used) {
     succeeds
-      == (coming_home.has_room_for(old setup, used)
-        and every other in finished { not coming_home.is_in_the_way(other, old setup, used) })
+      == (giving_back.has_room_for(old setup, used)
+        and every other in finished { not shortages.is_in_the_way(other, old setup, used) })
   }
 
   // Nothing comes back that a trip finished since then went short of.
@@ -95,11 +98,11 @@ pub fn SavedTrip.reopen(edit self, edit setup: Setup, finished: [Finished]) {
     code: "finished_for_good",
   )
 
-  if coming_home.last_in_the_way(finished, setup, used) is some(later) {
+  if shortages.last_in_the_way(finished, setup, used) is some(later) {
     fail refusals.finished_since(later.id)
   }
 
-  coming_home.give_back(edit setup, @trip.destination, used) catch problem {
+  giving_back.give_back(edit setup, @trip.destination, used) catch problem {
     fail refusals.too_many(problem)
   }
 
@@ -121,10 +124,10 @@ pub fn reopening_undoes_finishing(
   var trip = copy saved, after = copy setup
   trip.finish(edit after, held, finished) catch _ { return proof_only(saved.is_finished) }
   spec used = trip.used else Used {}
-  proof coming_home.each_is_due_their_own(after, used.from_home)
-  proof coming_home.each_is_due_their_own(after, used.there)
+  proof giving_back.each_is_due_their_own(after, used.from_home)
+  proof giving_back.each_is_due_their_own(after, used.there)
   trip.reopen(edit after, finished) catch _ { return proof_only(false) }
-  proof_only(coming_home.has_the_same_counts(after, setup))
+  proof_only(giving_back.has_the_same_counts(after, setup))
 }
 
 // Whether `now` is this finished trip, with no change but that it's been reopened.

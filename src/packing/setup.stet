@@ -1,7 +1,7 @@
 // All that a household has defined. It's checked as a whole after each edit, so one definition
 // can't be changed in a way that breaks another.
 import json { Json }
-import ./destinations { Destination, Destinations, kept_away }
+import ./destinations { Destination, Destinations, kept_away, kept_in }
 import ./fields { Fields, FieldValues }
 import ./items { Count, Item, max_count, Stock }
 import ./names { FieldName, Key, Name }
@@ -32,6 +32,12 @@ pub spec fn owned(setup: Setup, stock: Stock) -> Int {
 
 pub spec fn at_home(setup: Setup, stock: Stock) -> Int {
   max(owned(setup, stock) - kept_away(setup.destinations, stock), 0)
+}
+
+pub spec fn kept_at(setup: Setup, destination: Key?, stock: Stock) -> Int {
+  key = destination else return 0
+  found = setup.destinations.get(key) else return 0
+  kept_in(found.things, stock)
 }
 
 pub spec fn owns_all_that_is_kept(setup: Setup) -> Bool {

@@ -1,33 +1,7 @@
-import ./examples { family_with_rules, week_with }
+import ./destinations { Destination }
+import ./examples { family_with_rules }
 import ./items { Item }
 import ./problem { Problem }
-
-test "only what was really taken off is recorded" {
-  var setup = family_with_rules(`{"item":"diaper","quantity":10,"per":["person"]},{"item":"sled"}`)
-  owned_by = Map<Key, items.Count>.of_pairs([("nils", 9)])
-  setup.items["diaper"] = Item { name: "Diaper", kind: :used_up, owned: 4, owned_by }
-  setup.items["sled"] = Item { name: "Sled", kind: :shared, owned: 1 }
-  things = [Kept { item: "diaper", person: "nils", count: 6 }, Kept { item: "sled", count: 1 }]
-  setup.destinations["cabin"] = Destination { name: "Cabin", things }
-  planned = lines.plan(setup, week_with(`"templates":["only"],"destination":"cabin"`), [])
-
-  // The list still counts on 6 at the cabin, and has 4 more in the bag for Nils, who has 7 at home.
-  setup.destinations["cabin"] = Destination {
-    name: "Cabin",
-    things: [Kept { ..things[0], count: 2 }, things[1]],
-  }
-
-  expect use_up(edit setup, "cabin", planned, [], turn: 3) == Used {
-    from_home: [
-      Kept { item: "diaper", count: 4 },
-      Kept { item: "diaper", person: "nils", count: 4 },
-      Kept { item: "diaper", person: "nils", count: 3 },
-    ],
-    there: [Kept { item: "diaper", person: "nils", count: 2 }],
-    short_of: Set.of(["diaper"]),
-    turn: 3,
-  }
-}
 
 // Nils owns 10 diapers and the household 3, and none are listed at the cabin.
 fn family_with_cabin() -> Setup {
@@ -83,17 +57,4 @@ test "giving back can't take a count over its limit" {
   expect after_giving_back(setup).0 == 100_000
   setup.items["diaper"] = Item { name: "Diaper", kind: :washable, owned: 99_919 }
   expect after_giving_back(setup) fails Problem { .. }
-}
-
-test "a later trip is in the way if it went short of an item that would come back to anyone" {
-  var setup = family_with_cabin()
-  used = Used { there: [diapers("nils", 1)], turn: 2 }
-  finished = [(1, "diaper"), (4, "diaper"), (3, "diaper"), (5, "snack")].map(((turn, item)) => {
-    Finished { id: "{turn}", turn, short_of: Set.of([item]) }
-  })
-
-  expect last_in_the_way(finished, setup, used)?.id == "4"
-  expect last_in_the_way(finished, setup, Used { ..used, turn: 4 }) is none
-  expect setup.remove_person("nils")
-  expect last_in_the_way(finished, setup, used) is none
 }
