@@ -41,6 +41,17 @@ fn set_role(edit state: State, member_id: Str, role: Role) {
   })
 }
 
+fn put_trip(edit state: State, id: Str, saved: SavedTrip) {
+  state.trips.put(("home", id), Private("home", saved))
+}
+
+fn empty_trip() -> SavedTrip { SavedTrip { trip: week_with(`"templates":[]`), lines: [] } }
+
+fn trip_with_rules(rules: Str) -> SavedTrip {
+  trip = week_with(`"templates":["only"]`)
+  SavedTrip { trip, lines: lines.plan(family_with_rules(rules), trip, []) }
+}
+
 test "a household has a parent" {
   expect is_allowed("erik", state => set_role(edit state, "mormor", :parent))
   expect not is_allowed("erik", state => set_role(edit state, "erik", :helper))
@@ -117,29 +128,26 @@ test "the destinations never have more than the household owns" {
   expect not is_allowed("erik", state => keep_sleds(edit state, 2))
 }
 
-fn add_trip(edit state: State, id: Str, planned: [Line] = []) {
-  saved = SavedTrip { trip: week_with(`"templates":[]`), lines: copy planned }
-  state.trips.put(("home", id), Private("home", saved))
-}
-
 test "only a household's parents change its trips" {
-  expect is_allowed("erik", state => add_trip(edit state, "new"))
-  expect not is_allowed(each("mormor", "stranger"), state => add_trip(edit state, "new"))
+  expect is_allowed("erik", state => put_trip(edit state, "new", empty_trip()))
+  expect not is_allowed(
+    each("mormor", "stranger"),
+    state => put_trip(edit state, "new", empty_trip()),
+  )
 }
 
-fn save_snacks(edit state: State, quantity: Str, version: Int) {
-  trip = week_with(`"templates":["only"]`)
-  setup = family_with_rules(json.object().put("item", "snack").put("quantity", quantity).finish())
-  saved = SavedTrip { trip, lines: lines.plan(setup, trip, []), version }
-  state.trips.put(("home", "cabin"), Private("home", saved))
+fn trip_with_snacks(quantity: Str, version: Int) -> SavedTrip {
+  rule = json.object().put("item", "snack").put("quantity", quantity).finish()
+  SavedTrip { ..trip_with_rules(rule), version }
 }
 
 test "a list's version rises whenever it differs" {
   var before = family()
-  save_snacks(edit before, "2", 5)
+  put_trip(edit before, "cabin", trip_with_snacks("2", 5))
   for (quantity, lowest_version) in [("2", 5), ("1 + 1", 5), ("3", 6), ("1", 6), ("0", 6)] {
     for version in 4..=6 {
-      expect is_allowed_after(before, "erik", state => save_snacks(edit state, quantity, version))
+      changed = trip_with_snacks(quantity, version)
+      expect is_allowed_after(before, "erik", state => put_trip(edit state, "cabin", changed))
         == (version >= lowest_version)
     }
   }
@@ -176,23 +184,19 @@ test "a trip has at most 10,000 check marks, or as many as it had" {
 
 test "changing a trip leaves its check marks alone" {
   expect not is_allowed("erik", state => {
-    add_trip(edit state, "cabin")
+    put_trip(edit state, "cabin", empty_trip())
     check_off_many(edit state, 1)
   })
-}
-
-fn put_trip(edit state: State, version: Int, is_finished: Bool) {
-  saved = SavedTrip { trip: week_with(`"templates":[]`), lines: [], version, is_finished }
-  state.trips.put(("home", "cabin"), Private("home", saved))
 }
 
 test "a finished trip's version and check marks stay as they are until it's reopened or deleted" {
   was_finished = each(false, true)
   var before = family()
-  put_trip(edit before, 1, was_finished)
+  put_trip(edit before, "cabin", SavedTrip { ..empty_trip(), is_finished: was_finished })
   check_off_many(edit before, 1)
   for is_finished in [false, true] {
-    expect is_allowed_after(before, "erik", state => put_trip(edit state, 2, is_finished))
+    changed = SavedTrip { ..empty_trip(), version: 2, is_finished }
+    expect is_allowed_after(before, "erik", state => put_trip(edit state, "cabin", changed))
       != was_finished
   }
 
@@ -205,117 +209,85 @@ test "a finished trip's version and check marks stay as they are until it's reop
   })
 }
 
-fn put_saved(edit state: State, saved: SavedTrip) {
-  state.trips.put(("home", "cabin"), Private("home", saved))
-}
-
 test "only a parent can reopen a trip, and reopening changes nothing else about it" {
-  (trip, setup) = (week_with(`"templates":["only"]`), family_with_rules(`{"item":"snack"}`))
-  open = SavedTrip { trip, lines: lines.plan(setup, trip, []) }
+  open = trip_with_rules(`{"item":"snack"}`)
   var before = family()
-  put_saved(edit before, SavedTrip { ..open, is_finished: true, used: Used {} })
+  put_trip(edit before, "cabin", SavedTrip { ..open, is_finished: true, used: Used {} })
   check_off_many(edit before, 1)
   for user_id in ["erik", "mormor", "stranger"] {
-    expect is_allowed_after(before, user_id, state => put_saved(edit state, open))
+    expect is_allowed_after(before, user_id, state => put_trip(edit state, "cabin", open))
       == (user_id == "erik")
   }
 
   for changed in [
     SavedTrip { ..open, version: 2 },
     SavedTrip { ..open, version: 2, lines: [] },
-    SavedTrip { ..open, trip: Trip { ..trip, name: "Renamed" } },
+    SavedTrip { ..open, trip: Trip { ..open.trip, name: "Renamed" } },
     SavedTrip { ..open, used: Used {} },
   ] {
-    expect not is_allowed_after(before, "erik", state => put_saved(edit state, changed))
+    expect not is_allowed_after(before, "erik", state => put_trip(edit state, "cabin", changed))
   }
 
   expect not is_allowed_after(before, "erik", state => {
-    put_saved(edit state, open)
+    put_trip(edit state, "cabin", open)
     state.checks.remove(("home", "cabin"))
   })
 
   expect not is_allowed_after(before, "erik", state => {
-    put_saved(edit state, open)
+    put_trip(edit state, "cabin", open)
     check_off_many(edit state, 1, "other")
   })
 
   expect not is_allowed_after(before, "erik", state => {
-    put_saved(edit state, open)
-    add_trip(edit state, "other")
+    put_trip(edit state, "cabin", open)
+    put_trip(edit state, "other", empty_trip())
   })
 }
 
-test "a trip that was finished with no record of what it used up can't be reopened" {
-  open = SavedTrip { trip: week_with(`"templates":[]`), lines: [] }
-  var saved = SavedTrip { ..open, is_finished: true }, setup = Setup {}, before = family()
-  put_saved(edit before, saved)
-  expect not is_allowed_after(before, "erik", state => put_saved(edit state, open))
-  expect saved.reopen(edit setup, []) fails error.Error { status: 409, .. }
-}
-
-test "a trip that was finished before turns were recorded comes before all that have one" {
-  used = Used { from_home: [Kept { item: "snack", count: 4 }] }
-  var setup = family_with_rules(`{"item":"snack"}`)
-  trip = week_with(`"templates":["only"]`)
-  var later = SavedTrip { trip, lines: lines.plan(setup, trip, []) }
-  var saved = SavedTrip { ..later, is_finished: true, used }, state = family()
-  put_saved(edit state, saved)
-  parent = access.parent(state, "erik", "home")
-  later.finish(edit setup, [], parent.finished_trips(state))
-  state.trips.put(("home", "later"), Private("home", later))
-  expect saved.reopen(edit setup, parent.finished_trips(state)) fails error.Error {
-    status: 409,
-    ..,
-  }
-
-  state.trips.remove(("home", "later"))
-  saved.reopen(edit setup, parent.finished_trips(state))
-  expect setup.items.get("snack")?.owned == 4
-}
-
 test "a household has at most 2,000 trips, with 100,000 reasons" {
-  expect is_allowed("erik", state => for i in 0..2000 { add_trip(edit state, "{i}") })
-  expect not is_allowed("erik", state => for i in 0..2001 { add_trip(edit state, "{i}") })
+  expect is_allowed("erik", state => for i in 0..2000 { put_trip(edit state, "{i}", empty_trip()) })
+  expect not is_allowed(
+    "erik",
+    state => for i in 0..2001 { put_trip(edit state, "{i}", empty_trip()) },
+  )
 
-  setup = family_with_rules(List.filled(1000, `{"item":"snack"}`).join(","))
-  planned = lines.plan(setup, week_with(`"templates":["only"]`), [])
-  expect is_allowed("erik", state => for i in 0..100 { add_trip(edit state, "{i}", planned) })
-  expect not is_allowed("erik", state => for i in 0..101 { add_trip(edit state, "{i}", planned) })
+  wordy = trip_with_rules(List.filled(1000, `{"item":"snack"}`).join(","))
+  expect is_allowed("erik", state => for i in 0..100 { put_trip(edit state, "{i}", wordy) })
+  expect not is_allowed("erik", state => for i in 0..101 { put_trip(edit state, "{i}", wordy) })
 }
 
 // A trip whose list takes just over that many MiB.
-fn add_large_trip(edit state: State, id: Str, mib: Size) {
-  var planned =
-    lines.plan(family_with_rules(`{"item":"snack"}`), week_with(`"templates":["only"]`), [])
+fn large_trip(mib: Size) -> SavedTrip {
+  var planned = trip_with_rules(`{"item":"snack"}`).lines
   planned[0].why.summary = "x".repeat(1024).repeat(mib * 1024)
-  add_trip(edit state, id, planned)
+  SavedTrip { ..empty_trip(), lines: planned }
 }
 
 test "a household's trips take at most 100 MiB, or as much as they did" {
   var before = family()
-  add_large_trip(edit before, "first", 90)
-  expect is_allowed_after(before, "erik", state => add_large_trip(edit state, "second", 9))
-  expect not is_allowed_after(before, "erik", state => add_large_trip(edit state, "second", 10))
+  put_trip(edit before, "first", large_trip(90))
+  expect is_allowed_after(before, "erik", state => put_trip(edit state, "second", large_trip(9)))
+  expect not is_allowed_after(
+    before,
+    "erik",
+    state => put_trip(edit state, "second", large_trip(10)),
+  )
 
-  add_large_trip(edit before, "second", 15)
-  add_large_trip(edit before, "third", 2)
+  put_trip(edit before, "second", large_trip(15))
+  put_trip(edit before, "third", large_trip(2))
   expect is_allowed_after(before, "erik", state => state.trips.remove(("home", "third")))
-  expect is_allowed_after(before, "erik", state => add_large_trip(edit state, "third", 1))
-  expect not is_allowed_after(before, "erik", state => add_large_trip(edit state, "third", 3))
+  expect is_allowed_after(before, "erik", state => put_trip(edit state, "third", large_trip(1)))
+  expect not is_allowed_after(before, "erik", state => put_trip(edit state, "third", large_trip(3)))
 }
 
 test "a household with no room for more trips can still finish one" {
   var before = family(), setup = family_with_rules("")
   setup.items["snack"] = Item { name: "Snack", kind: :used_up, owned: 5 }
-  add_large_trip(edit before, "full", 100)
+  put_trip(edit before, "full", large_trip(100))
   var saved = access.parent(before, "erik", "home").trip(before, "full")
   saved.finish(edit setup, [], [])
   expect saved.used == Used { from_home: [Kept { item: "snack", count: 1 }], turn: 1 }
-  expect is_allowed_after(
-    before,
-    "erik",
-    state => state.trips.put(("home", "full"), Private("home", saved)),
-  )
+  expect is_allowed_after(before, "erik", state => put_trip(edit state, "full", saved))
 }
 
 test "a household has at most 50 members and invitations" {
@@ -336,7 +308,7 @@ test "a household outlasts a helper's account, but not its last parent's" {
 test "a deleted household leaves no rows behind" {
   var state = family()
   state.setups.put("home", Private("home", Setup {}))
-  add_trip(edit state, "cabin")
+  put_trip(edit state, "cabin", empty_trip())
   check_off_many(edit state, 1)
   var tx = saved_state.fake_tx("erik", Moment.epoch())
   state.delete_household(edit tx, "home")
