@@ -104,55 +104,18 @@ pub fn Viewer.checks(self, state: State, trip_id: Str) -> Checks {
   @open(stored)
 }
 
-// For `State.rules`, which can't look inside a row by itself.
-pub fn may_replace_trip(
-  state: State,
-  member_id: Str,
-  household_id: Str,
-  was: Private<SavedTrip>,
-  now: Private<SavedTrip>,
-) -> Bool {
-  viewer = member(state, member_id, household_id) catch _ { return false }
-  earlier = was.read(viewer.reader) else return false
-  later = now.read(viewer.reader) else return false
-  earlier.may_become(later)
+// Whoever is making a change to a household's rows. `State.rules` can't look inside a row by
+// itself, and looks as they would. Unlike a Viewer, they may be a stranger, who can open nothing.
+pub check Writer { reader: Reader? }
+
+pub fn Writer.new(state: State, user_id: Str, household_id: Str) -> Writer {
+  viewer = member(state, user_id, household_id) catch _ { return Writer { reader: none } }
+  Writer { reader: viewer.reader }
 }
 
-// For `State.rules` too.
-pub fn may_save_setup(
-  state: State,
-  member_id: Str,
-  household_id: Str,
-  now: Private<Setup>,
-) -> Bool {
-  viewer = member(state, member_id, household_id) catch _ { return false }
-  setup = now.read(viewer.reader) else return false
-  setup.check_totals() catch _ { return false }
-  true
-}
+// Returns none if there's no row, or if it isn't theirs to see.
+pub fn Writer.open<T>(self, row: Private<T>?) -> read T? {
+  from row
 
-// For `State.rules` too. A trip that the member can't open counts as finished, so it can't change.
-pub fn is_finished(
-  state: State,
-  member_id: Str,
-  household_id: Str,
-  trip: Private<SavedTrip>?,
-) -> Bool {
-  stored = trip else return false
-  viewer = member(state, member_id, household_id) catch _ { return true }
-  stored.read(viewer.reader)?.is_finished != false
-}
-
-// For `State.rules` too.
-pub fn is_reopening(
-  state: State,
-  member_id: Str,
-  household_id: Str,
-  was: Private<SavedTrip>?,
-  now: Private<SavedTrip>?,
-) -> Bool {
-  viewer = member(state, member_id, household_id) catch _ { return false }
-  earlier = was?.read(viewer.reader) else return false
-  later = now?.read(viewer.reader) else return false
-  earlier.reopens_as(later)
+  row?.read(try @reader)
 }
