@@ -5,14 +5,11 @@ import server/access_test { Customer }
 import server/request_search
 import server/scenarios { TestClient, anonymous, day, set_disk_fault, wait }
 import server/two_worlds
-import ./clients {
-  add_member, add_trip, cabin_trip, check_off, things_at, define, define_family, delete_account,
-  found_household, invite, log_in, sign_up,
-}
-import ./keeping {
-  elsas_week, Family, family_with_diapers, is_stopped_by, lines_of, preschool_with, to_cabin,
-  to_preschool, trip_json, week_from,
-}
+import ./clients { check_off, delete_account, log_in, sign_up }
+import ./family { Family, to_cabin, to_preschool, trip_json }
+import ./keeping { cabin_family, elsas_week, family_with_diapers, preschool_with, week_from }
+import ./replies { is_stopped_by, lines_of, things_at }
+import ./sportlov_family { sportlov_family, sportlov_trip }
 import ./packing_day { Step }
 import ./season { Recounts, Season }
 
@@ -44,9 +41,9 @@ const wrong_codes: [Str] = [
 
 test "while a join code is set, nobody gets an account without it" with scenarios {
   with_server(() => {
-    home = found_household(sign_up("erik"))
+    family = Family()
     scenarios.start(["JOIN_CODE={cabin_code}"])
-    invitation = invite(log_in("erik"), home, "helper")
+    invitation = Family { ..family, parent: log_in("erik") }.invite("helper")
     invitation_code = json.quote(json.parse(invitation).at("code").text())
 
     refused = try_to_join("mormor", none)
@@ -73,7 +70,7 @@ test "while a join code is set, nobody gets an account without it" with scenario
     expect as_invitation.status() == 404
     expect mormor.get("/households").int_at("households.size") == 0
     expect mormor.post("/invitations/accept", invitation).status() == 200
-    expect mormor.get(home).status() == 200
+    expect mormor.get(family.home).status() == 200
 
     expect [refused, taken, joined, as_invitation].all(reply => not reply.contains(cabin_code))
     expect scenarios.server_log(0).all(line => not line.contains(cabin_code))
@@ -111,23 +108,22 @@ test "a join code under 16 characters stops the server before it opens its data"
 test "a member can be in 20 households and no more" with scenarios {
   with_server(() => {
     erik = sign_up("erik")
-    for _ in 0..20 { _ = found_household(erik) }
+    for _ in 0..20 { _ = Family.founded_by(erik) }
     expect erik.post("/households", `{"name":"One more"}`).status() == 409
   })
 }
 
 test "an invitation works once, for a week" with scenarios {
   with_server(() => {
-    (erik, guests) = (sign_up("erik"), [sign_up("mormor"), sign_up("sitter")])
-    home = found_household(erik)
-    (code, late_code) = (invite(erik, home, "helper"), invite(erik, home, "helper"))
-    expect erik.post("/invitations/accept", code).status() == 409
+    (family, guests) = (Family(), [sign_up("mormor"), sign_up("sitter")])
+    (code, late_code) = (family.invite("helper"), family.invite("helper"))
+    expect family.parent.post("/invitations/accept", code).status() == 409
     statuses = simulate(only: [], () => {
       tasks.map_index(2, i => guests[i].post("/invitations/accept", code).status())
     })
 
     expect statuses.sorted() == [200, 404]
-    expect erik.get(home).int_at("members.size") == 2
+    expect family.parent.get(family.home).int_at("members.size") == 2
 
     wait(day * 7)
     expect sign_up("late").post("/invitations/accept", late_code).status() == 404
@@ -136,33 +132,33 @@ test "an invitation works once, for a week" with scenarios {
 
 test "a withdrawn invitation, or a removed parent's, lets nobody in" with scenarios {
   with_server(() => {
-    erik = sign_up("erik")
-    home = found_household(erik)
-    (anna, membership) = add_member(erik, home, "anna", "parent")
-    withdrawn = invite(erik, home, "helper")
-    id = erik.get(home).text_at("invitations.0.id")
-    expect erik.delete("{home}/invitations/{id}").status() == 204
+    family = Family()
+    (anna, membership) = family.add_member("anna", "parent")
+    withdrawn = family.invite("helper")
+    id = family.parent.get(family.home).text_at("invitations.0.id")
+    expect family.parent.delete("{family.home}/invitations/{id}").status() == 204
 
-    spare = invite(anna, home, "parent")
-    expect erik.delete(membership).status() == 204
+    spare = Family { ..family, parent: anna }.invite("parent")
+    expect family.parent.delete(membership).status() == 204
     for code in [withdrawn, spare] {
       expect anna.post("/invitations/accept", code).status() == 404
     }
 
-    expect anna.get(home).status() == 404 and anna.get("/households").int_at("households.size") == 0
+    expect anna.get(family.home).status() == 404
+      and anna.get("/households").int_at("households.size") == 0
   })
 }
 
 test "a helper may leave, but the last parent may not" with scenarios {
   with_server(() => {
-    erik = sign_up("erik")
-    home = found_household(erik)
-    (mormor, hers) = add_member(erik, home, "mormor", "helper")
-    his = "{home}/members/{erik.get(home).text_at("members.0.id")}"
-    expect mormor.delete(his).status() == 403 and mormor.delete(home).status() == 403
-    expect erik.delete(his).status() == 409
+    family = Family()
+    (mormor, hers) = family.add_member("mormor", "helper")
+    his = "{family.home}/members/{family.parent.get(family.home).text_at("members.0.id")}"
+    expect mormor.delete(his).status() == 403 and mormor.delete(family.home).status() == 403
+    expect family.parent.delete(his).status() == 409
     expect mormor.delete(hers).status() == 204
-    expect erik.delete(home).status() == 204 and erik.get(home).status() == 404
+    expect family.parent.delete(family.home).status() == 204
+      and family.parent.get(family.home).status() == 404
   })
 }
 
@@ -178,8 +174,9 @@ test "an old session needs the password to delete the account" with scenarios {
 test "a new session needs the password too, and is refused as an old one is" with scenarios {
   has_logged_in = each(false, true)
   with_server(() => {
-    (founder, _, trip) = set_up_trip()
-    erik = if has_logged_in { log_in("erik") } else { founder }
+    family = sportlov_family()
+    trip = family.save(sportlov_trip)
+    erik = if has_logged_in { log_in("erik") } else { family.parent }
     bodies = [`{"password":"wrong password"}`, ""]
     at_once = bodies.map(body => erik.call("DELETE", "/me", body))
     expect at_once.map(reply => reply.status()) == [403, 403]
@@ -199,9 +196,9 @@ test "a new session needs the password too, and is refused as an old one is" wit
 test "others can write while a deleted account's households are being removed" with scenarios {
   with_server(() => {
     (erik, mormor) = (sign_up("erik"), sign_up("mormor"))
-    hers = found_household(mormor)
+    hers = Family.founded_by(mormor)
     for _ in 0..8 {
-      code = invite(erik, found_household(erik), "helper")
+      code = Family.founded_by(erik).invite("helper")
       expect mormor.post("/invitations/accept", code).status() == 200
     }
 
@@ -209,7 +206,7 @@ test "others can write while a deleted account's households are being removed" w
     expect delete_account(erik).status() == 204
     var left = List<Int>()
     for _ in 0..20 {
-      define(mormor, hers, [("people/p{left.size}", `{"name":"P"}`)])
+      hers.define("people/p{left.size}", `{"name":"P"}`)
       left.push(mormor.get("/households").int_at("households.size") - 1)
     }
 
@@ -220,24 +217,23 @@ test "others can write while a deleted account's households are being removed" w
 test "however a membership ends, a repeated request no longer shows the household" with scenarios {
   ending = each("is removed", "leaves", "household is deleted", "last parent is deleted")
   with_server(() => {
-    erik = sign_up("erik")
-    home = found_household(erik)
-    (sitter, code) = (sign_up("sitter"), invite(erik, home, "helper"))
+    family = Family()
+    (sitter, code) = (sign_up("sitter"), family.invite("helper"))
     retrying = sitter.with_header("idempotency-key", "7b1c0e52-accept")
     for _ in 0..2 {
       expect retrying.post("/invitations/accept", code).contains("erik's home")
     }
 
-    membership = "{home}/members/{erik.get(home).text_at("members.1.id")}"
+    membership = "{family.home}/members/{family.parent.get(family.home).text_at("members.1.id")}"
     ended = match ending {
-      "is removed" => erik.delete(membership)
+      "is removed" => family.parent.delete(membership)
       "leaves" => sitter.delete(membership)
-      "household is deleted" => erik.delete(home)
-      else => delete_account(erik)
+      "household is deleted" => family.parent.delete(family.home)
+      else => delete_account(family.parent)
     }
 
     wait(10s)
-    expect ended.status() == 204 and sitter.get(home).status() == 404
+    expect ended.status() == 204 and sitter.get(family.home).status() == 404
     repeated = retrying.post("/invitations/accept", code)
     expect repeated.status() == 409 and not repeated.contains("erik's home")
   })
@@ -245,64 +241,55 @@ test "however a membership ends, a repeated request no longer shows the househol
 
 test "a person's values have to fit the household's fields" with scenarios {
   with_server(() => {
-    erik = sign_up("erik")
-    home = found_household(erik)
-    define_family(erik, home)
-    refused = erik.put("{home}/people/elsa", `{"name":"Elsa","fields":{"age":"five"}}`)
+    family = sportlov_family()
+    refused =
+      family.parent.put("{family.home}/people/elsa", `{"name":"Elsa","fields":{"age":"five"}}`)
     expect refused.status() == 422
     expect refused.text_at("message") == "person `elsa`: `age` has to be a number"
-    expect erik.put("{home}/people/elsa", `{"name":"Elsa","fields":{"shoe":28}}`).status() == 422
-    expect erik.put("{home}/person-fields/age", `{"type":"flag"}`).status() == 422
-    expect erik.get("{home}/setup").json_at("people.elsa.fields") == `{"age":5.00}`
-    expect erik.delete("{home}/people/elsa").status() == 204
-    expect erik.delete("{home}/people/elsa").status() == 404
+    expect family.parent.put("{family.home}/people/elsa", `{"name":"Elsa","fields":{"shoe":28}}`)
+        .status()
+      == 422
+    expect family.parent.put("{family.home}/person-fields/age", `{"type":"flag"}`).status() == 422
+    expect family.parent.get("{family.home}/setup").json_at("people.elsa.fields") == `{"age":5.00}`
+    expect family.parent.delete("{family.home}/people/elsa").status() == 204
+    expect family.parent.delete("{family.home}/people/elsa").status() == 404
   })
 }
 
 test "what a template needs can't be removed or changed under it" with scenarios {
   with_server(() => {
-    erik = sign_up("erik")
-    home = found_household(erik)
-    define_family(erik, home)
+    family = sportlov_family()
     for path in ["items/sled", "person-fields/age", "trip-fields/place", "templates/basics"] {
-      expect erik.delete("{home}/{path}").status() == 409
+      expect family.parent.delete("{family.home}/{path}").status() == 409
     }
 
     without_cabin = `{"type":"choice","options":["hotel"]}`
-    expect erik.put("{home}/trip-fields/place", without_cabin).status() == 422
+    expect family.parent.put("{family.home}/trip-fields/place", without_cabin).status() == 422
     for path in ["templates/cabin", "items/sled", "trip-fields/place"] {
-      expect erik.delete("{home}/{path}").status() == 204
+      expect family.parent.delete("{family.home}/{path}").status() == 204
     }
   })
 }
 
-// Returns the parent, the household's path and the trip's.
-fn set_up_trip() -> (TestClient, Text, Text) {
-  erik = sign_up("erik")
-  home = found_household(erik)
-  define_family(erik, home)
-  (erik, home, add_trip(erik, home))
-}
-
 test "a list is compared with what the family owns today" with scenarios {
   with_server(() => {
-    (erik, home, trip) = set_up_trip()
-    list = erik.get(trip)
+    family = sportlov_family()
+    trip = family.save(sportlov_trip)
+    list = family.parent.get(trip)
     expect [0, 1, 2, 3].map(at => list.text_at("bags.{at}.name"))
       == ["elsa", "family", "nils", "pool"]
     expect list.int_at("bags.2.lines.0.quantity") == 20
     expect list.json_at("bags.2.lines.1.supply") == `{"own":2,"from_household":1,"missing":1}`
     expect things_at(list, "missing") == "1 socks in nils"
 
-    define(erik, home, [("items/socks", `{"name":"Socks","kind":"washable","owned":8}`)])
-    expect things_at(erik.get(trip), "missing") == ""
+    family.define("items/socks", `{"name":"Socks","kind":"washable","owned":8}`)
+    expect things_at(family.parent.get(trip), "missing") == ""
   })
 }
 
 test "a child in two activities at once isn't missing a second helmet" with scenarios {
   with_server(() => {
-    erik = sign_up("erik")
-    home = found_household(erik)
+    family = Family()
     template = `
       {"name": "Winter", "rules": [
         {"item": "helmet", "per": ["person"]},
@@ -310,7 +297,7 @@ test "a child in two activities at once isn't missing a second helmet" with scen
       ]}
       `
     (skating, sledding) = (template.replace("PAIRS", "1"), template.replace("PAIRS", "2"))
-    define(erik, home, [
+    family.define_all([
       ("people/elsa", `{"name":"Elsa"}`),
       ("items/helmet", `{"name":"Helmet","kind":"reusable","owned_by":{"elsa":1}}`),
       ("items/mittens", `{"name":"Mittens","kind":"reusable","owned_by":{"elsa":2}}`),
@@ -324,7 +311,7 @@ test "a child in two activities at once isn't missing a second helmet" with scen
         {"name": "Sledding", "templates": ["sledding"], "dates": ["2027-03-02"]}
       ]}
       `
-    list = erik.post("{home}/trips", week)
+    list = family.parent.post("{family.home}/trips", week)
     expect things_at(list, "to_do.add") == "1 helmet in elsa, 2 mittens in elsa"
     expect things_at(list, "missing") == ""
     for line, counted in ["1 and 0", "0 and 2"] {
@@ -336,15 +323,13 @@ test "a child in two activities at once isn't missing a second helmet" with scen
 
 test "a second life vest is missing once the canoeing moves to a day on the jetty" with scenarios {
   with_server(() => {
-    erik = sign_up("erik")
-    home = found_household(erik)
-    define_family(erik, home)
+    family = sportlov_family()
     lake = `
       {"name": "Lake", "rules": [
         {"item": "vest", "per": ["person", "day"], "when": "person.age < 3 and weather.high >= 20"}
       ]}
       `
-    define(erik, home, [
+    family.define_all([
       ("items/vest", `{"name":"Life vest","kind":"shared","owned":1}`),
       ("templates/lake", lake),
       ("templates/canoe", `{"name":"Canoe","rules":[{"item":"vest","per":["person"]}]}`),
@@ -361,13 +346,13 @@ test "a second life vest is missing once the canoeing moves to a day on the jett
                         "dates": ["2027-07-02"], "from": "10:00", "until": "12:00"}]
       }
       `
-    created = erik.post("{home}/trips", july)
+    created = family.parent.post("{family.home}/trips", july)
     expect things_at(created, "to_do.add") == "1 vest in family"
     expect things_at(created, "missing") == ""
-    trip = "{home}/trips/{created.text_at("id")}"
-    expect check_off(erik, trip, "family vest", 1).status() == 204
+    trip = "{family.home}/trips/{created.text_at("id")}"
+    expect check_off(family.parent, trip, "family vest", 1).status() == 204
 
-    moved = erik.put(trip, july.replace("2027-07-02", "2027-07-03"))
+    moved = family.parent.put(trip, july.replace("2027-07-02", "2027-07-03"))
     expect moved.int_at("bags.0.lines.0.quantity") == 2
     expect moved.int_at("bags.0.lines.0.packed") == 1 and moved.int_at("version") == 2
     for list in ["changes.add", "to_do.add", "missing"] {
@@ -378,25 +363,26 @@ test "a second life vest is missing once the canoeing moves to a day on the jett
 
 test "trips are listed newest first, and one that can't be planned isn't saved" with scenarios {
   with_server(() => {
-    (erik, home, first) = set_up_trip()
-    second = add_trip(erik, home)
-    refused = erik.post("{home}/trips", cabin_trip.replace("nils", "nisse"))
+    family = sportlov_family()
+    (first, second) = (family.save(sportlov_trip), family.save(sportlov_trip))
+    refused = family.parent.post("{family.home}/trips", sportlov_trip.replace("nils", "nisse"))
     expect refused.status() == 422 and refused.text_at("message") == "there's no person `nisse`"
 
-    page = erik.get("{home}/trips?limit=1")
+    page = family.parent.get("{family.home}/trips?limit=1")
     expect second.ends_with(page.text_at("trips.0.id"))
     expect first.ends_with(
-      erik.get("{home}/trips?from={page.text_at("next")}").text_at("trips.0.id")
+      family.parent.get("{family.home}/trips?from={page.text_at("next")}").text_at("trips.0.id")
     )
-    expect erik.delete(first).status() == 204 and erik.get(first).status() == 404
-    expect erik.get("{home}/trips").int_at("trips.size") == 1
+    expect family.parent.delete(first).status() == 204 and family.parent.get(first).status() == 404
+    expect family.parent.get("{family.home}/trips").int_at("trips.size") == 1
   })
 }
 
 test "a helper checks things off, and sees what's left" with scenarios {
   with_server(() => {
-    (erik, home, trip) = set_up_trip()
-    (mormor, membership) = add_member(erik, home, "mormor", "helper")
+    family = sportlov_family()
+    trip = family.save(sportlov_trip)
+    (mormor, membership) = family.add_member("mormor", "helper")
     for (line, count) in [("pool towel elsa", 1), ("nils diapers nils", 12), ("family sled", 2)] {
       expect check_off(mormor, trip, line, count).status() == 204
     }
@@ -410,22 +396,25 @@ test "a helper checks things off, and sees what's left" with scenarios {
     expect list.json_at("bags.3.is_done") == "true" and list.json_at("bags.1.is_done") == "false"
     expect list.text_at("bags.3.lines.0.checked_by") == "mormor"
 
-    expect erik.delete(membership).status() == 204
+    expect family.parent.delete(membership).status() == 204
     expect check_off(mormor, trip, "pool towel elsa", 0).status() == 404
-    after = erik.get(trip)
+    after = family.parent.get(trip)
     expect after.int_at("bags.3.lines.0.packed") == 1 and not after.contains("mormor")
   })
 }
 
 test "changing a trip keeps its check marks, and says what to add and remove" with scenarios {
   with_server(() => {
-    (erik, _, trip) = set_up_trip()
+    family = sportlov_family()
+    trip = family.save(sportlov_trip)
     for (line, count) in [("elsa socks elsa", 4), ("family sled", 1), ("nils diapers nils", 15)] {
-      expect check_off(erik, trip, line, count).status() == 204
+      expect check_off(family.parent, trip, line, count).status() == 204
     }
 
-    changed =
-      erik.patch(trip, `{"end":"2027-03-05","weather":{"snow":false},"laundry":{"every_days":3}}`)
+    changed = family.parent.patch(
+      trip,
+      `{"end":"2027-03-05","weather":{"snow":false},"laundry":{"every_days":3}}`,
+    )
     expect things_at(changed, "changes.add") == "5 diapers in nils"
     expect things_at(changed, "changes.remove")
       == "1 sled in family, 1 socks in elsa, 1 socks in nils"
@@ -433,13 +422,13 @@ test "changing a trip keeps its check marks, and says what to add and remove" wi
     expect things_at(changed, "to_do.remove") == "1 socks in elsa, 1 sled in family"
 
     // The sled is still in its bag, so it's still checked off when the snow comes back.
-    restored = erik.put(trip, cabin_trip)
+    restored = family.parent.put(trip, sportlov_trip)
     expect things_at(restored, "changes.add").contains("1 sled in family")
     expect things_at(restored, "to_do.add") == "5 diapers in nils, 4 socks in nils, 1 towel in pool"
     expect things_at(restored, "to_do.remove") == ""
 
-    expect erik.patch(trip, `{"end":"2027-02-01"}`).status() == 422
-    expect erik.get(trip).json_at("bags") == restored.json_at("bags")
+    expect family.parent.patch(trip, `{"end":"2027-02-01"}`).status() == 422
+    expect family.parent.get(trip).json_at("bags") == restored.json_at("bags")
   })
 }
 
@@ -447,23 +436,22 @@ test "a forecast day follows the trip's weather for the rain or snow that it lea
     with scenarios {
   word = each("rain", "snow")
   with_server(() => {
-    erik = sign_up("erik")
-    home = found_household(erik)
+    family = Family()
     wet = `{"name":"Wet","rules":[{"item":"raincoat","per":["person"],"when":"weather.rain"}]}`
-    define(erik, home, [
+    family.define_all([
       ("people/elsa", `{"name":"Elsa"}`),
       ("items/raincoat", `{"name":"Raincoat","kind":"reusable"}`),
       ("templates/wet", wet.replace("weather.rain", "weather.{word}")),
     ])
 
     outing = trip_json("elsa", 1, 1, "wet", `"weather":{"low":0,"high":5,"rain":true}`)
-    trip = Family { parent: erik, home }.save(outing.replace("rain", word))
-    forecast = erik.patch(trip, `{"forecast":{"2027-03-01":{"low":1,"high":4}}}`)
+    trip = family.save(outing.replace("rain", word))
+    forecast = family.parent.patch(trip, `{"forecast":{"2027-03-01":{"low":1,"high":4}}}`)
     expect lines_of(forecast) == "raincoat: 0 there + 1" and forecast.int_at("version") == 1
 
     scenarios.kill()
     scenarios.start([])
-    expect erik.put(trip, erik.get(trip).json_at("trip")).int_at("version") == 1
+    expect family.parent.put(trip, family.parent.get(trip).json_at("trip")).int_at("version") == 1
     for (patch, count) in [
       (`{"weather":{"rain":false}}`, 0),
       (`{"weather":{"rain":true}}`, 1),
@@ -472,23 +460,23 @@ test "a forecast day follows the trip's weather for the rain or snow that it lea
       (`{"weather":null}`, 0),
       (`{"forecast":{"2027-03-01":{"rain":true}}}`, 1),
     ] {
-      expect erik.patch(trip, patch.replace("rain", word)).int_at("to_do.add.size") == count
+      expect family.parent.patch(trip, patch.replace("rain", word)).int_at("to_do.add.size")
+        == count
     }
   })
 }
 
 test "giving the trip an activity's template adds to what the activity uses up" with scenarios {
   with_server(() => {
-    erik = sign_up("erik")
-    home = found_household(erik)
-    define(erik, home, [
+    family = Family()
+    family.define_all([
       ("people/elsa", `{"name":"Elsa"}`),
       ("items/snack", `{"name":"Snack","kind":"used_up"}`),
       ("templates/picnic", `{"name":"Picnic","rules":[{"item":"snack","per":["person"]}]}`),
     ])
 
-    created = erik.post(
-      "{home}/trips",
+    created = family.parent.post(
+      "{family.home}/trips",
       `
         {"name": "Week", "start": "2027-03-01", "end": "2027-03-07", "people": ["elsa"], "activities": [
           {"name": "Hike", "templates": ["picnic"], "dates": ["2027-03-02", "2027-03-04", "2027-03-06"]}
@@ -496,10 +484,10 @@ test "giving the trip an activity's template adds to what the activity uses up" 
         `,
     )
     expect things_at(created, "to_do.add") == "3 snack in elsa"
-    trip = "{home}/trips/{created.text_at("id")}"
-    expect check_off(erik, trip, "elsa snack elsa", 3).status() == 204
+    trip = "{family.home}/trips/{created.text_at("id")}"
+    expect check_off(family.parent, trip, "elsa snack elsa", 3).status() == 204
 
-    changed = erik.patch(trip, `{"templates":["picnic"]}`)
+    changed = family.parent.patch(trip, `{"templates":["picnic"]}`)
     expect changed.int_at("bags.0.lines.0.quantity") == 4
     reasons = "bags.0.lines.0.why.reasons"
     expect changed.int_at("{reasons}.size") == 2
@@ -514,49 +502,53 @@ test "giving the trip an activity's template adds to what the activity uses up" 
 
 test "a packed thing that changes bags has to be moved" with scenarios {
   with_server(() => {
-    (erik, _, trip) = set_up_trip()
-    expect check_off(erik, trip, "pool towel elsa", 1).status() == 204
-    changed = erik.patch(trip, `{"bags":[]}`)
+    family = sportlov_family()
+    trip = family.save(sportlov_trip)
+    expect check_off(family.parent, trip, "pool towel elsa", 1).status() == 204
+    changed = family.parent.patch(trip, `{"bags":[]}`)
     expect things_at(changed, "to_do.remove") == "1 towel in pool"
     expect things_at(changed, "to_do.add").ends_with("1 towel in elsa")
-    expect check_off(erik, trip, "pool towel elsa", 0).status() == 204
-    expect erik.get(trip).int_at("bags.size") == 3
+    expect check_off(family.parent, trip, "pool towel elsa", 0).status() == 204
+    expect family.parent.get(trip).int_at("bags.size") == 3
   })
 }
 
 test "an edited template changes a list only when a parent refreshes it" with scenarios {
   with_server(() => {
-    (erik, home, trip) = set_up_trip()
-    expect erik.get(trip).json_at("is_out_of_date") == "false"
-    expect check_off(erik, trip, "pool towel elsa", 1).status() == 204
-    define(erik, home, [("templates/swim", `{"name":"Swim"}`)])
-    expect erik.delete("{home}/items/towel").status() == 204
-    stale = erik.get(trip)
+    family = sportlov_family()
+    trip = family.save(sportlov_trip)
+    expect family.parent.get(trip).json_at("is_out_of_date") == "false"
+    expect check_off(family.parent, trip, "pool towel elsa", 1).status() == 204
+    family.define("templates/swim", `{"name":"Swim"}`)
+    expect family.parent.delete("{family.home}/items/towel").status() == 204
+    stale = family.parent.get(trip)
     expect stale.json_at("is_out_of_date") == "true"
       and stale.int_at("bags.3.lines.0.quantity") == 1
 
-    expect erik.post("{trip}/refresh", "").text_at("message")
+    expect family.parent.post("{trip}/refresh", "").text_at("message")
       == "bag `pool`: no item has the category `swim`"
-    expect erik.patch(trip, `{"bags":[]}`).text_at("to_do.remove.0.name") == "Towel"
-    define(erik, home, [("people/nils", `{"name":"Nils","fields":{"age":3}}`)])
-    expect things_at(erik.post("{trip}/refresh", ""), "changes.remove") == "20 diapers in nils"
-    expect erik.get(trip).json_at("is_out_of_date") == "false"
+    expect family.parent.patch(trip, `{"bags":[]}`).text_at("to_do.remove.0.name") == "Towel"
+    family.define("people/nils", `{"name":"Nils","fields":{"age":3}}`)
+    expect things_at(family.parent.post("{trip}/refresh", ""), "changes.remove")
+      == "20 diapers in nils"
+    expect family.parent.get(trip).json_at("is_out_of_date") == "false"
   })
 }
 
 test "new words alone don't make a list out of date, or raise its version" with scenarios {
   with_server(() => {
-    (erik, home, trip) = set_up_trip()
+    family = sportlov_family()
+    trip = family.save(sportlov_trip)
     daily = `{"name":"Cabin","rules":[{"item":"socks","per":["day"]}]}`
-    define(erik, home, [("templates/cabin", daily)])
-    saved = erik.patch(trip, `{"laundry":{"every_days":3}}`)
+    family.define("templates/cabin", daily)
+    saved = family.parent.patch(trip, `{"laundry":{"every_days":3}}`)
 
     spares = `{"name":"Cabin","rules":[{"item":"socks","quantity":3}]}`
-    define(erik, home, [("templates/cabin", spares)])
-    shown = erik.get(trip)
+    family.define("templates/cabin", spares)
+    shown = family.parent.get(trip)
     expect shown.json_at("is_out_of_date") == "false" and not shown.contains("spares")
 
-    refreshed = erik.post("{trip}/refresh", "")
+    refreshed = family.parent.post("{trip}/refresh", "")
     expect refreshed.text_at("bags.0.lines.0.why.summary").ends_with("isn't per day: 3.")
     expect refreshed.int_at("version") == saved.int_at("version")
   })
@@ -564,17 +556,18 @@ test "new words alone don't make a list out of date, or raise its version" with 
 
 test "no check mark is lost when people pack while the trip changes" with scenarios {
   with_server(() => {
-    (erik, home, trip) = set_up_trip()
-    (mormor, _) = add_member(erik, home, "mormor", "helper")
+    family = sportlov_family()
+    trip = family.save(sportlov_trip)
+    (mormor, _) = family.add_member("mormor", "helper")
     replies = simulate(only: [], () => tasks.map_index(4, at => match at {
       0 => check_off(mormor, trip, "elsa socks elsa", 4)
-      1 => check_off(erik, trip, "nils socks nils", 4)
-      2 => erik.patch(trip, `{"end":"2027-03-03"}`)
-      else => erik.patch(trip, `{"weather":{"snow":false}}`)
+      1 => check_off(family.parent, trip, "nils socks nils", 4)
+      2 => family.parent.patch(trip, `{"end":"2027-03-03"}`)
+      else => family.parent.patch(trip, `{"weather":{"snow":false}}`)
     }))
 
     expect replies.map(reply => reply.status()) == [204, 204, 200, 200]
-    list = erik.get(trip)
+    list = family.parent.get(trip)
     expect things_at(list, "to_do.add") == "15 diapers in nils, 1 towel in pool"
     expect list.int_at("to_do.remove.size") == 2
   })
@@ -582,23 +575,26 @@ test "no check mark is lost when people pack while the trip changes" with scenar
 
 test "a whole bag can be checked off, but only against the current list" with scenarios {
   with_server(() => {
-    (erik, home, trip) = set_up_trip()
-    (mormor, _) = add_member(erik, home, "mormor", "helper")
-    expect erik.patch(trip, `{"name":"Renamed"}`).int_at("version") == 1
+    family = sportlov_family()
+    trip = family.save(sportlov_trip)
+    (mormor, _) = family.add_member("mormor", "helper")
+    expect family.parent.patch(trip, `{"name":"Renamed"}`).int_at("version") == 1
     for bag in ["nils", "family"] {
       expect mormor.post("{trip}/bags/{bag}/done", `{"version":1}`).status() == 204
     }
 
     expect mormor.post("{trip}/bags/attic/done", `{"version":1}`).status() == 404
-    expect things_at(erik.get(trip), "to_do.add") == "4 socks in elsa, 1 towel in pool"
+    expect things_at(family.parent.get(trip), "to_do.add") == "4 socks in elsa, 1 towel in pool"
 
-    expect erik.patch(trip, `{"end":"2027-03-05","weather":{"snow":false}}`).int_at("version") == 2
+    expect family.parent.patch(trip, `{"end":"2027-03-05","weather":{"snow":false}}`)
+        .int_at("version")
+      == 2
     expect mormor.post("{trip}/bags/nils/done", `{"version":1}`).status() == 409
     for bag in ["elsa", "family", "nils", "pool"] {
       expect mormor.post("{trip}/bags/{bag}/done", `{"version":2}`).status() == 204
     }
 
-    expect erik.get(trip).json_at("to_do") == `{"add":[],"remove":[]}`
+    expect family.parent.get(trip).json_at("to_do") == `{"add":[],"remove":[]}`
   })
 }
 
@@ -607,19 +603,22 @@ test "after any changes and check marks, doing what's left makes every bag right
 ) with scenarios {
   set_time_limit(120s)
   with_server(() => {
-    (erik, home, trip) = set_up_trip()
-    (mormor, _) = add_member(erik, home, "mormor", "helper")
-    packing_day.play(erik, mormor, home, trip, steps)
+    family = sportlov_family()
+    trip = family.save(sportlov_trip)
+    (mormor, _) = family.add_member("mormor", "helper")
+    packing_day.play(family, mormor, trip, steps)
   })
 }
 
 // Each run has a different fault: a crash, a power loss, a full disk or a failed sync.
 test "whatever fails, a check mark that was acknowledged is kept" with scenarios {
   with_server(() => {
-    (erik, _, trip) = set_up_trip()
+    family = sportlov_family()
+    trip = family.save(sportlov_trip)
     wanted = ["elsa socks elsa", "family sled", "nils diapers nils"]
-    replies = simulate(() => tasks.map_index(3, at => check_off(erik, trip, wanted[at], 1)))
-    list = erik.get(trip)
+    replies =
+      simulate(() => tasks.map_index(3, at => check_off(family.parent, trip, wanted[at], 1)))
+    list = family.parent.get(trip)
     for at, reply in replies {
       if reply.end is :status(204) { expect list.int_at("bags.{at}.lines.0.packed") == 1 }
     }
@@ -628,7 +627,7 @@ test "whatever fails, a check mark that was acknowledged is kept" with scenarios
 
 test "the destinations can only have what the family owns, each thing once" with scenarios {
   with_server(() => {
-    family = Family()
+    family = cabin_family()
     Family { parent, home } = family
     before = family.setup()
     expect before.json_at("destinations.preschool") == preschool_with(30)
@@ -665,7 +664,7 @@ test "the destinations can only have what the family owns, each thing once" with
 
 test "a household can have 20 destinations and no more" with scenarios {
   with_server(() => {
-    family = Family()
+    family = cabin_family()
     for at in 2..20 { family.define("destinations/d{at}", `{"name":"Empty"}`) }
     expect family.parent.put("{family.home}/destinations/more", `{"name":"More"}`).status() == 422
     family.define("destinations/preschool", preschool_with(50))
@@ -674,7 +673,7 @@ test "a household can have 20 destinations and no more" with scenarios {
 
 test "the sled at the cabin is missing at home, until the cabin is removed" with scenarios {
   with_server(() => {
-    family = Family()
+    family = cabin_family()
     trip = family.save(trip_json("elsa nils", 1, 1, "snow"))
     list = family.parent.get(trip)
     expect lines_of(list) == "sled: 0 there + 2"
@@ -691,7 +690,7 @@ test "the sled at the cabin is missing at home, until the cabin is removed" with
 test "what's missing is kept wherever there's one of the person's own or the household's"
     with scenarios {
   with_server(() => {
-    family = Family()
+    family = cabin_family()
     family.define(
       "items/towel",
       `{"name":"Towel","kind":"reusable","owned":1,"owned_by":{"elsa":1,"nils":1}}`,
@@ -710,7 +709,7 @@ test "what's missing is kept wherever there's one of the person's own or the hou
 
 test "what's already at the cabin isn't packed" with scenarios {
   with_server(() => {
-    family = Family()
+    family = cabin_family()
     more = to_cabin + `,"laundry":{"every_days":3}`
     trip = family.save(trip_json("elsa", 1, 7, "snow clothes", more))
     list = family.parent.get(trip)
@@ -728,7 +727,7 @@ test "what's already at the cabin isn't packed" with scenarios {
 
 test "someone's own at home comes before the household's at the cabin" with scenarios {
   with_server(() => {
-    family = Family()
+    family = cabin_family()
     trip = family.save(trip_json("elsa nils", 1, 1, "swim", to_cabin))
     list = family.parent.get(trip)
     expect lines_of(list) == "towel: 0 there + 1, towel: 1 there + 0"
@@ -745,7 +744,7 @@ test "someone's own at home comes before the household's at the cabin" with scen
 
 test "editing a destination changes a list only when a parent refreshes it" with scenarios {
   with_server(() => {
-    family = Family()
+    family = cabin_family()
     trip = family.save(week_from(1))
     family.define("destinations/preschool", preschool_with(5))
     expect family.lines(trip) == "diapers: 20 there + 0" and family.is_out_of_date(trip)
@@ -759,7 +758,7 @@ test "editing a destination changes a list only when a parent refreshes it" with
 
 test "a list is out of date if it would count on someone else's there" with scenarios {
   with_server(() => {
-    family = Family()
+    family = cabin_family()
     trip = family.save(trip_json("elsa", 1, 1, "swim", to_cabin))
     family.define("items/towel", `{"name":"Towel","kind":"reusable","owned":1}`)
     expect family.parent.post("{trip}/refresh", "").int_at("version") == 2
@@ -781,7 +780,7 @@ test "a list is out of date if it would count on someone else's there" with scen
 
 test "a trip to an unknown destination isn't saved" with scenarios {
   with_server(() => {
-    Family { parent, home } = Family()
+    Family { parent, home } = cabin_family()
     refused = parent.post("{home}/trips", week_from(1).replace("preschool", "moon"))
     expect refused.status() == 422 and refused.text_at("message") == "there's no destination `moon`"
     expect parent.get("{home}/trips").int_at("trips.size") == 0
@@ -791,7 +790,7 @@ test "a trip to an unknown destination isn't saved" with scenarios {
 test "checking off a bag leaves no mark on a line that's all there" with scenarios {
   was_packed = each(0, 1)
   with_server(() => {
-    family = Family()
+    family = cabin_family()
     trip = family.save(trip_json("elsa", 1, 1, "snow", to_cabin))
     expect check_off(family.parent, trip, "family sled", was_packed).status() == 204
     expect family.parent.post("{trip}/bags/family/done", `{"version":1}`).status() == 204
@@ -803,7 +802,7 @@ test "checking off a bag leaves no mark on a line that's all there" with scenari
 test "a list's version rises when a line that's all there changes bags, goes or comes"
     with scenarios {
   with_server(() => {
-    family = Family()
+    family = cabin_family()
     trip = family.save(trip_json("elsa", 1, 1, "snow", to_cabin))
     for at, patch in [`{"bags":[{"name":"car"}]}`, `{"templates":[]}`, `{"templates":["snow"]}`] {
       changed = family.parent.patch(trip, patch)
@@ -815,7 +814,7 @@ test "a list's version rises when a line that's all there changes bags, goes or 
 
 test "diapers are held for one week, until it's deleted" with scenarios {
   with_server(() => {
-    family = Family()
+    family = cabin_family()
     (a, b) = (family.save(week_from(1)), family.save(week_from(8)))
     expect [a, b].map(it => family.lines(it)) == ["diapers: 20 there + 0", "diapers: 10 there + 10"]
     expect family.parent.get(b).int_at("bags.0.lines.0.supply.own") == 10
@@ -837,7 +836,7 @@ test "diapers are held for one week, until it's deleted" with scenarios {
 
 test "a sled is only held on its trip's days" with scenarios {
   with_server(() => {
-    family = Family()
+    family = cabin_family()
     family.define("destinations/cabin", `{"name":"Cabin","things":[{"item":"sled","count":2}]}`)
     var trips = List<Text>()
     for (people, first, last, sleds, missing) in [
@@ -860,7 +859,7 @@ test "a sled is only held on its trip's days" with scenarios {
 test "a hold lasts whatever the dates if its line or its item is used up" with scenarios {
   (was, now) = each(("used_up", "reusable"), ("reusable", "used_up"))
   with_server(() => {
-    family = Family()
+    family = cabin_family()
     towel = `{"name":"Towel","kind":"KIND","owned":1}`
     family.define("items/towel", towel.replace("KIND", was))
     first = family.save(trip_json("nils", 1, 1, "swim", to_cabin))
@@ -874,7 +873,7 @@ test "a hold lasts whatever the dates if its line or its item is used up" with s
 test "another household's trips hold nothing, though its destination has the same key"
     with scenarios {
   with_server(() => {
-    for family in [Family("erik"), Family("neighbor")] {
+    for family in [cabin_family("erik"), cabin_family("neighbor")] {
       expect family.lines(family.save(week_from(1))) == "diapers: 20 there + 0"
     }
   })
@@ -882,8 +881,8 @@ test "another household's trips hold nothing, though its destination has the sam
 
 test "two parents who save at once aren't promised the same diapers" with scenarios {
   with_server(() => {
-    family = Family()
-    (anna, _) = add_member(family.parent, family.home, "anna", "parent")
+    family = cabin_family()
+    (anna, _) = family.add_member("anna", "parent")
     at_home = family.save(trip_json("nils", 15, 19, "care"))
     replies = simulate(only: [], () => tasks.map_index(3, at => match at {
       0 => family.parent.post("{family.home}/trips", week_from(1))
@@ -901,9 +900,9 @@ test "two parents who save at once aren't promised the same diapers" with scenar
 
 test "each week at preschool uses up its diapers once" with scenarios {
   with_server(() => {
-    family = Family()
+    family = cabin_family()
     Family { parent, home } = family
-    (mormor, _) = add_member(parent, home, "mormor", "helper")
+    (mormor, _) = family.add_member("mormor", "helper")
     (a, b, c) = (family.save(week_from(1)), family.save(week_from(8)), family.save(week_from(15)))
     expect family.lines(c) == "diapers: 0 there + 20" and parent.get(c).json_at("missing") == "[]"
 
@@ -947,7 +946,7 @@ test "each week at preschool uses up its diapers once" with scenarios {
 
 test "a list that's out of date uses up what's still there, and the rest from home" with scenarios {
   with_server(() => {
-    family = Family()
+    family = cabin_family()
     (a, b) = (family.save(week_from(1)), family.save(week_from(8)))
     family.define("destinations/preschool", preschool_with(5))
     expect family.finish(a).status() == 200 and family.diapers() == (0, 30)
@@ -997,7 +996,7 @@ test "finishing finds diapers that have moved home, but not to another destinati
 test "a finished trip leaves the other kinds where they were, and holds none of them"
     with scenarios {
   with_server(() => {
-    family = Family()
+    family = cabin_family()
     weekend = trip_json("elsa nils", 1, 3, "snow swim clothes", to_cabin)
     (trip, before) = (family.save(weekend), family.setup().body)
     finished = family.finish(trip)
@@ -1019,7 +1018,7 @@ test "finishing goes by the kind that the item has that day" with scenarios {
 
 test "a trip can be finished after its person or its item is removed" with scenarios {
   with_server(() => {
-    family = Family()
+    family = cabin_family()
     Family { parent, home } = family
     family.define(
       "items/diapers",
@@ -1041,8 +1040,8 @@ test "a trip can be finished after its person or its item is removed" with scena
 
 test "two parents who finish a trip at once use its diapers up once" with scenarios {
   with_server(() => {
-    family = Family()
-    (anna, _) = add_member(family.parent, family.home, "anna", "parent")
+    family = cabin_family()
+    (anna, _) = family.add_member("anna", "parent")
     (parents, trip) = ([family.parent, anna], family.save(week_from(1)))
     statuses = simulate(
       only: [],
@@ -1054,7 +1053,7 @@ test "two parents who finish a trip at once use its diapers up once" with scenar
 
 test "whatever fails, a trip is finished just if its diapers are gone" with scenarios {
   with_server(() => {
-    family = Family()
+    family = cabin_family()
     trip = family.save(week_from(1))
     reply = simulate(() => family.finish(trip))
     is_finished = family.parent.get(trip).json_at("is_finished") == "true"
@@ -1073,9 +1072,8 @@ fn socks_a_day(count: Int) -> Text {
 // Elsa's trip has 3 of socks and a towel, and Mormor has packed 2 of the socks. Returns Mormor, the
 // trip's path, and how it looked just before it was finished.
 fn finish_by_mistake() -> (Family, TestClient, Text, Text) {
-  parent = sign_up("erik")
-  family = Family { parent, home: found_household(parent) }
-  define(parent, family.home, [
+  family = Family()
+  family.define_all([
     ("people/elsa", `{"name":"Elsa"}`),
     ("items/towel", `{"name":"Towel","kind":"reusable","owned":1}`),
     ("items/socks", `{"name":"Socks","kind":"washable","owned_by":{"elsa":6}}`),
@@ -1083,10 +1081,10 @@ fn finish_by_mistake() -> (Family, TestClient, Text, Text) {
   ])
 
   family.define("templates/clothes", socks_a_day(1))
-  (mormor, _) = add_member(parent, family.home, "mormor", "helper")
+  (mormor, _) = family.add_member("mormor", "helper")
   trip = family.save(trip_json("elsa", 1, 3, "swim clothes"))
   expect check_off(mormor, trip, "elsa socks elsa", 2).status() == 204
-  before = parent.get(trip).body
+  before = family.parent.get(trip).body
   wait(1h)
   expect family.finish(trip).status() == 200
   (family, mormor, trip, before)
@@ -1188,7 +1186,7 @@ test "a trip can be reopened again, on any date and after a restart" with scenar
 
 test "a week uses up its diapers once, however often it's reopened" with scenarios {
   with_server(() => {
-    family = Family()
+    family = cabin_family()
     (this_week, next_week) = (family.save(week_from(1)), family.save(week_from(8)))
     pages = ["{family.home}/setup", this_week, next_week]
     before = pages.map(page => family.parent.get(page).body)
@@ -1207,7 +1205,7 @@ test "a week uses up its diapers once, however often it's reopened" with scenari
 
 test "reopening adds only what was really taken to today's counts" with scenarios {
   with_server(() => {
-    family = Family()
+    family = cabin_family()
     trip = family.save(week_from(1))
     family.define("destinations/preschool", preschool_with(5))
     expect family.finish(trip).status() == 200 and family.diapers() == (0, 30)
@@ -1218,7 +1216,7 @@ test "reopening adds only what was really taken to today's counts" with scenario
 
 test "reopening is refused while there's no room to give the diapers back" with scenarios {
   with_server(() => {
-    family = Family()
+    family = cabin_family()
     trip = family.save(week_from(1))
     expect family.finish(trip).status() == 200
     item = `{"name":"Diapers","kind":"used_up","owned_by":{"nils":COUNT}}`
@@ -1291,7 +1289,7 @@ test "a week that's reopened as another is finished leaves the 2 diapers, or is 
     with scenarios {
   with_server(() => {
     family = family_with_diapers(12)
-    (anna, _) = add_member(family.parent, family.home, "anna", "parent")
+    (anna, _) = family.add_member("anna", "parent")
     (this_week, next_week) = (family.save(elsas_week(1)), family.save(elsas_week(8)))
     expect family.finish(next_week).status() == 200
     replies = simulate(only: [], () => tasks.map_index(2, at => match at {
@@ -1310,7 +1308,7 @@ test "a week that's reopened as another is finished leaves the 2 diapers, or is 
 
 test "a reopened trip isn't promised the sled that another has counted on since" with scenarios {
   with_server(() => {
-    family = Family()
+    family = cabin_family()
     weekend = trip_json("elsa", 1, 3, "snow", to_cabin)
     first = family.save(weekend)
     expect family.finish(first).status() == 200
@@ -1326,7 +1324,7 @@ test "a reopened trip isn't promised the sled that another has counted on since"
 
 test "a trip that's reopened as another is saved says whether it's out of date" with scenarios {
   with_server(() => {
-    family = Family()
+    family = cabin_family()
     weekend = trip_json("elsa", 1, 3, "snow", to_cabin)
     first = family.save(weekend)
     expect family.finish(first).status() == 200
@@ -1345,7 +1343,7 @@ test "a trip that's reopened as another is saved says whether it's out of date" 
 
 test "a repeat of a reopening gets its first reply, and reopens nothing" with scenarios {
   with_server(() => {
-    family = Family()
+    family = cabin_family()
     trip = family.save(week_from(1))
     expect family.finish(trip).status() == 200
     retrying = Family {
@@ -1362,8 +1360,8 @@ test "a repeat of a reopening gets its first reply, and reopens nothing" with sc
 
 test "two parents who reopen a trip at once get its diapers back once" with scenarios {
   with_server(() => {
-    family = Family()
-    (anna, _) = add_member(family.parent, family.home, "anna", "parent")
+    family = cabin_family()
+    (anna, _) = family.add_member("anna", "parent")
     (parents, trip) = ([family.parent, anna], family.save(week_from(1)))
     expect family.finish(trip).status() == 200
     statuses = simulate(
@@ -1376,7 +1374,7 @@ test "two parents who reopen a trip at once get its diapers back once" with scen
 
 test "whatever fails, a trip is reopened just if its diapers are back" with scenarios {
   with_server(() => {
-    family = Family()
+    family = cabin_family()
     trip = family.save(week_from(1))
     expect family.finish(trip).status() == 200
     reply = simulate(() => family.reopen(trip))
@@ -1420,28 +1418,25 @@ test "however trips are finished and reopened, we own just what the finished one
 test "a season of trips goes as a slow model says, with nothing promised twice" (drawn: Season)
     with scenarios {
   set_time_limit(120s)
-  with_server(() => {
-    erik = sign_up("erik")
-    season.play(erik, found_household(erik), drawn)
-  })
+  with_server(() => season.play(Family(), drawn))
 }
 
 test "trips whose things have moved are finished as the season's model says" (drawn: Recounts)
     with scenarios {
   set_time_limit(120s)
-  with_server(() => {
-    erik = sign_up("erik")
-    season.play_recounts(erik, found_household(erik), drawn)
-  })
+  with_server(() => season.play_recounts(Family(), drawn))
 }
 
-fn define_with_few_words(parent: TestClient, home: Str) {
-  define(parent, home, [
+fn family_with_few_words() -> Family {
+  family = Family()
+  family.define_all([
     ("people/a", `{"name":"a"}`),
     ("items/a", `{"name":"a","kind":"shared"}`),
     ("templates/a", `{"name":"a","rules":[{"item":"a"}]}`),
     ("destinations/a", `{"name":"a"}`),
   ])
+
+  family
 }
 
 const trip_with_few_words = `{"name":"a","start":"2027-03-01","people":["a"],"templates":["a"]}`
@@ -1450,14 +1445,11 @@ const trip_with_few_words = `{"name":"a","start":"2027-03-01","people":["a"],"te
 test "nobody else can tell that a household has a trip" with scenarios {
   set_time_limit(5m)
   two_worlds.run(with_server, worlds => {
-    (erik, neighbor) = (sign_up("erik"), sign_up("neighbor"))
-    home = found_household(erik)
-    _ = found_household(neighbor)
-    define_with_few_words(erik, home)
+    (family, neighbor) = (family_with_few_words(), Family("neighbor").parent)
     _ = worlds.secretly(
-      owner: erik,
+      owner: family.parent,
       outsiders: [neighbor, anonymous()],
-      () => erik.post("{home}/trips", trip_with_few_words),
+      () => family.parent.post("{family.home}/trips", trip_with_few_words),
     )
   })
 }
@@ -1466,13 +1458,11 @@ test "nobody else can tell what a household has packed, or that its list has cha
     with scenarios {
   set_time_limit(5m)
   two_worlds.run(with_server, worlds => {
-    (erik, neighbor) = (sign_up("erik"), sign_up("neighbor"))
-    home = found_household(erik)
-    define_with_few_words(erik, home)
-    trip = "{home}/trips/{erik.post("{home}/trips", trip_with_few_words).text_at("id")}"
-    _ = worlds.secretly(owner: erik, outsiders: [neighbor], () => {
-      expect check_off(erik, trip, "family a", 1).status() == 204
-      erik.patch(trip, `{"templates":[]}`)
+    (family, neighbor) = (family_with_few_words(), sign_up("neighbor"))
+    trip = family.save(trip_with_few_words)
+    _ = worlds.secretly(owner: family.parent, outsiders: [neighbor], () => {
+      expect check_off(family.parent, trip, "family a", 1).status() == 204
+      family.parent.patch(trip, `{"templates":[]}`)
     })
 
     expect neighbor.post("{trip}/bags/family/done", `{"version":1}`).status() == 404
@@ -1485,14 +1475,12 @@ test "a helper can't tell that there's an invitation, or a definition that no tr
 
   // The outsider is given the scene's words, and an invitation's code is meant to work for anyone.
   two_worlds.run(with_server, except: ["POST /invitations/accept"], worlds => {
-    erik = sign_up("erik")
-    home = found_household(erik)
-    (mormor, _) = add_member(erik, home, "mormor", "helper")
-    define_with_few_words(erik, home)
-    trip = "{home}/trips/{erik.post("{home}/trips", trip_with_few_words).text_at("id")}"
-    _ = worlds.secretly(owner: erik, outsiders: [mormor], () => {
-      define(erik, home, [("items/b", `{"name":"b","kind":"shared"}`)])
-      erik.post("{home}/invitations", `{"role":"parent"}`)
+    family = family_with_few_words()
+    (mormor, _) = family.add_member("mormor", "helper")
+    trip = family.save(trip_with_few_words)
+    _ = worlds.secretly(owner: family.parent, outsiders: [mormor], () => {
+      family.define("items/b", `{"name":"b","kind":"shared"}`)
+      family.parent.post("{family.home}/invitations", `{"role":"parent"}`)
     })
 
     expect mormor.post("{trip}/bags/family/done", `{"version":1}`).status() == 204
@@ -1515,19 +1503,18 @@ const unused_definitions: [(Str, Str)] = [
 
 // Creates one household. The tests that use this find each route by themselves.
 fn set_up_customer(name: Str) -> Customer {
-  (parent, second_login) = (sign_up(name), log_in(name))
-  home = found_household(parent)
-  (helper, _) = add_member(parent, home, "{name}_helper", "helper")
-  (former, membership) = add_member(parent, home, "{name}_former", "parent")
-  _ = invite(parent, home, "helper")
-  define_family(parent, home)
-  define(parent, home, unused_definitions)
+  (family, second_login) = (sportlov_family(name), log_in(name))
+  Family { parent, home } = family
+  (helper, _) = family.add_member("{name}_helper", "helper")
+  (former, membership) = family.add_member("{name}_former", "parent")
+  _ = family.invite("helper")
+  family.define_all(unused_definitions)
   for (path, _) in reverse unused_definitions {
     expect parent.delete("{home}/{path}").status() == 204
   }
 
-  define(parent, home, unused_definitions)
-  trip = add_trip(parent, home)
+  family.define_all(unused_definitions)
+  trip = family.save(sportlov_trip.replace("Sportlov", "{name}'s sportlov"))
   expect check_off(helper, trip, "pool towel elsa", 1).status() == 204
   expect parent.patch(trip, `{"destination":"shed"}`).status() == 200
   expect helper.post("{trip}/bags/elsa/done", `{"version":2}`).status() == 204
@@ -1579,7 +1566,7 @@ fn set_up_with_every_field(name: Str) -> Customer {
   customer = set_up_customer(name)
   parent = customer.people[0]
   home = "/households/{parent.get("/households").text_at("households.0.id")}"
-  define(parent, home, [
+  Family { parent, home }.define_all([
     ("items/skis", `{"name":"Skis","kind":"reusable","category":"ski"}`),
     ("templates/snow", `{"name":"Snow","when":"weather.snow"}`),
     ("templates/both", `{"name":"Both","includes":["basics","swim"]}`),
@@ -1609,10 +1596,10 @@ test "each route keeps households apart" with scenarios {
 // The access test leaves out some cases of the values that can be a number, a flag or a text.
 test "only a parent can send each kind of value" with scenarios {
   with_server(() => {
-    (erik, home, trip) = set_up_trip()
-    (mormor, _) = add_member(erik, home, "mormor", "helper")
-    neighbor = sign_up("neighbor")
-    define_family(neighbor, found_household(neighbor))
+    family = sportlov_family()
+    trip = family.save(sportlov_trip)
+    (mormor, _) = family.add_member("mormor", "helper")
+    neighbor = sportlov_family("neighbor").parent
 
     for (field_type, value, quantity) in [
       (`"number"`, "2.5", "2.5"),
@@ -1624,26 +1611,26 @@ test "only a parent can send each kind of value" with scenarios {
       outing = `{"name":"Outing","start":"2027-03-01","people":["elsa"],` + fields + "}"
       rules = `"rules":[{"item":"sled","quantity":` + quantity + "}]"
       for (method, path, body, accepted) in [
-        ("PUT", "{home}/person-fields/it", field, 204),
-        ("PUT", "{home}/trip-fields/it", field, 204),
-        ("PUT", "{home}/people/it", `{"name":"It",` + fields + "}", 204),
-        ("PUT", "{home}/templates/it", `{"name":"It",` + rules + "}", 204),
-        ("POST", "{home}/trips", outing, 201),
+        ("PUT", "{family.home}/person-fields/it", field, 204),
+        ("PUT", "{family.home}/trip-fields/it", field, 204),
+        ("PUT", "{family.home}/people/it", `{"name":"It",` + fields + "}", 204),
+        ("PUT", "{family.home}/templates/it", `{"name":"It",` + rules + "}", 204),
+        ("POST", "{family.home}/trips", outing, 201),
         ("PATCH", copy trip, "\{{fields}\}", 200),
         ("PUT", copy trip, outing, 200),
       ] {
-        pages = ["{home}/setup", "{home}/trips", copy trip]
-        before = pages.map(page => erik.get(page).body)
+        pages = ["{family.home}/setup", "{family.home}/trips", copy trip]
+        before = pages.map(page => family.parent.get(page).body)
         for (client, refused) in [(anonymous(), 401), (neighbor, 404), (mormor, 403)] {
           expect client.call(method, path, body).status() == refused
         }
 
-        expect pages.map(page => erik.get(page).body) == before
-        expect erik.call(method, path, body).status() == accepted
+        expect pages.map(page => family.parent.get(page).body) == before
+        expect family.parent.call(method, path, body).status() == accepted
       }
 
       for path in ["templates/it", "person-fields/it"] {
-        expect erik.delete("{home}/{path}").status() == 204
+        expect family.parent.delete("{family.home}/{path}").status() == 204
       }
     }
   })

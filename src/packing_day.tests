@@ -2,11 +2,12 @@
 // fills real bags, and each reply is compared with what's in those.
 import json { Json }
 import server/scenarios { kill, Reply, start, TestClient }
-import ./clients { cabin_trip, define }
+import ./family { Family }
+import ./sportlov_family { sportlov_trip }
 
 type Few = Int where 0 <= it <= 5
 
-// Each is a PATCH of `cabin_trip`. Some leave its list as it is, and some only move things.
+// Each is a PATCH of `sportlov_trip`. Some leave its list as it is, and some only move things.
 table Patch  | body: Str {
   longer     | `{"end":"2027-03-06"}`
   shorter    | `{"end":"2027-03-02"}`
@@ -97,9 +98,8 @@ fn Changes.applied_to(self, before: Counts) -> Counts {
 
 // `packed` is what's really in the bags, `current` the latest list, and `seen` the helper's.
 type Day {
-  parent: TestClient,
+  family: Family,
   helper: TestClient,
-  home: Text,
   trip: Text,
   packed: Counts = Map(),
   current: Page,
@@ -165,10 +165,10 @@ fn Day.follow_to_do(edit self) {
 
 fn Day.take_step(edit self, step: Step) {
   match step {
-    :patch(patch) => @replanned(@parent.patch(@trip, patch.body))
-    :put_back => @replanned(@parent.put(@trip, cabin_trip))
-    :refresh => @replanned(@parent.post("{@trip}/refresh", ""))
-    :edit_definition(change) => define(@parent, @home, [(change.path, change.body)])
+    :patch(patch) => @replanned(@family.parent.patch(@trip, patch.body))
+    :put_back => @replanned(@family.parent.put(@trip, sportlov_trip))
+    :refresh => @replanned(@family.parent.post("{@trip}/refresh", ""))
+    :edit_definition(change) => @family.define(change.path, change.body)
     :look => @seen = read_page(@helper.get(@trip))
     :pack(line, count) => {
       spots = @seen.counts(_ => 1).keys()
@@ -185,10 +185,10 @@ fn Day.take_step(edit self, step: Step) {
   }
 }
 
-// `trip` is the path of a new `cabin_trip`.
-pub fn play(parent: TestClient, helper: TestClient, home: Str, trip: Str, steps: [Step]) {
+// `trip` is the path of a new `sportlov_trip`.
+pub fn play(family: Family, helper: TestClient, trip: Str, steps: [Step]) {
   first = read_page(helper.get(trip))
-  var day = Day { parent, helper, home, trip, current: first, seen: first }
+  var day = Day { family, helper, trip, current: first, seen: first }
   for step in steps + [:follow_to_do] {
     day.take_step(step)
     page = read_page(helper.get(trip))

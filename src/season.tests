@@ -2,8 +2,8 @@
 // destinations. The model calls none of the program's code, and hands things out one at a time.
 import json { Json }
 import server/scenarios { kill, Reply, start, TestClient }
-import ./clients { define }
-import ./keeping { is_stopped_by }
+import ./family { Family }
+import ./replies { is_stopped_by }
 
 type Few = Int where 0 <= it <= 4
 type Day = Int where 1 <= it <= 4
@@ -354,11 +354,11 @@ fn read_as<T: Json + Owned>(reply: Reply) -> T {
   json.decode<T>(reply.body) catch e { panic("{e}") }
 }
 
-type Game { parent: TestClient, home: Text, model: Model }
+type Game { family: Family, model: Model }
 
 // Sends one definition of `changed`, which has to be accepted just if the family then owns enough.
 fn Game.put(edit self, take changed: Model, path: Str, body: Str) {
-  expect @parent.put("{@home}/{path}", body).status()
+  expect @family.parent.put("{@family.home}/{path}", body).status()
     == if changed.owns_enough() { 204 } else { 422 }
   if changed.owns_enough() { @model = changed }
 }
@@ -368,7 +368,7 @@ fn Game.saved(edit self, slot: Int, outing: Outing, reply: Reply) {
     expect reply.status() == 409
   } else if @model.plan(slot, outing) is some(rows) {
     expect reply.status() == if @model.trips.has(slot) { 200 } else { 201 }
-    trip = Saved { path: "{@home}/trips/{reply.text_at("id")}", outing, rows }
+    trip = Saved { path: "{@family.home}/trips/{reply.text_at("id")}", outing, rows }
     @model.trips[slot] = trip
     expect read_as<Page>(reply) == @model.page(slot, trip)
   } else {
@@ -380,19 +380,18 @@ fn Game.take_step(edit self, step: Step) {
   var changed = copy @model
   match step {
     :save(slot, outing) => @saved(slot, outing, match @model.trips.get(slot) {
-      some(trip) => @parent.put(trip.path, outing.body())
-      none => @parent.post("{@home}/trips", outing.body())
+      some(trip) => @family.parent.put(trip.path, outing.body())
+      none => @family.parent.post("{@family.home}/trips", outing.body())
     })
     :refresh(slot) => if @model.trips.get(slot) is some(trip) {
-      @saved(slot, trip.outing, @parent.post("{trip.path}/refresh", ""))
+      @saved(slot, trip.outing, @family.parent.post("{trip.path}/refresh", ""))
     }
     :finish(slot) => if changed.trips.get(slot) is some(trip) {
-      expect @parent.post("{trip.path}/finish", "").status()
-        == if trip.is_finished { 409 } else { 200 }
+      expect @family.finish(trip.path).status() == if trip.is_finished { 409 } else { 200 }
       if not trip.is_finished { @model.finish(slot, trip) }
     }
     :reopen(slot) => if changed.trips.get(slot) is some(trip) {
-      reply = @parent.post("{trip.path}/reopen", "")
+      reply = @family.reopen(trip.path)
       if @model.in_the_way(slot, trip) is some(path) {
         expect is_stopped_by(reply, path)
         return
@@ -405,7 +404,7 @@ fn Game.take_step(edit self, step: Step) {
       if trip.is_finished { expect read_as<Page>(reply) == @model.page(slot, reopened) }
     }
     :delete(slot) => if @model.trips.swap_remove(slot) is some(trip) {
-      expect @parent.delete(trip.path).status() == 204
+      expect @family.parent.delete(trip.path).status() == 204
     }
     :keep(site, thing, owner, count) => {
       edit counts = changed.sites.get_or_insert(site, counts_of(0))
@@ -422,7 +421,7 @@ fn Game.take_step(edit self, step: Step) {
       @put(changed, "items/{thing.name}", json.encode(changed.item(thing)))
     }
     :remove_site(site) => if @model.sites.swap_remove(site) is not none {
-      expect @parent.delete("{@home}/destinations/{site.name}").status() == 204
+      expect @family.parent.delete("{@family.home}/destinations/{site.name}").status() == 204
     }
     :restart => {
       kill()
@@ -432,10 +431,10 @@ fn Game.take_step(edit self, step: Step) {
 }
 
 fn Game.compare(self) {
-  expect read_as<Setup>(@parent.get("{@home}/setup")) == @model.setup()
+  expect read_as<Setup>(@family.setup()) == @model.setup()
   var current = List<Int>()
   for slot, trip in @model.trips {
-    page = read_as<Page>(@parent.get(trip.path))
+    page = read_as<Page>(@family.parent.get(trip.path))
     expect page == @model.page(slot, trip)
     if not page.is_out_of_date { current.push(slot) }
   }
@@ -457,25 +456,23 @@ const rules = `
   ]}
   `
 
-// `home` is the path of an empty household.
-fn play_steps(parent: TestClient, home: Str, opening: Opening, steps: [Step]) {
+// The family has nothing defined yet.
+fn play_steps(family: Family, opening: Opening, steps: [Step]) {
   model = Model {
     kinds: Map.of_pairs([(Thing.snack, Kind.used_up), (Thing.towel, Kind.reusable)]),
     owned: counts_of(opening.at_cabin + opening.at_home + 1),
     sites: Map.of_pairs([(Site.school, counts_of(1)), (Site.cabin, counts_of(opening.at_cabin))]),
   }
 
-  for who in ["elsa", "nils"] { define(parent, home, [("people/{who}", `{"name":"It"}`)]) }
-  for key, item in model.setup().items {
-    define(parent, home, [("items/{key}", json.encode(item))])
-  }
+  for who in ["elsa", "nils"] { family.define("people/{who}", `{"name":"It"}`) }
+  for key, item in model.setup().items { family.define("items/{key}", json.encode(item)) }
 
   for key, site in model.setup().destinations {
-    define(parent, home, [("destinations/{key}", json.encode(site))])
+    family.define("destinations/{key}", json.encode(site))
   }
 
-  define(parent, home, [("templates/all", rules)])
-  var game = Game { parent, home, model }
+  family.define("templates/all", rules)
+  var game = Game { family, model }
   for slot, outing in opening.first_trips { game.take_step(:save(slot, outing)) }
   for step in steps {
     game.take_step(step)
@@ -483,7 +480,7 @@ fn play_steps(parent: TestClient, home: Str, opening: Opening, steps: [Step]) {
   }
 }
 
-pub fn play(parent: TestClient, home: Str, season: Season) {
+pub fn play(family: Family, season: Season) {
   ending: List<Step> = [
     :finish(0),
     :set_kind(:towel, :used_up),
@@ -494,10 +491,10 @@ pub fn play(parent: TestClient, home: Str, season: Season) {
     :reopen(2),
     :finish(0),
   ]
-  play_steps(parent, home, season.opening, season.steps[..] + ending)
+  play_steps(family, season.opening, season.steps[..] + ending)
 }
 
-pub fn play_recounts(parent: TestClient, home: Str, recounts: Recounts) {
+pub fn play_recounts(family: Family, recounts: Recounts) {
   var steps = List<Step>()
   for counts in recounts.at_cabin {
     for at, owner in Owner.all { steps.push(:keep(:cabin, :snack, owner, counts[at])) }
@@ -505,5 +502,5 @@ pub fn play_recounts(parent: TestClient, home: Str, recounts: Recounts) {
   }
 
   steps.append([:remove_site(:cabin), :finish(2), :finish(0), :reopen(2)])
-  play_steps(parent, home, recounts.opening, steps)
+  play_steps(family, recounts.opening, steps)
 }
