@@ -72,28 +72,34 @@ pub fn trip_json(people: Str, first: Int, last: Int, templates: Str, more: Str =
 pub const to_cabin = `"destination":"cabin"`
 pub const to_preschool = `"destination":"preschool"`
 
-// How many are at preschool, and how many Nils owns.
-pub fn Family.diapers(self) -> (Int, Int) {
-  setup = @setup()
-  (
-    setup.int_at("destinations.preschool.things.0.count"),
-    setup.int_at("items.diapers.owned_by.nils"),
-  )
+// Monday to Friday with the template `care`, which asks for diapers in each family that has it.
+pub fn week_for(child: Str, monday: Int, more: Str = "") -> Text {
+  trip_json(child, monday, monday + 4, "care", more)
 }
 
-pub fn Family.set_diapers(self, owned: Int, kind: Str = "used_up") {
+// The diapers are Nils's in `cabin_family`, and the household's in `elsas_family`.
+pub table Owner | person: Str? | count_at: Str {
+  nils          | "nils"       | "owned_by.nils"
+  household     | none         | "owned"
+}
+
+pub fn Family.diapers_owned(self, owner: Owner) -> Int {
+  @setup().int_at("items.diapers.{owner.count_at}")
+}
+
+// How many of the owner's are at preschool, and how many they have in all.
+pub fn Family.diaper_counts(self, owner: Owner) -> (Int, Int) {
+  (@setup().int_at("destinations.preschool.things.0.count"), @diapers_owned(owner))
+}
+
+// Defines the destination, with nothing but these diapers.
+pub fn Family.keep_diapers(self, owner: Owner, destination: Str, count: Int) {
+  kept = json.object().put("item", "diapers").put("person", owner.person).put("count", count)
+  @define("destinations/{destination}", `{"name":"It","things":[` + kept.finish() + "]}")
+}
+
+// Defines the item, with none that are someone's own.
+pub fn Family.set_household_diapers(self, owned: Int, kind: Str = "used_up") {
   item = json.object().put("name", "Diapers").put("kind", kind).put("owned", owned)
   @define("items/diapers", item.finish())
-}
-
-pub fn Family.owned(self) -> Int { @setup().int_at("items.diapers.owned") }
-
-pub fn Family.keep_at(self, destination: Str, diapers: Int) {
-  things = json.object().put("item", "diapers").put("count", diapers).finish()
-  @define("destinations/{destination}", `{"name":"It","things":[` + things + "]}")
-}
-
-// How many of the household's diapers are at preschool, and how many it owns.
-pub fn Family.kept_and_owned(self) -> (Int, Int) {
-  (@setup().int_at("destinations.preschool.things.0.count"), @owned())
 }

@@ -6,10 +6,9 @@ import server/request_search
 import server/scenarios { TestClient, anonymous, day, set_disk_fault, wait }
 import server/two_worlds
 import ./clients { check_off, delete_account, log_in, sign_up }
-import ./family { Family, to_cabin, to_preschool, trip_json }
-import ./keeping { cabin_family, elsas_week, family_with_diapers, preschool_with, week_from }
+import ./families { cabin_family, elsas_family, nils_preschool, sportlov_family, sportlov_trip }
+import ./family { Family, to_cabin, to_preschool, trip_json, week_for }
 import ./replies { is_stopped_by, lines_of, things_at }
-import ./sportlov_family { sportlov_family, sportlov_trip }
 import ./packing_day { Step }
 import ./season { Recounts, Season }
 
@@ -630,7 +629,7 @@ test "the destinations can only have what the family owns, each thing once" with
     family = cabin_family()
     Family { parent, home } = family
     before = family.setup()
-    expect before.json_at("destinations.preschool") == preschool_with(30)
+    expect before.json_at("destinations.preschool") == nils_preschool
 
     sled = `{"item":"sled","count":1}`
     for (key, things, message) in [
@@ -648,7 +647,7 @@ test "the destinations can only have what the family owns, each thing once" with
     expect parent.put("{home}/items/diapers", fewer).status() == 422
     expect family.setup().body == before.body
 
-    family.define("destinations/preschool", preschool_with(30).replace("]", ",{sled}]"))
+    family.define("destinations/preschool", nils_preschool.replace("]", ",{sled}]"))
     expect parent.delete("{home}/people/nils").status() == 204
     expect family.setup().json_at("destinations.preschool.things") == "[{sled}]"
 
@@ -667,7 +666,7 @@ test "a household can have 20 destinations and no more" with scenarios {
     family = cabin_family()
     for at in 2..20 { family.define("destinations/d{at}", `{"name":"Empty"}`) }
     expect family.parent.put("{family.home}/destinations/more", `{"name":"More"}`).status() == 422
-    family.define("destinations/preschool", preschool_with(50))
+    family.keep_diapers(:nils, "preschool", 50)
   })
 }
 
@@ -745,8 +744,8 @@ test "someone's own at home comes before the household's at the cabin" with scen
 test "editing a destination changes a list only when a parent refreshes it" with scenarios {
   with_server(() => {
     family = cabin_family()
-    trip = family.save(week_from(1))
-    family.define("destinations/preschool", preschool_with(5))
+    trip = family.save(week_for("nils", 1, to_preschool))
+    family.keep_diapers(:nils, "preschool", 5)
     expect family.lines(trip) == "diapers: 20 there + 0" and family.is_out_of_date(trip)
     expect lines_of(family.parent.post("{trip}/refresh", "")) == "diapers: 5 there + 15"
 
@@ -781,7 +780,8 @@ test "a list is out of date if it would count on someone else's there" with scen
 test "a trip to an unknown destination isn't saved" with scenarios {
   with_server(() => {
     Family { parent, home } = cabin_family()
-    refused = parent.post("{home}/trips", week_from(1).replace("preschool", "moon"))
+    refused =
+      parent.post("{home}/trips", week_for("nils", 1, to_preschool).replace("preschool", "moon"))
     expect refused.status() == 422 and refused.text_at("message") == "there's no destination `moon`"
     expect parent.get("{home}/trips").int_at("trips.size") == 0
   })
@@ -815,7 +815,8 @@ test "a list's version rises when a line that's all there changes bags, goes or 
 test "diapers are held for one week, until it's deleted" with scenarios {
   with_server(() => {
     family = cabin_family()
-    (a, b) = (family.save(week_from(1)), family.save(week_from(8)))
+    a = family.save(week_for("nils", 1, to_preschool))
+    b = family.save(week_for("nils", 8, to_preschool))
     expect [a, b].map(it => family.lines(it)) == ["diapers: 20 there + 0", "diapers: 10 there + 10"]
     expect family.parent.get(b).int_at("bags.0.lines.0.supply.own") == 10
     expect not family.is_out_of_date(a) and not family.is_out_of_date(b)
@@ -874,7 +875,7 @@ test "another household's trips hold nothing, though its destination has the sam
     with scenarios {
   with_server(() => {
     for family in [cabin_family("erik"), cabin_family("neighbor")] {
-      expect family.lines(family.save(week_from(1))) == "diapers: 20 there + 0"
+      expect family.lines(family.save(week_for("nils", 1, to_preschool))) == "diapers: 20 there + 0"
     }
   })
 }
@@ -885,8 +886,8 @@ test "two parents who save at once aren't promised the same diapers" with scenar
     (anna, _) = family.add_member("anna", "parent")
     at_home = family.save(trip_json("nils", 15, 19, "care"))
     replies = simulate(only: [], () => tasks.map_index(3, at => match at {
-      0 => family.parent.post("{family.home}/trips", week_from(1))
-      1 => anna.post("{family.home}/trips", week_from(8))
+      0 => family.parent.post("{family.home}/trips", week_for("nils", 1, to_preschool))
+      1 => anna.post("{family.home}/trips", week_for("nils", 8, to_preschool))
       else => anna.patch(at_home, `{"destination":"preschool"}`)
     }))
 
@@ -903,16 +904,18 @@ test "each week at preschool uses up its diapers once" with scenarios {
     family = cabin_family()
     Family { parent, home } = family
     (mormor, _) = family.add_member("mormor", "helper")
-    (a, b, c) = (family.save(week_from(1)), family.save(week_from(8)), family.save(week_from(15)))
+    a = family.save(week_for("nils", 1, to_preschool))
+    b = family.save(week_for("nils", 8, to_preschool))
+    c = family.save(week_for("nils", 15, to_preschool))
     expect family.lines(c) == "diapers: 0 there + 20" and parent.get(c).json_at("missing") == "[]"
 
     expect mormor.post("{a}/finish", "").status() == 403
-    expect family.finish(a).status() == 200 and family.diapers() == (10, 30)
+    expect family.finish(a).status() == 200 and family.diaper_counts(:nils) == (10, 30)
     expect not family.is_out_of_date(b) and not family.is_out_of_date(c)
 
     expect check_off(mormor, b, "nils diapers nils", 7).status() == 204
     finished = family.finish(b)
-    expect family.diapers() == (0, 10)
+    expect family.diaper_counts(:nils) == (0, 10)
     expect parent.get(c).json_at("bags.0.lines.0.supply")
       == `{"own":10,"from_household":0,"missing":10}`
 
@@ -928,28 +931,29 @@ test "each week at preschool uses up its diapers once" with scenarios {
       family.finish(b),
       parent.post("{b}/refresh", ""),
       parent.patch(b, `{"name":"Renamed"}`),
-      parent.put(b, week_from(8)),
+      parent.put(b, week_for("nils", 8, to_preschool)),
       check_off(mormor, b, "nils diapers nils", 10),
       mormor.post("{b}/bags/nils/done", `{"version":1}`),
     ] {
       expect refused.status() == 409 and refused.text_at("error") == "finished"
     }
 
-    expect parent.get(b).body == finished.body and family.diapers() == (0, 10)
-    expect parent.delete(b).status() == 204 and family.diapers() == (0, 10)
+    expect parent.get(b).body == finished.body and family.diaper_counts(:nils) == (0, 10)
+    expect parent.delete(b).status() == 204 and family.diaper_counts(:nils) == (0, 10)
     scenarios.kill()
     scenarios.start([])
-    expect family.diapers() == (0, 10) and family.finish(a).status() == 409
-    expect family.finish(c).status() == 200 and family.diapers() == (0, 0)
+    expect family.diaper_counts(:nils) == (0, 10) and family.finish(a).status() == 409
+    expect family.finish(c).status() == 200 and family.diaper_counts(:nils) == (0, 0)
   })
 }
 
 test "a list that's out of date uses up what's still there, and the rest from home" with scenarios {
   with_server(() => {
     family = cabin_family()
-    (a, b) = (family.save(week_from(1)), family.save(week_from(8)))
-    family.define("destinations/preschool", preschool_with(5))
-    expect family.finish(a).status() == 200 and family.diapers() == (0, 30)
+    a = family.save(week_for("nils", 1, to_preschool))
+    b = family.save(week_for("nils", 8, to_preschool))
+    family.keep_diapers(:nils, "preschool", 5)
+    expect family.finish(a).status() == 200 and family.diaper_counts(:nils) == (0, 30)
 
     expect family.parent.delete("{family.home}/destinations/preschool").status() == 204
     expect family.finish(b).status() == 200
@@ -959,37 +963,37 @@ test "a list that's out of date uses up what's still there, and the rest from ho
 
 test "finishing finds diapers that have moved to preschool, unless they're held" with scenarios {
   with_server(() => {
-    family = family_with_diapers(12)
+    family = elsas_family(diapers: 12)
     family.define("destinations/preschool", `{"name":"Preschool"}`)
-    this_week = family.save(elsas_week(1, to_preschool))
+    this_week = family.save(week_for("elsa", 1, to_preschool))
     expect family.lines(this_week) == "diapers: 0 there + 10"
-    family.keep_at("preschool", 10)
-    expect family.finish(this_week).status() == 200 and family.kept_and_owned() == (2, 2)
-    expect family.reopen(this_week).status() == 200 and family.kept_and_owned() == (10, 12)
+    family.keep_diapers(:household, "preschool", 10)
+    expect family.finish(this_week).status() == 200 and family.diaper_counts(:household) == (2, 2)
+    expect family.reopen(this_week).status() == 200 and family.diaper_counts(:household) == (10, 12)
 
-    next_week = family.save(elsas_week(8, to_preschool))
+    next_week = family.save(week_for("elsa", 8, to_preschool))
     expect family.lines(next_week) == "diapers: 10 there + 0"
-    expect family.finish(this_week).status() == 200 and family.kept_and_owned() == (10, 10)
+    expect family.finish(this_week).status() == 200 and family.diaper_counts(:household) == (10, 10)
     expect not family.is_out_of_date(next_week)
   })
 }
 
 test "finishing finds diapers that have moved home, but not to another destination" with scenarios {
   with_server(() => {
-    family = family_with_diapers(12)
-    family.keep_at("preschool", 10)
-    trip = family.save(elsas_week(1, to_preschool))
+    family = elsas_family(diapers: 12)
+    family.keep_diapers(:household, "preschool", 10)
+    trip = family.save(week_for("elsa", 1, to_preschool))
     expect family.lines(trip) == "diapers: 10 there + 0"
-    family.keep_at("preschool", 4)
-    expect family.finish(trip).status() == 200 and family.kept_and_owned() == (0, 2)
-    expect family.reopen(trip).status() == 200 and family.kept_and_owned() == (4, 12)
+    family.keep_diapers(:household, "preschool", 4)
+    expect family.finish(trip).status() == 200 and family.diaper_counts(:household) == (0, 2)
+    expect family.reopen(trip).status() == 200 and family.diaper_counts(:household) == (4, 12)
 
     expect family.parent.delete("{family.home}/destinations/preschool").status() == 204
-    expect family.finish(trip).status() == 200 and family.owned() == 2
-    expect family.reopen(trip).status() == 200 and family.owned() == 12
+    expect family.finish(trip).status() == 200 and family.diapers_owned(:household) == 2
+    expect family.reopen(trip).status() == 200 and family.diapers_owned(:household) == 12
 
-    family.keep_at("cabin", 7)
-    expect family.finish(trip).status() == 200 and family.owned() == 7
+    family.keep_diapers(:household, "cabin", 7)
+    expect family.finish(trip).status() == 200 and family.diapers_owned(:household) == 7
   })
 }
 
@@ -1008,11 +1012,11 @@ test "a finished trip leaves the other kinds where they were, and holds none of 
 test "finishing goes by the kind that the item has that day" with scenarios {
   (was, now, left) = each(("used_up", "washable", 10), ("washable", "used_up", 0))
   with_server(() => {
-    family = family_with_diapers(10, was)
-    trip = family.save(elsas_week(1))
-    family.set_diapers(10, now)
-    expect family.finish(trip).status() == 200 and family.owned() == left
-    expect family.reopen(trip).status() == 200 and family.owned() == 10
+    family = elsas_family(diapers: 10, kind: was)
+    trip = family.save(week_for("elsa", 1))
+    family.set_household_diapers(10, now)
+    expect family.finish(trip).status() == 200 and family.diapers_owned(:household) == left
+    expect family.reopen(trip).status() == 200 and family.diapers_owned(:household) == 10
   })
 }
 
@@ -1024,7 +1028,9 @@ test "a trip can be finished after its person or its item is removed" with scena
       "items/diapers",
       `{"name":"Diapers","kind":"used_up","owned":28,"owned_by":{"nils":30}}`,
     )
-    (a, b, c) = (family.save(week_from(1)), family.save(week_from(8)), family.save(week_from(15)))
+    a = family.save(week_for("nils", 1, to_preschool))
+    b = family.save(week_for("nils", 8, to_preschool))
+    c = family.save(week_for("nils", 15, to_preschool))
     expect parent.delete("{home}/people/nils").status() == 204
     expect family.finish(a).status() == 200 and family.setup().int_at("items.diapers.owned") == 8
     expect family.finish(b).status() == 200 and family.setup().int_at("items.diapers.owned") == 0
@@ -1042,22 +1048,22 @@ test "two parents who finish a trip at once use its diapers up once" with scenar
   with_server(() => {
     family = cabin_family()
     (anna, _) = family.add_member("anna", "parent")
-    (parents, trip) = ([family.parent, anna], family.save(week_from(1)))
+    (parents, trip) = ([family.parent, anna], family.save(week_for("nils", 1, to_preschool)))
     statuses = simulate(
       only: [],
       () => tasks.map_index(2, at => parents[at].post("{trip}/finish", "").status()),
     )
-    expect statuses.sorted() == [200, 409] and family.diapers() == (10, 30)
+    expect statuses.sorted() == [200, 409] and family.diaper_counts(:nils) == (10, 30)
   })
 }
 
 test "whatever fails, a trip is finished just if its diapers are gone" with scenarios {
   with_server(() => {
     family = cabin_family()
-    trip = family.save(week_from(1))
+    trip = family.save(week_for("nils", 1, to_preschool))
     reply = simulate(() => family.finish(trip))
     is_finished = family.parent.get(trip).json_at("is_finished") == "true"
-    expect family.diapers() == if is_finished { (10, 30) } else { (30, 50) }
+    expect family.diaper_counts(:nils) == if is_finished { (10, 30) } else { (30, 50) }
     if reply.end is :status(200) { expect is_finished }
   })
 }
@@ -1187,65 +1193,69 @@ test "a trip can be reopened again, on any date and after a restart" with scenar
 test "a week uses up its diapers once, however often it's reopened" with scenarios {
   with_server(() => {
     family = cabin_family()
-    (this_week, next_week) = (family.save(week_from(1)), family.save(week_from(8)))
+    this_week = family.save(week_for("nils", 1, to_preschool))
+    next_week = family.save(week_for("nils", 8, to_preschool))
     pages = ["{family.home}/setup", this_week, next_week]
     before = pages.map(page => family.parent.get(page).body)
     for _ in 0..3 {
-      expect family.finish(next_week).status() == 200 and family.diapers() == (20, 30)
+      expect family.finish(next_week).status() == 200 and family.diaper_counts(:nils) == (20, 30)
       scenarios.kill()
       scenarios.start([])
       expect family.reopen(next_week).status() == 200 and family.reopen(next_week).status() == 409
       expect pages.map(page => family.parent.get(page).body) == before
     }
 
-    expect family.finish(this_week).status() == 200 and family.diapers() == (10, 30)
-    expect family.finish(next_week).status() == 200 and family.diapers() == (0, 10)
+    expect family.finish(this_week).status() == 200 and family.diaper_counts(:nils) == (10, 30)
+    expect family.finish(next_week).status() == 200 and family.diaper_counts(:nils) == (0, 10)
   })
 }
 
 test "reopening adds only what was really taken to today's counts" with scenarios {
   with_server(() => {
     family = cabin_family()
-    trip = family.save(week_from(1))
-    family.define("destinations/preschool", preschool_with(5))
-    expect family.finish(trip).status() == 200 and family.diapers() == (0, 30)
-    family.define("destinations/preschool", preschool_with(12))
-    expect family.reopen(trip).json_at("is_out_of_date") == "true" and family.diapers() == (17, 50)
+    trip = family.save(week_for("nils", 1, to_preschool))
+    family.keep_diapers(:nils, "preschool", 5)
+    expect family.finish(trip).status() == 200 and family.diaper_counts(:nils) == (0, 30)
+    family.keep_diapers(:nils, "preschool", 12)
+    expect family.reopen(trip).json_at("is_out_of_date") == "true"
+      and family.diaper_counts(:nils) == (17, 50)
   })
 }
 
 test "reopening is refused while there's no room to give the diapers back" with scenarios {
   with_server(() => {
     family = cabin_family()
-    trip = family.save(week_from(1))
+    trip = family.save(week_for("nils", 1, to_preschool))
     expect family.finish(trip).status() == 200
     item = `{"name":"Diapers","kind":"used_up","owned_by":{"nils":COUNT}}`
     family.define("items/diapers", item.replace("COUNT", "99981"))
     refused = family.reopen(trip)
     expect refused.status() == 409 and refused.text_at("error") == "too_many"
-    expect refused.contains("20 more of `nils`'s `diapers`") and family.diapers() == (10, 99_981)
+    expect refused.contains("20 more of `nils`'s `diapers`")
+      and family.diaper_counts(:nils) == (10, 99_981)
 
     family.define("items/diapers", item.replace("COUNT", "99980"))
-    expect family.reopen(trip).status() == 200 and family.diapers() == (30, 100_000)
+    expect family.reopen(trip).status() == 200 and family.diaper_counts(:nils) == (30, 100_000)
   })
 }
 
 test "reopening doesn't bring back diapers that a later week went short of" with scenarios {
   with_server(() => {
-    family = family_with_diapers(12)
-    (this_week, next_week) = (family.save(elsas_week(1)), family.save(elsas_week(8)))
+    family = elsas_family(diapers: 12)
+    this_week = family.save(week_for("elsa", 1))
+    next_week = family.save(week_for("elsa", 8))
     for trip in [next_week, this_week] { expect family.finish(trip).status() == 200 }
     finished = family.parent.get(next_week).body
     for _ in 0..2 {
       expect is_stopped_by(family.reopen(next_week), this_week)
-      expect family.parent.get(next_week).body == finished and family.owned() == 0
+      expect family.parent.get(next_week).body == finished and family.diapers_owned(:household) == 0
       scenarios.kill()
       scenarios.start([])
     }
 
-    expect family.reopen(this_week).status() == 200 and family.owned() == 2
-    expect family.reopen(next_week).status() == 200 and family.owned() == 12
-    expect family.finish(this_week).status() == 200 and family.owned() == 2
+    expect family.reopen(this_week).status() == 200 and family.diapers_owned(:household) == 2
+    expect family.reopen(next_week).status() == 200 and family.diapers_owned(:household) == 12
+    expect family.finish(this_week).status() == 200 and family.diapers_owned(:household) == 2
     expect family.parent.get(next_week).json_at("bags.0.lines.0.supply")
       == `{"own":0,"from_household":2,"missing":8}`
   })
@@ -1253,27 +1263,30 @@ test "reopening doesn't bring back diapers that a later week went short of" with
 
 test "a later week only stops a reopening if it went short, and until it's deleted" with scenarios {
   with_server(() => {
-    family = family_with_diapers(30)
-    (this_week, next_week) = (family.save(elsas_week(1)), family.save(elsas_week(8)))
+    family = elsas_family(diapers: 30)
+    this_week = family.save(week_for("elsa", 1))
+    next_week = family.save(week_for("elsa", 8))
     for trip in [next_week, this_week] { expect family.finish(trip).status() == 200 }
-    expect family.owned() == 10 and family.reopen(next_week).status() == 200
-    expect family.owned() == 20 and family.reopen(this_week).status() == 200
+    expect family.diapers_owned(:household) == 10 and family.reopen(next_week).status() == 200
+    expect family.diapers_owned(:household) == 20 and family.reopen(this_week).status() == 200
 
-    family.set_diapers(12)
+    family.set_household_diapers(12)
     for trip in [this_week, next_week] { expect family.finish(trip).status() == 200 }
-    expect family.owned() == 0 and is_stopped_by(family.reopen(this_week), next_week)
-    family.set_diapers(50)
+    expect family.diapers_owned(:household) == 0
+      and is_stopped_by(family.reopen(this_week), next_week)
+    family.set_household_diapers(50)
     expect is_stopped_by(family.reopen(this_week), next_week)
     expect family.parent.delete(next_week).status() == 204
-    expect family.reopen(this_week).status() == 200 and family.owned() == 60
+    expect family.reopen(this_week).status() == 200 and family.diapers_owned(:household) == 60
   })
 }
 
 test "a refused reopening names the last week to go short, whatever the clock says" with scenarios {
   with_server(() => {
-    family = family_with_diapers(12)
-    (a, b, c) =
-      (family.save(elsas_week(1)), family.save(elsas_week(8)), family.save(elsas_week(15)))
+    family = elsas_family(diapers: 12)
+    a = family.save(week_for("elsa", 1))
+    b = family.save(week_for("elsa", 8))
+    c = family.save(week_for("elsa", 15))
     for trip in [a, c, b] {
       expect family.finish(trip).status() == 200
       scenarios.move_clock(-1h)
@@ -1281,16 +1294,18 @@ test "a refused reopening names the last week to go short, whatever the clock sa
 
     expect [a, c].all(trip => is_stopped_by(family.reopen(trip), b))
     expect family.reopen(b).status() == 200 and is_stopped_by(family.reopen(a), c)
-    expect [c, a].all(trip => family.reopen(trip).status() == 200) and family.owned() == 12
+    expect [c, a].all(trip => family.reopen(trip).status() == 200)
+      and family.diapers_owned(:household) == 12
   })
 }
 
 test "a week that's reopened as another is finished leaves the 2 diapers, or is refused"
     with scenarios {
   with_server(() => {
-    family = family_with_diapers(12)
+    family = elsas_family(diapers: 12)
     (anna, _) = family.add_member("anna", "parent")
-    (this_week, next_week) = (family.save(elsas_week(1)), family.save(elsas_week(8)))
+    this_week = family.save(week_for("elsa", 1))
+    next_week = family.save(week_for("elsa", 8))
     expect family.finish(next_week).status() == 200
     replies = simulate(only: [], () => tasks.map_index(2, at => match at {
       0 => family.reopen(next_week)
@@ -1299,9 +1314,9 @@ test "a week that's reopened as another is finished leaves the 2 diapers, or is 
 
     expect replies[1].status() == 200
     expect if replies[0].status() == 200 {
-      family.owned() == 2
+      family.diapers_owned(:household) == 2
     } else {
-      is_stopped_by(replies[0], this_week) and family.owned() == 0
+      is_stopped_by(replies[0], this_week) and family.diapers_owned(:household) == 0
     }
   })
 }
@@ -1344,7 +1359,7 @@ test "a trip that's reopened as another is saved says whether it's out of date" 
 test "a repeat of a reopening gets its first reply, and reopens nothing" with scenarios {
   with_server(() => {
     family = cabin_family()
-    trip = family.save(week_from(1))
+    trip = family.save(week_for("nils", 1, to_preschool))
     expect family.finish(trip).status() == 200
     retrying = Family {
       ..family,
@@ -1354,7 +1369,7 @@ test "a repeat of a reopening gets its first reply, and reopens nothing" with sc
     first = retrying.reopen(trip)
     expect first.status() == 200 and retrying.reopen(trip).body == first.body
     expect family.finish(trip).status() == 200
-    expect retrying.reopen(trip).body == first.body and family.diapers() == (10, 30)
+    expect retrying.reopen(trip).body == first.body and family.diaper_counts(:nils) == (10, 30)
   })
 }
 
@@ -1362,24 +1377,24 @@ test "two parents who reopen a trip at once get its diapers back once" with scen
   with_server(() => {
     family = cabin_family()
     (anna, _) = family.add_member("anna", "parent")
-    (parents, trip) = ([family.parent, anna], family.save(week_from(1)))
+    (parents, trip) = ([family.parent, anna], family.save(week_for("nils", 1, to_preschool)))
     expect family.finish(trip).status() == 200
     statuses = simulate(
       only: [],
       () => tasks.map_index(2, at => parents[at].post("{trip}/reopen", "").status()),
     )
-    expect statuses.sorted() == [200, 409] and family.diapers() == (30, 50)
+    expect statuses.sorted() == [200, 409] and family.diaper_counts(:nils) == (30, 50)
   })
 }
 
 test "whatever fails, a trip is reopened just if its diapers are back" with scenarios {
   with_server(() => {
     family = cabin_family()
-    trip = family.save(week_from(1))
+    trip = family.save(week_for("nils", 1, to_preschool))
     expect family.finish(trip).status() == 200
     reply = simulate(() => family.reopen(trip))
     is_finished = family.parent.get(trip).json_at("is_finished") == "true"
-    expect family.diapers() == if is_finished { (10, 30) } else { (30, 50) }
+    expect family.diaper_counts(:nils) == if is_finished { (10, 30) } else { (30, 50) }
     if reply.end is :status(200) { expect not is_finished }
   })
 }
@@ -1393,7 +1408,7 @@ test "however trips are finished and reopened, we own just what the finished one
   toggled: [Outing; 16],
 ) with scenarios {
   with_server(() => {
-    family = family_with_diapers(stocked)
+    family = elsas_family(diapers: stocked)
     days = [5, 5, 3, 1]
     trips = days.map(count => family.save(trip_json("elsa", 1, count, "care")))
     var finished = Set<Int>()
@@ -1410,7 +1425,8 @@ test "however trips are finished and reopened, we own just what the finished one
         }
       }
 
-      expect family.owned() == max(stocked - finished.keys().sum(it => 2 * days[it]), 0)
+      expect family.diapers_owned(:household)
+        == max(stocked - finished.keys().sum(it => 2 * days[it]), 0)
     }
   })
 }

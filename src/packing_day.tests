@@ -3,7 +3,7 @@
 import json { Json }
 import server/scenarios { kill, Reply, start, TestClient }
 import ./family { Family }
-import ./sportlov_family { sportlov_trip }
+import ./families { sportlov_trip }
 
 type Few = Int where 0 <= it <= 5
 
