@@ -1,9 +1,10 @@
 // Plays out a drawn season of trips on the server, beside a slow model of README.md's rules for
 // destinations. The model calls none of the program's code, and hands things out one at a time.
 import json { Json }
-import server/scenarios { kill, Reply, start, TestClient }
-import ./family { Family }
-import ./replies { is_stopped_by }
+import server/scenarios { kill, Reply, start }
+import ../main { with_server }
+import ./helpers/family { Family }
+import ./helpers/replies { is_stopped_by }
 
 type Few = Int where 0 <= it <= 4
 type Day = Int where 1 <= it <= 4
@@ -32,7 +33,7 @@ table Goal | site: Site? {
 // Every trip needs two of each thing for each person, and one more for everyone.
 data Outing { party: Party, goal: Goal, days: (Day, Day) }
 
-pub type Step =
+type Step =
   | save(Slot, Outing)
   | refresh(Slot)
   | finish(Slot)
@@ -47,10 +48,10 @@ pub type Step =
 // At first, every owner has that many of each thing at the cabin and at home, and one at school.
 data Opening { at_cabin: Few, at_home: Few, first_trips: [Outing; 3] }
 
-pub data Season { opening: Opening, steps: [Step; 12] }
+data Season { opening: Opening, steps: [Step; 12] }
 
 // The lists are saved, and then each owner's snacks at the cabin are counted again, twice.
-pub data Recounts { opening: Opening, at_cabin: [[Few; 3]; 2] }
+data Recounts { opening: Opening, at_cabin: [[Few; 3]; 2] }
 
 // The line for everyone has the household as its `who`.
 data Row { thing: Thing, who: Owner, kind: Kind, own_there: Int, shared_there: Int, in_bag: Int }
@@ -480,7 +481,7 @@ fn play_steps(family: Family, opening: Opening, steps: [Step]) {
   }
 }
 
-pub fn play(family: Family, season: Season) {
+fn play(family: Family, season: Season) {
   ending: List<Step> = [
     :finish(0),
     :set_kind(:towel, :used_up),
@@ -494,7 +495,7 @@ pub fn play(family: Family, season: Season) {
   play_steps(family, season.opening, season.steps[..] + ending)
 }
 
-pub fn play_recounts(family: Family, recounts: Recounts) {
+fn play_recounts(family: Family, recounts: Recounts) {
   var steps = List<Step>()
   for counts in recounts.at_cabin {
     for at, owner in Owner.all { steps.push(:keep(:cabin, :snack, owner, counts[at])) }
@@ -503,4 +504,16 @@ pub fn play_recounts(family: Family, recounts: Recounts) {
 
   steps.append([:remove_site(:cabin), :finish(2), :finish(0), :reopen(2)])
   play_steps(family, recounts.opening, steps)
+}
+
+test "a season of trips goes as a slow model says, with nothing promised twice" (drawn: Season)
+    with scenarios {
+  set_time_limit(120s)
+  with_server(() => play(Family(), drawn))
+}
+
+test "trips whose things have moved are finished as the season's model says" (drawn: Recounts)
+    with scenarios {
+  set_time_limit(120s)
+  with_server(() => play_recounts(Family(), drawn))
 }

@@ -2,8 +2,9 @@
 // fills real bags, and each reply is compared with what's in those.
 import json { Json }
 import server/scenarios { kill, Reply, start, TestClient }
-import ./family { Family }
-import ./families { sportlov_trip }
+import ../main { with_server }
+import ./helpers/family { Family }
+import ./helpers/families { sportlov_family, sportlov_trip }
 
 type Few = Int where 0 <= it <= 5
 
@@ -30,7 +31,7 @@ table Edit   | path: Str        | body: Str {
 }
 
 // Lines and bags are picked by position, from the list as the helper last saw it.
-pub type Step =
+type Step =
   | patch(Patch)
   | put_back
   | refresh
@@ -186,7 +187,7 @@ fn Day.take_step(edit self, step: Step) {
 }
 
 // `trip` is the path of a new `sportlov_trip`.
-pub fn play(family: Family, helper: TestClient, trip: Str, steps: [Step]) {
+fn play(family: Family, helper: TestClient, trip: Str, steps: [Step]) {
   first = read_page(helper.get(trip))
   var day = Day { family, helper, trip, current: first, seen: first }
   for step in steps + [:follow_to_do] {
@@ -195,4 +196,16 @@ pub fn play(family: Family, helper: TestClient, trip: Str, steps: [Step]) {
     expect page.version == day.current.version and page.listed() == day.current.listed()
     day.expect_true_to_bags(page)
   }
+}
+
+test "after any changes and check marks, doing what's left makes every bag right" (
+  steps: [Step; 16],
+) with scenarios {
+  set_time_limit(120s)
+  with_server(() => {
+    family = sportlov_family()
+    trip = family.save(sportlov_trip)
+    (mormor, _) = family.add_member("mormor", "helper")
+    play(family, mormor, trip, steps)
+  })
 }
