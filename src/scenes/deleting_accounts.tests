@@ -1,9 +1,9 @@
 // Deleting an account, and what becomes of its households.
 import server/scenarios { day, set_disk_fault, wait }
 import ../main { with_server }
-import ./helpers/clients { delete_account, log_in, sign_up }
-import ./helpers/families { sportlov_family, sportlov_trip }
-import ./helpers/family { Family }
+import ./helpers/clients { check_off, delete_account, log_in, sign_up }
+import ./helpers/families { elsas_family, sportlov_family, sportlov_trip }
+import ./helpers/family { Family, week_for }
 
 test "an old session needs the password to delete the account" with scenarios {
   with_server(() => {
@@ -54,5 +54,23 @@ test "others can write while a deleted account's households are being removed" w
     }
 
     expect left.any(count => 0 < count < 8) and left.last() == 0
+  })
+}
+
+test "a deleted parent's invitation ends at once, and her check marks stay" with scenarios {
+  with_server(() => {
+    family = elsas_family(diapers: 12)
+    trip = family.save(week_for("elsa", 1))
+    (anna, _) = family.add_member("anna", "parent")
+    expect check_off(anna, trip, "elsa diapers elsa", 4).status() == 204
+    (sitter, invitation) = (sign_up("sitter"), Family { ..family, parent: anna }.invite("helper"))
+    expect delete_account(anna).status() == 204
+    expect sitter.post("/invitations/accept", invitation).status() == 404
+
+    wait(10s)
+    household = family.parent.get(family.home)
+    expect household.int_at("members.size") == 1 and household.text_at("members.0.name") == "erik"
+    list = family.parent.get(trip)
+    expect list.int_at("bags.0.lines.0.packed") == 4 and not list.contains("checked_by")
   })
 }

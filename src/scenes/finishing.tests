@@ -175,3 +175,21 @@ test "whatever fails, a trip is finished just if its diapers are gone" with scen
     if reply.end is :status(200) { expect is_finished }
   })
 }
+
+test "if preschool has fewer than a list counts on, they go to its earlier lines" with scenarios {
+  with_server(() => {
+    family = elsas_family(diapers: 20)
+    family.define("people/nils", `{"name":"Nils"}`)
+    family.keep_diapers(:household, "preschool", 20)
+    trip = family.save(week_for("elsa nils", 1, to_preschool))
+    expect family.lines(trip) == "diapers: 10 there + 0, diapers: 10 there + 0"
+
+    family.keep_diapers(:household, "preschool", 10)
+    family.define(
+      "items/diapers",
+      `{"name":"Diapers","kind":"used_up","owned":10,"owned_by":{"elsa":10,"nils":10}}`,
+    )
+    expect family.finish(trip).status() == 200 and family.diaper_counts(:household) == (0, 0)
+    expect family.diapers_owned(:elsa) == 10 and family.diapers_owned(:nils) == 0
+  })
+}

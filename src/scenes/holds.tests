@@ -3,7 +3,7 @@ import tasks
 import server/scenarios
 import ../main { with_server }
 import ./helpers/clients { check_off }
-import ./helpers/families { cabin_family }
+import ./helpers/families { cabin_family, elsas_family }
 import ./helpers/family { to_cabin, to_preschool, trip_json, week_for }
 import ./helpers/replies { lines_of, things_at }
 
@@ -91,5 +91,22 @@ test "two parents who save at once aren't promised the same diapers" with scenar
     for reply in replies {
       expect not family.is_out_of_date("{family.home}/trips/{reply.text_at("id")}")
     }
+  })
+}
+
+test "a trip's holds apply to a removed destination once its key is used again" with scenarios {
+  with_server(() => {
+    family = elsas_family(diapers: 12)
+    family.keep_diapers(:household, "preschool", 10)
+    this_week = family.save(week_for("elsa", 1, to_preschool))
+    expect family.parent.delete("{family.home}/destinations/preschool").status() == 204
+    expect family.is_out_of_date(this_week)
+    family.keep_diapers(:household, "preschool", 10)
+    expect not family.is_out_of_date(this_week)
+
+    list = family.parent.get(family.save(week_for("elsa", 8, to_preschool)))
+    expect lines_of(list) == "diapers: 0 there + 10"
+    expect list.json_at("bags.0.lines.0.supply") == `{"own":0,"from_household":2,"missing":8}`
+    expect things_at(list, "missing") == "8 diapers in elsa"
   })
 }

@@ -3,7 +3,7 @@ import tasks
 import server/scenarios { day, TestClient, wait }
 import ../main { with_server }
 import ./helpers/clients { check_off, sign_up }
-import ./helpers/families { cabin_family }
+import ./helpers/families { cabin_family, elsas_family }
 import ./helpers/family { Family, to_cabin, to_preschool, trip_json, week_for }
 import ./helpers/replies { lines_of, things_at }
 
@@ -253,5 +253,20 @@ test "whatever fails, a trip is reopened just if its diapers are back" with scen
     is_finished = family.parent.get(trip).json_at("is_finished") == "true"
     expect family.diaper_counts(:nils) == if is_finished { (10, 30) } else { (30, 50) }
     if reply.end is :status(200) { expect not is_finished }
+  })
+}
+
+test "a removed item's diapers come back if its key is used again" with scenarios {
+  with_server(() => {
+    family = elsas_family(diapers: 12)
+    trip = family.save(week_for("elsa", 1))
+    expect family.finish(trip).status() == 200
+    for path in ["templates/care", "items/diapers"] {
+      expect family.parent.delete("{family.home}/{path}").status() == 204
+    }
+
+    family.set_household_diapers(5)
+    expect family.reopen(trip).status() == 200
+    expect family.diapers_owned(:household) == 15 and family.is_out_of_date(trip)
   })
 }

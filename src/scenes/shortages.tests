@@ -119,3 +119,50 @@ test "however trips are finished and reopened, we own just what the finished one
     }
   })
 }
+
+test "a reopening is refused for a later shortage before it is for want of room" with scenarios {
+  with_server(() => {
+    family = elsas_family(diapers: 12)
+    this_week = family.save(week_for("elsa", 1))
+    next_week = family.save(week_for("elsa", 8))
+    for trip in [next_week, this_week] { expect family.finish(trip).status() == 200 }
+    family.set_household_diapers(100_000)
+    expect is_stopped_by(family.reopen(next_week), this_week)
+    no_room = family.reopen(this_week)
+    expect no_room.status() == 409 and no_room.text_at("error") == "too_many"
+
+    family.set_household_diapers(99_998)
+    expect family.reopen(this_week).status() == 200 and family.diapers_owned(:household) == 100_000
+    full_again = family.reopen(next_week)
+    expect full_again.status() == 409 and full_again.text_at("error") == "too_many"
+  })
+}
+
+test "a week goes short though there are more diapers at another destination" with scenarios {
+  with_server(() => {
+    family = elsas_family(diapers: 30)
+    family.keep_diapers(:household, "preschool", 15)
+    this_week = family.save(week_for("elsa", 1))
+    next_week = family.save(week_for("elsa", 8))
+    expect family.finish(next_week).status() == 200 and family.diaper_counts(:household) == (15, 20)
+    expect family.finish(this_week).status() == 200 and family.diaper_counts(:household) == (15, 15)
+    expect is_stopped_by(family.reopen(next_week), this_week)
+  })
+}
+
+test "a later week that used the household's diapers stops nothing, and they stay used"
+    with scenarios {
+  with_server(() => {
+    family = elsas_family(diapers: 12)
+    family.define(
+      "items/diapers",
+      `{"name":"Diapers","kind":"used_up","owned":12,"owned_by":{"elsa":10}}`,
+    )
+    this_week = family.save(week_for("elsa", 1))
+    next_week = family.save(week_for("elsa", 8))
+    for trip in [next_week, this_week] { expect family.finish(trip).status() == 200 }
+    expect family.diapers_owned(:elsa) == 0 and family.diapers_owned(:household) == 2
+    expect family.reopen(next_week).status() == 200
+    expect family.diapers_owned(:elsa) == 10 and family.diapers_owned(:household) == 2
+  })
+}

@@ -2,8 +2,8 @@
 import server/scenarios
 import ../main { with_server }
 import ./helpers/clients { check_off }
-import ./helpers/families { sportlov_family, sportlov_trip }
-import ./helpers/family { Family, trip_json }
+import ./helpers/families { elsas_family, sportlov_family, sportlov_trip }
+import ./helpers/family { Family, trip_json, week_for }
 import ./helpers/replies { lines_of, things_at }
 
 test "a list is compared with what the family owns today" with scenarios {
@@ -219,5 +219,24 @@ test "new words alone don't make a list out of date, or raise its version" with 
     refreshed = family.parent.post("{trip}/refresh", "")
     expect refreshed.text_at("bags.0.lines.0.why.summary").ends_with("isn't per day: 3.")
     expect refreshed.int_at("version") == saved.int_at("version")
+  })
+}
+
+test "a PATCH adds to the forecast, so it takes a PUT to drop a day from it" with scenarios {
+  with_server(() => {
+    family = elsas_family(diapers: 12)
+    trip = family.save(week_for("elsa", 1, `"forecast":{"2027-03-05":{"low":1,"high":4}}`))
+    tuesday = `"forecast":{"2027-03-02":{"low":2,"high":6}}`
+    expect family.parent.patch(trip, "\{{tuesday}\}").json_at("trip.forecast")
+      == `{"2027-03-05":{"low":1.00,"high":4.00},"2027-03-02":{"low":2.00,"high":6.00}}`
+
+    refused = family.parent.patch(trip, `{"end":"2027-03-04"}`)
+    expect refused.status() == 422
+    expect refused.text_at("message") == "forecast: 2027-03-05 isn't during the trip"
+
+    shorter = family.parent.put(trip, trip_json("elsa", 1, 4, "care", tuesday))
+    expect shorter.status() == 200
+    expect shorter.json_at("trip.forecast") == `{"2027-03-02":{"low":2.00,"high":6.00}}`
+    expect lines_of(shorter) == "diapers: 0 there + 8" and shorter.int_at("version") == 2
   })
 }

@@ -73,12 +73,13 @@ pub const to_cabin = `"destination":"cabin"`
 pub const to_preschool = `"destination":"preschool"`
 
 // Monday to Friday with the template `care`, which asks for diapers in each family that has it.
-pub fn week_for(child: Str, monday: Int, more: Str = "") -> Text {
-  trip_json(child, monday, monday + 4, "care", more)
+pub fn week_for(children: Str, monday: Int, more: Str = "") -> Text {
+  trip_json(children, monday, monday + 4, "care", more)
 }
 
 // The diapers are Nils's in `cabin_family`, and the household's in `elsas_family`.
 pub table Owner | person: Str? | count_at: Str {
+  elsa          | "elsa"       | "owned_by.elsa"
   nils          | "nils"       | "owned_by.nils"
   household     | none         | "owned"
 }
