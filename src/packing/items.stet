@@ -20,6 +20,6 @@ pub data Item is Json {
 // An item, and whose it is. The household's have no `person`.
 pub data Stock { item: Key, person: Key? }
 
-pub fn Item.count_for(self, owner: Key?) -> Count {
-  if owner is some(person) { @owned_by.get(person) else 0 } else { @owned }
+pub fn Item.count_for(self, person: Key?) -> Count {
+  if person is some(key) { @owned_by.get(key) else 0 } else { @owned }
 }

@@ -108,8 +108,8 @@ pub fn use_up(
 
   claim every stock: Stock { heir(setup, stock) == heir(before, stock) }
 
-  // Only these lines lose anything. Items never draw on each other's counts, so the lines get the
-  // same supplies without the rest of the list as they showed with it.
+  // Other kinds come home again, so their lines are left out. That makes no difference to these
+  // lines' supplies, since a line only competes with other lines of the same item.
   used_up_lines = planned.filter(line => setup.items.get(line.place.item)?.kind == :used_up)
   prove identical(used_up_lines, used_up)
 
